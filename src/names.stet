@@ -1,0 +1,12 @@
+// The short texts that identify and describe things.
+import unicode
+
+// Identifies a feed, a bundle or a vendor. It has one spelling, so that "L1" and "l1" can't be
+// charged as two feeds.
+pub type Code = Text
+  where 1 <= it.size <= 32 and it.bytes.all(byte => byte is 'a'..='z' | '0'..='9' | '-' | '_'),
+    "must be 1 to 32 lower-case letters, digits, hyphens or underscores"
+
+pub type Name = Text
+  where 1 <= it.size <= 200 and unicode.trim(it) == it,
+    "must be 1 to 200 bytes, with no space at either end"
