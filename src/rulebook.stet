@@ -1,0 +1,154 @@
+// The exchange's counting rules, which turn the feeds that one user may see into what's charged.
+import json { Json }
+import server/store
+import ./containment { Containment }
+import ./names { Code }
+
+// What a user is counted for.
+pub type Product = feed(Code) | bundle(Code)
+pub Product is Json
+
+pub data Bundle { code: Code, feeds: List<Code> }
+
+// The rules as the exchange writes them. `contains` gives the simpler feeds in each detailed one.
+pub data Terms { contains: Map<Code, List<Code>> = Map(), bundles: List<Bundle> = [] }
+pub Terms is Json
+
+// Every feed that the terms mention.
+pub fn Terms.feeds(self) -> List<Code> {
+  @contains.keys()
+    + @contains.values().flat_map(inners => inners)
+    + @bundles.flat_map(bundle => bundle.feeds)
+}
+
+pub type Rulebook {
+  pub readonly terms: Terms = Terms {},
+  pub readonly containment: Containment = Containment(),
+}
+
+pub Rulebook is store.Row
+
+pub table Flaw           | explanation: Literal {
+  feed_contains_itself   | "A feed can't contain itself, directly or through others."
+  repeated_bundle        | "Two bundles have the same code."
+  bundle_too_small       | "A bundle needs at least two feeds."
+  bundle_overlaps_itself | "A bundle can't have a feed twice, or with one that contains it."
+}
+
+// Under these rules, each feed is counted on its own.
+pub fn Rulebook.empty() -> Rulebook { Rulebook {} }
+
+pub fn Rulebook.new(terms: Terms) -> Rulebook {
+  var containment = Containment()
+  for outer, inners in terms.contains {
+    for inner in inners {
+      if not containment.add(outer, inner) { fail Flaw.feed_contains_itself }
+    }
+  }
+
+  var codes = Set<Code>()
+  for bundle in terms.bundles {
+    if not codes.add(bundle.code) { fail Flaw.repeated_bundle }
+    if bundle.feeds.size < 2 { fail Flaw.bundle_too_small }
+    if containment.outermost(Set.of(bundle.feeds)).size < bundle.feeds.size {
+      fail Flaw.bundle_overlaps_itself
+    }
+  }
+
+  // Bundles are tried in this order.
+  bundles = terms.bundles.sorted_by(bundle => -bundle.feeds.size)
+  Rulebook { terms: Terms { ..terms, bundles }, containment }
+}
+
+// For a user who may see the feeds in `held`, returns each one that's charged for, and the one
+// product that it's charged under.
+pub fn Rulebook.charges(self, held: Set<Code>) -> Map<Code, Product> {
+  claim every feed: Code {
+    result.has(feed)
+      == (held.has(feed) and not any outer in held { @containment.contains(outer, feed) })
+  }
+
+  claim every feed in held {
+    result.has(feed) or any outer, _ in result { @containment.contains(outer, feed) }
+  }
+
+  claim uses_whole_bundles(result, @terms.bundles)
+  claim misses_no_bundle(result, @terms.bundles)
+
+  bundled(@containment.outermost(held), @terms.bundles)
+}
+
+fn bundled(feeds: Set<Code>, bundles: [Bundle]) -> Map<Code, Product> {
+  claim every feed: Code { result.has(feed) == feeds.has(feed) }
+  claim uses_whole_bundles(result, bundles) and misses_no_bundle(result, bundles)
+
+  var charges = Map<Code, Product>()
+  for feed in feeds {
+    invariant every other: Code {
+      charges.get(other)
+        == if feeds.has(other) and not _rest.has(other) { some(Product.feed(other)) } else { none }
+    }
+
+    charges[feed] = :feed(feed)
+  }
+
+  for at, bundle in bundles {
+    invariant every feed: Code { charges.has(feed) == feeds.has(feed) }
+    invariant uses_whole_bundles(charges, bundles) and misses_no_bundle(charges, bundles[..at])
+
+    if bundle.feeds.all(feed => charges.get(feed) is some(:feed(_))) {
+      charge_as(edit charges, bundle)
+    }
+  }
+
+  charges
+}
+
+fn charge_as(edit charges: Map<Code, Product>, bundle: Bundle) {
+  claim every feed: Code {
+    charges.get(feed)
+      == if bundle.feeds.has(feed) {
+        some(Product.bundle(bundle.code))
+      } else {
+        (old charges).get(feed)
+      }
+  }
+
+  for at, feed in bundle.feeds {
+    invariant every other: Code {
+      charges.get(other)
+        == if bundle.feeds[..at].has(other) {
+          some(Product.bundle(bundle.code))
+        } else {
+          (old charges).get(other)
+        }
+    }
+
+    charges[feed] = :bundle(bundle.code)
+  }
+}
+
+// Each feed is charged as itself, or as a bundle of its own that takes the place of all its feeds.
+spec fn uses_whole_bundles(charges: Map<Code, Product>, bundles: [Bundle]) -> Bool {
+  every feed, product in charges {
+    product == :feed(feed)
+      or any bundle in bundles { bundle.feeds.has(feed) and is_charged_whole(charges, bundle) }
+  }
+}
+
+spec fn misses_no_bundle(charges: Map<Code, Product>, bundles: [Bundle]) -> Bool {
+  every bundle in bundles {
+    bundle.feeds.is_empty() or not is_charged_separately(charges, bundle)
+  }
+}
+
+spec fn is_charged_whole(charges: Map<Code, Product>, bundle: Bundle) -> Bool {
+  every feed in bundle.feeds { charges.get(feed) == some(:bundle(bundle.code)) }
+}
+
+spec fn is_charged_separately(charges: Map<Code, Product>, bundle: Bundle) -> Bool {
+  every feed in bundle.feeds { charges.get(feed) is some(:feed(_)) }
+}
+
+// The products that such a user is counted for, once each.
+pub fn Rulebook.products(self, held: Set<Code>) -> Set<Product> { Set.of(@charges(held).values()) }
