@@ -1,25 +1,78 @@
-// The routes for what the exchange publishes to every firm.
+// The routes for what the exchange publishes to every firm: feeds, vendors and counting rules.
 import error
 import json { Json }
-import server/http { Request, Response, Staff }
+import time { YearMonth }
+import server/http { Request, Response, SignedIn, Staff }
+import server/store
 import server/verbs { Verbs }
 import ./names { Code, Name }
+import ./rulebook { Rulebook, Terms }
 import ./state { database }
 
-const max_feeds = 500
+const max_listings = 500
 
-pub fn add_routes(edit router: http.Router<Text>) { router.write("PUT /feeds/:code", put_feed) }
+pub fn add_routes(edit router: http.Router<Text>) {
+  router.read("GET /feeds", list_feeds)
+  router.write("PUT /feeds/:code", put_feed)
+  router.read("GET /vendors", list_vendors)
+  router.write("PUT /vendors/:code", put_vendor)
+  router.read("GET /rules/:month", show_rules)
+  router.write("PUT /rules/:month", put_rules)
+}
 
 data Naming is Json { name: Name }
 data Listing is Json { code: Code, name: Name }
+data Listings is Json { items: List<Listing> }
+
+fn list_feeds(_: SignedIn<Text>, request: Request) -> Listings {
+  database.read(request, state => listings_in(state.feeds))
+}
 
 fn put_feed(caller: Staff<Text>, request: Request, code: Code, naming: Naming) -> Response {
-  database.write(request, caller, (state, _) => {
-    state.feeds.put(code, naming.name)
-    if state.feeds.size() > max_feeds {
-      fail error.conflict("There can be at most {max_feeds} feeds.", code: "quota")
-    }
+  database.write(request, caller, (state, _) => put_listing(edit state.feeds, code, naming.name))
+}
 
-    http.json_of(200, Listing { code, name: naming.name })
+fn list_vendors(_: SignedIn<Text>, request: Request) -> Listings {
+  database.read(request, state => listings_in(state.vendors))
+}
+
+fn put_vendor(caller: Staff<Text>, request: Request, code: Code, naming: Naming) -> Response {
+  database.write(request, caller, (state, _) => put_listing(edit state.vendors, code, naming.name))
+}
+
+fn listings_in(names: store.Table<Code, Name>) -> Listings {
+  Listings { items: names.all().map(row => Listing { code: row.key(), name: row.value() }) }
+}
+
+fn put_listing(edit names: store.Table<Code, Name>, code: Code, name: Name) -> Response {
+  names.put(code, name)
+  if names.size() > max_listings {
+    fail error.conflict("The list can have at most {max_listings} entries.", code: "quota")
+  }
+
+  http.json_of(200, Listing { code, name })
+}
+
+fn show_rules(_: SignedIn<Text>, request: Request, month: YearMonth) -> Terms {
+  database.read(request, state => state.rules_for(month).terms)
+}
+
+fn put_rules(caller: Staff<Text>, request: Request, month: YearMonth, terms: Terms) -> Response {
+  // Feeds are never removed, so this needn't be checked again in the change.
+  database.read(request, state => {
+    error.check(
+      terms.feeds().all(feed => state.feeds.has(feed)),
+      "The rules name a feed that isn't listed.",
+      code: "unknown_feed",
+    )
+  })
+
+  rules = request.compute(() => Rulebook(terms) catch flaw {
+    fail error.bad_request(flaw.explanation, code: "{flaw}")
+  })
+
+  database.write(request, caller, (state, _) => {
+    state.rulebooks.put(month, rules)
+    http.json_of(200, rules.terms)
   })
 }

@@ -1,4 +1,5 @@
 // The exchange's counting rules, which turn the feeds that one user may see into what's charged.
+import error
 import json { Json }
 import server/store
 import ./containment { Containment }
@@ -28,7 +29,7 @@ pub type Rulebook {
 
 pub Rulebook is store.Row
 
-pub table Flaw           | explanation: Literal {
+pub table Flaw           | explanation: error.Sentence {
   feed_contains_itself   | "A feed can't contain itself, directly or through others."
   repeated_bundle        | "Two bundles have the same code."
   bundle_too_small       | "A bundle needs at least two feeds."

@@ -11,14 +11,24 @@ fn is_allowed(user_id: Str, make_edit: fn(edit State)) -> Bool {
   tx.broken_rule is none
 }
 
+const february = YearMonth { year: 2027, month: 2 }
+
 fn sample_state() -> State {
   var state = State {}
   state.feeds.put("top", "Best prices")
+  state.vendors.put("wire", "Wire")
   state
 }
 
-test "only staff list feeds, and none is removed" {
-  expect is_allowed("exchange", state => state.feeds.put("depth", "Order book"))
-  expect not is_allowed("ann", state => state.feeds.put("depth", "Order book"))
+test "only staff change the catalog" {
+  user = each("exchange", "ann")
+  is_staff = user == "exchange"
+  expect is_allowed(user, state => state.feeds.put("depth", "Order book")) == is_staff
+  expect is_allowed(user, state => state.vendors.put("tape", "Tape")) == is_staff
+  expect is_allowed(user, state => state.rulebooks.put(february, Rulebook.empty())) == is_staff
+}
+
+test "no feed or vendor is removed" {
   expect not is_allowed("exchange", state => state.feeds.remove("top"))
+  expect not is_allowed("exchange", state => state.vendors.remove("wire"))
 }
