@@ -5,6 +5,7 @@ import time { YearMonth }
 import server/http { Request, Response, SignedIn, Staff }
 import server/store
 import server/verbs { Verbs }
+import ./api { check_quota }
 import ./names { Code, Name }
 import ./rulebook { Rulebook, Terms }
 import ./state { database }
@@ -45,11 +46,8 @@ fn listings_in(names: store.Table<Code, Name>) -> Listings {
 }
 
 fn put_listing(edit names: store.Table<Code, Name>, code: Code, name: Name) -> Response {
+  if not names.has(code) { check_quota(names.size(), max_listings) }
   names.put(code, name)
-  if names.size() > max_listings {
-    fail error.conflict("The list can have at most {max_listings} entries.", code: "quota")
-  }
-
   http.json_of(200, Listing { code, name })
 }
 

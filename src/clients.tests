@@ -1,11 +1,16 @@
 // Helpers for the tests that call the server.
-import server/scenarios { TestClient, anonymous, as_user }
+import json
+import server/scenarios { Reply, TestClient, anonymous, as_user }
 
 pub const staff_settings: List<Text> = ["STAFF_NAME=exchange", "STAFF_PASSWORD=exchange password"]
 
-pub fn sign_up(name: Str) -> TestClient {
-  as_user(name).with_login(anonymous().post("/join", "name={name}&password={name}+password", :form))
+// Returns the new account's client and its id.
+pub fn join(name: Str) -> (TestClient, Text) {
+  reply = anonymous().post("/join", "name={name}&password={name}+password", :form)
+  (as_user(name).with_login(reply), reply.text_at("id"))
 }
+
+pub fn sign_up(name: Str) -> TestClient { join(name).0 }
 
 pub fn log_in(name: Str) -> TestClient {
   as_user(name)
@@ -27,4 +32,20 @@ pub fn publish_catalog() {
 
   terms = `{"contains":{"depth":["top"]},"bundles":[{"code":"rates","feeds":["bonds","swaps"]}]}`
   expect exchange.put("/rules/2020-01", terms).body == terms
+}
+
+// The id of what a request has just created.
+pub fn created(reply: Reply) -> Text {
+  expect reply.status() == 201
+  reply.text_at("id")
+}
+
+// A firm, as its first administrator sees it.
+pub data TestFirm { admin: TestClient, path: Text }
+
+// Adds a firm that declares from January 2027.
+pub fn new_firm(name: Str) -> TestFirm {
+  (admin, id) = join(name)
+  body = json.object().put("name", name).put("first_month", "2027-01").put("admin", id)
+  TestFirm { admin, path: "/firms/{created(staff().post("/firms", body.finish()))}" }
 }

@@ -11,11 +11,13 @@ import server/members
 import server/saved_state
 import ./accounts
 import ./catalog_routes
+import ./firm_routes
 import ./state { database, staff_role }
 
 fn add_routes(edit router: http.Router<Text>) {
   accounts.add_routes(edit router)
   catalog_routes.add_routes(edit router)
+  firm_routes.add_routes(edit router)
   router.health("/healthz", () => true)
 }
 

@@ -1,6 +1,8 @@
 // These tests run the real server on a simulated network, disk and clock. It starts on 2027-03-01.
+import server/access_test { Customer }
+import server/request_search
 import server/scenarios { anonymous }
-import ./clients { publish_catalog, sign_up, staff, staff_settings }
+import ./clients { join, new_firm, publish_catalog, sign_up, staff, staff_settings }
 
 with scenarios
 
@@ -53,4 +55,64 @@ test "rules that can't be applied are refused" {
       expect reply.status() == 400 and reply.text_at("error") == code
     }
   })
+}
+
+// ## Firms
+
+test "a firm is seen by its administrators and by staff" {
+  with_server(() => {
+    (acme, bell) = (new_firm("acme"), new_firm("bell"))
+    expect acme.admin.get(acme.path).text_at("first_month") == "2027-01"
+    expect staff().get(acme.path).text_at("name") == "acme"
+    expect bell.admin.get(acme.path).status() == 404
+    expect acme.admin.get("/firms").int_at("items.size") == 1
+
+    first = staff().get("/firms?limit=1")
+    second = staff().get("/firms?limit=1&from={first.text_at("next")}")
+    expect first.text_at("items.0.name") == "acme" and second.text_at("items.0.name") == "bell"
+    expect second.json_at("next") == "null"
+  })
+}
+
+test "an administrator has access from their appointment to their dismissal" {
+  with_server(() => {
+    acme = new_firm("acme")
+    (bo, id) = join("bo")
+    expect bo.put("{acme.path}/admins/{id}", "").status() == 404
+    expect acme.admin.put("{acme.path}/admins/nobody", "").status() == 400
+    expect acme.admin.put("{acme.path}/admins/{id}", "").status() == 204
+    expect bo.get(acme.path).int_at("admins.size") == 2
+    expect staff().delete("{acme.path}/admins/{id}").status() == 204
+    expect bo.get(acme.path).status() == 404
+  })
+}
+
+// ## Every route
+
+// The two tests below find each route by themselves, and copy the requests that are sent here.
+fn set_up_customer(name: Str) -> Customer {
+  firm = new_firm(name)
+  (spare, spare_id) = join("spare-{name}")
+  expect firm.admin.put("{firm.path}/admins/{spare_id}", "").status() == 204
+  Customer {
+    people: [firm.admin],
+    staff: [staff()],
+    staff_only: ["POST /firms"],
+    leavers: [(spare, firm.admin.new_request("DELETE", "{firm.path}/admins/{spare_id}", ""))],
+  }
+}
+
+test "each route keeps firms apart" {
+  set_time_limit(5m)
+  access_test.run(with_server, set_up_customer, [
+    :shared("/feeds/*"),
+    :shared("/vendors/*"),
+    :shared("/rules/*"),
+    // A firm may appoint anyone who gives it their id, even if they also work for another firm.
+    :shared_input("PUT /firms/:firm/admins/:member", "member"),
+  ])
+}
+
+test "no sequence of requests breaks a rule" (seed: request_search.Seed) {
+  request_search.run(with_server, seed, set_up_customer)
 }

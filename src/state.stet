@@ -1,17 +1,35 @@
 // The stored data, and the rules that every change to it has to follow.
+part access
+
+import error
 import time { YearMonth }
+import server/http
 import server/saved_state { Tx }
 import server/store
+import ./api { check_quota, Paging }
 import ./names { Code, Name }
 import ./rulebook { Rulebook }
 
 // The role of the exchange's staff. Everyone else has role 0.
 pub const staff_role = 1
 
+// `first_month` is the first that it has to declare.
+pub data Firm { name: Name, first_month: YearMonth }
+
+data Appointment { at: Moment }
+data AdminIndexes { member: store.Index<Text> }
+
+AdminIndexes is store.Indexes<(Text, Text), Appointment> {
+  fn add_keys(edit self, key: (Text, Text), _appointment: Appointment) { @member.add(key.1) }
+}
+
+// The key of each of a firm's rows begins with the firm's id.
 pub type State {
   pub feeds: store.Table<Code, Name> = store.Table(),
   pub vendors: store.Table<Code, Name> = store.Table(),
   pub rulebooks: store.Table<YearMonth, Rulebook> = store.Table(),  // by the month that each starts
+  firms: store.Table<Text, Firm> = store.Table(),
+  admins: store.Table<(Text, Text), Appointment, store.InMemory, AdminIndexes> = store.Table(),
 }
 
 pub State is store.Tables
@@ -28,7 +46,7 @@ pub State is saved_state.Stored {
 
   fn rules(before: State, after: State, edit tx: Tx) {
     // A new table won't compile until it's listed here.
-    State { feeds, vendors, rulebooks } = after
+    State { feeds, vendors, rulebooks, firms, admins } = after
     is_staff = tx.role >= staff_role
 
     staff_keep_catalog = feeds.all_changes(
@@ -40,6 +58,18 @@ pub State is saved_state.Stored {
     tx.guard_rule(
       "only staff change the catalog, and no feed or vendor is removed",
       staff_keep_catalog,
+    )
+
+    staff_add_firms = firms.all_changes(before.firms, (_, was, _) => was is none and is_staff)
+    tx.guard_rule("only staff add a firm, and none is removed", staff_add_firms)
+
+    insiders_appoint = admins.all_changes(
+      before.admins,
+      ((firm, _), _, _) => is_staff or before.is_admin(firm, tx.user_id),
+    )
+    tx.guard_rule(
+      "only staff and a firm's administrators choose its administrators",
+      insiders_appoint,
     )
   }
 }

@@ -11,12 +11,18 @@ fn is_allowed(user_id: Str, make_edit: fn(edit State)) -> Bool {
   tx.broken_rule is none
 }
 
+const january = YearMonth { year: 2027, month: 1 }
 const february = YearMonth { year: 2027, month: 2 }
 
 fn sample_state() -> State {
   var state = State {}
   state.feeds.put("top", "Best prices")
   state.vendors.put("wire", "Wire")
+  for (firm, admin) in [("acme", "ann"), ("bell", "bo")] {
+    state.firms.put(firm, Firm { name: "A firm", first_month: january })
+    state.admins.put((firm, admin), Appointment { at: Moment.epoch() })
+  }
+
   state
 }
 
@@ -31,4 +37,18 @@ test "only staff change the catalog" {
 test "no feed or vendor is removed" {
   expect not is_allowed("exchange", state => state.feeds.remove("top"))
   expect not is_allowed("exchange", state => state.vendors.remove("wire"))
+}
+
+test "only staff add a firm, and none is removed" {
+  firm = Firm { name: "Cole", first_month: january }
+  expect is_allowed("exchange", state => state.firms.put("cole", firm))
+  expect not is_allowed("ann", state => state.firms.put("cole", firm))
+  expect not is_allowed(each("exchange", "ann"), state => state.firms.remove("acme"))
+}
+
+test "only staff and a firm's administrators choose its administrators" {
+  user = each("exchange", "ann", "bo")
+  appointment = Appointment { at: Moment.epoch() }
+  expect is_allowed(user, state => state.admins.put(("acme", "bo"), appointment)) == (user != "bo")
+  expect is_allowed(user, state => state.admins.remove(("acme", "ann"))) == (user != "bo")
 }

@@ -1,0 +1,20 @@
+// What the routes have in common: lists that come in pages, and quotas.
+import error
+import json { Json }
+import server/http
+
+pub type PageSize = Int where 1 <= it <= 500
+
+// `from` is the `next` of the page before.
+pub data Paging { from: Text = "", limit: PageSize = 100 }
+pub Paging is http.Query
+
+pub data Page<Item> { items: List<Item>, next: Text? }
+pub Page<Item: Json> is Json { writes_null = true }
+
+// Fails unless there's room for one more.
+pub fn check_quota(used: Int, limit: Int) {
+  if used >= limit {
+    fail error.conflict("There can be at most {limit} of those.", code: "quota")
+  }
+}
