@@ -1,0 +1,104 @@
+// A login at one vendor: who holds it, and which feeds it's granted, on each day.
+import json { Json }
+import time { Date, YearMonth }
+import server/store
+import ./names { Code, Name }
+
+// Who uses a login. `person` holds a person's id.
+pub type Holder = unlinked | person(Text) | terminal | program
+pub Holder is Json
+
+// It lasts until the next one.
+pub data Handover { first_day: Date, holder: Holder }
+pub Handover is Json
+
+// Both days are included. A grant with no last day goes on until it's withdrawn.
+pub data Grant { id: Text, feed: Code, first_day: Date, last_day: Date? }
+  where last_day is none or first_day <= (last_day else first_day)
+
+pub Grant is Json { writes_null = true }
+
+pub type Login {
+  pub readonly vendor: Code,
+  pub readonly name: Name,
+  pub first_holder: Holder,  // until the first handover
+  pub readonly handovers: List<Handover> = [],
+  pub grants: List<Grant> = [],
+}
+  // allow(slow-guard): a quota keeps the list short.
+  claim every i in 0..@handovers.size {
+    every j in 0..i { @handovers[j].first_day < @handovers[i].first_day }
+  }
+
+pub Login is store.Row
+
+pub fn Login.new(vendor: Code, name: Name, holder: Holder) -> Login {
+  Login { vendor, name, first_holder: holder }
+}
+
+// Replaces any handover on the same day, and leaves later ones in place.
+pub fn Login.hand_over(edit self, handover: Handover) {
+  at = @handovers.partition_point(earlier => earlier.first_day < handover.first_day)
+  if at < @handovers.size and @handovers[at].first_day == handover.first_day {
+    @handovers[at] = handover
+  } else {
+    @handovers.insert(at, handover)
+  }
+}
+
+// The ids of everyone who has ever held it.
+pub fn Login.people(self) -> Set<Text> {
+  var people = Set<Text>()
+  for holder in [@first_holder] + @handovers.map(handover => handover.holder) {
+    if holder is :person(id) { people.add(id) }
+  }
+
+  people
+}
+
+// Whoever holds the login on a day of the month that the grant covers. One may be listed twice.
+pub fn Login.holders_of(self, grant: Grant, month: YearMonth) -> List<Holder> {
+  claim every day: Date {
+    if grant.covers(month, day) { result.has(@holder_on(day)) }
+  }
+
+  claim every holder in result {
+    any day: Date { grant.covers(month, day) and @holder_on(day) == holder }
+  }
+
+  first = max(grant.first_day, month.first_day())
+  last = min(grant.last_day else month.last_day(), month.last_day())
+  if first > last { return [] }
+  var holders = List<Holder>()
+  holders.push(@holder_on(first))
+  for handover in @handovers[@handovers_by(first)..@handovers_by(last)] {
+    holders.push(handover.holder)
+  }
+
+  holders
+}
+
+spec fn Grant.covers(self, month: YearMonth, day: Date) -> Bool {
+  day.year == month.year and day.month == month.month and @first_day <= day <= (@last_day else day)
+}
+
+fn Login.holder_on(self, day: Date) -> Holder {
+  claim if every handover in @handovers { day < handover.first_day } { result == @first_holder }
+  claim every i in 0..@handovers.size {
+    if @handovers[i].first_day <= day
+        and (i + 1 == @handovers.size or day < @handovers[i + 1].first_day) {
+      result == @handovers[i].holder
+    }
+  }
+
+  count = @handovers_by(day)
+  if count == 0 { @first_holder } else { @handovers[count - 1].holder }
+}
+
+// How many handovers have happened by this day.
+fn Login.handovers_by(self, day: Date) -> Size {
+  claim result <= @handovers.size
+  claim every i in 0..@handovers.size { (i < result) == (@handovers[i].first_day <= day) }
+
+  @handovers.partition_point(handover => handover.first_day <= day)
+}
