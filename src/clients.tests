@@ -1,6 +1,7 @@
 // Helpers for the tests that call the server.
 import json
 import server/scenarios { Reply, TestClient, anonymous, as_user }
+import ./samples { sample_terms }
 
 pub const staff_settings: List<Text> = ["STAFF_NAME=exchange", "STAFF_PASSWORD=exchange password"]
 
@@ -19,7 +20,7 @@ pub fn log_in(name: Str) -> TestClient {
 
 pub fn staff() -> TestClient { log_in("exchange") }
 
-// Lists some feeds and vendors. From 2020, depth contains top, and bonds and swaps are a bundle.
+// Lists some feeds and vendors, and applies the sample rules from 2020.
 pub fn publish_catalog() {
   exchange = staff()
   for feed in ["top", "depth", "bonds", "swaps"] {
@@ -30,8 +31,7 @@ pub fn publish_catalog() {
     expect exchange.put("/vendors/{vendor}", `{"name":"A vendor"}`).status() == 200
   }
 
-  terms = `{"contains":{"depth":["top"]},"bundles":[{"code":"rates","feeds":["bonds","swaps"]}]}`
-  expect exchange.put("/rules/2020-01", terms).body == terms
+  expect exchange.put("/rules/2020-01", sample_terms).body == sample_terms
 }
 
 // The id of what a request has just created.

@@ -9,6 +9,13 @@ import ./names { Code }
 pub type Product = feed(Code) | bundle(Code)
 pub Product is Json
 
+pub fn Product.sort_key(self) -> (Text, Bool) {
+  match self {
+    :feed(code) => (code, false)
+    :bundle(code) => (code, true)
+  }
+}
+
 pub data Bundle { code: Code, feeds: List<Code> }
 
 // The rules as the exchange writes them. `contains` gives the simpler feeds in each detailed one.
@@ -152,4 +159,8 @@ spec fn is_charged_separately(charges: Map<Code, Product>, bundle: Bundle) -> Bo
 }
 
 // The products that such a user is counted for, once each.
-pub fn Rulebook.products(self, held: Set<Code>) -> Set<Product> { Set.of(@charges(held).values()) }
+pub fn Rulebook.products(self, held: Set<Code>) -> Set<Product> {
+  claim every product: Product { result.has(product) == @charges(held).values().has(product) }
+
+  Set.of(@charges(held).values())
+}

@@ -1,7 +1,10 @@
-// Short ways to write dates, grants and logins in tests.
+// Short ways to write dates, logins and rules in tests.
+import json
 import time { Date, YearMonth }
 import ./login { Grant, Holder, Login }
 import ./names { Code }
+import ./rulebook { Rulebook, Terms }
+import ./usage { Usage }
 
 pub const march = YearMonth { year: 2027, month: 3 }
 
@@ -17,4 +20,17 @@ pub fn login_with(holder: Holder, feeds: [Code]) -> Login {
   var login = Login("wire", "a login", holder)
   login.grants = feeds.map(feed => grant(feed))
   login
+}
+
+// Depth contains top, and bonds and swaps are a bundle.
+pub const sample_terms =
+  `{"contains":{"depth":["top"]},"bundles":[{"code":"rates","feeds":["bonds","swaps"]}]}`
+
+pub fn sample_rules() -> Rulebook { Rulebook(json.decode<Terms>(sample_terms)) }
+
+// The logins' ids are their positions.
+pub fn usage_in_march(logins: [Login]) -> Usage {
+  var usage = Usage(march)
+  for at, login in logins { usage.add_login("{at}", login) }
+  usage
 }

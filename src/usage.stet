@@ -1,0 +1,77 @@
+// Who may see which feeds in one month, and how many chargeable users that makes.
+import json { Json }
+import time { YearMonth }
+import ./login { Holder, Login }
+import ./names { Code }
+import ./rulebook { Product, Rulebook }
+import ./tally { Heading, Kind, Tally }
+
+// The unit that's counted. `person` holds a person's id, so their logins count together. The others
+// hold a login's id, since nothing says that two such logins have the same user.
+pub type User = person(Text) | unlinked(Text) | terminal(Text) | program(Text)
+pub User is Json
+
+pub fn user_for(login_id: Str, holder: Holder) -> User {
+  match holder {
+    :person(id) => :person(id)
+    :unlinked => :unlinked(login_id)
+    :terminal => :terminal(login_id)
+    :program => :program(login_id)
+  }
+}
+
+pub fn User.kind(self) -> Kind {
+  match self {
+    :person(_) | :unlinked(_) => :person
+    :terminal(_) => :terminal
+    :program(_) => :program
+  }
+}
+
+// One grant through which a user may see a feed.
+pub data Access { login: Text, grant: Text, feed: Code }
+pub Access is Json
+
+pub fn feeds_in(accesses: [Access]) -> Set<Code> {
+  claim every feed: Code {
+    result.has(feed) == any access in accesses { access.feed == feed }
+  }
+
+  Set.of(accesses.map(access => access.feed))
+}
+
+pub type Usage {
+  pub readonly month: YearMonth,
+  pub readonly by_user: Map<User, List<Access>> = Map(),
+}
+
+pub fn Usage.new(month: YearMonth) -> Usage { Usage { month } }
+
+pub fn Usage.add_login(edit self, id: Str, login: Login) {
+  for grant in login.grants {
+    for holder in login.holders_of(grant, @month) {
+      access = Access { login: id, grant: grant.id, feed: grant.feed }
+      edit accesses = @by_user.get_or_insert(user_for(id, holder), [])
+
+      // A login can be handed back to someone within the month.
+      if accesses.last() != some(access) { accesses.push(access) }
+    }
+  }
+}
+
+pub fn Usage.count(self, rules: Rulebook) -> Tally {
+  // Each line is a number of users, so nobody is on one twice.
+  claim every heading: Heading {
+    result.of(heading) == @by_user.entry_list().count(
+      entry => heading.kind == entry.key.kind()
+        and rules.products(feeds_in(entry.value)).has(heading.product)
+    )
+  }
+
+  var tally = Tally()
+  for user, accesses in @by_user {
+    tally.count_one(user.kind(), rules.products(feeds_in(accesses)))
+  }
+
+  tally
+}
