@@ -1,7 +1,7 @@
 // Who may see which feeds in one month, and how many chargeable users that makes.
 import json { Json }
 import time { YearMonth }
-import ./login { Holder, Login }
+import ./login { Grant, Holder, Login }
 import ./names { Code }
 import ./rulebook { Product, Rulebook }
 import ./tally { Heading, Kind, Tally }
@@ -47,16 +47,75 @@ pub type Usage {
 
 pub fn Usage.new(month: YearMonth) -> Usage { Usage { month } }
 
-pub fn Usage.add_login(edit self, id: Str, login: Login) {
-  for grant in login.grants {
-    for holder in login.holders_of(grant, @month) {
-      access = Access { login: id, grant: grant.id, feed: grant.feed }
-      edit accesses = @by_user.get_or_insert(user_for(id, holder), [])
+spec fn Usage.sees(self, user: User, feed: Code) -> Bool {
+  @by_user.get(user) is some(accesses) and any access in accesses { access.feed == feed }
+}
 
-      // A login can be handed back to someone within the month.
-      if accesses.last() != some(access) { accesses.push(access) }
+pub fn Usage.add_login(edit self, id: Str, login: Login) {
+  claim @month == old @month
+  claim every user: User {
+    every feed: Code {
+      @sees(user, feed)
+        == ((old self).sees(user, feed) or any grant in login.grants {
+          grant.feed == feed
+            and any holder in login.holders_of(grant, @month) { user_for(id, holder) == user }
+        })
     }
   }
+
+  for at, grant in login.grants {
+    invariant @month == old @month
+    invariant every user: User {
+      every feed: Code {
+        @sees(user, feed)
+          == ((old self).sees(user, feed) or any done in login.grants[..at] {
+            done.feed == feed
+              and any holder in login.holders_of(done, @month) { user_for(id, holder) == user }
+          })
+      }
+    }
+
+    @add_grant(id, grant, login.holders_of(grant, @month))
+  }
+}
+
+fn Usage.add_grant(edit self, id: Str, grant: Grant, holders: [Holder]) {
+  claim @month == old @month
+  claim every user: User {
+    every feed: Code {
+      @sees(user, feed)
+        == ((old self).sees(user, feed)
+          or (grant.feed == feed and any holder in holders { user_for(id, holder) == user }))
+    }
+  }
+
+  for at, holder in holders {
+    invariant @month == old @month
+    invariant every user: User {
+      every feed: Code {
+        @sees(user, feed)
+          == ((old self).sees(user, feed)
+            or (grant.feed == feed and any done in holders[..at] { user_for(id, done) == user }))
+      }
+    }
+
+    @add(user_for(id, holder), Access { login: id, grant: grant.id, feed: grant.feed })
+  }
+}
+
+fn Usage.add(edit self, user: User, access: Access) {
+  claim @month == old @month
+  claim every other: User {
+    every feed: Code {
+      @sees(other, feed)
+        == ((old self).sees(other, feed) or (other == user and feed == access.feed))
+    }
+  }
+
+  edit accesses = @by_user.get_or_insert(user, [])
+
+  // A login can be handed back to someone within the month.
+  if accesses.last() != some(access) { accesses.push(access) }
 }
 
 pub fn Usage.count(self, rules: Rulebook) -> Tally {
