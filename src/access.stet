@@ -82,7 +82,7 @@ pub fn State.appoint(edit self, tx: Tx, firm: Str, member: Str) {
   }
 
   if @is_admin(firm, member) { return }
-  check_quota(@admins.count_under(firm), max_admins)
+  check_quota(@admins.count_under(firm) + 1, max_admins)
   @admins.insert((firm, member), Appointment { at: tx.now })
 }
 

@@ -12,9 +12,8 @@ pub Paging is http.Query
 pub data Page<Item> { items: List<Item>, next: Text? }
 pub Page<Item: Json> is Json { writes_null = true }
 
-// Fails unless there's room for one more.
-pub fn check_quota(used: Int, limit: Int) {
-  if used >= limit {
+pub fn check_quota(wanted: Int, limit: Int) {
+  if wanted > limit {
     fail error.conflict("There can be at most {limit} of those.", code: "quota")
   }
 }

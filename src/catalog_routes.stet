@@ -46,8 +46,8 @@ fn listings_in(names: store.Table<Code, Name>) -> Listings {
 }
 
 fn put_listing(edit names: store.Table<Code, Name>, code: Code, name: Name) -> Response {
-  if not names.has(code) { check_quota(names.size(), max_listings) }
   names.put(code, name)
+  check_quota(names.size(), max_listings)
   http.json_of(200, Listing { code, name })
 }
 

@@ -1,6 +1,7 @@
 // Helpers for the tests that call the server.
 import json
 import server/scenarios { Reply, TestClient, anonymous, as_user }
+import ./login { Holder }
 import ./samples { sample_terms }
 
 pub const staff_settings: List<Text> = ["STAFF_NAME=exchange", "STAFF_PASSWORD=exchange password"]
@@ -48,4 +49,26 @@ pub fn new_firm(name: Str) -> TestFirm {
   (admin, id) = join(name)
   body = json.object().put("name", name).put("first_month", "2027-01").put("admin", id)
   TestFirm { admin, path: "/firms/{created(staff().post("/firms", body.finish()))}" }
+}
+
+// Returns the holder that stands for the new person.
+pub fn TestFirm.add_person(self, name: Str) -> Holder {
+  body = json.object().put("reference", name).put("name", name).finish()
+  :person(created(@admin.post("{@path}/people", body)))
+}
+
+pub fn TestFirm.post_login(self, vendor: Str, name: Str, holder: Holder) -> Reply {
+  body = json.object().put("vendor", vendor).put("name", name).put("holder", holder)
+  @admin.post("{@path}/logins", body.finish())
+}
+
+// Returns the new login's path.
+pub fn TestFirm.add_login(self, vendor: Str, name: Str, holder: Holder) -> Text {
+  "{@path}/logins/{created(@post_login(vendor, name, holder))}"
+}
+
+pub fn TestFirm.set_holder(self, login: Str, holder: Holder, first_day: Str? = none) -> Reply {
+  var body = json.object().put("holder", holder)
+  if first_day is some(day) { body = body.put("first_day", day) }
+  @admin.post("{login}/holders", body.finish())
 }

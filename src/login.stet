@@ -31,6 +31,7 @@ pub type Login {
   }
 
 pub Login is store.Row
+pub Login is Equal
 
 pub fn Login.new(vendor: Code, name: Name, holder: Holder) -> Login {
   Login { vendor, name, first_holder: holder }

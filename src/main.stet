@@ -12,12 +12,16 @@ import server/saved_state
 import ./accounts
 import ./catalog_routes
 import ./firm_routes
+import ./login_routes
+import ./people_routes
 import ./state { database, staff_role }
 
 fn add_routes(edit router: http.Router<Text>) {
   accounts.add_routes(edit router)
   catalog_routes.add_routes(edit router)
   firm_routes.add_routes(edit router)
+  login_routes.add_routes(edit router)
+  people_routes.add_routes(edit router)
   router.health("/healthz", () => true)
 }
 

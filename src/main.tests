@@ -87,6 +87,52 @@ test "an administrator has access from their appointment to their dismissal" {
   })
 }
 
+// ## People and logins
+
+test "a person or a login can't be entered twice, however it's spelled" {
+  with_server(() => {
+    (acme, bell) = (new_firm("acme"), new_firm("bell"))
+    for firm in [acme, bell] { _ = firm.add_login("wire", "ann1", firm.add_person("E7")) }
+    expect acme.admin.post("{acme.path}/people", `{"reference":"e7","name":"Ann"}`).status() == 409
+    expect acme.post_login("wire", "ANN1", :unlinked).status() == 409
+    expect acme.post_login("tape", "ann1", :unlinked).status() == 201
+    expect acme.admin.get("{acme.path}/logins").int_at("items.size") == 2
+  })
+}
+
+test "a login needs a listed vendor, and a person of the same firm" {
+  with_server(() => {
+    (acme, bell) = (new_firm("acme"), new_firm("bell"))
+    login = acme.add_login("wire", "ann1", :unlinked)
+    expect acme.post_login("post", "ann1", :unlinked).text_at("error") == "unknown_vendor"
+    expect acme.set_holder(login, bell.add_person("bo")).text_at("error") == "unknown_person"
+  })
+}
+
+test "a login is linked to a person, and later marked as a terminal" {
+  with_server(() => {
+    acme = new_firm("acme")
+    login = acme.add_login("wire", "ann1", :unlinked)
+    expect acme.set_holder(login, acme.add_person("ann")).status() == 200
+    expect acme.set_holder(login, :terminal, "2027-04-01").status() == 200
+    shown = acme.admin.get(login)
+    expect shown.json_at("handovers") == `[{"first_day":"2027-04-01","holder":"terminal"}]`
+
+    ann = "{acme.path}/people/{shown.text_at("first_holder.person")}"
+    expect acme.admin.put(ann, `{"reference":"ann","name":"Ann Lee"}`).status() == 200
+    expect acme.admin.get(ann).text_at("name") == "Ann Lee"
+    expect acme.admin.get(ann).text_at("logins.0") == shown.text_at("id")
+  })
+}
+
+test "staff can read a firm's records, but not change them" {
+  with_server(() => {
+    login = new_firm("acme").add_login("wire", "ann1", :unlinked)
+    expect staff().get(login).status() == 200
+    expect staff().post("{login}/holders", `{"holder":"program"}`).status() == 403
+  })
+}
+
 // ## Every route
 
 // The two tests below find each route by themselves, and copy the requests that are sent here.
@@ -94,6 +140,8 @@ fn set_up_customer(name: Str) -> Customer {
   firm = new_firm(name)
   (spare, spare_id) = join("spare-{name}")
   expect firm.admin.put("{firm.path}/admins/{spare_id}", "").status() == 204
+  login = firm.add_login("wire", name, firm.add_person(name))
+  expect firm.set_holder(login, :terminal, "2027-06-01").status() == 200
   Customer {
     people: [firm.admin],
     staff: [staff()],

@@ -1,12 +1,14 @@
 // The stored data, and the rules that every change to it has to follow.
-part access
+part access, records
 
 import error
 import time { YearMonth }
+import unicode
 import server/http
 import server/saved_state { Tx }
 import server/store
 import ./api { check_quota, Paging }
+import ./login { Login }
 import ./names { Code, Name }
 import ./rulebook { Rulebook }
 
@@ -30,6 +32,8 @@ pub type State {
   pub rulebooks: store.Table<YearMonth, Rulebook> = store.Table(),  // by the month that each starts
   firms: store.Table<Text, Firm> = store.Table(),
   admins: store.Table<(Text, Text), Appointment, store.InMemory, AdminIndexes> = store.Table(),
+  people: store.Table<(Text, Text), Person, store.InMemory, PersonIndexes> = store.Table(),
+  logins: store.Table<(Text, Text), Login, store.InMemory, LoginIndexes> = store.Table(),
 }
 
 pub State is store.Tables
@@ -46,7 +50,7 @@ pub State is saved_state.Stored {
 
   fn rules(before: State, after: State, edit tx: Tx) {
     // A new table won't compile until it's listed here.
-    State { feeds, vendors, rulebooks, firms, admins } = after
+    State { feeds, vendors, rulebooks, firms, admins, people, logins } = after
     is_staff = tx.role >= staff_role
 
     staff_keep_catalog = feeds.all_changes(
@@ -71,5 +75,11 @@ pub State is saved_state.Stored {
       "only staff and a firm's administrators choose its administrators",
       insiders_appoint,
     )
+
+    admins_keep_records = people.all_changes(
+      before.people,
+      ((firm, _), _, _) => before.is_admin(firm, tx.user_id),
+    ) and logins.all_changes(before.logins, ((firm, _), _, _) => before.is_admin(firm, tx.user_id))
+    tx.guard_rule("only a firm's administrators change its records", admins_keep_records)
   }
 }

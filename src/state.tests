@@ -52,3 +52,10 @@ test "only staff and a firm's administrators choose its administrators" {
   expect is_allowed(user, state => state.admins.put(("acme", "bo"), appointment)) == (user != "bo")
   expect is_allowed(user, state => state.admins.remove(("acme", "ann"))) == (user != "bo")
 }
+
+test "only a firm's administrators change its records" {
+  user = each("exchange", "ann", "bo")
+  (person, login) = (Person { reference: "7", name: "Cy" }, Login("wire", "cy", :unlinked))
+  expect is_allowed(user, state => state.people.put(("acme", "1"), person)) == (user == "ann")
+  expect is_allowed(user, state => state.logins.put(("acme", "1"), login)) == (user == "ann")
+}

@@ -1,0 +1,93 @@
+// A firm's people and logins.
+part of state
+
+const max_people = 100_000
+const max_logins = 300_000
+const max_logins_per_person = 100
+const max_handovers_per_login = 500
+
+// ## People
+
+// `reference` is the firm's own, such as a staff number. It's unique, so that nobody is entered
+// twice and then counted twice.
+pub data Person { reference: Name, name: Name }
+
+data PersonIndexes { reference: store.Index<(Text, Text)> }
+
+PersonIndexes is store.Indexes<(Text, Text), Person> {
+  fn add_keys(edit self, key: (Text, Text), person: Person) {
+    @reference.add_unique((key.0, unicode.name_key(person.reference)))
+  }
+}
+
+pub fn State.person(self, viewer: Viewer, id: Str) -> Person {
+  error.found(@people.get((viewer.firm, id)))
+}
+
+pub fn State.person_ids(self, viewer: Viewer, paging: Paging) -> store.Page<Text> {
+  @people.all().under(viewer.firm).page<Text>(paging.from, paging.limit, ((_, id), _) => id)
+}
+
+pub fn State.save_person(edit self, editor: Editor, id: Str, take person: Person) {
+  key: (Text, Text) = (editor.viewer.firm, id)
+  if not @people.has(key) { check_quota(@people.count_under(key.0) + 1, max_people) }
+  if @people.has_conflict(key, person) {
+    fail error.conflict("Another person has that reference.", code: "taken")
+  }
+
+  @people.put(key, person)
+}
+
+// ## Logins
+
+data LoginIndexes { name: store.Index<(Text, Text, Text)>, person: store.Index<(Text, Text)> }
+
+LoginIndexes is store.Indexes<(Text, Text), Login> {
+  fn add_keys(edit self, key: (Text, Text), login: Login) {
+    @name.add_unique((key.0, login.vendor, unicode.name_key(login.name)))
+    for person in login.people() { @person.add((key.0, person)) }
+  }
+}
+
+pub fn State.login(self, viewer: Viewer, id: Str) -> Login {
+  error.found(@logins.get((viewer.firm, id)))
+}
+
+pub fn State.logins_page(self, viewer: Viewer, paging: Paging) -> store.Page<(Text, Login)> {
+  @logins.all().under(viewer.firm).page<(Text, Login)>(
+    paging.from,
+    paging.limit,
+    ((_, id), login) => (id, login),
+  )
+}
+
+// The ids of the logins that a person has held at any time.
+pub fn State.logins_of(self, viewer: Viewer, person: Str) -> List<Text> {
+  @logins.all_with_key(it => it.person, (viewer.firm, person)).map(row => row.key().1)
+}
+
+// Every change to a login comes through here.
+pub fn State.save_login(edit self, editor: Editor, id: Str, take login: Login) {
+  key: (Text, Text) = (editor.viewer.firm, id)
+  if not @logins.has(key) { check_quota(@logins.count_under(key.0) + 1, max_logins) }
+  @check_login(key, login)
+  @logins.put(key, login)
+}
+
+fn State.check_login(self, key: (Text, Text), login: Login) {
+  error.check(@vendors.has(login.vendor), "That vendor isn't listed.", code: "unknown_vendor")
+  if @logins.has_conflict(key, login) {
+    fail error.conflict("The firm already has that login.", code: "taken")
+  }
+
+  check_quota(login.handovers.size, max_handovers_per_login)
+  held_before = @logins.get(key)?.people() else Set<Text>()
+  for person in login.people().difference(held_before) {
+    error.check(
+      @people.has((key.0, person)),
+      "The firm has no such person.",
+      code: "unknown_person",
+    )
+    check_quota(@logins.count_by(it => it.person, (key.0, person)) + 1, max_logins_per_person)
+  }
+}
