@@ -72,3 +72,17 @@ pub fn TestFirm.set_holder(self, login: Str, holder: Holder, first_day: Str? = n
   if first_day is some(day) { body = body.put("first_day", day) }
   @admin.post("{login}/holders", body.finish())
 }
+
+pub fn grant_body(feed: Str, first_day: Str, last_day: Str? = none) -> Text {
+  body = json.object().put("feed", feed).put("first_day", first_day)
+  if last_day is some(day) { body.put("last_day", day).finish() } else { body.finish() }
+}
+
+// Returns the new grant's path.
+pub fn TestFirm.grant(self, login: Str, feed: Str, first_day: Str = "2027-01-01") -> Text {
+  "{login}/grants/{created(@admin.post("{login}/grants", grant_body(feed, first_day)))}"
+}
+
+pub fn TestFirm.withdraw(self, grant: Str, last_day: Str) -> Reply {
+  @admin.post("{grant}/withdrawal", json.object().put("last_day", last_day).finish())
+}

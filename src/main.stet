@@ -14,6 +14,7 @@ import ./catalog_routes
 import ./firm_routes
 import ./login_routes
 import ./people_routes
+import ./grant_routes
 import ./state { database, staff_role }
 
 fn add_routes(edit router: http.Router<Text>) {
@@ -22,6 +23,7 @@ fn add_routes(edit router: http.Router<Text>) {
   firm_routes.add_routes(edit router)
   login_routes.add_routes(edit router)
   people_routes.add_routes(edit router)
+  grant_routes.add_routes(edit router)
   router.health("/healthz", () => true)
 }
 

@@ -2,7 +2,7 @@
 import server/access_test { Customer }
 import server/request_search
 import server/scenarios { anonymous }
-import ./clients { join, new_firm, publish_catalog, sign_up, staff, staff_settings }
+import ./clients { grant_body, join, new_firm, publish_catalog, sign_up, staff, staff_settings }
 
 with scenarios
 
@@ -133,6 +133,46 @@ test "staff can read a firm's records, but not change them" {
   })
 }
 
+// ## Grants
+
+test "a grant is withdrawn, corrected and canceled" {
+  with_server(() => {
+    acme = new_firm("acme")
+    login = acme.add_login("wire", "ann1", :unlinked)
+    grant = acme.grant(login, "top")
+    expect acme.admin.get(login).json_at("grants.0.last_day") == "null"
+    expect acme.withdraw(grant, "2027-03-15").text_at("last_day") == "2027-03-15"
+    expect acme.withdraw(grant, "2027-04-15").text_at("last_day") == "2027-03-15"
+
+    expect acme.admin.put(grant, grant_body("depth", "2027-02-01", "2027-04-15")).status() == 200
+    expect acme.admin.get(login).text_at("grants.0.feed") == "depth"
+    expect acme.admin.get(login).text_at("grants.0.last_day") == "2027-04-15"
+
+    expect acme.admin.delete(grant).status() == 204
+    expect acme.admin.delete(grant).status() == 404
+    expect acme.admin.get(login).int_at("grants.size") == 0
+  })
+}
+
+test "a grant needs a listed feed, and at least one day" {
+  with_server(() => {
+    acme = new_firm("acme")
+    login = acme.add_login("wire", "ann1", :unlinked)
+    grant = acme.grant(login, "top", "2027-03-10")
+    expect acme.withdraw(grant, "2027-03-09").text_at("error") == "ends_before_start"
+    expect acme.withdraw(grant, "2027-03-10").status() == 200
+    for body in [
+      grant_body("gold", "2027-03-10"),
+      grant_body("rates", "2027-03-10"),
+      grant_body("top", "2027-02-30"),
+      grant_body("top", "2027-03-10", "2027-03-09"),
+    ] {
+      expect acme.admin.post("{login}/grants", body).status() == 400
+      expect acme.admin.put(grant, body).status() == 400
+    }
+  })
+}
+
 // ## Every route
 
 // The two tests below find each route by themselves, and copy the requests that are sent here.
@@ -142,6 +182,9 @@ fn set_up_customer(name: Str) -> Customer {
   expect firm.admin.put("{firm.path}/admins/{spare_id}", "").status() == 204
   login = firm.add_login("wire", name, firm.add_person(name))
   expect firm.set_holder(login, :terminal, "2027-06-01").status() == 200
+  grant = firm.grant(login, "top")
+  expect firm.admin.put(grant, grant_body("depth", "2027-01-05")).status() == 200
+  expect firm.withdraw(grant, "2027-09-30").status() == 200
   Customer {
     people: [firm.admin],
     staff: [staff()],

@@ -3,6 +3,8 @@ part of state
 
 const max_people = 100_000
 const max_logins = 300_000
+const max_grants = 500_000
+const max_grants_per_login = 1_000
 const max_logins_per_person = 100
 const max_handovers_per_login = 500
 
@@ -71,15 +73,25 @@ pub fn State.save_login(edit self, editor: Editor, id: Str, take login: Login) {
   key: (Text, Text) = (editor.viewer.firm, id)
   if not @logins.has(key) { check_quota(@logins.count_under(key.0) + 1, max_logins) }
   @check_login(key, login)
+  var firm = @firm(editor.viewer)
+  firm.grant_count += login.grants.size - (@logins.get(key)?.grants.size else 0)
+  check_quota(firm.grant_count, max_grants)
+  @firms.put(key.0, firm)
   @logins.put(key, login)
 }
 
 fn State.check_login(self, key: (Text, Text), login: Login) {
   error.check(@vendors.has(login.vendor), "That vendor isn't listed.", code: "unknown_vendor")
+  error.check(
+    login.grants.all(grant => @feeds.has(grant.feed)),
+    "That feed isn't listed.",
+    code: "unknown_feed",
+  )
   if @logins.has_conflict(key, login) {
     fail error.conflict("The firm already has that login.", code: "taken")
   }
 
+  check_quota(login.grants.size, max_grants_per_login)
   check_quota(login.handovers.size, max_handovers_per_login)
   held_before = @logins.get(key)?.people() else Set<Text>()
   for person in login.people().difference(held_before) {

@@ -16,7 +16,7 @@ import ./rulebook { Rulebook }
 pub const staff_role = 1
 
 // `first_month` is the first that it has to declare.
-pub data Firm { name: Name, first_month: YearMonth }
+pub data Firm { name: Name, first_month: YearMonth, grant_count: Int = 0 }
 
 data Appointment { at: Moment }
 data AdminIndexes { member: store.Index<Text> }
@@ -64,8 +64,13 @@ pub State is saved_state.Stored {
       staff_keep_catalog,
     )
 
-    staff_add_firms = firms.all_changes(before.firms, (_, was, _) => was is none and is_staff)
-    tx.guard_rule("only staff add a firm, and none is removed", staff_add_firms)
+    staff_add_firms = firms.all_changes(before.firms, (_, was, now) => if was is some(firm) {
+      now?.first_month == firm.first_month
+    } else {
+      is_staff
+    })
+
+    tx.guard_rule("only staff add a firm, and it keeps its first month", staff_add_firms)
 
     insiders_appoint = admins.all_changes(
       before.admins,

@@ -39,11 +39,15 @@ test "no feed or vendor is removed" {
   expect not is_allowed("exchange", state => state.vendors.remove("wire"))
 }
 
-test "only staff add a firm, and none is removed" {
+test "only staff add a firm, and it keeps its first month" {
   firm = Firm { name: "Cole", first_month: january }
   expect is_allowed("exchange", state => state.firms.put("cole", firm))
   expect not is_allowed("ann", state => state.firms.put("cole", firm))
   expect not is_allowed(each("exchange", "ann"), state => state.firms.remove("acme"))
+  expect not is_allowed("ann", state => state.firms.put("acme", Firm {
+    ..firm,
+    first_month: february,
+  }))
 }
 
 test "only staff and a firm's administrators choose its administrators" {

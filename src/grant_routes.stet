@@ -1,0 +1,105 @@
+// The routes that grant and withdraw feeds.
+import error
+import json { Json }
+import time { Date }
+import server/http { Created, Reply, Request, Response, SignedIn }
+import server/verbs { Verbs }
+import ./login { Grant, Login }
+import ./names { Code }
+import ./state { database }
+
+pub fn add_routes(edit router: http.Router<Text>) {
+  router.write("POST /firms/:firm/logins/:login/grants", add_grant)
+  router.write("POST /firms/:firm/logins/:login/grants/:grant/withdrawal", withdraw)
+  router.write("PUT /firms/:firm/logins/:login/grants/:grant", correct)
+  router.write("DELETE /firms/:firm/logins/:login/grants/:grant", cancel)
+}
+
+data GrantDetails is Json { feed: Code, first_day: Date, last_day: Date? }
+
+fn grant_from(id: Str, details: GrantDetails) -> Grant {
+  GrantDetails { feed, first_day, last_day } = details
+  if last_day is some(last) and last < first_day {
+    fail error.bad_request(
+      "A grant can't end before it starts. To cancel one, delete it.",
+      code: "ends_before_start",
+    )
+  }
+
+  Grant { id, feed, first_day, last_day }
+}
+
+fn position_of(login: Login, id: Str) -> Int {
+  error.found(login.grants.find_where(grant => grant.id == id))
+}
+
+fn add_grant(
+  caller: SignedIn<Text>,
+  request: Request,
+  firm: Str,
+  login: Str,
+  details: GrantDetails,
+) -> Response {
+  database.write(request, caller, (state, tx) => {
+    editor = state.editor(tx, firm)
+    var changed = state.login(editor.viewer, login)
+    grant = grant_from(tx.new_id(), details)
+    changed.grants.push(grant)
+    state.save_login(editor, login, changed)
+    Created(grant).respond()
+  })
+}
+
+data Withdrawal is Json { last_day: Date }
+
+fn withdraw(
+  caller: SignedIn<Text>,
+  request: Request,
+  firm: Str,
+  login: Str,
+  grant: Str,
+  withdrawal: Withdrawal,
+) -> Response {
+  database.write(request, caller, (state, tx) => {
+    editor = state.editor(tx, firm)
+    var changed = state.login(editor.viewer, login)
+    at = position_of(changed, grant)
+    Grant { feed, first_day, last_day, .. } = changed.grants[at]
+
+    // A withdrawal never lengthens a grant that has already ended.
+    earliest = min(withdrawal.last_day, last_day else withdrawal.last_day)
+    changed.grants[at] = grant_from(grant, GrantDetails { feed, first_day, last_day: earliest })
+    state.save_login(editor, login, changed)
+    http.json_of(200, changed.grants[at])
+  })
+}
+
+fn correct(
+  caller: SignedIn<Text>,
+  request: Request,
+  firm: Str,
+  login: Str,
+  grant: Str,
+  details: GrantDetails,
+) -> Response {
+  database.write(request, caller, (state, tx) => {
+    editor = state.editor(tx, firm)
+    var changed = state.login(editor.viewer, login)
+    at = position_of(changed, grant)
+    changed.grants[at] = grant_from(grant, details)
+    state.save_login(editor, login, changed)
+    http.json_of(200, changed.grants[at])
+  })
+}
+
+// This is for a grant that was entered by mistake, or is called off before it starts.
+fn cancel(caller: SignedIn<Text>, request: Request, firm: Str, login: Str, grant: Str) -> Response {
+  database.write(request, caller, (state, tx) => {
+    editor = state.editor(tx, firm)
+    var changed = state.login(editor.viewer, login)
+    at = position_of(changed, grant)
+    _ = changed.grants.remove(at)
+    state.save_login(editor, login, changed)
+    http.empty(204)
+  })
+}
