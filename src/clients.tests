@@ -86,3 +86,11 @@ pub fn TestFirm.grant(self, login: Str, feed: Str, first_day: Str = "2027-01-01"
 pub fn TestFirm.withdraw(self, grant: Str, last_day: Str) -> Reply {
   @admin.post("{grant}/withdrawal", json.object().put("last_day", last_day).finish())
 }
+
+// Gives Ann a login at each of three vendors, all with the top feed. Returns the logins' paths.
+pub fn TestFirm.add_ann(self) -> List<Text> {
+  ann = @add_person("ann")
+  logins = ["wire", "tape", "beam"].map(vendor => @add_login(vendor, "ann", ann))
+  for login in logins { _ = @grant(login, "top") }
+  logins
+}

@@ -15,6 +15,7 @@ import ./firm_routes
 import ./login_routes
 import ./people_routes
 import ./grant_routes
+import ./month_routes
 import ./state { database, staff_role }
 
 fn add_routes(edit router: http.Router<Text>) {
@@ -24,6 +25,7 @@ fn add_routes(edit router: http.Router<Text>) {
   login_routes.add_routes(edit router)
   people_routes.add_routes(edit router)
   grant_routes.add_routes(edit router)
+  month_routes.add_routes(edit router)
   router.health("/healthz", () => true)
 }
 

@@ -173,6 +173,40 @@ test "a grant needs a listed feed, and at least one day" {
   })
 }
 
+// ## Counts
+
+test "a month's count merges a person's vendors, and keeps programs apart" {
+  with_server(() => {
+    acme = new_firm("acme")
+    _ = acme.add_ann()
+    _ = acme.grant(acme.add_login("wire", "robot", :program), "top", "2027-02-28")
+    expect acme.admin.get("{acme.path}/months/2026-12").body == `{"total":0,"lines":[]}`
+    expect acme.admin.get("{acme.path}/months/2027-01").int_at("total") == 1
+    expect acme.admin.get("{acme.path}/months/2027-02").body
+      == `{"total":2,"lines":[`
+        + `{"product":{"feed":"top"},"kind":"person","count":1},`
+        + `{"product":{"feed":"top"},"kind":"program","count":1}]}`
+  })
+}
+
+test "each grant shows what it's charged as, a user at a time" {
+  with_server(() => {
+    acme = new_firm("acme")
+    _ = acme.grant(acme.add_ann()[2], "depth")
+    terminal = acme.add_login("wire", "desk", :terminal)
+    for feed in ["bonds", "swaps"] { _ = acme.grant(terminal, feed) }
+
+    ann = acme.admin.get("{acme.path}/months/2027-01/access?limit=1")
+    expect ann.int_at("items.size") == 4
+    expect ann.json_at("items.0.charged_as") == "null"
+    expect ann.json_at("items.3.charged_as") == `{"feed":"depth"}`
+
+    rest = acme.admin.get("{acme.path}/months/2027-01/access?from={ann.text_at("next")}")
+    expect rest.int_at("items.size") == 2 and rest.json_at("next") == "null"
+    expect rest.json_at("items.1.charged_as") == `{"bundle":"rates"}`
+  })
+}
+
 // ## Every route
 
 // The two tests below find each route by themselves, and copy the requests that are sent here.
@@ -185,6 +219,7 @@ fn set_up_customer(name: Str) -> Customer {
   grant = firm.grant(login, "top")
   expect firm.admin.put(grant, grant_body("depth", "2027-01-05")).status() == 200
   expect firm.withdraw(grant, "2027-09-30").status() == 200
+  expect firm.admin.get("{firm.path}/months/2027-01/access").int_at("items.size") == 1
   Customer {
     people: [firm.admin],
     staff: [staff()],

@@ -103,3 +103,15 @@ fn State.check_login(self, key: (Text, Text), login: Login) {
     check_quota(@logins.count_by(it => it.person, (key.0, person)) + 1, max_logins_per_person)
   }
 }
+
+// ## Counting
+
+pub fn State.usage(self, viewer: Viewer, month: YearMonth) -> Usage {
+  var usage = Usage(month)
+  for row in @logins.all().under(viewer.firm) { usage.add_login(row.key().1, row.value()) }
+  usage
+}
+
+pub fn State.count(self, viewer: Viewer, month: YearMonth) -> Tally {
+  @usage(viewer, month).count(@rules_for(month))
+}

@@ -11,6 +11,8 @@ import ./api { check_quota, Paging }
 import ./login { Login }
 import ./names { Code, Name }
 import ./rulebook { Rulebook }
+import ./tally { Tally }
+import ./usage { Usage }
 
 // The role of the exchange's staff. Everyone else has role 0.
 pub const staff_role = 1

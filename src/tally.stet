@@ -89,3 +89,9 @@ pub fn Tally.lines(self) -> List<Line> {
   lines.sort_by(line => (line.product.sort_key(), Int(line.kind)))
   lines
 }
+
+// A tally as the API shows it.
+pub data Summary { total: Int, lines: List<Line> }
+pub Summary is Json
+
+pub fn Tally.summary(self) -> Summary { Summary { total: @total(), lines: @lines() } }

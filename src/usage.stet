@@ -28,6 +28,16 @@ pub fn User.kind(self) -> Kind {
   }
 }
 
+// No two users have the same key, and it's safe in a URL.
+pub fn User.sort_key(self) -> Text {
+  match self {
+    :person(id) => "person-{id}"
+    :unlinked(id) => "unlinked-{id}"
+    :terminal(id) => "terminal-{id}"
+    :program(id) => "program-{id}"
+  }
+}
+
 // One grant through which a user may see a feed.
 pub data Access { login: Text, grant: Text, feed: Code }
 pub Access is Json

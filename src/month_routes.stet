@@ -1,0 +1,67 @@
+// The routes that count a month as the firm's records stand now, whether or not it's closed.
+import json { Json }
+import time { YearMonth }
+import server/http { Request, SignedIn }
+import server/verbs { Verbs }
+import ./api { Page, Paging }
+import ./names { Code }
+import ./rulebook { Product }
+import ./state { database }
+import ./tally { Summary }
+import ./usage { Access, feeds_in, Usage, User }
+
+pub fn add_routes(edit router: http.Router<Text>) {
+  router.read("GET /firms/:firm/months/:month", show_count)
+  router.read("GET /firms/:firm/months/:month/access", list_access)
+}
+
+fn show_count(caller: SignedIn<Text>, request: Request, firm: Str, month: YearMonth) -> Summary {
+  database.read(request, state => state.count(state.viewer(caller, firm), month).summary())
+}
+
+// `charged_as` is none if the user is charged for another feed that contains this one.
+data AccessView { user: User, login: Text, grant: Text, feed: Code, charged_as: Product? }
+AccessView is Json { writes_null = true }
+
+fn list_access(
+  caller: SignedIn<Text>,
+  request: Request,
+  firm: Str,
+  month: YearMonth,
+  paging: Paging,
+) -> Page<AccessView> {
+  database.read(request, state => {
+    rules = state.rules_for(month)
+    page_by_user(state.usage(state.viewer(caller, firm), month), paging, (user, accesses) => {
+      charges = rules.charges(feeds_in(accesses))
+      accesses.map((Access { login, grant, feed }) => AccessView {
+        user,
+        login,
+        grant,
+        feed,
+        charged_as: charges.get(feed),
+      })
+    })
+  })
+}
+
+// One user's items are never split between pages, so a page can run over its limit.
+fn page_by_user<Item: Owned>(
+  usage: Usage,
+  paging: Paging,
+  items_for: fn(User, [Access]) -> List<Item>,
+) -> Page<Item> {
+  var users = usage.by_user.keys().filter_map(user => {
+    cursor = user.sort_key()
+    if cursor >= paging.from { (cursor, user) } else { none }
+  })
+
+  users.sort_by(entry => entry.0[..])
+  var items = List<Item>()
+  for (cursor, user) in users {
+    if items.size >= paging.limit { return Page { items, next: cursor } }
+    items.append(items_for(user, usage.by_user[user]))
+  }
+
+  Page { items, next: none }
+}
