@@ -70,7 +70,7 @@ fn put_rules(caller: Staff<Text>, request: Request, month: YearMonth, terms: Ter
   })
 
   database.write(request, caller, (state, _) => {
-    state.rulebooks.put(month, rules)
+    state.publish_rules(month, rules)
     http.json_of(200, rules.terms)
   })
 }

@@ -94,3 +94,7 @@ pub fn TestFirm.add_ann(self) -> List<Text> {
   for login in logins { _ = @grant(login, "top") }
   logins
 }
+
+pub fn TestFirm.close(self, month: Str) -> Reply {
+  @admin.post("{@path}/declarations", json.object().put("month", month).finish())
+}

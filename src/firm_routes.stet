@@ -18,19 +18,25 @@ pub fn add_routes(edit router: http.Router<Text>) {
 // `admin` is an account's id, and not its name, which anyone might have taken first.
 data NewFirm is Json { name: Name, first_month: YearMonth, admin: Text }
 
-data FirmView is Json { id: Text, name: Name, first_month: YearMonth, admins: List<Text> }
+data FirmView is Json {
+  id: Text,
+  name: Name,
+  first_month: YearMonth,
+  open_month: YearMonth,
+  admins: List<Text>,
+}
 
 fn view(state: State, viewer: Viewer) -> FirmView {
-  Firm { name, first_month, .. } = state.firm(viewer)
-  FirmView { id: viewer.firm, name, first_month, admins: state.admin_ids(viewer) }
+  Firm { name, first_month, open_month, .. } = state.firm(viewer)
+  FirmView { id: viewer.firm, name, first_month, open_month, admins: state.admin_ids(viewer) }
 }
 
 fn add_firm(caller: Staff<Text>, request: Request, new: NewFirm) -> Response {
   NewFirm { name, first_month, admin } = new
   database.write(request, caller, (state, tx) => {
-    id = state.add_firm(edit tx, Firm { name, first_month })
+    id = state.add_firm(edit tx, Firm(name, first_month))
     state.appoint(tx, id, admin)
-    Created(FirmView { id, name, first_month, admins: [admin] }).respond()
+    Created(FirmView { id, name, first_month, open_month: first_month, admins: [admin] }).respond()
   })
 }
 

@@ -16,6 +16,7 @@ import ./login_routes
 import ./people_routes
 import ./grant_routes
 import ./month_routes
+import ./declaration_routes
 import ./state { database, staff_role }
 
 fn add_routes(edit router: http.Router<Text>) {
@@ -26,6 +27,7 @@ fn add_routes(edit router: http.Router<Text>) {
   people_routes.add_routes(edit router)
   grant_routes.add_routes(edit router)
   month_routes.add_routes(edit router)
+  declaration_routes.add_routes(edit router)
   router.health("/healthz", () => true)
 }
 

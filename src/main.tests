@@ -207,6 +207,40 @@ test "each grant shows what it's charged as, a user at a time" {
   })
 }
 
+// ## Declarations
+
+test "months close once each, in order, after they end" {
+  with_server(() => {
+    acme = new_firm("acme")
+    _ = acme.add_ann()
+    expect acme.close("2026-12").text_at("error") == "out_of_order"
+    expect acme.close("2027-02").text_at("error") == "out_of_order"
+    expect staff().post("{acme.path}/declarations", `{"month":"2027-01"}`).status() == 403
+    expect acme.close("2027-01").int_at("declared.total") == 1
+    expect acme.close("2027-01").text_at("error") == "closed"
+    expect acme.close("2027-02").status() == 201
+    expect acme.close("2027-03").text_at("error") == "not_ended"
+    expect acme.admin.get(acme.path).text_at("open_month") == "2027-03"
+    expect staff().get("{acme.path}/declarations").int_at("items.size") == 2
+    expect staff().get("{acme.path}/declarations/2027-03").status() == 404
+  })
+}
+
+test "the rules are fixed up to the latest month that any firm has closed" {
+  with_server(() => {
+    (acme, bell) = (new_firm("acme"), new_firm("bell"))
+    for reply in [acme.close("2027-01"), acme.close("2027-02"), bell.close("2027-01")] {
+      expect reply.status() == 201
+    }
+
+    for month in ["2026-12", "2027-02"] {
+      expect staff().put("/rules/{month}", `{}`).status() == 409
+    }
+
+    expect staff().put("/rules/2027-03", `{}`).status() == 200
+  })
+}
+
 // ## Every route
 
 // The two tests below find each route by themselves, and copy the requests that are sent here.
@@ -220,6 +254,7 @@ fn set_up_customer(name: Str) -> Customer {
   expect firm.admin.put(grant, grant_body("depth", "2027-01-05")).status() == 200
   expect firm.withdraw(grant, "2027-09-30").status() == 200
   expect firm.admin.get("{firm.path}/months/2027-01/access").int_at("items.size") == 1
+  expect firm.close("2027-01").status() == 201
   Customer {
     people: [firm.admin],
     staff: [staff()],

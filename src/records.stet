@@ -71,13 +71,25 @@ pub fn State.logins_of(self, viewer: Viewer, person: Str) -> List<Text> {
 // Every change to a login comes through here.
 pub fn State.save_login(edit self, editor: Editor, id: Str, take login: Login) {
   key: (Text, Text) = (editor.viewer.firm, id)
-  if not @logins.has(key) { check_quota(@logins.count_under(key.0) + 1, max_logins) }
   @check_login(key, login)
+
+  // A login with no grants counts as one that doesn't exist.
+  was = @logins.get(key) else Login(login.vendor, login.name, :unlinked)
   var firm = @firm(editor.viewer)
-  firm.grant_count += login.grants.size - (@logins.get(key)?.grants.size else 0)
+  firm.grant_count += login.grants.size - was.grants.size
   check_quota(firm.grant_count, max_grants)
+  if usage_of(id, was, firm.open_month) != usage_of(id, login, firm.open_month) {
+    firm.revision += 1
+  }
+
   @firms.put(key.0, firm)
   @logins.put(key, login)
+}
+
+fn usage_of(id: Str, login: Login, month: YearMonth) -> Usage {
+  var usage = Usage(month)
+  usage.add_login(id, login)
+  usage
 }
 
 fn State.check_login(self, key: (Text, Text), login: Login) {
@@ -91,6 +103,7 @@ fn State.check_login(self, key: (Text, Text), login: Login) {
     fail error.conflict("The firm already has that login.", code: "taken")
   }
 
+  if not @logins.has(key) { check_quota(@logins.count_under(key.0) + 1, max_logins) }
   check_quota(login.grants.size, max_grants_per_login)
   check_quota(login.handovers.size, max_handovers_per_login)
   held_before = @logins.get(key)?.people() else Set<Text>()

@@ -1,5 +1,5 @@
 // The stored data, and the rules that every change to it has to follow.
-part access, records
+part access, declarations, records
 
 import error
 import time { YearMonth }
@@ -10,15 +10,24 @@ import server/store
 import ./api { check_quota, Paging }
 import ./login { Login }
 import ./names { Code, Name }
-import ./rulebook { Rulebook }
+import ./rulebook { Rulebook, Terms }
 import ./tally { Tally }
 import ./usage { Usage }
 
 // The role of the exchange's staff. Everyone else has role 0.
 pub const staff_role = 1
 
-// `first_month` is the first that it has to declare.
-pub data Firm { name: Name, first_month: YearMonth, grant_count: Int = 0 }
+pub data Firm {
+  name: Name,
+  first_month: YearMonth,  // the first that it has to declare
+  open_month: YearMonth,   // the first that it hasn't closed
+  revision: Int = 0,       // This goes up whenever the open month's usage may have changed.
+  grant_count: Int = 0,
+}
+
+pub fn Firm.new(name: Name, first_month: YearMonth) -> Firm {
+  Firm { name, first_month, open_month: first_month }
+}
 
 data Appointment { at: Moment }
 data AdminIndexes { member: store.Index<Text> }
@@ -31,11 +40,13 @@ AdminIndexes is store.Indexes<(Text, Text), Appointment> {
 pub type State {
   pub feeds: store.Table<Code, Name> = store.Table(),
   pub vendors: store.Table<Code, Name> = store.Table(),
-  pub rulebooks: store.Table<YearMonth, Rulebook> = store.Table(),  // by the month that each starts
+  rulebooks: store.Table<YearMonth, Rulebook> = store.Table(),  // by the month that each starts
   firms: store.Table<Text, Firm> = store.Table(),
   admins: store.Table<(Text, Text), Appointment, store.InMemory, AdminIndexes> = store.Table(),
   people: store.Table<(Text, Text), Person, store.InMemory, PersonIndexes> = store.Table(),
   logins: store.Table<(Text, Text), Login, store.InMemory, LoginIndexes> = store.Table(),
+  declarations: store.Table<(Text, YearMonth), Declaration> = store.Table(),
+  latest_closed: YearMonth? = none,  // by any firm
 }
 
 pub State is store.Tables
@@ -52,7 +63,18 @@ pub State is saved_state.Stored {
 
   fn rules(before: State, after: State, edit tx: Tx) {
     // A new table won't compile until it's listed here.
-    State { feeds, vendors, rulebooks, firms, admins, people, logins } = after
+    State {
+      feeds,
+      vendors,
+      rulebooks,
+      firms,
+      admins,
+      people,
+      logins,
+      declarations,
+      latest_closed: _,
+    } = after
+
     is_staff = tx.role >= staff_role
 
     staff_keep_catalog = feeds.all_changes(
@@ -88,5 +110,25 @@ pub State is saved_state.Stored {
       ((firm, _), _, _) => before.is_admin(firm, tx.user_id),
     ) and logins.all_changes(before.logins, ((firm, _), _, _) => before.is_admin(firm, tx.user_id))
     tx.guard_rule("only a firm's administrators change its records", admins_keep_records)
+
+    declarations_are_final = declarations.all_old_rows(before.declarations, _ => false)
+    tx.guard_rule("a closed declaration never changes", declarations_are_final)
+
+    closed_after_ending = declarations.all_changes(before.declarations, ((firm, month), _, _) => {
+      before.is_admin(firm, tx.user_id)
+        and month < time.date(tx.now).year_month()
+        and after.are_rules_fixed(month)
+    })
+
+    tx.guard_rule(
+      "only a firm's administrators close its month, once that has ended",
+      closed_after_ending,
+    )
+
+    rules_stay_fixed = rulebooks.all_changes(
+      before.rulebooks,
+      (month, _, _) => not after.are_rules_fixed(month),
+    ) and (if before.latest_closed is some(month) { after.are_rules_fixed(month) } else { true })
+    tx.guard_rule("a closed month's rules never change", rules_stay_fixed)
   }
 }

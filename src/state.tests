@@ -1,11 +1,13 @@
 // These tests break each rule in `State.rules` on purpose. The routes never do, so nothing else
 // would notice if a rule were weakened or removed.
+import ./samples { march }
 
 // Returns whether the rules let `user_id` make this edit. "exchange" is the only member of staff.
 fn is_allowed(user_id: Str, make_edit: fn(edit State)) -> Bool {
   before = sample_state()
   role = if user_id == "exchange" { staff_role } else { 0 }
-  var after = copy before, tx = saved_state.fake_tx(user_id, Moment.epoch(), role: role)
+  var after = copy before
+  var tx = saved_state.fake_tx(user_id, march.first_day().start_of_day(), role: role)
   make_edit(edit after)
   saved_state.run_rules(before, after, edit tx)
   tx.broken_rule is none
@@ -19,11 +21,22 @@ fn sample_state() -> State {
   state.feeds.put("top", "Best prices")
   state.vendors.put("wire", "Wire")
   for (firm, admin) in [("acme", "ann"), ("bell", "bo")] {
-    state.firms.put(firm, Firm { name: "A firm", first_month: january })
+    state.firms.put(firm, Firm("A firm", january))
     state.admins.put((firm, admin), Appointment { at: Moment.epoch() })
   }
 
+  declare(edit state, january)
   state
+}
+
+fn declare(edit state: State, month: YearMonth, closed_by: Str = "ann") {
+  state.declarations.put(("acme", month), Declaration {
+    closed_at: Moment.epoch(),
+    closed_by,
+    tally: Tally(),
+  })
+
+  state.latest_closed = month
 }
 
 test "only staff change the catalog" {
@@ -40,7 +53,7 @@ test "no feed or vendor is removed" {
 }
 
 test "only staff add a firm, and it keeps its first month" {
-  firm = Firm { name: "Cole", first_month: january }
+  firm = Firm("Cole", january)
   expect is_allowed("exchange", state => state.firms.put("cole", firm))
   expect not is_allowed("ann", state => state.firms.put("cole", firm))
   expect not is_allowed(each("exchange", "ann"), state => state.firms.remove("acme"))
@@ -62,4 +75,24 @@ test "only a firm's administrators change its records" {
   (person, login) = (Person { reference: "7", name: "Cy" }, Login("wire", "cy", :unlinked))
   expect is_allowed(user, state => state.people.put(("acme", "1"), person)) == (user == "ann")
   expect is_allowed(user, state => state.logins.put(("acme", "1"), login)) == (user == "ann")
+}
+
+test "a closed declaration never changes" {
+  expect not is_allowed("ann", state => declare(edit state, january, closed_by: "bo"))
+  expect not is_allowed("ann", state => state.declarations.remove(("acme", january)))
+}
+
+test "only a firm's administrators close its month, once that has ended" {
+  user = each("exchange", "ann", "bo")
+  expect is_allowed(user, state => declare(edit state, february)) == (user == "ann")
+  expect not is_allowed(user, state => declare(edit state, march))
+}
+
+test "a closed month's rules never change" {
+  expect not is_allowed("exchange", state => state.rulebooks.put(january, Rulebook.empty()))
+  expect not is_allowed("exchange", state => state.latest_closed = none)
+  expect not is_allowed("ann", state => {
+    declare(edit state, february)
+    state.latest_closed = january
+  })
 }

@@ -1,0 +1,59 @@
+// The routes that close a month, and show what was declared.
+import json { Json }
+import time { YearMonth }
+import server/http { Created, Reply, Request, Response, SignedIn }
+import server/verbs { Verbs }
+import ./api { Page, Paging }
+import ./state { database, Declaration, State, Viewer }
+import ./tally { Summary }
+
+pub fn add_routes(edit router: http.Router<Text>) {
+  router.write("POST /firms/:firm/declarations", close_month)
+  router.read("GET /firms/:firm/declarations", list_declarations)
+  router.read("GET /firms/:firm/declarations/:month", show_declaration)
+}
+
+data DeclarationView is Json {
+  month: YearMonth,
+  closed_at: Moment,
+  closed_by: Text,
+  declared: Summary,
+}
+
+fn view(state: State, viewer: Viewer, month: YearMonth) -> DeclarationView {
+  Declaration { closed_at, closed_by, tally } = state.declaration(viewer, month)
+  DeclarationView { month, closed_at, closed_by, declared: tally.summary() }
+}
+
+data Closing is Json { month: YearMonth }
+
+fn close_month(caller: SignedIn<Text>, request: Request, firm: Str, closing: Closing) -> Response {
+  draft = database.read(request, state => state.draft(state.viewer(caller, firm), closing.month))
+  database.write(request, caller, (state, tx) => {
+    editor = state.editor(tx, firm)
+    state.close(editor, tx, draft)
+    Created(view(state, editor.viewer, closing.month)).respond()
+  })
+}
+
+fn list_declarations(
+  caller: SignedIn<Text>,
+  request: Request,
+  firm: Str,
+  paging: Paging,
+) -> Page<DeclarationView> {
+  database.read(request, state => {
+    viewer = state.viewer(caller, firm)
+    months = state.closed_months(viewer, paging)
+    Page { items: months.items.map(month => view(state, viewer, month)), next: months.next }
+  })
+}
+
+fn show_declaration(
+  caller: SignedIn<Text>,
+  request: Request,
+  firm: Str,
+  month: YearMonth,
+) -> DeclarationView {
+  database.read(request, state => view(state, state.viewer(caller, firm), month))
+}

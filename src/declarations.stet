@@ -1,0 +1,74 @@
+// A firm's closed months.
+part of state
+
+pub data Declaration { closed_at: Moment, closed_by: Text, tally: Tally }
+
+pub fn State.declaration(self, viewer: Viewer, month: YearMonth) -> Declaration {
+  error.found(@declarations.get((viewer.firm, month)))
+}
+
+pub fn State.closed_months(self, viewer: Viewer, paging: Paging) -> store.Page<YearMonth> {
+  @declarations.all()
+    .under(viewer.firm).page<YearMonth>(paging.from, paging.limit, ((_, month), _) => month)
+}
+
+// A month's count, and what it was worked out from. A large firm takes too long to count while
+// other writers wait, so that's done before the change that closes the month.
+pub type Draft { firm: Text, month: YearMonth, revision: Int, terms: Terms, tally: Tally }
+
+pub fn State.draft(self, viewer: Viewer, month: YearMonth) -> Draft {
+  Draft {
+    firm: viewer.firm,
+    month,
+    revision: @firm(viewer).revision,
+    terms: @rules_for(month).terms,
+    tally: @count(viewer, month),
+  }
+}
+
+pub fn State.close(edit self, editor: Editor, tx: Tx, draft: Draft) {
+  require draft.firm == editor.viewer.firm
+
+  month = draft.month
+  var firm = @firm(editor.viewer)
+  if @declarations.has((draft.firm, month)) {
+    fail error.conflict("That month is already closed.", code: "closed")
+  }
+
+  if month != firm.open_month {
+    fail error.conflict("Months close in order, from the firm's first.", code: "out_of_order")
+  }
+
+  if month >= time.date(tx.now).year_month() {
+    fail error.conflict("That month hasn't ended.", code: "not_ended")
+  }
+
+  if draft.revision != firm.revision or draft.terms != @rules_for(month).terms {
+    fail error.conflict("The month changed while it was counted. Try again.", code: "changed")
+  }
+
+  @declarations.insert((draft.firm, month), Declaration {
+    closed_at: tx.now,
+    closed_by: tx.user_id,
+    tally: draft.tally,
+  })
+
+  firm.open_month = month.plus_months(1) else panic("a month that has ended has another after it")
+  firm.revision += 1
+  @firms.put(draft.firm, firm)
+  @latest_closed = max(month, @latest_closed else month)
+}
+
+// Whether any firm has closed this month or a later one.
+fn State.are_rules_fixed(self, month: YearMonth) -> Bool {
+  @latest_closed is some(latest) and month <= latest
+}
+
+// New rules for a closed month would change its count, with no adjustment to match.
+pub fn State.publish_rules(edit self, month: YearMonth, take rules: Rulebook) {
+  if @are_rules_fixed(month) {
+    fail error.conflict("A firm has closed that month or a later one.", code: "closed")
+  }
+
+  @rulebooks.put(month, rules)
+}
