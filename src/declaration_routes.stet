@@ -1,16 +1,17 @@
-// The routes that close a month, and show what was declared.
+// The routes that close a month, and show what was declared and how it has been adjusted.
 import json { Json }
 import time { YearMonth }
 import server/http { Created, Reply, Request, Response, SignedIn }
 import server/verbs { Verbs }
 import ./api { Page, Paging }
-import ./state { database, Declaration, State, Viewer }
+import ./state { Adjustment, database, Declaration, State, Viewer }
 import ./tally { Summary }
 
 pub fn add_routes(edit router: http.Router<Text>) {
   router.write("POST /firms/:firm/declarations", close_month)
   router.read("GET /firms/:firm/declarations", list_declarations)
   router.read("GET /firms/:firm/declarations/:month", show_declaration)
+  router.read("GET /firms/:firm/declarations/:month/adjustments", list_adjustments)
 }
 
 data DeclarationView is Json {
@@ -18,11 +19,23 @@ data DeclarationView is Json {
   closed_at: Moment,
   closed_by: Text,
   declared: Summary,
+  adjusted: Summary,
+  corrected: Summary,
 }
 
 fn view(state: State, viewer: Viewer, month: YearMonth) -> DeclarationView {
   Declaration { closed_at, closed_by, tally } = state.declaration(viewer, month)
-  DeclarationView { month, closed_at, closed_by, declared: tally.summary() }
+  adjusted = state.adjusted(viewer, month)
+  var corrected = copy tally
+  corrected.add_all(adjusted)
+  DeclarationView {
+    month,
+    closed_at,
+    closed_by,
+    declared: tally.summary(),
+    adjusted: adjusted.summary(),
+    corrected: corrected.summary(),
+  }
 }
 
 data Closing is Json { month: YearMonth }
@@ -56,4 +69,28 @@ fn show_declaration(
   month: YearMonth,
 ) -> DeclarationView {
   database.read(request, state => view(state, state.viewer(caller, firm), month))
+}
+
+data AdjustmentView is Json { made_at: Moment, made_by: Text, login: Text, change: Summary }
+
+fn list_adjustments(
+  caller: SignedIn<Text>,
+  request: Request,
+  firm: Str,
+  month: YearMonth,
+  paging: Paging,
+) -> Page<AdjustmentView> {
+  database.read(request, state => {
+    viewer = state.viewer(caller, firm)
+    _ = state.declaration(viewer, month)  // This fails unless the month is closed.
+    page = state.adjustments_page(viewer, month, paging)
+    items = page.items.map((Adjustment { made_at, made_by, login, tally }) => AdjustmentView {
+      made_at,
+      made_by,
+      login,
+      change: tally.summary(),
+    })
+
+    Page { items, next: page.next }
+  })
 }

@@ -17,7 +17,7 @@ test "a draft can't close a month that has been corrected since" {
   var (state, editor, tx) = acme()
   draft = state.draft(editor.viewer, march)
   if each(true, false) {
-    state.save_login(editor, "1", login_with(:terminal, ["top"]))
+    state.save_login(editor, tx, "1", login_with(:terminal, ["top"]))
   } else {
     state.publish_rules(march, Rulebook(Terms {
       bundles: [Bundle { code: "all", feeds: ["top", "bonds"] }],
@@ -33,6 +33,6 @@ test "changes to later months don't spoil a draft" {
   draft = state.draft(editor.viewer, march)
   var login = login_with(:terminal, [])
   login.grants.push(grant("top", "04-01"))
-  state.save_login(editor, "1", login)
+  state.save_login(editor, tx, "1", login)
   state.close(editor, tx, draft)
 }

@@ -45,7 +45,7 @@ fn add_grant(
     var changed = state.login(editor.viewer, login)
     grant = grant_from(tx.new_id(), details)
     changed.grants.push(grant)
-    state.save_login(editor, login, changed)
+    state.save_login(editor, tx, login, changed)
     Created(grant).respond()
   })
 }
@@ -69,7 +69,7 @@ fn withdraw(
     // A withdrawal never lengthens a grant that has already ended.
     earliest = min(withdrawal.last_day, last_day else withdrawal.last_day)
     changed.grants[at] = grant_from(grant, GrantDetails { feed, first_day, last_day: earliest })
-    state.save_login(editor, login, changed)
+    state.save_login(editor, tx, login, changed)
     http.json_of(200, changed.grants[at])
   })
 }
@@ -87,7 +87,7 @@ fn correct(
     var changed = state.login(editor.viewer, login)
     at = position_of(changed, grant)
     changed.grants[at] = grant_from(grant, details)
-    state.save_login(editor, login, changed)
+    state.save_login(editor, tx, login, changed)
     http.json_of(200, changed.grants[at])
   })
 }
@@ -99,7 +99,7 @@ fn cancel(caller: SignedIn<Text>, request: Request, firm: Str, login: Str, grant
     var changed = state.login(editor.viewer, login)
     at = position_of(changed, grant)
     _ = changed.grants.remove(at)
-    state.save_login(editor, login, changed)
+    state.save_login(editor, tx, login, changed)
     http.empty(204)
   })
 }

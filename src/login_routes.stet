@@ -35,7 +35,7 @@ fn add_login(caller: SignedIn<Text>, request: Request, firm: Str, new: NewLogin)
   database.write(request, caller, (state, tx) => {
     editor = state.editor(tx, firm)
     (id, login) = (tx.new_id(), Login(new.vendor, new.name, new.holder))
-    state.save_login(editor, id, login)
+    state.save_login(editor, tx, id, login)
     Created(view(id, login)).respond()
   })
 }
@@ -74,7 +74,7 @@ fn set_holder(
       none => changed.first_holder = new.holder
     }
 
-    state.save_login(editor, login, changed)
+    state.save_login(editor, tx, login, changed)
     http.json_of(200, view(login, changed))
   })
 }

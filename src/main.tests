@@ -241,6 +241,61 @@ test "the rules are fixed up to the latest month that any firm has closed" {
   })
 }
 
+// ## Adjustments
+
+test "a late link leaves the declaration as it was, and adjusts each closed month" {
+  with_server(() => {
+    acme = new_firm("acme")
+    ann = acme.add_person("ann")
+    _ = acme.grant(acme.add_login("wire", "ann", ann), "depth")
+    stray = acme.add_login("tape", "alee", :unlinked)
+    _ = acme.grant(stray, "top")
+    closed = ["2027-01", "2027-02"].map(month => acme.close(month))
+
+    expect acme.set_holder(stray, ann).status() == 200
+    for reply in closed {
+      path = "{acme.path}/declarations/{reply.text_at("month")}"
+      shown = acme.admin.get(path)
+      expect shown.json_at("declared") == reply.json_at("declared")
+      expect shown.int_at("declared.total") == 2 and shown.int_at("corrected.total") == 1
+      expect acme.admin.get("{path}/adjustments").json_at("items.0.change")
+        == `{"total":-1,"lines":[{"product":{"feed":"top"},"kind":"person","count":-1}]}`
+    }
+  })
+}
+
+test "a correction makes an adjustment only if it changes the count" {
+  with_server(() => {
+    acme = new_firm("acme")
+    ann = acme.add_person("ann")
+    grants = ["wire", "tape"].map(vendor => acme.grant(acme.add_login(vendor, "ann", ann), "top"))
+    expect acme.close("2027-01").status() == 201
+    adjustments = "{acme.path}/declarations/2027-01/adjustments"
+
+    expect acme.admin.delete(grants[0]).status() == 204
+    expect acme.withdraw(grants[1], "2027-01-01").status() == 200
+    expect acme.admin.get(adjustments).int_at("items.size") == 0
+
+    // Moving to another feed leaves the total as it was, but not the lines.
+    expect acme.admin.put(grants[1], grant_body("bonds", "2027-01-01")).status() == 200
+    expect acme.admin.get(adjustments).int_at("items.0.change.lines.size") == 2
+    expect acme.admin.get("{acme.path}/declarations/2027-02/adjustments").status() == 404
+  })
+}
+
+test "a month is adjusted under its own rules, and not later ones" {
+  with_server(() => {
+    acme = new_firm("acme")
+    logins = acme.add_ann()
+    expect staff().put("/rules/2027-02", `{}`).status() == 200
+    for month in ["2027-01", "2027-02"] { expect acme.close(month).status() == 201 }
+    _ = acme.grant(logins[0], "depth")
+    declarations = acme.admin.get("{acme.path}/declarations")
+    expect declarations.int_at("items.0.corrected.total") == 1
+    expect declarations.int_at("items.1.corrected.total") == 2
+  })
+}
+
 // ## Every route
 
 // The two tests below find each route by themselves, and copy the requests that are sent here.
@@ -255,6 +310,8 @@ fn set_up_customer(name: Str) -> Customer {
   expect firm.withdraw(grant, "2027-09-30").status() == 200
   expect firm.admin.get("{firm.path}/months/2027-01/access").int_at("items.size") == 1
   expect firm.close("2027-01").status() == 201
+  _ = firm.grant(login, "bonds")
+  expect staff().put("/rules/2030-01", `{}`).status() == 200
   Customer {
     people: [firm.admin],
     staff: [staff()],

@@ -68,8 +68,8 @@ pub fn State.logins_of(self, viewer: Viewer, person: Str) -> List<Text> {
   @logins.all_with_key(it => it.person, (viewer.firm, person)).map(row => row.key().1)
 }
 
-// Every change to a login comes through here.
-pub fn State.save_login(edit self, editor: Editor, id: Str, take login: Login) {
+// Every change to a login comes through here, so none can miss its adjustments.
+pub fn State.save_login(edit self, editor: Editor, tx: Tx, id: Str, take login: Login) {
   key: (Text, Text) = (editor.viewer.firm, id)
   @check_login(key, login)
 
@@ -82,6 +82,7 @@ pub fn State.save_login(edit self, editor: Editor, id: Str, take login: Login) {
     firm.revision += 1
   }
 
+  @adjust(editor.viewer, tx, id, was, login)
   @firms.put(key.0, firm)
   @logins.put(key, login)
 }

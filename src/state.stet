@@ -1,5 +1,5 @@
 // The stored data, and the rules that every change to it has to follow.
-part access, declarations, records
+part access, adjustments, declarations, records
 
 import error
 import time { YearMonth }
@@ -46,7 +46,8 @@ pub type State {
   people: store.Table<(Text, Text), Person, store.InMemory, PersonIndexes> = store.Table(),
   logins: store.Table<(Text, Text), Login, store.InMemory, LoginIndexes> = store.Table(),
   declarations: store.Table<(Text, YearMonth), Declaration> = store.Table(),
-  latest_closed: YearMonth? = none,  // by any firm
+  adjustments: store.Table<(Text, YearMonth, Int), Adjustment> = store.Table(),  // numbered from 0
+  latest_closed: YearMonth? = none,                                              // by any firm
 }
 
 pub State is store.Tables
@@ -72,6 +73,7 @@ pub State is saved_state.Stored {
       people,
       logins,
       declarations,
+      adjustments,
       latest_closed: _,
     } = after
 
@@ -130,5 +132,14 @@ pub State is saved_state.Stored {
       (month, _, _) => not after.are_rules_fixed(month),
     ) and (if before.latest_closed is some(month) { after.are_rules_fixed(month) } else { true })
     tx.guard_rule("a closed month's rules never change", rules_stay_fixed)
+
+    adjustments_are_final = adjustments.all_changes(
+      before.adjustments,
+      ((firm, _, _), was, _) => was is none and before.is_admin(firm, tx.user_id),
+    )
+    tx.guard_rule(
+      "only a firm's administrators cause its adjustments, and none is changed",
+      adjustments_are_final,
+    )
   }
 }

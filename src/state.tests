@@ -26,7 +26,17 @@ fn sample_state() -> State {
   }
 
   declare(edit state, january)
+  add_adjustment(edit state, 0, "1")
   state
+}
+
+fn add_adjustment(edit state: State, number: Int, login: Str) {
+  state.adjustments.put(("acme", january, number), Adjustment {
+    made_at: Moment.epoch(),
+    made_by: "ann",
+    login,
+    tally: Tally(),
+  })
 }
 
 fn declare(edit state: State, month: YearMonth, closed_by: Str = "ann") {
@@ -95,4 +105,11 @@ test "a closed month's rules never change" {
     declare(edit state, february)
     state.latest_closed = january
   })
+}
+
+test "only a firm's administrators cause its adjustments, and none is changed" {
+  user = each("exchange", "ann", "bo")
+  expect is_allowed(user, state => add_adjustment(edit state, 1, "2")) == (user == "ann")
+  expect not is_allowed(user, state => add_adjustment(edit state, 0, "2"))
+  expect not is_allowed(user, state => state.adjustments.remove(("acme", january, 0)))
 }
