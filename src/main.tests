@@ -296,6 +296,28 @@ test "a month is adjusted under its own rules, and not later ones" {
   })
 }
 
+// ## Savings
+
+test "a saving is offered for next month, and lowers its count once it's all withdrawn" {
+  with_server(() => {
+    acme = new_firm("acme")
+    _ = acme.add_ann()
+    expect acme.admin.get("{acme.path}/months/2027-03/savings").text_at("error") == "begun"
+
+    savings = acme.admin.get("{acme.path}/months/2027-04/savings")
+    expect savings.int_at("items.size") == 1 and savings.int_at("items.0.change.total") == -1
+    for at in 0..3 {
+      expect acme.admin.get("{acme.path}/months/2027-04").int_at("total") == 1
+      login = savings.text_at("items.0.withdraw.{at}.login")
+      grant = savings.text_at("items.0.withdraw.{at}.grant")
+      expect acme.withdraw("{acme.path}/logins/{login}/grants/{grant}", "2027-03-31").status()
+        == 200
+    }
+
+    expect acme.admin.get("{acme.path}/months/2027-04").int_at("total") == 0
+  })
+}
+
 // ## Every route
 
 // The two tests below find each route by themselves, and copy the requests that are sent here.
@@ -312,6 +334,7 @@ fn set_up_customer(name: Str) -> Customer {
   expect firm.close("2027-01").status() == 201
   _ = firm.grant(login, "bonds")
   expect staff().put("/rules/2030-01", `{}`).status() == 200
+  expect firm.admin.get("{firm.path}/months/2027-05/savings").int_at("items.size") == 2
   Customer {
     people: [firm.admin],
     staff: [staff()],

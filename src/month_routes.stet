@@ -1,4 +1,5 @@
 // The routes that count a month as the firm's records stand now, whether or not it's closed.
+import error
 import json { Json }
 import time { YearMonth }
 import server/http { Request, SignedIn }
@@ -6,6 +7,7 @@ import server/verbs { Verbs }
 import ./api { Page, Paging }
 import ./names { Code }
 import ./rulebook { Product }
+import ./savings { Adviser, Saving }
 import ./state { database }
 import ./tally { Summary }
 import ./usage { Access, feeds_in, Usage, User }
@@ -13,6 +15,7 @@ import ./usage { Access, feeds_in, Usage, User }
 pub fn add_routes(edit router: http.Router<Text>) {
   router.read("GET /firms/:firm/months/:month", show_count)
   router.read("GET /firms/:firm/months/:month/access", list_access)
+  router.read("GET /firms/:firm/months/:month/savings", list_savings)
 }
 
 fn show_count(caller: SignedIn<Text>, request: Request, firm: Str, month: YearMonth) -> Summary {
@@ -43,6 +46,38 @@ fn list_access(
       })
     })
   })
+}
+
+data SavingView is Json { user: User, withdraw: List<Access>, change: Summary }
+
+fn list_savings(
+  caller: SignedIn<Text>,
+  request: Request,
+  firm: Str,
+  month: YearMonth,
+  paging: Paging,
+) -> Page<SavingView> {
+  now = Clock.now()
+  database.read(request, state => {
+    viewer = state.viewer(caller, firm)
+    check_not_begun(month, now)
+    (usage, rules) = (state.usage(viewer, month), state.rules_for(month))
+    adviser = Adviser(usage, rules)
+    page_by_user(usage, paging, (user, _) => {
+      adviser.savings_for(user).map((Saving { grants, change }) => SavingView {
+        user,
+        withdraw: grants,
+        change: change.summary(),
+      })
+    })
+  })
+}
+
+// One day's access is charged as a whole month's, so it's too late to save on the current month.
+fn check_not_begun(month: YearMonth, now: Moment) {
+  if month <= time.date(now).year_month() {
+    fail error.conflict("A withdrawal can only lower a month that hasn't begun.", code: "begun")
+  }
 }
 
 // One user's items are never split between pages, so a page can run over its limit.
