@@ -98,3 +98,9 @@ pub fn TestFirm.add_ann(self) -> List<Text> {
 pub fn TestFirm.close(self, month: Str) -> Reply {
   @admin.post("{@path}/declarations", json.object().put("month", month).finish())
 }
+
+// Takes the grants' paths.
+pub fn TestFirm.what_if(self, month: Str, grants: [Text]) -> Reply {
+  ids: List<Text> = grants.map(path => "{path.cut_last('/').1 else path}")
+  @admin.post("{@path}/months/{month}/what-if", json.object().put("withdraw", ids).finish())
+}

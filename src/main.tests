@@ -318,6 +318,20 @@ test "a saving is offered for next month, and lowers its count once it's all wit
   })
 }
 
+test "any set of withdrawals can be tried, without making them" {
+  with_server(() => {
+    acme = new_firm("acme")
+    login = acme.add_login("wire", "desk", :terminal)
+    (top, depth) = (acme.grant(login, "top"), acme.grant(login, "depth"))
+    expect acme.what_if("2027-04", [top]).json_at("change") == `{"total":0,"lines":[]}`
+    expect acme.what_if("2027-04", [depth]).text_at("after.lines.0.product.feed") == "top"
+    expect acme.what_if("2027-04", [top, depth, top]).int_at("change.total") == -1
+    expect acme.what_if("2027-04", [top, "other"]).text_at("error") == "unknown_grant"
+    expect acme.what_if("2027-03", [top]).text_at("error") == "begun"
+    expect acme.admin.get("{acme.path}/months/2027-04").int_at("total") == 1
+  })
+}
+
 // ## Every route
 
 // The two tests below find each route by themselves, and copy the requests that are sent here.
@@ -335,6 +349,7 @@ fn set_up_customer(name: Str) -> Customer {
   _ = firm.grant(login, "bonds")
   expect staff().put("/rules/2030-01", `{}`).status() == 200
   expect firm.admin.get("{firm.path}/months/2027-05/savings").int_at("items.size") == 2
+  expect firm.what_if("2027-05", [grant]).status() == 200
   Customer {
     people: [firm.admin],
     staff: [staff()],

@@ -16,6 +16,7 @@ pub fn add_routes(edit router: http.Router<Text>) {
   router.read("GET /firms/:firm/months/:month", show_count)
   router.read("GET /firms/:firm/months/:month/access", list_access)
   router.read("GET /firms/:firm/months/:month/savings", list_savings)
+  router.read("POST /firms/:firm/months/:month/what-if", what_if)
 }
 
 fn show_count(caller: SignedIn<Text>, request: Request, firm: Str, month: YearMonth) -> Summary {
@@ -70,6 +71,38 @@ fn list_savings(
         change: change.summary(),
       })
     })
+  })
+}
+
+data Plan is Json { withdraw: List<Text> }
+data Outcome is Json { before: Summary, after: Summary, change: Summary }
+
+fn what_if(
+  caller: SignedIn<Text>,
+  request: Request,
+  firm: Str,
+  month: YearMonth,
+  plan: Plan,
+) -> Outcome {
+  now = Clock.now()
+  database.read(request, state => {
+    viewer = state.viewer(caller, firm)
+    check_not_begun(month, now)
+    var usage = state.usage(viewer, month)
+    rules = state.rules_for(month)
+    before = usage.count(rules)
+    grants = Set.of(plan.withdraw)
+    error.check(
+      usage.withdraw(grants) == grants,
+      "One of those grants doesn't run in that month.",
+      code: "unknown_grant",
+    )
+    after = usage.count(rules)
+    Outcome {
+      before: before.summary(),
+      after: after.summary(),
+      change: before.adjustment_to(after).summary(),
+    }
   })
 }
 

@@ -128,6 +128,20 @@ fn Usage.add(edit self, user: User, access: Access) {
   if accesses.last() != some(access) { accesses.push(access) }
 }
 
+// Takes these grants away from all their users, and returns the ids of those that were in use.
+pub fn Usage.withdraw(edit self, grants: Set<Text>) -> Set<Text> {
+  var found = Set<Text>()
+  for _, edit accesses in @by_user {
+    for access in accesses {
+      if grants.has(access.grant) { found.add(access.grant) }
+    }
+
+    accesses.retain(access => not grants.has(access.grant))
+  }
+
+  found
+}
+
 pub fn Usage.count(self, rules: Rulebook) -> Tally {
   // Each line is a number of users, so nobody is on one twice.
   claim every heading: Heading {
