@@ -39,6 +39,12 @@ pub fn Login.new(vendor: Code, name: Name, holder: Holder) -> Login {
 
 // Replaces any handover on the same day, and leaves later ones in place.
 pub fn Login.hand_over(edit self, handover: Handover) {
+  claim every other: Handover {
+    @handovers.has(other)
+      == (other == handover
+        or ((old @handovers).has(other) and other.first_day != handover.first_day))
+  }
+
   at = @handovers.partition_point(earlier => earlier.first_day < handover.first_day)
   if at < @handovers.size and @handovers[at].first_day == handover.first_day {
     @handovers[at] = handover

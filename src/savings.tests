@@ -1,5 +1,8 @@
+import random
 import ./login { Handover, Login }
-import ./samples { day, login_with, sample_rules, usage_in_march }
+import ./model { model_count, plus }
+import ./rulebook { Terms }
+import ./samples { day, login_with, march, sample_rules, usage_in_march }
 
 // Ann's savings, with each grant written as its login and its feed.
 fn advice(logins: [Login]) -> List<Text> {
@@ -33,4 +36,38 @@ test "a withdrawal from a login that changes hands counts for both holders" {
 
   // Bo would be charged for swaps in place of the bundle.
   expect advice([lent, login_with(:person("bo"), ["swaps"])]) == ["0/bonds: -1"]
+}
+
+// The model's count for March, once these grants are withdrawn.
+fn count_after(take logins: Map<Text, Login>, terms: Terms, grants: [Access]) -> model.Counts {
+  for access in grants {
+    logins[access.login].grants.retain(grant => grant.id != access.grant)
+  }
+
+  model_count(logins, terms, march)
+}
+
+test "each saving is exact, and no single grant that would lower the count is missed" (seed: u64) {
+  var rng = random.new(seed), logins = Map<Text, Login>(), usage = Usage(march)
+  for step in 0..30 { _ = model.random_change(edit rng, edit logins, "{step}") }
+  for id, login in logins { usage.add_login(id, login) }
+  terms = model.random_terms(edit rng)
+  rules = Rulebook(terms)
+  adviser = Adviser(usage, rules)
+  savings = usage.by_user.keys().flat_map(user => adviser.savings_for(user))
+
+  before = model_count(logins, terms, march)
+  for saving in savings {
+    after = count_after(logins, terms, saving.grants)
+    expect plus(before, saving.change.lines()) == after
+    expect after.values().sum() < before.values().sum()
+  }
+
+  for _, accesses in usage.by_user {
+    for access in accesses {
+      if count_after(logins, terms, [access]).values().sum() < before.values().sum() {
+        expect savings.any(saving => saving.grants == [access])
+      }
+    }
+  }
 }

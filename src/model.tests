@@ -1,0 +1,128 @@
+// A slow, plain count that goes a day at a time, and random firms to try it on. It's written from
+// SPEC.md and NOTES.md, and must call none of the code that it checks.
+import random { Rng }
+import time { Date, YearMonth }
+import ./login { Grant, Handover, Holder, Login }
+import ./names { Code }
+import ./rulebook { Bundle, Terms }
+import ./tally { Line }
+
+// Counts by labels such as "person feed top". None of them is 0.
+pub type Counts = Map<Text, Int>
+
+pub fn model_count(logins: Map<Text, Login>, terms: Terms, month: YearMonth) -> Counts {
+  var seen = Map<(Text, Text), List<Code>>()  // by kind and user
+  for id, login in logins {
+    for day in month.first_day().through(month.last_day()) {
+      holder = login.handovers.filter(it => it.first_day <= day).max_by(it => it.first_day)?.holder
+        else login.first_holder
+      user: (Text, Text) = match holder {
+        :person(person) => ("person", person)
+        :unlinked => ("person", "login {id}")
+        :terminal => ("terminal", id)
+        :program => ("program", id)
+      }
+
+      for grant in login.grants {
+        if day < grant.first_day or day > (grant.last_day else day) { continue }
+        seen.get_or_insert(user, []).push_unique(grant.feed)
+      }
+    }
+  }
+
+  var counts = Counts()
+  for (kind, _), held in seen {
+    var left = held.filter(inner => not held.any(outer => is_inside(terms, outer, inner)))
+    while terms.bundles
+          .filter(it => it.feeds.all(feed => left.has(feed)))
+          .min_by(it => -it.feeds.size)
+        is some(bundle) {
+      counts.increment("{kind} bundle {bundle.code}")
+      left = left.filter(feed => not bundle.feeds.has(feed))
+    }
+
+    for feed in left { counts.increment("{kind} feed {feed}") }
+  }
+
+  counts
+}
+
+fn is_inside(terms: Terms, outer: Code, inner: Code) -> Bool {
+  terms.contains.get(outer) is some(direct)
+    and direct.any(feed => feed == inner or is_inside(terms, feed, inner))
+}
+
+// Adds the lines to `counts`.
+pub fn plus(take counts: Counts, lines: [Line]) -> Counts {
+  for line in lines {
+    label = match line.product {
+      :feed(code) => "{line.kind} feed {code}"
+      :bundle(code) => "{line.kind} bundle {code}"
+    }
+
+    counts.get_or_insert(label, 0) += line.count
+  }
+
+  counts.retain((_, count) => count != 0)
+  counts
+}
+
+// ## Random firms
+// There are few of everything, so that grants, holders and rules often overlap.
+
+pub const feeds: List<Code> = ["a", "b", "c", "d", "e", "f"]
+pub const people: List<Text> = ["ann", "bo"]
+
+fn pick<T: Copy>(edit rng: Rng, choices: [T]) -> T { choices[rng.below(choices.size)] }
+
+// A day from January to April 2027, often at the edge of a month.
+fn random_day(edit rng: Rng) -> Date {
+  first = Date.of(2027, 1 + rng.below(4), 1) else panic("that's a date")
+  pick(edit rng, [first, first.with_day(10), first.with_day(11), first.year_month().last_day()])
+}
+
+pub fn random_terms(edit rng: Rng) -> Terms {
+  var terms = Terms {}, order = copy feeds
+  rng.shuffle(edit order)
+
+  // A feed only contains later ones in this order, so there are no cycles.
+  for _ in 0..rng.below(5) {
+    outer = rng.below(order.size - 1)
+    terms.contains.get_or_insert(order[outer], []).push(pick(edit rng, order[outer + 1..]))
+  }
+
+  for number in 0..rng.below(6) {
+    rng.shuffle(edit order)
+    members = copy order[..2 + rng.below(2)]
+    if members.any(outer => members.any(inner => is_inside(terms, outer, inner))) { continue }
+    terms.bundles.push(Bundle { code: "bundle{number}", feeds: members })
+  }
+
+  terms
+}
+
+// Makes one of the changes that an administrator can to one of five logins, and returns its id.
+pub fn random_change(edit rng: Rng, edit logins: Map<Text, Login>, grant_id: Str) -> Text {
+  id = "{rng.below(5)}"
+  holder = pick<Holder>(edit rng, [
+    :person("ann"),
+    :person("ann"),
+    :person("bo"),
+    :unlinked,
+    :terminal,
+    :program,
+  ])
+  edit login = logins.get_or_insert(id, Login("wire", id, holder))
+  (one, other) = (random_day(edit rng), random_day(edit rng))
+  last_day = if rng.below(3) == 0 { some(max(one, other)) } else { none }
+  grant = Grant { id: grant_id, feed: pick(edit rng, feeds), first_day: min(one, other), last_day }
+  match rng.below(10) {
+    0 => login.first_holder = holder
+    1 | 2 => login.hand_over(Handover { first_day: one, holder })
+    3 if login.grants.size > 0 => _ = login.grants.remove(rng.below(login.grants.size))
+    4 if login.grants.size > 0 => login.grants[rng.below(login.grants.size)] = grant
+    else => login.grants.push(grant)
+  }
+
+  id
+}
