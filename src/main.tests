@@ -1,8 +1,11 @@
 // These tests run the real server on a simulated network, disk and clock. It starts on 2027-03-01.
+import tasks
 import server/access_test { Customer }
 import server/request_search
-import server/scenarios { anonymous }
-import ./clients { grant_body, join, new_firm, publish_catalog, sign_up, staff, staff_settings }
+import server/scenarios { anonymous, power_loss, Reply, start }
+import ./clients {
+  grant_body, join, new_firm, publish_catalog, sign_up, staff, staff_settings, TestFirm,
+}
 
 with scenarios
 
@@ -71,6 +74,25 @@ test "a firm is seen by its administrators and by staff" {
     second = staff().get("/firms?limit=1&from={first.text_at("next")}")
     expect first.text_at("items.0.name") == "acme" and second.text_at("items.0.name") == "bell"
     expect second.json_at("next") == "null"
+  })
+}
+
+test "another firm's records look like ones that don't exist" {
+  with_server(() => {
+    (acme, bell) = (new_firm("acme"), new_firm("bell"))
+    logins = acme.add_ann()
+    login = logins[0].trim_prefix(acme.path)
+    expect acme.close("2027-01").status() == 201
+    for path in [
+      "",
+      login,
+      "/people",
+      "/months/2027-01/savings",
+      "/declarations/2027-01/adjustments",
+    ] {
+      (real, made_up) = (bell.admin.get("{acme.path}{path}"), bell.admin.get("/firms/none{path}"))
+      expect real.status() == 404 and real.body == made_up.body
+    }
   })
 }
 
@@ -332,9 +354,61 @@ test "any set of withdrawals can be tried, without making them" {
   })
 }
 
+// ## Races and failures
+
+fn expect_january_adds_up(firm: TestFirm, total: Int) {
+  corrected = firm.admin.get("{firm.path}/declarations/2027-01").json_at("corrected")
+  counted = firm.admin.get("{firm.path}/months/2027-01")
+  expect corrected == counted.body and counted.int_at("total") == total
+}
+
+test "corrections that race with the close are declared or adjusted, and never both" {
+  with_server(() => {
+    acme = new_firm("acme")
+    logins = acme.add_ann()
+    replies = simulate(only: [], () => tasks.map_index(4, at => match at {
+      0 | 1 => acme.close("2027-01")
+      2 => acme.admin.post("{logins[0]}/grants", grant_body("bonds", "2027-01-01"))
+      else => acme.admin.post("{logins[1]}/grants", grant_body("swaps", "2027-01-01"))
+    }))
+
+    closes = [replies[0], replies[1], acme.close("2027-01")]
+    expect closes.map(reply => reply.status()).sorted() == [201, 409, 409]
+    expect_january_adds_up(acme, 2)
+  })
+}
+
+fn grant_late(firm: TestFirm, login: Str, at: Int) -> Reply {
+  body = grant_body(["depth", "bonds"][at], "2027-01-01")
+  firm.admin.with_header("idempotency-key", "key-{at}").post("{login}/grants", body)
+}
+
+test "whatever fails, a correction is saved with its adjustment, and only once" {
+  with_server(() => {
+    acme = new_firm("acme")
+    login = acme.add_ann()[0]
+    declared = acme.close("2027-01").json_at("declared")
+    replies = simulate(() => tasks.map_index(2, at => grant_late(acme, login, at)))
+
+    saved = acme.admin.get(login)
+    for reply in replies {
+      if reply.end is :status(201) { expect saved.contains(reply.text_at("id")) }
+    }
+
+    expect_january_adds_up(acme, if saved.contains("bonds") { 2 } else { 1 })
+    for at in 0..2 { expect grant_late(acme, login, at).status() == 201 }
+    power_loss()
+    start([])
+    expect_january_adds_up(acme, 2)
+    expect acme.admin.get(login).int_at("grants.size") == 3
+    expect acme.admin.get("{acme.path}/declarations/2027-01").json_at("declared") == declared
+    expect acme.admin.get("{acme.path}/declarations/2027-01/adjustments").int_at("items.size") == 2
+  })
+}
+
 // ## Every route
 
-// The two tests below find each route by themselves, and copy the requests that are sent here.
+// The tests below find each route by themselves, and copy the requests that are sent here.
 fn set_up_customer(name: Str) -> Customer {
   firm = new_firm(name)
   (spare, spare_id) = join("spare-{name}")
