@@ -29,7 +29,12 @@ pub fn State.adjusted(self, viewer: Viewer, month: YearMonth) -> Tally {
 
 // Adjusts each closed month whose count changes when the login `was` is replaced by `now`.
 fn State.adjust(edit self, viewer: Viewer, tx: Tx, id: Str, was: Login, now: Login) {
-  for (firm, month) in @declarations.all().under(viewer.firm).keys() {
+  claim only_adds_adjustments(old self, self, viewer.firm)
+
+  firm = viewer.firm
+  for (_, month) in @declarations.all().under(firm).keys() {
+    invariant only_adds_adjustments(old self, self, firm)
+
     tally = @count_change(viewer, id, usage_of(id, was, month), usage_of(id, now, month))
     if tally.is_zero() { continue }
     check_quota(@adjustments.count_under(firm) + 1, max_adjustments)
@@ -41,6 +46,14 @@ fn State.adjust(edit self, viewer: Viewer, tx: Tx, id: Str, was: Login, now: Log
       tally,
     })
   }
+}
+
+spec fn only_adds_adjustments(before: State, after: State, firm: Str) -> Bool {
+  identical(after, State { ..before, adjustments: after.adjustments })
+    and every key: (Text, YearMonth, Int) {
+      identical(after.adjustments.row(key), before.adjustments.row(key))
+        or (before.adjustments.row(key) is none and key.0 == firm)
+    }
 }
 
 // How the firm's count changes when one login's usage goes from `was` to `now`.

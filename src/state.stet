@@ -85,10 +85,11 @@ pub State is saved_state.Stored {
     )
       and vendors.all_changes(before.vendors, (code, _, _) => is_staff and vendors.has(code))
       and rulebooks.all_changes(before.rulebooks, (_, _, _) => is_staff)
-    tx.guard_rule(
+    kept_staff_keep_catalog = tx.keeps_rule(
       "only staff change the catalog, and no feed or vendor is removed",
       staff_keep_catalog,
     )
+    proved require kept_staff_keep_catalog
 
     staff_add_firms = firms.all_changes(before.firms, (_, was, now) => if was is some(firm) {
       now?.first_month == firm.first_month
@@ -96,25 +97,32 @@ pub State is saved_state.Stored {
       is_staff
     })
 
-    tx.guard_rule("only staff add a firm, and it keeps its first month", staff_add_firms)
+    kept_staff_add_firms =
+      tx.keeps_rule("only staff add a firm, and it keeps its first month", staff_add_firms)
+    proved require kept_staff_add_firms
 
     insiders_appoint = admins.all_changes(
       before.admins,
       ((firm, _), _, _) => is_staff or before.is_admin(firm, tx.user_id),
     )
-    tx.guard_rule(
+    kept_insiders_appoint = tx.keeps_rule(
       "only staff and a firm's administrators choose its administrators",
       insiders_appoint,
     )
+    proved require kept_insiders_appoint
 
     admins_keep_records = people.all_changes(
       before.people,
       ((firm, _), _, _) => before.is_admin(firm, tx.user_id),
     ) and logins.all_changes(before.logins, ((firm, _), _, _) => before.is_admin(firm, tx.user_id))
-    tx.guard_rule("only a firm's administrators change its records", admins_keep_records)
+    kept_admins_keep_records =
+      tx.keeps_rule("only a firm's administrators change its records", admins_keep_records)
+    proved require kept_admins_keep_records
 
     declarations_are_final = declarations.all_old_rows(before.declarations, _ => false)
-    tx.guard_rule("a closed declaration never changes", declarations_are_final)
+    kept_declarations_are_final =
+      tx.keeps_rule("a closed declaration never changes", declarations_are_final)
+    proved require kept_declarations_are_final
 
     closed_after_ending = declarations.all_changes(before.declarations, ((firm, month), _, _) => {
       before.is_admin(firm, tx.user_id)
@@ -122,24 +130,27 @@ pub State is saved_state.Stored {
         and after.are_rules_fixed(month)
     })
 
-    tx.guard_rule(
+    kept_closed_after_ending = tx.keeps_rule(
       "only a firm's administrators close its month, once that has ended",
       closed_after_ending,
     )
+    proved require kept_closed_after_ending
 
     rules_stay_fixed = rulebooks.all_changes(
       before.rulebooks,
       (month, _, _) => not after.are_rules_fixed(month),
     ) and (if before.latest_closed is some(month) { after.are_rules_fixed(month) } else { true })
-    tx.guard_rule("a closed month's rules never change", rules_stay_fixed)
+    kept_rules_stay_fixed = tx.keeps_rule("a closed month's rules never change", rules_stay_fixed)
+    proved require kept_rules_stay_fixed
 
     adjustments_are_final = adjustments.all_changes(
       before.adjustments,
       ((firm, _, _), was, _) => was is none and before.is_admin(firm, tx.user_id),
     )
-    tx.guard_rule(
+    kept_adjustments_are_final = tx.keeps_rule(
       "only a firm's administrators cause its adjustments, and none is changed",
       adjustments_are_final,
     )
+    proved require kept_adjustments_are_final
   }
 }
