@@ -21,13 +21,22 @@ import ./state { database, staff_role }
 
 fn add_routes(edit router: http.Router<Text>) {
   accounts.add_routes(edit router)
-  catalog_routes.add_routes(edit router)
   firm_routes.add_routes(edit router)
-  login_routes.add_routes(edit router)
   people_routes.add_routes(edit router)
-  grant_routes.add_routes(edit router)
-  month_routes.add_routes(edit router)
-  declaration_routes.add_routes(edit router)
+
+  // A late correction recounts its users in each closed month, while other writers wait.
+  router.with(http.Options { cpu: 1s }, group => {
+    login_routes.add_routes(edit group)
+    grant_routes.add_routes(edit group)
+  })
+
+  // These go through a whole firm or rulebook, and take turns with other requests as they do.
+  router.with(http.Options { cpu: 10s }, group => {
+    catalog_routes.add_routes(edit group)
+    month_routes.add_routes(edit group)
+    declaration_routes.add_routes(edit group)
+  })
+
   router.health("/healthz", () => true)
 }
 
@@ -39,7 +48,11 @@ fn main() {
   system.private_file_modes()  // so that this machine's other users can't read what it saves
   host = settings.host("HOST") else "127.0.0.1"
   port = settings.port("PORT") else 8080
-  http_config = http.Config { max_body: 65_536, staff_role }
+  http_config = http.Config {
+    max_body: 65_536,
+    staff_role,
+    logged_params: ["firm", "member", "login", "grant", "month"],
+  }
 
   // Check the settings first, since opening the data may upgrade it, and that can't be undone.
   http_config.validate(host)

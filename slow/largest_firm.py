@@ -1,0 +1,81 @@
+#!/usr/bin/env python3
+"""Times each route that counts, on a firm with as many grants as the quota allows.
+
+It takes several minutes. Run it in an empty folder, with PROGRAM and PORT set.
+"""
+import sys
+from multiprocessing import Pool
+from pathlib import Path
+
+sys.path.insert(0, str(Path(__file__).resolve().parent.parent / "test"))
+from service import Client, add_firm, log_in_staff, start
+
+FEEDS = [f"f{number}" for number in range(500)]
+VENDORS = ["wire", "tape", "beam"]
+PEOPLE = 90_000  # Each has three logins, and five grants that come to two charges.
+BUSY_LOGINS = 50  # These are one more person's, and have 1,000 grants each.
+WORKERS = 16
+
+
+def add_login(admin, firm, vendor, name, person, feeds):
+    details = {"vendor": vendor, "name": name, "holder": {"person": person}}
+    login = f"{firm}/logins/" + admin.call("POST", f"{firm}/logins", details)["id"]
+    for feed in feeds:
+        admin.call("POST", f"{login}/grants", {"feed": feed, "first_day": "2020-01-01"})
+    return login
+
+
+def add_person(admin, firm, name):
+    return admin.call("POST", f"{firm}/people", {"reference": name, "name": name})["id"]
+
+
+def fill(token, firm, busy_person, worker):
+    admin = Client(token)
+    for number in range(worker, PEOPLE, WORKERS):
+        person = add_person(admin, firm, str(number))
+        for vendor, feeds in zip(VENDORS, [["f0", "f1"], ["f1", "f2"], ["f3"]]):
+            add_login(admin, firm, vendor, str(number), person, feeds)
+    return [
+        add_login(admin, firm, "wire", f"busy{number}", busy_person, FEEDS * 2)
+        for number in range(worker, BUSY_LOGINS, WORKERS)
+    ]
+
+
+def main():
+    server = start()
+    try:
+        staff = log_in_staff()
+        for feed in FEEDS:
+            staff.call("PUT", f"/feeds/{feed}", {"name": feed})
+        for vendor in VENDORS:
+            staff.call("PUT", f"/vendors/{vendor}", {"name": vendor})
+        rules = {"contains": {"f0": ["f1"]}, "bundles": [{"code": "pair", "feeds": ["f2", "f3"]}]}
+        staff.call("PUT", "/rules/2020-01", rules)
+        admin, firm = add_firm(staff, "acme", "2020-01")
+        busy_person = add_person(admin, firm, "busy")
+        with Pool(WORKERS) as pool:
+            jobs = [(admin.token, firm, busy_person, worker) for worker in range(WORKERS)]
+            busy_login = pool.starmap(fill, jobs)[0][0]
+
+        admin = Client(admin.token)
+        total = 2 * PEOPLE + 498
+        future = f"{firm}/months/2999-01"
+        assert admin.timed("count", "GET", future)["total"] == total
+        admin.timed("list access", "GET", f"{future}/access")
+        admin.timed("list savings, from the busy person on", "GET", f"{future}/savings")
+        grant = admin.call("GET", busy_login)["grants"][0]["id"]
+        admin.timed("what if", "POST", f"{future}/what-if", {"withdraw": [grant]})
+        for month in range(1, 13):
+            admin.timed("close", "POST", f"{firm}/declarations", {"month": f"2020-{month:02}"})
+        admin.timed("correct a year", "POST", f"{busy_login}/holders", {"holder": "program"})
+        declaration = admin.call("GET", f"{firm}/declarations/2020-12")
+        assert declaration["declared"]["total"] == total
+        assert declaration["corrected"] == admin.call("GET", f"{firm}/months/2020-12")
+        assert declaration["adjusted"]["total"] == 498
+        print(*[line for line in open(f"/proc/{server.pid}/status") if line.startswith("VmHWM")])
+    finally:
+        server.kill()
+
+
+if __name__ == "__main__":
+    main()

@@ -1,0 +1,50 @@
+#!/usr/bin/env python3
+"""Runs the built server with a full catalog, a full login and two years of closed months."""
+from service import Client, add_firm, log_in_staff, start
+
+FEEDS = [f"f{number}" for number in range(500)]
+MONTHS = [f"{year}-{month:02}" for year in range(2014, 2016) for month in range(1, 13)]
+
+server = start()
+try:
+    staff = log_in_staff()
+    staff.call("PUT", "/vendors/wire", {"name": "Wire"})
+    for feed in FEEDS:
+        staff.call("PUT", f"/feeds/{feed}", {"name": feed})
+    staff.call("PUT", "/feeds/extra", {"name": "One too many"}, status=409)
+
+    # From 2015, each feed contains the next.
+    chain = {"contains": {outer: [inner] for outer, inner in zip(FEEDS, FEEDS[1:])}}
+    staff.timed("publish the longest chain of feeds", "PUT", "/rules/2015-01", chain)
+    staff.call("PUT", "/rules/2020-01", {})
+
+    admin, firm = add_firm(staff, "acme", MONTHS[0])
+    login = admin.call("POST", f"{firm}/logins", {"vendor": "wire", "name": "ann"})["id"]
+    login = f"{firm}/logins/{login}"
+    for feed in FEEDS * 2:
+        admin.call("POST", f"{login}/grants", {"feed": feed, "first_day": "2014-01-01"})
+    admin.call("POST", f"{login}/grants", {"feed": "f0", "first_day": "2014-01-01"}, status=409)
+    for month in MONTHS:
+        admin.call("POST", f"{firm}/declarations", {"month": month})
+
+    admin.timed("correct every closed month", "POST", f"{login}/holders", {"holder": "program"})
+    savings = admin.timed("find the savings", "GET", f"{firm}/months/2999-01/savings")
+    assert [len(saving["withdraw"]) for saving in savings["items"]] == [2] * 500
+
+    # All of it is really on the disk.
+    server.kill()
+    server.wait()
+    server = start()
+    admin = Client(admin.token)
+    declarations = admin.timed("list the declarations", "GET", f"{firm}/declarations?limit=500")
+    assert [declaration["month"] for declaration in declarations["items"]] == MONTHS
+    for declaration in declarations["items"]:
+        feeds = FEEDS if declaration["month"] < "2015" else ["f0"]
+        for field, kind in [("declared", "person"), ("corrected", "program")]:
+            lines = [{"product": {"feed": feed}, "kind": kind, "count": 1} for feed in sorted(feeds)]
+            assert declaration[field]["lines"] == lines, declaration["month"]
+
+    server.terminate()
+    assert server.wait(10) == 0
+finally:
+    server.kill()
