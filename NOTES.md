@@ -15,3 +15,21 @@
 5. A declaration's adjustments bring it exactly to the corrected count.
 6. A withdrawal that's shown as a saving really lowers the count, by the amount shown.
 7. Only a firm's administrators change its records, and no other firm sees them.
+
+## Other rules
+- One service serves one exchange. Any vendor may supply any feed, and no feed or vendor is ever removed.
+- Days and months are in UTC. One day's access is charged as the whole month, and an upgrade during a month is charged only as the detailed feed.
+- In a month with no published rules, each feed is counted on its own.
+- Containment comes before bundles. A feed that's inside a more detailed one of the user's can't help to make up a bundle.
+- An unlinked login counts as a person of its own.
+- A login that changes holder during a month counts for each holder, including the days when it was unlinked. To avoid that, link it without a `first_day`.
+- A second change of holder on the same day replaces the first.
+- A person's reference is unique in their firm, and a login's name at its firm and vendor, ignoring case. Neither is ever deleted. Merge two people by relinking their logins.
+- A withdrawal never lengthens a grant, and can't end one before its first day. Such a grant is deleted instead.
+- Months close in order from the firm's first, which can't be changed. If the month's grants, holders or rules change while it's being counted, the close gets 409 `changed` and can be sent again.
+- A correction adjusts each closed month whose lines it changes, at once and under that month's rules. Adjustments stay with their own month, and aren't carried into a later declaration.
+- A correction that needs over a second of recounting, such as one to a login with 1,000 grants across decades of closed months, gets 422 and saves nothing. It has to be made a period at a time.
+- Savings and what-ifs are only for months that haven't begun, and go by the total count, as there are no prices. Each saving is worked out alone, so two may not add up, and a what-if gives their combined effect.
+- The pages of `access` and `savings` never split a user, so they can run over their `limit`.
+- Anyone may sign up, but sees no firm until they're appointed. A firm's last administrator can be dismissed, and staff then appoint another.
+- Quotas, which get 409 `quota`: 500 feeds and 500 vendors; for a firm, 100 administrators, 100,000 people, 300,000 logins, 500,000 grants and a million adjustments; for a login, 1,000 grants and 500 changes of holder; for a person, 100 logins. Ended ones count too.

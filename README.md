@@ -1,2 +1,86 @@
 # Counting market data users
-An HTTP service that records who may see an exchange's price feeds through which vendors, and turns those grants into each firm's monthly count of chargeable users.
+An HTTP service that records who may see an exchange's price feeds through which vendors, and turns those grants into each firm's monthly count of chargeable users. The exchange's staff publish feeds, vendors and counting rules. Each firm's administrators keep its people, logins and grants, and close its months. NOTES.md has the rules in detail.
+
+## Running it
+    stet build
+    STAFF_NAME=exchange STAFF_PASSWORD='a long password' tmp/main
+
+Those two settings create the staff account. It listens on `HOST` and `PORT` (127.0.0.1:8080), and keeps its data in `DATA` (data/).
+
+This example, in another shell, gives Ann a login at each of two vendors:
+
+```sh
+call() { curl -s "127.0.0.1:8080$3" -X "$2" -H "Authorization: Bearer $1" ${4:+--json "$4"}; echo; }
+field() { python3 -c "import json, sys; print(json.load(sys.stdin)['$1'])"; }
+
+staff=$(curl -s 127.0.0.1:8080/login --json '{"name":"exchange","password":"a long password"}' | field token)
+for path in feeds/top feeds/depth vendors/wire vendors/tape; do call $staff PUT /$path '{"name":"Example"}'; done
+call $staff PUT /rules/2026-01 '{"contains":{"depth":["top"]}}'
+
+account=$(curl -s 127.0.0.1:8080/join --json '{"name":"pat","password":"another password"}')
+pat=$(echo "$account" | field token)
+firm=/firms/$(call $staff POST /firms '{"name":"Acme","first_month":"2026-11","admin":"'$(echo "$account" | field id)'"}' | field id)
+
+ann='{"person":"'$(call $pat POST $firm/people '{"reference":"E7","name":"Ann Lee"}' | field id)'"}'
+wire=$firm/logins/$(call $pat POST $firm/logins '{"vendor":"wire","name":"ann","holder":'$ann'}' | field id)
+tape=$firm/logins/$(call $pat POST $firm/logins '{"vendor":"tape","name":"alee"}' | field id)
+call $pat POST $wire/grants '{"feed":"depth","first_day":"2026-11-01"}'
+call $pat POST $tape/grants '{"feed":"top","first_day":"2026-11-16"}'
+
+call $pat POST $firm/declarations '{"month":"2026-11"}'  # declares 2, since one login isn't linked
+call $pat POST $tape/holders '{"holder":'$ann'}'         # a late correction
+call $pat GET $firm/declarations/2026-11                 # declared 2, adjusted -1, corrected 1
+call $pat GET $firm/months/2099-01/savings               # it takes both withdrawals to save 1
+```
+
+## Routes
+| Route | Body, or what it does |
+|-|-|
+| `POST /join`, `/login`, `/logout` | `{name, password}` gets an account's `id` and a bearer `token` |
+| `GET /feeds`, `/vendors`, `/rules/:month` | For anyone who's signed in |
+| `PUT /feeds/:code`, `/vendors/:code` | Staff: `{name}` |
+| `PUT /rules/:month` | Staff: `{contains: {feed: [feed]}, bundles: [{code, feeds}]}`, from that month until the next rules |
+| `POST /firms` | Staff: `{name, first_month, admin}`, where `admin` is an account's id |
+| `GET /firms`, `/firms/:firm` | The firms that the caller may see |
+
+The rest are under `/firms/:firm`.
+
+| Route | Body, or what it does |
+|-|-|
+| `PUT`, `DELETE /admins/:member` | Appoints or dismisses an administrator |
+| `GET`, `POST /people`; `GET`, `PUT /people/:person` | `{reference, name}` |
+| `GET`, `POST /logins`; `GET /logins/:login` | `{vendor, name, holder?}`. A holder is `{"person": id}`, `"terminal"`, `"program"` or `"unlinked"` |
+| `POST /logins/:login/holders` | `{holder, first_day?}` links or marks a login, from that day or from the start, until its next change of holder |
+| `POST /logins/:login/grants` | `{feed, first_day, last_day?}` |
+| `POST /logins/:login/grants/:grant/withdrawal` | `{last_day}` |
+| `PUT`, `DELETE /logins/:login/grants/:grant` | Corrects a grant, or cancels it altogether |
+| `GET /months/:month` | The count as the records stand now |
+| `GET /months/:month/access` | Each user's grants, and what each is charged as |
+| `GET /months/:month/savings` | Sets of grants whose withdrawal before that month would lower its count |
+| `POST /months/:month/what-if` | `{withdraw: [grant id]}` shows the count without those grants, and saves nothing |
+| `GET`, `POST /declarations` | `{month}` closes a month |
+| `GET /declarations/:month` | What was `declared`, the sum `adjusted` since, and the `corrected` count |
+| `GET /declarations/:month/adjustments` | Each adjustment, with who caused it and on which login |
+
+A firm's lists come in pages of `{items, next}`: pass `?from=NEXT`, and a `limit` of up to 500. A refusal is `{error, message}`. A write that repeats an `idempotency-key` header is done once.
+
+## What's proved
+Each step of a month's count is proved:
+- A login's grant reaches exactly those who hold the login on a day of the month that the grant covers.
+- A user is charged for exactly the feeds that no other feed of theirs contains, and each feed they have is charged or is inside one that is.
+- Each charged feed comes under one product: itself, or a bundle that replaces all of its feeds. No bundle's feeds are all left to be charged separately.
+- Each line of a count is the number of users charged for that product, so nobody is on it twice.
+- The difference between two counts, added to the first, gives the second on every line.
+
+These are proved for every route, and are also checked at each change:
+- A closed declaration or an adjustment is never changed or removed. No rules are published for a closed month or an earlier one.
+- Only a firm's administrators change its people and logins, cause its adjustments or close its months, and only after the month has ended.
+- Only staff change feeds, vendors and rules, or add a firm. Only they and a firm's administrators choose its administrators.
+
+## What's only tested
+Against a slow model that counts a day at a time, on random firms and rules:
+- That those steps add up to the right count, from the firm's logins and the month's published rules, and which of two overlapping bundles applies.
+- That a declaration and its adjustments equal the corrected count after every correction.
+- That each saving is exact, and that no single grant whose withdrawal would lower the count is missed.
+
+Other tests cover the routes and their replies, that a person's logins are merged into one user, that no firm can read another's records, and races, crashes and disk faults. test/run.py runs the built server. slow/largest_firm.py fills a firm with 500,000 grants, which take about half a second to count and 400 MB of memory.
