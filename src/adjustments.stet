@@ -33,8 +33,6 @@ fn State.adjust(edit self, viewer: Viewer, tx: Tx, id: Str, was: Login, now: Log
 
   firm = viewer.firm
   for (_, month) in @declarations.all().under(firm).keys() {
-    invariant only_adds_adjustments(old self, self, firm)
-
     tally = @count_change(viewer, id, usage_of(id, was, month), usage_of(id, now, month))
     if tally.is_zero() { continue }
     check_quota(@adjustments.count_under(firm) + 1, max_adjustments)

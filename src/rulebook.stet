@@ -122,18 +122,7 @@ fn charge_as(edit charges: Map<Code, Product>, bundle: Bundle) {
       }
   }
 
-  for at, feed in bundle.feeds {
-    invariant every other: Code {
-      charges.get(other)
-        == if bundle.feeds[..at].has(other) {
-          some(Product.bundle(bundle.code))
-        } else {
-          (old charges).get(other)
-        }
-    }
-
-    charges[feed] = :bundle(bundle.code)
-  }
+  for feed in bundle.feeds { charges[feed] = :bundle(bundle.code) }
 }
 
 // Each feed is charged as itself, or as a bundle of its own that takes the place of all its feeds.

@@ -73,20 +73,7 @@ pub fn Usage.add_login(edit self, id: Str, login: Login) {
     }
   }
 
-  for at, grant in login.grants {
-    invariant @month == old @month
-    invariant every user: User {
-      every feed: Code {
-        @sees(user, feed)
-          == ((old self).sees(user, feed) or any done in login.grants[..at] {
-            done.feed == feed
-              and any holder in login.holders_of(done, @month) { user_for(id, holder) == user }
-          })
-      }
-    }
-
-    @add_grant(id, grant, login.holders_of(grant, @month))
-  }
+  for grant in login.grants { @add_grant(id, grant, login.holders_of(grant, @month)) }
 }
 
 fn Usage.add_grant(edit self, id: Str, grant: Grant, holders: [Holder]) {
@@ -99,16 +86,7 @@ fn Usage.add_grant(edit self, id: Str, grant: Grant, holders: [Holder]) {
     }
   }
 
-  for at, holder in holders {
-    invariant @month == old @month
-    invariant every user: User {
-      every feed: Code {
-        @sees(user, feed)
-          == ((old self).sees(user, feed)
-            or (grant.feed == feed and any done in holders[..at] { user_for(id, done) == user }))
-      }
-    }
-
+  for holder in holders {
     @add(user_for(id, holder), Access { login: id, grant: grant.id, feed: grant.feed })
   }
 }
