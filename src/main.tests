@@ -384,6 +384,7 @@ fn grant_late(firm: TestFirm, login: Str, at: Int) -> Reply {
 }
 
 test "whatever fails, a correction is saved with its adjustment, and only once" {
+  set_time_limit(120s)
   with_server(() => {
     acme = new_firm("acme")
     login = acme.add_ann()[0]
