@@ -31,8 +31,6 @@ pub fn Tally.is_zero(self) -> Bool {
   @counts.is_empty()
 }
 
-pub fn Tally.total(self) -> Int { @counts.values().sum() }
-
 fn Tally.add(edit self, heading: Heading, amount: Int) {
   claim every other: Heading {
     @of(other) == (old self).of(other) + if other == heading { amount } else { 0 }
@@ -82,16 +80,40 @@ pub fn Tally.adjustment_to(self, corrected: Tally) -> Tally {
   adjustment
 }
 
+pub fn Tally.total(self) -> Int { @counts.values().sum() }
+
 // In order of product and then of kind, without any whose count is 0.
 pub fn Tally.lines(self) -> List<Line> {
+  claim @is_listed_in(result)
+  claim result.sum(line => line.count) == @total()
+
   var lines =
     @counts.map((heading, count) => Line { product: heading.product, kind: heading.kind, count })
   lines.sort_by(line => (line.product.sort_key(), Int(line.kind)))
   lines
 }
 
+// Each heading that has a count is on one line, with that count, and there are no other lines.
+pub spec fn Tally.is_listed_in(self, lines: [Line]) -> Bool {
+  lines.all_distinct(line => line.heading())
+    and (every line in lines { line.count == @of(line.heading()) and line.count != 0 })
+    and every heading: Heading {
+      @of(heading) == 0 or any line in lines { line.heading() == heading }
+    }
+}
+
+pub spec fn Line.heading(self) -> Heading { Heading { product: @product, kind: @kind } }
+
 // A tally as the API shows it.
 pub data Summary { total: Int, lines: List<Line> }
 pub Summary is Json
 
-pub fn Tally.summary(self) -> Summary { Summary { total: @total(), lines: @lines() } }
+pub spec fn Summary.shows(self, tally: Tally) -> Bool {
+  tally.is_listed_in(@lines) and @total == @lines.sum(line => line.count)
+}
+
+pub fn Tally.summary(self) -> Summary {
+  claim result.shows(self)
+
+  Summary { total: @total(), lines: @lines() }
+}
