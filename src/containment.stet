@@ -20,6 +20,17 @@ pub fn Containment.contains(self, outer: Code, inner: Code) -> Bool {
   @inside.get(outer) is some(inners) and inners.has(inner)
 }
 
+pub proof fn Containment.is_strict_order(self) {
+  claim every a: Code { not @contains(a, a) }
+  claim every a: Code {
+    every b: Code {
+      every c: Code {
+        if @contains(a, b) and @contains(b, c) { @contains(a, c) }
+      }
+    }
+  }
+}
+
 // Records that `outer` contains `inner`. Returns false if a feed would then contain itself.
 pub fn Containment.add(edit self, outer: Code, inner: Code) -> Bool {
   claim result == (outer != inner and not (old self).contains(inner, outer))

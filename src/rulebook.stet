@@ -44,16 +44,16 @@ pub table Flaw           | explanation: error.Sentence {
 }
 
 // Under these rules, each feed is counted on its own.
-pub fn Rulebook.empty() -> Rulebook { Rulebook {} }
+pub fn Rulebook.empty() -> Rulebook {
+  claim result.follows(Terms {})
+
+  Rulebook {}
+}
 
 pub fn Rulebook.new(terms: Terms) -> Rulebook {
-  var containment = Containment()
-  for outer, inners in terms.contains {
-    for inner in inners {
-      if not containment.add(outer, inner) { fail Flaw.feed_contains_itself }
-    }
-  }
+  claim if succeeds { result.follows(terms) }
 
+  containment = containment_in(terms.contains)
   var codes = Set<Code>()
   for bundle in terms.bundles {
     if not codes.add(bundle.code) { fail Flaw.repeated_bundle }
@@ -66,6 +66,100 @@ pub fn Rulebook.new(terms: Terms) -> Rulebook {
   // Bundles are tried in this order.
   bundles = terms.bundles.sorted_by(bundle => -bundle.feeds.size)
   Rulebook { terms: Terms { ..terms, bundles }, containment }
+}
+
+// Whether these are the rules that `terms` lay down. Bundles of one size stay in their order.
+pub spec fn Rulebook.follows(self, terms: Terms) -> Bool {
+  identical(@terms.contains, terms.contains)
+    and is_closure_of(@containment, terms.contains)
+    and is_largest_first(@terms.bundles, terms.bundles)
+}
+
+spec fn is_largest_first(ordered: [Bundle], listed: [Bundle]) -> Bool {
+  is_permutation(ordered, listed) and every j in 0..ordered.size {
+    every i in 0..j {
+      ordered[i].feeds.size > ordered[j].feeds.size
+        or (ordered[i].feeds.size == ordered[j].feeds.size
+          and is_listed_before(listed, ordered[i], ordered[j]))
+    }
+  }
+}
+
+spec fn is_listed_before(listed: [Bundle], first: Bundle, second: Bundle) -> Bool {
+  any j in 0..listed.size {
+    listed[j] == second and any i in 0..j { listed[i] == first }
+  }
+}
+
+// Every Containment is transitive. So the smallest one that has the listed pairs has just the feeds
+// that contain each other directly or through others.
+spec fn is_closure_of(containment: Containment, listed: Map<Code, List<Code>>) -> Bool {
+  has_pairs(containment, listed) and every other: Containment {
+    if has_pairs(other, listed) { is_within(containment, other) }
+  }
+}
+
+spec fn has_pairs(containment: Containment, listed: Map<Code, List<Code>>) -> Bool {
+  every outer, inners in listed {
+    every inner in inners { containment.contains(outer, inner) }
+  }
+}
+
+spec fn is_within(smaller: Containment, larger: Containment) -> Bool {
+  every outer: Code {
+    every inner: Code {
+      if smaller.contains(outer, inner) { larger.contains(outer, inner) }
+    }
+  }
+}
+
+fn containment_in(listed: Map<Code, List<Code>>) -> Containment {
+  claim if succeeds { is_closure_of(result, listed) }
+
+  // It only fails if the pairs go round in a circle.
+  claim if fails {
+    every other: Containment { not has_pairs(other, listed) }
+  }
+
+  var containment = Containment()
+  for outer, inners in listed {
+    invariant every done, feeds in listed {
+      _rest.has(done) or every inner in feeds { containment.contains(done, inner) }
+    }
+
+    invariant every other: Containment {
+      if has_pairs(other, listed) { is_within(containment, other) }
+    }
+
+    spec before = containment
+    for at, inner in inners {
+      invariant is_within(before, containment)
+      invariant every i in 0..at { containment.contains(outer, inners[i]) }
+      invariant every other: Containment {
+        if has_pairs(other, listed) { is_within(containment, other) }
+      }
+
+      prove every other: Containment {
+        if has_pairs(other, listed) { other.contains(outer, inner) }
+      }
+
+      if not containment.add(outer, inner) {
+        prove every other: Containment { not has_pairs(other, listed) } by {
+          other.is_strict_order()
+        }
+
+        fail Flaw.feed_contains_itself
+      }
+
+      prove every other: Containment {
+        if has_pairs(other, listed) { is_within(containment, other) }
+      } by {
+        other.is_strict_order()
+      }
+    }
+  }
+
+  containment
 }
 
 // For a user who may see the feeds in `held`, returns each one that's charged for, and the one
