@@ -162,6 +162,72 @@ fn containment_in(listed: Map<Code, List<Code>>) -> Containment {
   containment
 }
 
+// What a user who may see the feeds in `held` is charged for one of them, if anything.
+pub spec fn Rulebook.charge_for(self, held: [Code], feed: Code) -> Product? {
+  charge_under(@containment, @terms.bundles, held, feed)
+}
+
+// Containment comes first. Then each bundle in turn takes its feeds, if they're all still charged
+// as themselves.
+spec fn charge_under(
+  containment: Containment,
+  bundles: [Bundle],
+  held: [Code],
+  feed: Code,
+) -> Product? {
+  claim (result is not none)
+    == (held.has(feed) and not any outer in held { containment.contains(outer, feed) })
+
+  last = bundles.last() else {
+    is_covered = any outer in held { containment.contains(outer, feed) }
+    return if held.has(feed) and not is_covered { :feed(feed) } else { none }
+  }
+
+  earlier = bundles[..bundles.size - 1]
+  applies = every member in last.feeds {
+    charge_under(containment, earlier, held, member) is some(:feed(_))
+  }
+
+  if applies and last.feeds.has(feed) {
+    :bundle(last.code)
+  } else {
+    charge_under(containment, earlier, held, feed)
+  }
+}
+
+pub spec fn Rulebook.is_charged(self, held: [Code], product: Product) -> Bool {
+  any feed in held { @charge_for(held, feed) == some(product) }
+}
+
+// It makes no difference how often a user has a feed, or in what order their feeds are listed.
+pub proof fn repeats_are_free(rules: Rulebook, same: Rulebook, held: [Code], again: [Code]) {
+  require rules == same
+  require every feed: Code { held.has(feed) == again.has(feed) }
+  claim every product: Product {
+    rules.is_charged(held, product) == same.is_charged(again, product)
+  }
+
+  charges_agree(rules.containment, same.containment, rules.terms.bundles, held, again)
+}
+
+proof fn charges_agree(
+  a: Containment,
+  b: Containment,
+  bundles: [Bundle],
+  held: [Code],
+  again: [Code],
+) {
+  require is_within(a, b) and is_within(b, a)
+  require every feed: Code { held.has(feed) == again.has(feed) }
+  claim every feed: Code {
+    charge_under(a, bundles, held, feed) == charge_under(b, bundles, again, feed)
+  }
+
+  if bundles.size > 0 {
+    charges_agree(a, b, bundles[..bundles.size - 1], held, again)
+  }
+}
+
 // For a user who may see the feeds in `held`, returns each one that's charged for, and the one
 // product that it's charged under.
 pub fn Rulebook.charges(self, held: Set<Code>) -> Map<Code, Product> {
@@ -176,14 +242,10 @@ pub fn Rulebook.charges(self, held: Set<Code>) -> Map<Code, Product> {
 
   claim uses_whole_bundles(result, @terms.bundles)
   claim misses_no_bundle(result, @terms.bundles)
+  claim every feed: Code { result.get(feed) == @charge_for(held.keys(), feed) }
 
-  bundled(@containment.outermost(held), @terms.bundles)
-}
-
-fn bundled(feeds: Set<Code>, bundles: [Bundle]) -> Map<Code, Product> {
-  claim every feed: Code { result.has(feed) == feeds.has(feed) }
-  claim uses_whole_bundles(result, bundles) and misses_no_bundle(result, bundles)
-
+  feeds = @containment.outermost(held)
+  bundles = @terms.bundles
   var charges = Map<Code, Product>()
   for feed in feeds {
     invariant every other: Code {
@@ -197,6 +259,9 @@ fn bundled(feeds: Set<Code>, bundles: [Bundle]) -> Map<Code, Product> {
   for at, bundle in bundles {
     invariant every feed: Code { charges.has(feed) == feeds.has(feed) }
     invariant uses_whole_bundles(charges, bundles) and misses_no_bundle(charges, bundles[..at])
+    invariant every feed: Code {
+      charges.get(feed) == charge_under(@containment, bundles[..at], held.keys(), feed)
+    }
 
     if bundle.feeds.all(feed => charges.get(feed) is some(:feed(_))) {
       charge_as(edit charges, bundle)
@@ -244,6 +309,7 @@ spec fn is_charged_separately(charges: Map<Code, Product>, bundle: Bundle) -> Bo
 // The products that such a user is counted for, once each.
 pub fn Rulebook.products(self, held: Set<Code>) -> Set<Product> {
   claim every product: Product { result.has(product) == @charges(held).values().has(product) }
+  claim every product: Product { result.has(product) == @is_charged(held.keys(), product) }
 
   Set.of(@charges(held).values())
 }
