@@ -1,5 +1,5 @@
 // The stored data, and the rules that every change to it has to follow.
-part access, adjustments, declarations, records
+part access, adjustments, declarations, records, rulebooks
 
 import error
 import time { YearMonth }
@@ -40,7 +40,7 @@ AdminIndexes is store.Indexes<(Text, Text), Appointment> {
 pub type State {
   pub feeds: store.Table<Code, Name> = store.Table(),
   pub vendors: store.Table<Code, Name> = store.Table(),
-  rulebooks: store.Table<YearMonth, Rulebook> = store.Table(),  // by the month that each starts
+  rulebooks: Rulebooks = store.Table(),
   firms: store.Table<Text, Firm> = store.Table(),
   admins: store.Table<(Text, Text), Appointment, store.InMemory, AdminIndexes> = store.Table(),
   people: store.Table<(Text, Text), Person, store.InMemory, PersonIndexes> = store.Table(),
@@ -53,11 +53,6 @@ pub type State {
 pub State is store.Tables
 
 pub const database = saved_state.Database<State>.new()
-
-// A rulebook applies until the next one starts.
-pub fn State.rules_for(self, month: YearMonth) -> Rulebook {
-  @rulebooks.all().through(month).reversed().limit(1).values().first() else Rulebook.empty()
-}
 
 pub State is saved_state.Stored {
   keeps_members = true

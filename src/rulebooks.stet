@@ -1,0 +1,46 @@
+// Which of the published rulebooks applies to a month.
+part of state
+
+type Rulebooks = store.Table<YearMonth, Rulebook>  // by the month that each starts
+
+// A rulebook applies until the next one starts.
+pub fn State.rules_for(self, month: YearMonth) -> Rulebook {
+  claim identical(result, rules_in_force(@rulebooks, month))
+
+  start =
+    @rulebooks.all().through(month).reversed().limit(1).keys().first() else return Rulebook.empty()
+  @rulebooks.get(start) else panic("the table lists it")
+}
+
+// The rulebook that started last, by this month. Before the first one, there are no rules.
+spec fn rules_in_force(rulebooks: Rulebooks, month: YearMonth) -> Rulebook {
+  opaque
+
+  claim every start: YearMonth {
+    if is_latest_start(rulebooks, month, start) { identical(rulebooks.row(start), some(result)) }
+  }
+
+  claim (any start: YearMonth { is_latest_start(rulebooks, month, start) })
+    or (identical(result, Rulebook.empty())
+      and every start: YearMonth { start > month or rulebooks.row(start) is none })
+
+  start = latest_by(month, rulebooks.contents().keys()) else return Rulebook.empty()
+  rulebooks.row(start) else Rulebook.empty()
+}
+
+spec fn latest_by(month: YearMonth, starts: [YearMonth]) -> YearMonth? {
+  claim if result is some(latest) { starts.has(latest) and latest <= month }
+  claim every start in starts {
+    start > month or (result is some(latest) and start <= latest)
+  }
+
+  last = starts.last() else return none
+  others = latest_by(month, starts[..starts.size - 1])
+  if last <= month and last >= (others else last) { last } else { others }
+}
+
+spec fn is_latest_start(rulebooks: Rulebooks, month: YearMonth, start: YearMonth) -> Bool {
+  start <= month and rulebooks.row(start) is not none and every later: YearMonth {
+    if start < later <= month { rulebooks.row(later) is none }
+  }
+}
