@@ -85,6 +85,19 @@ pub fn Login.holders_of(self, grant: Grant, month: YearMonth) -> List<Holder> {
   holders
 }
 
+// Whether `holder` has this feed through the login, on some day of the month.
+pub spec fn Login.gives(self, holder: Holder, feed: Code, month: YearMonth) -> Bool {
+  claim if result { @holders().has(holder) }
+
+  any grant in @grants {
+    grant.feed == feed and any day: Date { grant.covers(month, day) and @holder_on(day) == holder }
+  }
+}
+
+pub spec fn Login.holders(self) -> [Holder] {
+  [@first_holder] + @handovers.map(handover => handover.holder)
+}
+
 spec fn Grant.covers(self, month: YearMonth, day: Date) -> Bool {
   day.year == month.year and day.month == month.month and @first_day <= day <= (@last_day else day)
 }

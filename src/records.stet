@@ -42,6 +42,8 @@ pub fn State.save_person(edit self, editor: Editor, id: Str, take person: Person
 
 // ## Logins
 
+type Logins = store.Table<(Text, Text), Login, store.InMemory, LoginIndexes>
+
 data LoginIndexes { name: store.Index<(Text, Text, Text)>, person: store.Index<(Text, Text)> }
 
 LoginIndexes is store.Indexes<(Text, Text), Login> {
@@ -120,12 +122,58 @@ fn State.check_login(self, key: (Text, Text), login: Login) {
 
 // ## Counting
 
+// Who may see what in a month, through all of the firm's logins and no others.
+spec fn firm_sightings(logins: Logins, firm: Str, month: YearMonth) -> [Sighting] {
+  opaque
+
+  claim every sighting: Sighting {
+    result.has(sighting) == any id: Text {
+      logins.row((firm, id)) is some(login) and login_sightings(id, login, month).has(sighting)
+    }
+  }
+
+  logins.entries().flat_map(entry => {
+    if entry.0.0 == firm { login_sightings(entry.0.1, entry.1, month) } else { [] }
+  })
+}
+
+// What a line of the firm's count has to be, as its records stand.
+pub spec fn State.true_count(self, firm: Str, month: YearMonth, heading: Heading) -> Int {
+  headcount(firm_sightings(@logins, firm, month), rules_in_force(@rulebooks, month), heading)
+}
+
 pub fn State.usage(self, viewer: Viewer, month: YearMonth) -> Usage {
+  claim result.month == month
+  claim have_same_members(result.sightings(), firm_sightings(@logins, viewer.firm, month))
+
   var usage = Usage(month)
-  for row in @logins.all().under(viewer.firm) { usage.add_login(row.key().1, row.value()) }
+  for row in @logins.all().under(viewer.firm) {
+    invariant usage.month == month
+    invariant every sighting: Sighting {
+      usage.sightings().has(sighting) == any id: Text {
+        not _rest.rows_left().has((viewer.firm, id))
+          and @logins.row((viewer.firm, id)) is some(login)
+          and login_sightings(id, login, month).has(sighting)
+      }
+    }
+
+    usage.add_login(row.key().1, row.value())
+  }
+
   usage
 }
 
 pub fn State.count(self, viewer: Viewer, month: YearMonth) -> Tally {
-  @usage(viewer, month).count(@rules_for(month))
+  claim every heading: Heading {
+    result.of(heading) == @true_count(viewer.firm, month, heading)
+  }
+
+  (usage, rules) = (@usage(viewer, month), @rules_for(month))
+  proof headcounts_agree(
+    usage.sightings(),
+    firm_sightings(@logins, viewer.firm, month),
+    rules,
+    rules,
+  )
+  usage.count(rules)
 }

@@ -8,10 +8,11 @@ import server/http
 import server/saved_state { Tx }
 import server/store
 import ./api { check_quota, Paging }
+import ./census { have_same_members, headcount, headcounts_agree, login_sightings, Sighting }
 import ./login { Login }
 import ./names { Code, Name }
 import ./rulebook { Rulebook, Terms }
-import ./tally { Tally }
+import ./tally { Heading, Tally }
 import ./usage { Usage }
 
 // The role of the exchange's staff. Everyone else has role 0.
@@ -44,7 +45,7 @@ pub type State {
   firms: store.Table<Text, Firm> = store.Table(),
   admins: store.Table<(Text, Text), Appointment, store.InMemory, AdminIndexes> = store.Table(),
   people: store.Table<(Text, Text), Person, store.InMemory, PersonIndexes> = store.Table(),
-  logins: store.Table<(Text, Text), Login, store.InMemory, LoginIndexes> = store.Table(),
+  logins: Logins = store.Table(),
   declarations: store.Table<(Text, YearMonth), Declaration> = store.Table(),
   adjustments: store.Table<(Text, YearMonth, Int), Adjustment> = store.Table(),  // numbered from 0
   latest_closed: YearMonth? = none,                                              // by any firm

@@ -1,9 +1,10 @@
 // Who may see which feeds in one month, and how many chargeable users that makes.
 import json { Json }
 import time { YearMonth }
+import ./census { count_by_roll, feeds_of, headcount, login_sightings, share, Sighting }
 import ./login { Grant, Holder, Login }
 import ./names { Code }
-import ./rulebook { Product, Rulebook }
+import ./rulebook { Product, repeats_are_free, Rulebook }
 import ./tally { Heading, Kind, Tally }
 
 // The unit that's counted. `person` holds a person's id, so their logins count together. The others
@@ -18,6 +19,18 @@ pub fn user_for(login_id: Str, holder: Holder) -> User {
     :terminal => :terminal(login_id)
     :program => :program(login_id)
   }
+}
+
+// One person's logins make one user, and no other two logins do.
+pub proof fn only_a_person_joins_logins(id: Str, holder: Holder, other_id: Str, other: Holder) {
+  claim (user_for(id, holder) == user_for(other_id, other))
+    == (holder == other and (holder is :person(_) or id == other_id))
+}
+
+// Only a login that's marked as a terminal or a program is counted apart from people.
+pub proof fn marks_set_the_kind(id: Str, holder: Holder) {
+  claim (user_for(id, holder).kind() == :terminal) == (holder == :terminal)
+  claim (user_for(id, holder).kind() == :program) == (holder == :program)
 }
 
 pub fn User.kind(self) -> Kind {
@@ -61,6 +74,16 @@ spec fn Usage.sees(self, user: User, feed: Code) -> Bool {
   @by_user.get(user) is some(accesses) and any access in accesses { access.feed == feed }
 }
 
+pub spec fn Usage.sightings(self) -> [Sighting] {
+  opaque
+
+  claim every sighting: Sighting { result.has(sighting) == @sees(sighting.user, sighting.feed) }
+
+  @by_user.entry_list().flat_map(entry => {
+    entry.value.map(access => Sighting { user: entry.key, feed: access.feed })
+  })
+}
+
 pub fn Usage.add_login(edit self, id: Str, login: Login) {
   claim @month == old @month
   claim every user: User {
@@ -73,7 +96,29 @@ pub fn Usage.add_login(edit self, id: Str, login: Login) {
     }
   }
 
+  claim every sighting: Sighting {
+    @sightings().has(sighting)
+      == ((old self).sightings().has(sighting) or login_sightings(id, login, @month).has(sighting))
+  }
+
   for grant in login.grants { @add_grant(id, grant, login.holders_of(grant, @month)) }
+  proof holders_are_sighted(id, login, @month)
+}
+
+proof fn holders_are_sighted(id: Str, login: Login, month: YearMonth) {
+  require every grant in login.grants { login.holders_of(grant, month) returns _ }
+  claim every sighting: Sighting {
+    login_sightings(id, login, month).has(sighting) == any grant in login.grants {
+      grant.feed == sighting.feed
+        and any holder in login.holders_of(grant, month) { user_for(id, holder) == sighting.user }
+    }
+  }
+
+  prove every grant in login.grants {
+    every holder in login.holders_of(grant, month) {
+      login.gives(holder, grant.feed, month) and login.holders().has(holder)
+    }
+  }
 }
 
 fn Usage.add_grant(edit self, id: Str, grant: Grant, holders: [Holder]) {
@@ -129,9 +174,30 @@ pub fn Usage.count(self, rules: Rulebook) -> Tally {
     )
   }
 
+  claim every heading: Heading {
+    result.of(heading) == headcount(@sightings(), rules, heading)
+  }
+
   var tally = Tally()
+  spec var counted: [User] = []
   for user, accesses in @by_user {
-    tally.count_one(user.kind(), rules.products(feeds_in(accesses)))
+    invariant counted.all_distinct(it => it)
+    invariant every other: User {
+      counted.has(other) == (@by_user.has(other) and not _rest.has(other))
+    }
+
+    invariant every heading: Heading {
+      tally.of(heading) == counted.sum(it => share(@sightings(), rules, heading, it))
+    }
+
+    held = feeds_in(accesses)
+    proof repeats_are_free(rules, rules, held.keys(), feeds_of(@sightings(), user))
+    tally.count_one(user.kind(), rules.products(held))
+    spec counted = counted + [user]
+  }
+
+  prove every heading: Heading { tally.of(heading) == headcount(@sightings(), rules, heading) } by {
+    count_by_roll(counted, @sightings(), rules, heading)
   }
 
   tally
