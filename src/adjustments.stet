@@ -33,7 +33,7 @@ fn State.adjust(edit self, viewer: Viewer, tx: Tx, id: Str, was: Login, now: Log
 
   firm = viewer.firm
   for (_, month) in @declarations.all().under(firm).keys() {
-    tally = @count_change(viewer, id, usage_of(id, was, month), usage_of(id, now, month))
+    tally = @count_change(viewer, id, was, now, month)
     if tally.is_zero() { continue }
     check_quota(@adjustments.count_under(firm) + 1, max_adjustments)
     number = @adjustments.count_under((firm, month))
@@ -54,25 +54,127 @@ spec fn only_adds_adjustments(before: State, after: State, firm: Str) -> Bool {
     }
 }
 
-// How the firm's count changes when one login's usage goes from `was` to `now`.
+// How the firm's count changes when the login `was` is replaced by `now`.
 //
 // Only that login's users can be affected, so this recounts them with their other logins, and not
 // the whole firm. Anyone else who held one of those may be counted incompletely, but in the same
 // way on both sides.
-fn State.count_change(self, viewer: Viewer, id: Str, take was: Usage, take now: Usage) -> Tally {
-  if was == now { return Tally() }
+fn State.count_change(
+  self,
+  viewer: Viewer,
+  id: Str,
+  was: Login,
+  now: Login,
+  month: YearMonth,
+) -> Tally {
+  claim every heading: Heading {
+    result.of(heading)
+      == count_with(@logins, @rulebooks, viewer.firm, id, now, month, heading)
+        - count_with(@logins, @rulebooks, viewer.firm, id, was, month, heading)
+  }
+
+  spec rest = other_sightings(@logins, viewer.firm, id, month)
+  spec lost = login_sightings(id, was, month)
+  spec gained = login_sightings(id, now, month)
+  var before = usage_of(id, was, month), after = usage_of(id, now, month)
+  if before == after {
+    proof equal_usages_agree(before, after)
+    spec rules = rules_in_force(@rulebooks, month)
+    proof headcounts_agree(rest + lost, rest + gained, rules, rules)
+    return Tally()
+  }
+
+  others = @neighbors(viewer, id, before.by_user.keys() + after.by_user.keys())
+  spec var near: [Sighting] = []
+  for other in others {
+    invariant before.month == month and after.month == month
+    invariant have_same_members(before.sightings(), near + lost)
+    invariant have_same_members(after.sightings(), near + gained)
+    invariant every sighting in near { rest.has(sighting) }
+    invariant every done: Text {
+      if others.has(done)
+          and not _rest.has(done)
+          and @logins.row((viewer.firm, done)) is some(login) {
+        every sighting in login_sightings(done, login, month) { near.has(sighting) }
+      }
+    }
+
+    login = @logins.get((viewer.firm, other)) else panic("the index lists it")
+    before.add_login(other, login)
+    after.add_login(other, login)
+    spec near = near + login_sightings(other, login, month)
+  }
+
+  rules = @rules_for(month)
+  prove every sighting in rest {
+    near.has(sighting) or every changed in lost + gained { changed.user != sighting.user }
+  }
+
+  proof headcounts_agree(before.sightings(), near + lost, rules, rules)
+  proof headcounts_agree(after.sightings(), near + gained, rules, rules)
+  prove every heading: Heading {
+    headcount(rest + gained, rules, heading) - headcount(rest + lost, rules, heading)
+      == headcount(near + gained, rules, heading) - headcount(near + lost, rules, heading)
+  } by {
+    recount_is_local(rest, near, lost, gained, rules, heading)
+  }
+
+  before.count(rules).adjustment_to(after.count(rules))
+}
+
+// The ids of the logins, other than this one, that any of these users has held.
+fn State.neighbors(self, viewer: Viewer, id: Str, users: [User]) -> Set<Text> {
+  claim not result.has(id)
+  claim every other: Text {
+    every person: Text {
+      if other != id
+          and users.has(:person(person))
+          and @logins.row((viewer.firm, other)) is some(login)
+          and login.holders().has(:person(person)) {
+        result.has(other)
+      }
+    }
+  }
+
   var others = Set<Text>()
-  for user in was.by_user.keys() + now.by_user.keys() {
+  for user in users {
     if user is :person(person) { others.extend(@logins_of(viewer, person)) }
   }
 
   others.swap_remove(id)
-  for other in others {
-    login = @logins.get((viewer.firm, other)) else panic("the index lists it")
-    was.add_login(other, login)
-    now.add_login(other, login)
+  others
+}
+
+// What a line of the firm's count would be, if it had `login` under this id.
+spec fn count_with(
+  logins: Logins,
+  rulebooks: Rulebooks,
+  firm: Str,
+  id: Str,
+  login: Login,
+  month: YearMonth,
+  heading: Heading,
+) -> Int {
+  sightings = other_sightings(logins, firm, id, month) + login_sightings(id, login, month)
+  headcount(sightings, rules_in_force(rulebooks, month), heading)
+}
+
+spec fn other_sightings(logins: Logins, firm: Str, id: Str, month: YearMonth) -> [Sighting] {
+  opaque
+
+  claim every sighting: Sighting {
+    result.has(sighting) == any other: Text {
+      other != id
+        and logins.row((firm, other)) is some(login)
+        and login_sightings(other, login, month).has(sighting)
+    }
   }
 
-  rules = @rules_for(now.month)
-  was.count(rules).adjustment_to(now.count(rules))
+  logins.entries().flat_map(entry => {
+    if entry.0.0 == firm and entry.0.1 != id {
+      login_sightings(entry.0.1, entry.1, month)
+    } else {
+      []
+    }
+  })
 }

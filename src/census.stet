@@ -90,3 +90,50 @@ pub proof fn headcounts_agree(a: [Sighting], b: [Sighting], rules: Rulebook, sam
 pub spec fn have_same_members(a: [Sighting], b: [Sighting]) -> Bool {
   every sighting: Sighting { a.has(sighting) == b.has(sighting) }
 }
+
+// When one login's sightings go from `was` to `now`, it's enough to recount them with `near`, if
+// that has all that their users see through the `rest` of the logins.
+pub proof fn recount_is_local(
+  rest: [Sighting],
+  near: [Sighting],
+  was: [Sighting],
+  now: [Sighting],
+  rules: Rulebook,
+  heading: Heading,
+) {
+  require every sighting in near { rest.has(sighting) }
+  require every sighting in rest {
+    near.has(sighting) or every changed in was + now { changed.user != sighting.user }
+  }
+
+  claim headcount(rest + now, rules, heading) - headcount(rest + was, rules, heading)
+    == headcount(near + now, rules, heading) - headcount(near + was, rules, heading)
+
+  roll = users_in(rest + was + now)
+  count_by_roll(roll, rest + now, rules, heading)
+  count_by_roll(roll, rest + was, rules, heading)
+  count_by_roll(roll, near + now, rules, heading)
+  count_by_roll(roll, near + was, rules, heading)
+  prove every user in roll {
+    share(rest + now, rules, heading, user) - share(rest + was, rules, heading, user)
+      == share(near + now, rules, heading, user) - share(near + was, rules, heading, user)
+  } by {
+    if any changed in was + now { changed.user == user } {
+      shares_agree(rest + now, near + now, rules, heading, user)
+      shares_agree(rest + was, near + was, rules, heading, user)
+    } else {
+      shares_agree(rest + now, rest + was, rules, heading, user)
+      shares_agree(near + now, near + was, rules, heading, user)
+    }
+  }
+}
+
+proof fn shares_agree(a: [Sighting], b: [Sighting], rules: Rulebook, heading: Heading, user: User) {
+  require every feed: Code {
+    a.has(Sighting { user, feed }) == b.has(Sighting { user, feed })
+  }
+
+  claim share(a, rules, heading, user) == share(b, rules, heading, user)
+
+  repeats_are_free(rules, rules, feeds_of(a, user), feeds_of(b, user))
+}

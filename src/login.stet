@@ -55,6 +55,8 @@ pub fn Login.hand_over(edit self, handover: Handover) {
 
 // The ids of everyone who has ever held it.
 pub fn Login.people(self) -> Set<Text> {
+  claim every id: Text { result.has(id) == @holders().has(:person(id)) }
+
   var people = Set<Text>()
   for holder in [@first_holder] + @handovers.map(handover => handover.holder) {
     if holder is :person(id) { people.add(id) }

@@ -48,8 +48,23 @@ data LoginIndexes { name: store.Index<(Text, Text, Text)>, person: store.Index<(
 
 LoginIndexes is store.Indexes<(Text, Text), Login> {
   fn add_keys(edit self, key: (Text, Text), login: Login) {
+    claim every found: (Text, Text) {
+      @person.has(found)
+        == ((old @person).has(found)
+          or (found.0 == key.0 and login.holders().has(:person(found.1))))
+    }
+
     @name.add_unique((key.0, login.vendor, unicode.name_key(login.name)))
-    for person in login.people() { @person.add((key.0, person)) }
+    people = login.people()
+    for person in people {
+      invariant every found: (Text, Text) {
+        @person.has(found)
+          == ((old @person).has(found)
+            or (found.0 == key.0 and people.has(found.1) and not _rest.has(found.1)))
+      }
+
+      @person.add((key.0, person))
+    }
   }
 }
 
@@ -67,7 +82,12 @@ pub fn State.logins_page(self, viewer: Viewer, paging: Paging) -> store.Page<(Te
 
 // The ids of the logins that a person has held at any time.
 pub fn State.logins_of(self, viewer: Viewer, person: Str) -> List<Text> {
-  @logins.all_with_key(it => it.person, (viewer.firm, person)).map(row => row.key().1)
+  claim every id: Text {
+    result.has(id)
+      == (@logins.row((viewer.firm, id)) is some(login) and login.holders().has(:person(person)))
+  }
+
+  @logins.all_with_key(it => it.person, (viewer.firm, person)).keys().map(key => key.1)
 }
 
 // Every change to a login comes through here, so none can miss its adjustments.
@@ -90,6 +110,9 @@ pub fn State.save_login(edit self, editor: Editor, tx: Tx, id: Str, take login: 
 }
 
 fn usage_of(id: Str, login: Login, month: YearMonth) -> Usage {
+  claim result.month == month
+  claim have_same_members(result.sightings(), login_sightings(id, login, month))
+
   var usage = Usage(month)
   usage.add_login(id, login)
   usage

@@ -8,12 +8,14 @@ import server/http
 import server/saved_state { Tx }
 import server/store
 import ./api { check_quota, Paging }
-import ./census { have_same_members, headcount, headcounts_agree, login_sightings, Sighting }
+import ./census {
+  have_same_members, headcount, headcounts_agree, login_sightings, recount_is_local, Sighting,
+}
 import ./login { Login }
 import ./names { Code, Name }
 import ./rulebook { Rulebook, Terms }
 import ./tally { Heading, Tally }
-import ./usage { Usage }
+import ./usage { equal_usages_agree, Usage, User }
 
 // The role of the exchange's staff. Everyone else has role 0.
 pub const staff_role = 1

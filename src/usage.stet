@@ -84,6 +84,12 @@ pub spec fn Usage.sightings(self) -> [Sighting] {
   })
 }
 
+pub proof fn equal_usages_agree(a: Usage, b: Usage) {
+  claim if a == b {
+    every sighting: Sighting { a.sightings().has(sighting) == b.sightings().has(sighting) }
+  }
+}
+
 pub fn Usage.add_login(edit self, id: Str, login: Login) {
   claim @month == old @month
   claim every user: User {
