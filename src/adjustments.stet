@@ -7,6 +7,8 @@ const max_adjustments = 1_000_000
 // `login` is the one that was corrected.
 pub data Adjustment { made_at: Moment, made_by: Text, login: Text, tally: Tally }
 
+type Adjustments = store.Table<(Text, YearMonth, Int), Adjustment>  // numbered from 0
+
 pub fn State.adjustments_page(
   self,
   viewer: Viewer,
@@ -22,27 +24,135 @@ pub fn State.adjustments_page(
 
 // The sum of a month's adjustments.
 pub fn State.adjusted(self, viewer: Viewer, month: YearMonth) -> Tally {
+  claim every heading: Heading {
+    result.of(heading) == adjusted_by(@adjustments, viewer.firm, month, heading)
+  }
+
   var sum = Tally()
-  for row in @adjustments.all().under((viewer.firm, month)) { sum.add_all(row.value().tally) }
+  spec var done: [(Text, YearMonth, Int)] = []
+  for row in @adjustments.all().under((viewer.firm, month)) {
+    invariant done.all_distinct(key => key)
+    invariant every key: (Text, YearMonth, Int) {
+      done.has(key)
+        == (key.0 == viewer.firm
+          and key.1 == month
+          and @adjustments.row(key) is not none
+          and not _rest.rows_left().has(key))
+    }
+
+    invariant every heading: Heading {
+      sum.of(heading) == done.sum(key => amount_at(@adjustments, viewer.firm, month, heading, key))
+    }
+
+    sum.add_all(row.value().tally)
+    spec done = done + [row.key()]
+  }
+
+  prove every heading: Heading {
+    sum.of(heading) == adjusted_by(@adjustments, viewer.firm, month, heading)
+  } by {
+    sums_agree(
+      done,
+      @adjustments.contents().keys(),
+      key => amount_at(@adjustments, viewer.firm, month, heading, key),
+    )
+  }
+
   sum
+}
+
+// What all of a month's adjustments add to one line.
+spec fn adjusted_by(
+  adjustments: Adjustments,
+  firm: Str,
+  month: YearMonth,
+  heading: Heading,
+) -> Int {
+  opaque
+  adjustments.contents().keys().sum(key => amount_at(adjustments, firm, month, heading, key))
+}
+
+spec fn amount_at(
+  adjustments: Adjustments,
+  firm: Str,
+  month: YearMonth,
+  heading: Heading,
+  key: (Text, YearMonth, Int),
+) -> Int {
+  if key.0 == firm and key.1 == month and adjustments.row(key) is some(adjustment) {
+    adjustment.tally.of(heading)
+  } else {
+    0
+  }
+}
+
+proof fn one_more_adjustment(was: Adjustments, now: Adjustments, added: (Text, YearMonth, Int)) {
+  require was.row(added) is none and now.row(added) is not none and now.differs_only_at(was, added)
+  claim every key: (Text, YearMonth) {
+    every heading: Heading {
+      adjusted_by(now, key.0, key.1, heading)
+        == adjusted_by(was, key.0, key.1, heading) + amount_at(now, key.0, key.1, heading, added)
+    }
+  } by {
+    keys = was.contents().keys()
+    sums_agree(
+      now.contents().keys(),
+      keys + [added],
+      it => amount_at(now, key.0, key.1, heading, it),
+    )
+    sum_same(
+      keys,
+      it => amount_at(now, key.0, key.1, heading, it),
+      it => amount_at(was, key.0, key.1, heading, it),
+    )
+  }
 }
 
 // Adjusts each closed month whose count changes when the login `was` is replaced by `now`.
 fn State.adjust(edit self, viewer: Viewer, tx: Tx, id: Str, was: Login, now: Login) {
   claim only_adds_adjustments(old self, self, viewer.firm)
+  claim if succeeds {
+    @has_adjusted(old @adjustments, viewer.firm, id, was, now, @declarations.contents().keys())
+  }
 
   firm = viewer.firm
-  for (_, month) in @declarations.all().under(firm).keys() {
+  closed = @declarations.all().under(firm).keys()
+  for at, (_, month) in closed {
+    invariant only_adds_adjustments(old self, self, firm)
+    invariant @has_adjusted(old @adjustments, firm, id, was, now, closed[..at])
+
     tally = @count_change(viewer, id, was, now, month)
     if tally.is_zero() { continue }
     check_quota(@adjustments.count_under(firm) + 1, max_adjustments)
-    number = @adjustments.count_under((firm, month))
-    @adjustments.insert((firm, month, number), Adjustment {
-      made_at: tx.now,
-      made_by: tx.user_id,
-      login: id,
-      tally,
-    })
+    key: (Text, YearMonth, Int) = (firm, month, @adjustments.count_under((firm, month)))
+    spec earlier = @adjustments
+    @adjustments.insert(key, Adjustment { made_at: tx.now, made_by: tx.user_id, login: id, tally })
+
+    proof one_more_adjustment(earlier, @adjustments, key)
+  }
+}
+
+// Whether the firm's months in `closed` have been adjusted since `earlier` by as much as replacing
+// the login changes their counts, and no other month has been.
+spec fn State.has_adjusted(
+  self,
+  earlier: Adjustments,
+  firm: Str,
+  id: Str,
+  was: Login,
+  now: Login,
+  closed: [(Text, YearMonth)],
+) -> Bool {
+  every key: (Text, YearMonth) {
+    every heading: Heading {
+      adjusted_by(@adjustments, key.0, key.1, heading) - adjusted_by(earlier, key.0, key.1, heading)
+        == if key.0 == firm and closed.has(key) {
+          count_with(@logins, @rulebooks, firm, id, now, key.1, heading)
+            - count_with(@logins, @rulebooks, firm, id, was, key.1, heading)
+        } else {
+          0
+        }
+    }
   }
 }
 

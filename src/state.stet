@@ -14,6 +14,7 @@ import ./census {
 import ./login { Login }
 import ./names { Code, Name }
 import ./rulebook { Rulebook, Terms }
+import ./sums { sums_agree }
 import ./tally { Heading, Tally }
 import ./usage { equal_usages_agree, Usage, User }
 
@@ -49,8 +50,8 @@ pub type State {
   people: store.Table<(Text, Text), Person, store.InMemory, PersonIndexes> = store.Table(),
   logins: Logins = store.Table(),
   declarations: store.Table<(Text, YearMonth), Declaration> = store.Table(),
-  adjustments: store.Table<(Text, YearMonth, Int), Adjustment> = store.Table(),  // numbered from 0
-  latest_closed: YearMonth? = none,                                              // by any firm
+  adjustments: Adjustments = store.Table(),
+  latest_closed: YearMonth? = none,  // by any firm
 }
 
 pub State is store.Tables
