@@ -14,20 +14,28 @@ pub fn State.closed_months(self, viewer: Viewer, paging: Paging) -> store.Page<Y
 
 // A month's count, and what it was worked out from. A large firm takes too long to count while
 // other writers wait, so that's done before the change that closes the month.
-pub type Draft { firm: Text, month: YearMonth, revision: Int, terms: Terms, tally: Tally }
+pub type Draft { firm: Text, month: YearMonth, revision: Int, rules: Rulebook, tally: Tally }
 
 pub fn State.draft(self, viewer: Viewer, month: YearMonth) -> Draft {
+  claim result.firm == viewer.firm and result.month == month and @backs(result)
+
   Draft {
     firm: viewer.firm,
     month,
     revision: @firm(viewer).revision,
-    terms: @rules_for(month).terms,
+    rules: @rules_for(month),
     tally: @count(viewer, month),
   }
 }
 
 pub fn State.close(edit self, editor: Editor, tx: Tx, draft: Draft) {
   require draft.firm == editor.viewer.firm
+  claim if succeeds and (old self).adds_up() and (old self).backs(draft) { @adds_up() }
+  claim if succeeds {
+    @used_drafts.row(draft.firm) is some(used) and identical(used, draft)
+  }
+
+  claim if succeeds { keeps_drafts(old self, self) }
 
   month = draft.month
   var firm = @firm(editor.viewer)
@@ -43,10 +51,13 @@ pub fn State.close(edit self, editor: Editor, tx: Tx, draft: Draft) {
     fail error.conflict("That month hasn't ended.", code: "not_ended")
   }
 
-  if draft.revision != firm.revision or draft.terms != @rules_for(month).terms {
+  if draft.revision != firm.revision or draft.rules != @rules_for(month) {
     fail error.conflict("The month changed while it was counted. Try again.", code: "changed")
   }
 
+  spec sightings = firm_sightings(@logins, draft.firm, month)
+  proof headcounts_agree(sightings, sightings, draft.rules, rules_in_force(@rulebooks, month))
+  @used_drafts.put(draft.firm, proof_only(draft))
   @declarations.insert((draft.firm, month), Declaration {
     closed_at: tx.now,
     closed_by: tx.user_id,
@@ -66,9 +77,16 @@ fn State.are_rules_fixed(self, month: YearMonth) -> Bool {
 
 // New rules for a closed month would change its count, with no adjustment to match.
 pub fn State.publish_rules(edit self, month: YearMonth, take rules: Rulebook) {
+  claim if succeeds and (old self).adds_up() { @adds_up() }
+
   if @are_rules_fixed(month) {
     fail error.conflict("A firm has closed that month or a later one.", code: "closed")
   }
 
   @rulebooks.put(month, rules)
+  prove every earlier: YearMonth {
+    if earlier < month {
+      identical(rules_in_force(@rulebooks, earlier), rules_in_force(old @rulebooks, earlier))
+    }
+  }
 }

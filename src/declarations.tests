@@ -1,4 +1,4 @@
-import ./rulebook { Bundle }
+import ./rulebook { Bundle, Terms }
 import ./samples { grant, login_with, march }
 
 // Ann administers Acme, which declares from March. It's now April.

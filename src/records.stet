@@ -92,6 +92,9 @@ pub fn State.logins_of(self, viewer: Viewer, person: Str) -> List<Text> {
 
 // Every change to a login comes through here, so none can miss its adjustments.
 pub fn State.save_login(edit self, editor: Editor, tx: Tx, id: Str, take login: Login) {
+  claim if succeeds and (old self).adds_up() { @adds_up() }
+  claim if succeeds { keeps_drafts(old self, self) }
+
   key: (Text, Text) = (editor.viewer.firm, id)
   @check_login(key, login)
 
@@ -100,13 +103,17 @@ pub fn State.save_login(edit self, editor: Editor, tx: Tx, id: Str, take login: 
   var firm = @firm(editor.viewer)
   firm.grant_count += login.grants.size - was.grants.size
   check_quota(firm.grant_count, max_grants)
-  if usage_of(id, was, firm.open_month) != usage_of(id, login, firm.open_month) {
-    firm.revision += 1
-  }
+  (before, after) = (usage_of(id, was, firm.open_month), usage_of(id, login, firm.open_month))
+  if before != after { firm.revision += 1 }
+  proof equal_usages_agree(before, after)
 
   @adjust(editor.viewer, tx, id, was, login)
   @firms.put(key.0, firm)
+  spec now = login
   @logins.put(key, login)
+  proof saving_a_login(old @logins, @logins, key.0, id, was, now)
+  proof corrections_add_up(old self, self, key.0, id, was, now)
+  proof revisions_cover_changes(old self, self, key.0)
 }
 
 fn usage_of(id: Str, login: Login, month: YearMonth) -> Usage {

@@ -1,5 +1,5 @@
 // The stored data, and the rules that every change to it has to follow.
-part access, adjustments, declarations, records, rulebooks
+part access, adjustments, balance, declarations, records, rulebooks
 
 import error
 import time { YearMonth }
@@ -13,7 +13,7 @@ import ./census {
 }
 import ./login { Login }
 import ./names { Code, Name }
-import ./rulebook { Rulebook, Terms }
+import ./rulebook { Rulebook }
 import ./sums { sums_agree }
 import ./tally { Heading, Tally }
 import ./usage { equal_usages_agree, Usage, User }
@@ -52,6 +52,10 @@ pub type State {
   declarations: store.Table<(Text, YearMonth), Declaration> = store.Table(),
   adjustments: Adjustments = store.Table(),
   latest_closed: YearMonth? = none,  // by any firm
+
+  // For proofs, the draft that each firm last closed a month with. The rows hold nothing as it
+  // runs.
+  used_drafts: store.Table<Text, ProofOnly<Draft>, store.Unsaved> = store.Table(),
 }
 
 pub State is store.Tables
@@ -74,6 +78,7 @@ pub State is saved_state.Stored {
       declarations,
       adjustments,
       latest_closed: _,
+      used_drafts: _,
     } = after
 
     is_staff = tx.role >= staff_role
@@ -151,5 +156,11 @@ pub State is saved_state.Stored {
       adjustments_are_final,
     )
     proved require kept_adjustments_are_final
+
+    // These two would take a recount of the firm to test, so they're proved and never run.
+    if not tx.skips_proof {
+      proved require keeps_drafts(before, after)
+      proved require if before.adds_up() and backs_used_drafts(before, after) { after.adds_up() }
+    }
   }
 }
