@@ -4,7 +4,7 @@ part of state
 
 // Each closed month's declaration and adjustments add up, on every line, to its count as the
 // records stand now. No other month has been adjusted.
-spec fn State.adds_up(self) -> Bool {
+pub spec fn State.adds_up(self) -> Bool {
   every key: (Text, YearMonth) {
     every heading: Heading { @line_adds_up(key.0, key.1, heading) }
   }

@@ -8,7 +8,7 @@ import server/verbs { Verbs }
 import ./api { check_quota }
 import ./names { Code, Name }
 import ./rulebook { Rulebook, Terms }
-import ./state { database }
+import ./state { database, State }
 
 const max_listings = 500
 
@@ -56,6 +56,8 @@ fn show_rules(_: SignedIn<Text>, request: Request, month: YearMonth) -> Terms {
 }
 
 fn put_rules(caller: Staff<Text>, request: Request, month: YearMonth, terms: Terms) -> Response {
+  claim before State.publish_rules(_, start, rules) { start == month and rules.follows(terms) }
+
   // Feeds are never removed, so this needn't be checked again in the change.
   database.read(request, state => {
     error.check(
@@ -69,6 +71,7 @@ fn put_rules(caller: Staff<Text>, request: Request, month: YearMonth, terms: Ter
     fail error.bad_request(flaw.explanation, code: "{flaw}")
   })
 
+  prove rules.follows(terms)
   database.write(request, caller, (state, _) => {
     state.publish_rules(month, rules)
     http.json_of(200, rules.terms)

@@ -5,7 +5,7 @@ import server/http { Created, Reply, Request, Response, SignedIn }
 import server/verbs { Verbs }
 import ./api { Page, Paging }
 import ./state { Adjustment, database, Declaration, State, Viewer }
-import ./tally { Summary }
+import ./tally { Heading, Summary }
 
 pub fn add_routes(edit router: http.Router<Text>) {
   router.write("POST /firms/:firm/declarations", close_month)
@@ -24,6 +24,17 @@ data DeclarationView is Json {
 }
 
 fn view(state: State, viewer: Viewer, month: YearMonth) -> DeclarationView {
+  claim if succeeds {
+    result.month == month and every heading: Heading {
+      state.declared(viewer.firm, month, heading) == some(result.declared.of(heading))
+        and result.declared.of(heading) + result.adjusted.of(heading)
+          == result.corrected.of(heading)
+        and if state.adds_up() {
+          result.corrected.of(heading) == state.true_count(viewer.firm, month, heading)
+        }
+    }
+  }
+
   Declaration { closed_at, closed_by, tally } = state.declaration(viewer, month)
   adjusted = state.adjusted(viewer, month)
   var corrected = copy tally
@@ -68,6 +79,12 @@ fn show_declaration(
   firm: Str,
   month: YearMonth,
 ) -> DeclarationView {
+  claim if succeeds {
+    any view(_, viewer, when) returned reply {
+      viewer.firm == firm and when == month and identical(reply, result)
+    }
+  }
+
   database.read(request, state => view(state, state.viewer(caller, firm), month))
 }
 

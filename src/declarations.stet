@@ -7,6 +7,11 @@ pub fn State.declaration(self, viewer: Viewer, month: YearMonth) -> Declaration 
   error.found(@declarations.get((viewer.firm, month)))
 }
 
+// What was declared on one line, if the month is closed.
+pub spec fn State.declared(self, firm: Str, month: YearMonth, heading: Heading) -> Int? {
+  (try @declarations.row((firm, month))).tally.of(heading)
+}
+
 pub fn State.closed_months(self, viewer: Viewer, paging: Paging) -> store.Page<YearMonth> {
   @declarations.all()
     .under(viewer.firm).page<YearMonth>(paging.from, paging.limit, ((_, month), _) => month)
@@ -77,6 +82,7 @@ fn State.are_rules_fixed(self, month: YearMonth) -> Bool {
 
 // New rules for a closed month would change its count, with no adjustment to match.
 pub fn State.publish_rules(edit self, month: YearMonth, take rules: Rulebook) {
+  claim if succeeds { identical(@rulebooks.row(month), some(old rules)) }
   claim if succeeds and (old self).adds_up() { @adds_up() }
 
   if @are_rules_fixed(month) {

@@ -8,8 +8,8 @@ import ./api { Page, Paging }
 import ./names { Code }
 import ./rulebook { Product }
 import ./savings { Adviser, Saving }
-import ./state { database }
-import ./tally { Summary }
+import ./state { database, State }
+import ./tally { Heading, Summary }
 import ./usage { Access, feeds_in, Usage, User }
 
 pub fn add_routes(edit router: http.Router<Text>) {
@@ -20,7 +20,21 @@ pub fn add_routes(edit router: http.Router<Text>) {
 }
 
 fn show_count(caller: SignedIn<Text>, request: Request, firm: Str, month: YearMonth) -> Summary {
-  database.read(request, state => state.count(state.viewer(caller, firm), month).summary())
+  claim if succeeds {
+    any count_reply(_, _, asked, when) returned reply {
+      asked == firm and when == month and identical(reply, result)
+    }
+  }
+
+  database.read(request, state => count_reply(state, caller, firm, month))
+}
+
+fn count_reply(state: State, caller: SignedIn<Text>, firm: Str, month: YearMonth) -> Summary {
+  claim if succeeds {
+    every heading: Heading { result.of(heading) == state.true_count(firm, month, heading) }
+  }
+
+  state.count(state.viewer(caller, firm), month).summary()
 }
 
 // `charged_as` is none if the user is charged for another feed that contains this one.

@@ -94,7 +94,7 @@ pub fn Tally.lines(self) -> List<Line> {
 }
 
 // Each heading that has a count is on one line, with that count, and there are no other lines.
-pub spec fn Tally.is_listed_in(self, lines: [Line]) -> Bool {
+spec fn Tally.is_listed_in(self, lines: [Line]) -> Bool {
   lines.all_distinct(line => line.heading())
     and (every line in lines { line.count == @of(line.heading()) and line.count != 0 })
     and every heading: Heading {
@@ -102,18 +102,26 @@ pub spec fn Tally.is_listed_in(self, lines: [Line]) -> Bool {
     }
 }
 
-pub spec fn Line.heading(self) -> Heading { Heading { product: @product, kind: @kind } }
+spec fn Line.heading(self) -> Heading { Heading { product: @product, kind: @kind } }
 
 // A tally as the API shows it.
-pub data Summary { total: Int, lines: List<Line> }
+pub type Summary { pub readonly total: Int, pub readonly lines: List<Line> }
+  claim @total == @lines.sum(line => line.count)
+  // allow(slow-guard): the server only writes a Summary, and never reads one.
+  claim every j, line in @lines {
+    line.count != 0 and every i in 0..j { @lines[i].heading() != line.heading() }
+  }
+
 pub Summary is Json
 
-pub spec fn Summary.shows(self, tally: Tally) -> Bool {
-  tally.is_listed_in(@lines) and @total == @lines.sum(line => line.count)
+// The count that a reader finds under this heading.
+pub spec fn Summary.of(self, heading: Heading) -> Int {
+  at = @lines.find_where(line => line.heading() == heading) else return 0
+  @lines[at].count
 }
 
 pub fn Tally.summary(self) -> Summary {
-  claim result.shows(self)
+  claim every heading: Heading { result.of(heading) == @of(heading) }
 
   Summary { total: @total(), lines: @lines() }
 }
