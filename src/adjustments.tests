@@ -1,45 +1,87 @@
 import random
-import ./model { model_count, plus }
+import ./model { Counts, model_count, pick, plus, terms_for }
+import ./rulebook { Terms }
 
-test "whatever is corrected, a declaration stays put and its adjustments reach the model's count" (
-  seed: u64,
-) {
-  var rng = random.new(seed), state = State {}, logins = Map<Text, Login>()
-  months = YearMonth { year: 2027, month: 1 }.through(YearMonth { year: 2027, month: 4 })
-  tx = saved_state.fake_tx("admin", months[3].last_day().start_of_day() + 24h)
-  for feed in model.feeds { state.feeds.put(feed, "A feed") }
-  state.vendors.put("wire", "Wire")
-  state.firms.put("acme", Firm("Acme", months[0]))
-  state.admins.put(("acme", "admin"), Appointment { at: tx.now })
-  editor = state.editor(tx, "acme")
-  viewer = editor.viewer
+// One firm in the test, with what the model knows of it.
+data Books {
+  editor: Editor,
+  logins: Map<Text, Login> = Map(),
+  declared: List<Counts> = [],
+  drafts: List<Draft> = [],
+}
+
+fn open_books(edit state: State, tx: Tx, firm: Str, first_month: YearMonth) -> Books {
+  state.firms.put(firm, Firm("A firm", first_month))
+  state.admins.put((firm, tx.user_id), Appointment { at: tx.now })
+  editor = state.editor(tx, firm)
   for id in model.people {
     state.save_person(editor, id, Person { reference: id, name: id })
   }
 
-  (early, late) = (model.random_terms(edit rng), model.random_terms(edit rng))
-  state.publish_rules(months[0], Rulebook(early))
-  state.publish_rules(months[2], Rulebook(late))
-  terms = [early, early, late, late]
+  Books { editor }
+}
 
-  var declared = List<model.Counts>()
-  for step in 1..=50 {
-    id = model.random_change(edit rng, edit logins, "{step}")
-    state.save_login(editor, tx, id, logins[id])
-    if step % 10 == 0 and declared.size < months.size {
-      month = months[declared.size]
-      state.close(editor, tx, state.draft(viewer, month))
-      declared.push(model_count(logins, terms[declared.size], month))
+// The firms use the same ids for their people and logins, and one's own id begins with the other's.
+test "whatever is corrected, a declaration stays put and its adjustments reach the model's count" (
+  seed: u64,
+) {
+  set_time_limit(120s)
+  var rng = random.new(seed), state = State {}, published = Map<YearMonth, Terms>()
+  months = YearMonth { year: 2027, month: 1 }.through(YearMonth { year: 2027, month: 4 })
+  tx = saved_state.fake_tx("admin", months[3].last_day().start_of_day() + 24h)
+  for feed in model.feeds { state.feeds.put(feed, "A feed") }
+  state.vendors.put("wire", "Wire")
+  var firms = List<Books>()
+  for id in ["acme", "acme2"] { firms.push(open_books(edit state, tx, id, months[0])) }
+
+  for step in 1..=100 {
+    if step <= 2 or rng.below(10) == 0 {
+      (start, terms) = (pick(edit rng, months), model.random_terms(edit rng))
+      if firms.any(firm => months[..firm.declared.size].has(start)) {
+        expect state.publish_rules(start, Rulebook(terms)) fails error.Error { status: 409, .. }
+      } else {
+        state.publish_rules(start, Rulebook(terms))
+        published[start] = terms
+      }
     }
 
-    for at, counts in declared {
-      month = months[at]
-      corrected = model_count(logins, terms[at], month)
-      expect plus(Map(), state.declaration(viewer, month).tally.lines()) == counts
-      expect plus(counts, state.adjusted(viewer, month).lines()) == corrected
-      expect plus(Map(), state.count(viewer, month).lines()) == corrected
+    edit firm = firms[step % 2]
+    viewer = firm.editor.viewer
+    id = model.random_change(edit rng, edit firm.logins, "{step}")
+    state.save_login(firm.editor, tx, id, firm.logins[id])
+
+    // Each close tries every draft so far, oldest first. The newest has to work, if no other does.
+    if months.get(firm.declared.size) is some(month) {
+      firm.drafts.push(state.draft(viewer, month))
+      if step % 20 < 2 and step > 2 {
+        expect firm.drafts.count(draft => has_closed(edit state, firm.editor, tx, draft)) == 1
+        firm.declared.push(model_count(firm.logins, terms_for(published, month), month))
+      }
     }
+
+    for books in firms { expect_books_match(state, books, published, months) }
+  }
+}
+
+fn has_closed(edit state: State, editor: Editor, tx: Tx, draft: Draft) -> Bool {
+  state.close(editor, tx, draft) catch error.Error { status: 409, .. } { return false }
+  true
+}
+
+fn expect_books_match(
+  state: State,
+  books: Books,
+  published: Map<YearMonth, Terms>,
+  months: [YearMonth],
+) {
+  viewer = books.editor.viewer
+  for at, counts in books.declared {
+    month = months[at]
+    corrected = model_count(books.logins, terms_for(published, month), month)
+    expect plus(Map(), state.declaration(viewer, month).tally.lines()) == counts
+    expect plus(counts, state.adjusted(viewer, month).lines()) == corrected
+    expect plus(Map(), state.count(viewer, month).lines()) == corrected
   }
 
-  expect state.firm(viewer).grant_count == logins.values().sum(login => login.grants.size)
+  expect state.firm(viewer).grant_count == books.logins.values().sum(login => login.grants.size)
 }

@@ -10,6 +10,12 @@ import ./tally { Line }
 // Counts by labels such as "person feed top". None of them is 0.
 pub type Counts = Map<Text, Int>
 
+// The terms in force in a month, of those that were published from each of these months.
+pub fn terms_for(published: Map<YearMonth, Terms>, month: YearMonth) -> Terms {
+  start = published.keys().filter(it => it <= month).max() else return Terms {}
+  published[start]
+}
+
 pub fn model_count(logins: Map<Text, Login>, terms: Terms, month: YearMonth) -> Counts {
   var seen = Map<(Text, Text), List<Code>>()  // by kind and user
   for id, login in logins {
@@ -71,9 +77,9 @@ pub fn plus(take counts: Counts, lines: [Line]) -> Counts {
 // There are few of everything, so that grants, holders and rules often overlap.
 
 pub const feeds: List<Code> = ["a", "b", "c", "d", "e", "f"]
-pub const people: List<Text> = ["ann", "bo"]
+pub const people: List<Text> = ["ann", "bo", "cy"]
 
-fn pick<T: Copy>(edit rng: Rng, choices: [T]) -> T { choices[rng.below(choices.size)] }
+pub fn pick<T: Copy>(edit rng: Rng, choices: [T]) -> T { choices[rng.below(choices.size)] }
 
 // A day from January to April 2027, often at the edge of a month.
 fn random_day(edit rng: Rng) -> Date {
@@ -108,6 +114,7 @@ pub fn random_change(edit rng: Rng, edit logins: Map<Text, Login>, grant_id: Str
     :person("ann"),
     :person("ann"),
     :person("bo"),
+    :person("cy"),
     :unlinked,
     :terminal,
     :program,
