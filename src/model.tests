@@ -6,6 +6,7 @@ import ./login { Grant, Handover, Holder, Login }
 import ./names { Code }
 import ./rulebook { Bundle, Terms }
 import ./tally { Line }
+import ./usage { Access }
 
 // Counts by labels such as "person feed top". None of them is 0.
 pub type Counts = Map<Text, Int>
@@ -17,7 +18,19 @@ pub fn terms_for(published: Map<YearMonth, Terms>, month: YearMonth) -> Terms {
 }
 
 pub fn model_count(logins: Map<Text, Login>, terms: Terms, month: YearMonth) -> Counts {
-  var seen = Map<(Text, Text), List<Code>>()  // by kind and user
+  var counts = Counts()
+  for (kind, _), grants in model_users(logins, month) {
+    for product, _ in model_products(terms, model_feeds(grants)) {
+      counts.increment("{kind} {product}")
+    }
+  }
+
+  counts
+}
+
+// The grants that each user has in the month, by kind and user.
+pub fn model_users(logins: Map<Text, Login>, month: YearMonth) -> Map<(Text, Text), List<Access>> {
+  var seen = Map<(Text, Text), List<Access>>()
   for id, login in logins {
     for day in month.first_day().through(month.last_day()) {
       holder = login.handovers.filter(it => it.first_day <= day).max_by(it => it.first_day)?.holder
@@ -31,29 +44,34 @@ pub fn model_count(logins: Map<Text, Login>, terms: Terms, month: YearMonth) -> 
 
       for grant in login.grants {
         if day < grant.first_day or day > (grant.last_day else day) { continue }
-        seen.get_or_insert(user, []).push_unique(grant.feed)
+        seen.get_or_insert(user, [])
+          .push_unique(Access { login: id, grant: grant.id, feed: grant.feed })
       }
     }
   }
 
-  var counts = Counts()
-  for (kind, _), held in seen {
-    var left = held.filter(inner => not held.any(outer => is_inside(terms, outer, inner)))
-    while terms.bundles
-          .filter(it => it.feeds.all(feed => left.has(feed)))
-          .min_by(it => -it.feeds.size)
-        is some(bundle) {
-      counts.increment("{kind} bundle {bundle.code}")
-      left = left.filter(feed => not bundle.feeds.has(feed))
-    }
-
-    for feed in left { counts.increment("{kind} feed {feed}") }
-  }
-
-  counts
+  seen
 }
 
-fn is_inside(terms: Terms, outer: Code, inner: Code) -> Bool {
+pub fn model_feeds(grants: [Access]) -> List<Code> { Set.of(grants.map(it => it.feed)).keys() }
+
+// The feeds that one user is charged for, by labels such as "bundle rates".
+pub fn model_products(terms: Terms, held: [Code]) -> Map<Text, List<Code>> {
+  var products = Map<Text, List<Code>>()
+  var left = held.filter(inner => not held.any(outer => is_inside(terms, outer, inner)))
+  while terms.bundles
+        .filter(it => it.feeds.all(feed => left.has(feed)))
+        .min_by(it => -it.feeds.size)
+      is some(bundle) {
+    products["bundle {bundle.code}"] = bundle.feeds
+    left = left.filter(feed => not bundle.feeds.has(feed))
+  }
+
+  for feed in left { products["feed {feed}"] = [feed] }
+  products
+}
+
+pub fn is_inside(terms: Terms, outer: Code, inner: Code) -> Bool {
   terms.contains.get(outer) is some(direct)
     and direct.any(feed => feed == inner or is_inside(terms, feed, inner))
 }

@@ -1,6 +1,6 @@
 import random
 import ./login { Handover, Login }
-import ./model { model_count, plus }
+import ./model { model_count, model_feeds, model_products, model_users, plus }
 import ./rulebook { Terms }
 import ./samples { day, login_with, march, sample_rules, usage_in_march }
 
@@ -47,7 +47,8 @@ fn count_after(take logins: Map<Text, Login>, terms: Terms, grants: [Access]) ->
   model_count(logins, terms, march)
 }
 
-test "each saving is exact, and no single grant that would lower the count is missed" (seed: u64) {
+// Random logins and terms, and all the savings that are found for them in March.
+fn random_savings(seed: u64) -> (Map<Text, Login>, Terms, List<Saving>) {
   var rng = random.new(seed), logins = Map<Text, Login>(), usage = Usage(march)
   for step in 0..30 { _ = model.random_change(edit rng, edit logins, "{step}") }
   for id, login in logins { usage.add_login(id, login) }
@@ -55,7 +56,15 @@ test "each saving is exact, and no single grant that would lower the count is mi
   rules = Rulebook(terms)
   adviser = Adviser(usage, rules)
   savings = usage.by_user.keys().flat_map(user => adviser.savings_for(user))
+  (logins, terms, savings)
+}
 
+fn total_change(logins: Map<Text, Login>, terms: Terms, grants: [Access]) -> Int {
+  count_after(logins, terms, grants).values().sum() - count_after(logins, terms, []).values().sum()
+}
+
+test "each saving is exact, and no single grant that would lower the count is missed" (seed: u64) {
+  (logins, terms, savings) = random_savings(seed)
   before = model_count(logins, terms, march)
   for saving in savings {
     after = count_after(logins, terms, saving.grants)
@@ -63,10 +72,45 @@ test "each saving is exact, and no single grant that would lower the count is mi
     expect after.values().sum() < before.values().sum()
   }
 
-  for _, accesses in usage.by_user {
-    for access in accesses {
-      if count_after(logins, terms, [access]).values().sum() < before.values().sum() {
+  for _, grants in model_users(logins, march) {
+    for access in grants {
+      if total_change(logins, terms, [access]) < 0 {
         expect savings.any(saving => saving.grants == [access])
+      }
+    }
+  }
+}
+
+test "no saving is missed that takes one of a user's charged feeds away at every vendor" (
+  seed: u64,
+) {
+  (logins, terms, savings) = random_savings(seed)
+  for _, grants in model_users(logins, march) {
+    for feed in model_products(terms, model_feeds(grants)).values().flat_map(feeds => feeds) {
+      withdrawn = grants.filter(it => it.feed == feed)
+      if total_change(logins, terms, withdrawn) < 0 {
+        expect savings.any(saving => Set.of(saving.grants) == Set.of(withdrawn))
+      }
+    }
+  }
+}
+
+test "no saving is missed that leaves a user with only their other products" (seed: u64) {
+  (logins, terms, savings) = random_savings(seed)
+  for _, grants in model_users(logins, march) {
+    products = model_products(terms, model_feeds(grants))
+    for dropped, _ in products {
+      kept = products.keys().filter(it => it != dropped).flat_map(it => products[it])
+      withdrawn = grants.filter(access => {
+        not kept.any(feed => feed == access.feed or model.is_inside(terms, feed, access.feed))
+      })
+
+      // Some of those grants may be enough to save as much.
+      change = total_change(logins, terms, withdrawn)
+      if change < 0 {
+        expect savings.any(saving => {
+          saving.change.total() <= change and saving.grants.all(it => withdrawn.has(it))
+        })
       }
     }
   }
