@@ -4,7 +4,7 @@ import random { Rng }
 import time { Date, YearMonth }
 import ./login { Grant, Handover, Holder, Login }
 import ./names { Code }
-import ./rulebook { Bundle, Terms }
+import ./rulebook { Bundle, Product, Terms }
 import ./tally { Line }
 import ./usage { Access }
 
@@ -76,15 +76,17 @@ pub fn is_inside(terms: Terms, outer: Code, inner: Code) -> Bool {
     and direct.any(feed => feed == inner or is_inside(terms, feed, inner))
 }
 
+pub fn label_of(product: Product) -> Text {
+  match product {
+    :feed(code) => "feed {code}"
+    :bundle(code) => "bundle {code}"
+  }
+}
+
 // Adds the lines to `counts`.
 pub fn plus(take counts: Counts, lines: [Line]) -> Counts {
   for line in lines {
-    label = match line.product {
-      :feed(code) => "{line.kind} feed {code}"
-      :bundle(code) => "{line.kind} bundle {code}"
-    }
-
-    counts.get_or_insert(label, 0) += line.count
+    counts.get_or_insert("{line.kind} {label_of(line.product)}", 0) += line.count
   }
 
   counts.retain((_, count) => count != 0)
@@ -125,6 +127,12 @@ pub fn random_terms(edit rng: Rng) -> Terms {
   terms
 }
 
+pub fn random_grant(edit rng: Rng, id: Str) -> Grant {
+  (one, other) = (random_day(edit rng), random_day(edit rng))
+  last_day = if rng.below(3) == 0 { some(max(one, other)) } else { none }
+  Grant { id, feed: pick(edit rng, feeds), first_day: min(one, other), last_day }
+}
+
 // Makes one of the changes that an administrator can to one of five logins, and returns its id.
 pub fn random_change(edit rng: Rng, edit logins: Map<Text, Login>, grant_id: Str) -> Text {
   id = "{rng.below(5)}"
@@ -138,12 +146,10 @@ pub fn random_change(edit rng: Rng, edit logins: Map<Text, Login>, grant_id: Str
     :program,
   ])
   edit login = logins.get_or_insert(id, Login("wire", id, holder))
-  (one, other) = (random_day(edit rng), random_day(edit rng))
-  last_day = if rng.below(3) == 0 { some(max(one, other)) } else { none }
-  grant = Grant { id: grant_id, feed: pick(edit rng, feeds), first_day: min(one, other), last_day }
+  grant = random_grant(edit rng, grant_id)
   match rng.below(10) {
     0 => login.first_holder = holder
-    1 | 2 => login.hand_over(Handover { first_day: one, holder })
+    1 | 2 => login.hand_over(Handover { first_day: random_day(edit rng), holder })
     3 if login.grants.size > 0 => _ = login.grants.remove(rng.below(login.grants.size))
     4 if login.grants.size > 0 => login.grants[rng.below(login.grants.size)] = grant
     else => login.grants.push(grant)
