@@ -1,5 +1,7 @@
+import json
+import ./model { Counts, model_count, plus }
 import ./rulebook { Bundle, Terms }
-import ./samples { grant, login_with, march }
+import ./samples { grant, login_with, march, sample_terms }
 
 // Ann administers Acme, which declares from March. It's now April.
 fn acme() -> (State, Editor, Tx) {
@@ -35,4 +37,98 @@ test "changes to later months don't spoil a draft" {
   login.grants.push(grant("top", "04-01"))
   state.save_login(editor, tx, "1", login)
   state.close(editor, tx, draft)
+}
+
+// ## Every order of a race
+// The store makes its changes one at a time, so a race is just an order of these steps. A close
+// takes two of them, and the second takes the draft from the first.
+
+type Step = count(Size) | close(Size) | save(Text, Login) | publish(Terms)
+
+// The state partway through a race, with what the model knows of it.
+data Race {
+  state: State,
+  drafts: Map<Size, Draft> = Map(),
+  fresh: Set<Size> = Set(),  // the closers whose drafts are newer than every change
+  logins: Map<Text, Login> = Map(),
+  terms: Terms = Terms {},
+  declared: Counts? = none,
+}
+
+fn Race.take_step(edit self, editor: Editor, tx: Tx, step: Step) {
+  match step {
+    :count(closer) => {
+      @drafts[closer] = @state.draft(editor.viewer, march)
+      @fresh.add(closer)
+    }
+    :close(closer) => {
+      @state.close(editor, tx, @drafts[closer]) catch error.Error { status: 409, .. } {
+        expect @declared is not none or not @fresh.has(closer)
+        return
+      }
+
+      expect @declared is none
+      @declared = model_count(@logins, @terms, march)
+    }
+    :save(id, login) => {
+      @state.save_login(editor, tx, id, login)
+      @logins[id] = login
+      @fresh.clear()
+    }
+    :publish(terms) => {
+      @state.publish_rules(march, Rulebook(terms)) catch error.Error { status: 409, .. } {
+        expect @declared is not none
+        return
+      }
+
+      expect @declared is none
+      @terms = terms
+      @fresh.clear()
+    }
+  }
+}
+
+// Tries each order that keeps every caller's own steps in turn, and returns how many there are.
+fn try_orders(race: Race, editor: Editor, tx: Tx, callers: [List<Step>]) -> Int {
+  if race.declared is some(declared) {
+    expect plus(Map(), race.state.declaration(editor.viewer, march).tally.lines()) == declared
+    expect plus(declared, race.state.adjusted(editor.viewer, march).lines())
+      == model_count(race.logins, race.terms, march)
+  }
+
+  if callers.all(steps => steps.is_empty()) { return 1 }
+  var orders = 0
+  for at, steps in callers {
+    if steps.is_empty() { continue }
+    var next = copy race, left = copy callers
+    next.take_step(editor, tx, left[at].remove(0))
+    orders += try_orders(next, editor, tx, left)
+  }
+
+  orders
+}
+
+test "in every order of two closes, corrections and new rules, the month adds up" {
+  set_time_limit(120s)
+  (state, editor, tx) = acme()
+  var race = Race { state }
+  race.state.save_person(editor, "cy", Person { reference: "cy", name: "Cy" })
+  (cy, stray) = (login_with(:person("cy"), ["top"]), Login("wire", "stray", :unlinked))
+  race.take_step(editor, tx, :save("1", cy))
+
+  var granted = copy stray, linked = copy stray
+  granted.grants = [grant("depth")]
+  (linked.first_holder, linked.grants) = (:person("cy"), [grant("depth")])
+  race.take_step(editor, tx, :save("2", granted))
+
+  // One of the corrections is undone, so the count can come back to what a draft has.
+  orders = try_orders(race, editor, tx, [
+    [:count(0), :close(0)],
+    [:count(1), :close(1)],
+    [:save("2", linked), :save("2", granted)],
+    [:save("1", login_with(:person("cy"), ["top", "bonds"]))],
+    [:publish(json.decode<Terms>(sample_terms))],
+  ])
+
+  expect orders == 5_040
 }

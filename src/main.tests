@@ -378,6 +378,27 @@ test "corrections that race with the close are declared or adjusted, and never b
   })
 }
 
+// This is short, so that the simulation has time for many orders.
+test "a close and one correction add up, whichever comes first" {
+  with_server(() => {
+    acme = new_firm("acme")
+    login = acme.add_login("wire", "desk", :terminal)
+    replies = simulate(only: [], () => tasks.map_index(2, at => if at == 0 {
+      acme.close("2027-01")
+    } else {
+      acme.admin.post("{login}/grants", grant_body("top", "2027-01-01"))
+    }))
+
+    expect replies[1].status() == 201
+    if replies[0].status() != 201 {
+      expect replies[0].text_at("error") == "changed"
+      expect acme.close("2027-01").int_at("declared.total") == 1
+    }
+
+    expect_january_adds_up(acme, 1)
+  })
+}
+
 fn grant_late(firm: TestFirm, login: Str, at: Int) -> Reply {
   body = grant_body(["depth", "bonds"][at], "2027-01-01")
   firm.admin.with_header("idempotency-key", "key-{at}").post("{login}/grants", body)
