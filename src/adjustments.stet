@@ -61,53 +61,6 @@ pub fn State.adjusted(self, viewer: Viewer, month: YearMonth) -> Tally {
   sum
 }
 
-// What all of a month's adjustments add to one line.
-spec fn adjusted_by(
-  adjustments: Adjustments,
-  firm: Str,
-  month: YearMonth,
-  heading: Heading,
-) -> Int {
-  opaque
-  adjustments.contents().keys().sum(key => amount_at(adjustments, firm, month, heading, key))
-}
-
-spec fn amount_at(
-  adjustments: Adjustments,
-  firm: Str,
-  month: YearMonth,
-  heading: Heading,
-  key: (Text, YearMonth, Int),
-) -> Int {
-  if key.0 == firm and key.1 == month and adjustments.row(key) is some(adjustment) {
-    adjustment.tally.of(heading)
-  } else {
-    0
-  }
-}
-
-proof fn one_more_adjustment(was: Adjustments, now: Adjustments, added: (Text, YearMonth, Int)) {
-  require was.row(added) is none and now.row(added) is not none and now.differs_only_at(was, added)
-  claim every key: (Text, YearMonth) {
-    every heading: Heading {
-      adjusted_by(now, key.0, key.1, heading)
-        == adjusted_by(was, key.0, key.1, heading) + amount_at(now, key.0, key.1, heading, added)
-    }
-  } by {
-    keys = was.contents().keys()
-    sums_agree(
-      now.contents().keys(),
-      keys + [added],
-      it => amount_at(now, key.0, key.1, heading, it),
-    )
-    sum_same(
-      keys,
-      it => amount_at(now, key.0, key.1, heading, it),
-      it => amount_at(was, key.0, key.1, heading, it),
-    )
-  }
-}
-
 // Adjusts each closed month whose count changes when the login `was` is replaced by `now`.
 fn State.adjust(edit self, viewer: Viewer, tx: Tx, id: Str, was: Login, now: Login) {
   claim only_adds_adjustments(old self, self, viewer.firm)
@@ -129,30 +82,6 @@ fn State.adjust(edit self, viewer: Viewer, tx: Tx, id: Str, was: Login, now: Log
     @adjustments.insert(key, Adjustment { made_at: tx.now, made_by: tx.user_id, login: id, tally })
 
     proof one_more_adjustment(earlier, @adjustments, key)
-  }
-}
-
-// Whether the firm's months in `closed` have been adjusted since `earlier` by as much as replacing
-// the login changes their counts, and no other month has been.
-spec fn State.has_adjusted(
-  self,
-  earlier: Adjustments,
-  firm: Str,
-  id: Str,
-  was: Login,
-  now: Login,
-  closed: [(Text, YearMonth)],
-) -> Bool {
-  every key: (Text, YearMonth) {
-    every heading: Heading {
-      adjusted_by(@adjustments, key.0, key.1, heading) - adjusted_by(earlier, key.0, key.1, heading)
-        == if key.0 == firm and closed.has(key) {
-          count_with(@logins, @rulebooks, firm, id, now, key.1, heading)
-            - count_with(@logins, @rulebooks, firm, id, was, key.1, heading)
-        } else {
-          0
-        }
-    }
   }
 }
 
@@ -253,38 +182,4 @@ fn State.neighbors(self, viewer: Viewer, id: Str, users: [User]) -> Set<Text> {
 
   others.swap_remove(id)
   others
-}
-
-// What a line of the firm's count would be, if it had `login` under this id.
-spec fn count_with(
-  logins: Logins,
-  rulebooks: Rulebooks,
-  firm: Str,
-  id: Str,
-  login: Login,
-  month: YearMonth,
-  heading: Heading,
-) -> Int {
-  sightings = other_sightings(logins, firm, id, month) + login_sightings(id, login, month)
-  headcount(sightings, rules_in_force(rulebooks, month), heading)
-}
-
-spec fn other_sightings(logins: Logins, firm: Str, id: Str, month: YearMonth) -> [Sighting] {
-  opaque
-
-  claim every sighting: Sighting {
-    result.has(sighting) == any other: Text {
-      other != id
-        and logins.row((firm, other)) is some(login)
-        and login_sightings(other, login, month).has(sighting)
-    }
-  }
-
-  logins.entries().flat_map(entry => {
-    if entry.0.0 == firm and entry.0.1 != id {
-      login_sightings(entry.0.1, entry.1, month)
-    } else {
-      []
-    }
-  })
 }

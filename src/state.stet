@@ -1,5 +1,5 @@
 // The stored data, and the rules that every change to it has to follow.
-part access, adjustments, balance, declarations, records, rulebooks
+part access, adjustments, balance, correction_proof, declarations, records, rulebooks
 
 import error
 import time { YearMonth }
