@@ -71,7 +71,6 @@ fn State.adjust(edit self, viewer: Viewer, tx: Tx, id: Str, was: Login, now: Log
   firm = viewer.firm
   closed = @declarations.all().under(firm).keys()
   for at, (_, month) in closed {
-    invariant only_adds_adjustments(old self, self, firm)
     invariant @has_adjusted(old @adjustments, firm, id, was, now, closed[..at])
 
     tally = @count_change(viewer, id, was, now, month)
@@ -126,7 +125,6 @@ fn State.count_change(
   others = @neighbors(viewer, id, before.by_user.keys() + after.by_user.keys())
   spec var near: [Sighting] = []
   for other in others {
-    invariant before.month == month and after.month == month
     invariant have_same_members(before.sightings(), near + lost)
     invariant have_same_members(after.sightings(), near + gained)
     invariant every sighting in near { rest.has(sighting) }

@@ -73,11 +73,6 @@ proof fn one_more_adjustment(was: Adjustments, now: Adjustments, added: (Text, Y
       keys + [added],
       it => amount_at(now, key.0, key.1, heading, it),
     )
-    sum_same(
-      keys,
-      it => amount_at(now, key.0, key.1, heading, it),
-      it => amount_at(was, key.0, key.1, heading, it),
-    )
   }
 }
 

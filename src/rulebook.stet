@@ -123,10 +123,6 @@ fn containment_in(listed: Map<Code, List<Code>>) -> Containment {
 
   var containment = Containment()
   for outer, inners in listed {
-    invariant every done, feeds in listed {
-      _rest.has(done) or every inner in feeds { containment.contains(done, inner) }
-    }
-
     invariant every other: Containment {
       if has_pairs(other, listed) { is_within(containment, other) }
     }
@@ -135,9 +131,6 @@ fn containment_in(listed: Map<Code, List<Code>>) -> Containment {
     for at, inner in inners {
       invariant is_within(before, containment)
       invariant every i in 0..at { containment.contains(outer, inners[i]) }
-      invariant every other: Containment {
-        if has_pairs(other, listed) { is_within(containment, other) }
-      }
 
       prove every other: Containment {
         if has_pairs(other, listed) { other.contains(outer, inner) }

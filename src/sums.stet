@@ -9,8 +9,6 @@ pub proof fn sums_agree<T: Exact>(a: [T], b: [T], amount: fn(T) -> Int) {
 
   last = a.last() else return
   if b.find_where(item => item == last) is some(at) {
-    sum_without(b, at, amount)
-    distinct_without(b, at, item => item)
     sums_agree(a[..a.size - 1], b.without(at), amount)
   } else {
     sums_agree(a[..a.size - 1], b, amount)

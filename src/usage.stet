@@ -119,12 +119,6 @@ proof fn holders_are_sighted(id: Str, login: Login, month: YearMonth) {
         and any holder in login.holders_of(grant, month) { user_for(id, holder) == sighting.user }
     }
   }
-
-  prove every grant in login.grants {
-    every holder in login.holders_of(grant, month) {
-      login.gives(holder, grant.feed, month) and login.holders().has(holder)
-    }
-  }
 }
 
 fn Usage.add_grant(edit self, id: Str, grant: Grant, holders: [Holder]) {
