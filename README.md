@@ -65,12 +65,23 @@ The rest are under `/firms/:firm`.
 A firm's lists come in pages of `{items, next}`: pass `?from=NEXT`, and a `limit` of up to 500. A refusal is `{error, message}`. A write that repeats an `idempotency-key` header is done once.
 
 ## What's proved
-Each step of a month's count is proved:
-- A login's grant reaches exactly those who hold the login on a day of the month that the grant covers.
+The proofs take the store and Stet's other libraries on trust. They say what's true of a request that succeeds, and that valid ones do succeed is tested.
+
+**A month's count,** from the saved records to its lines (src/census.stet):
+- Each line is the number of different users who are charged for that product, through all of the firm's logins and no other firm's. One person's logins make one user, at however many vendors, and no other two logins do.
+- A user has a feed exactly if they hold a login on a day of the month that one of its grants for that feed covers.
 - A user is charged for exactly the feeds that no other feed of theirs contains, and each feed they have is charged or is inside one that is.
-- Each charged feed comes under one product: itself, or a bundle that replaces all of its feeds. No bundle's feeds are all left to be charged separately.
-- Each line of a count is the number of users charged for that product, so nobody is on it twice.
-- The difference between two counts, added to the first, gives the second on every line.
+- Each charged feed comes under one product: itself, or a bundle that replaces all of its feeds. Bundles apply largest first, and then in the order they were listed.
+- A month is counted under the latest rules that start in it or before it, or under none if there aren't any.
+- The rules that `PUT /rules/:month` saves are those it was sent. One feed contains another exactly if they say so, directly or through other feeds.
+
+**A declaration and its adjustments add up to that count,** on every line, in a new store and after any route's change (src/balance.stet). So a route that saved a correction without its adjustments, or declared another number, wouldn't be proved. This isn't checked as the server runs, and the proof stops at two places:
+- A month is counted just before the change that closes it. It's proved that a count from `State.draft` is still right if the close accepts it, whatever changes came between. That the close is given such a count, and not one that was made up, rests on `Draft`'s fields being private to the state module.
+- It says that no change upsets the sum, so it doesn't vouch for data that an earlier release saved.
+
+**Replies:**
+- Wherever a reply has a `total` and `lines`, the total is the sum of the lines, and no line is 0 or repeated.
+- `GET /months/:month` returns the count above. `GET /declarations/:month` returns what was declared, and an `adjusted` that takes it to `corrected`, which is that count too. Writing those as JSON is only tested.
 
 These are proved for every route, and are also checked at each change:
 - A closed declaration or an adjustment is never changed or removed. No rules are published for a closed month or an earlier one.
@@ -79,8 +90,10 @@ These are proved for every route, and are also checked at each change:
 
 ## What's only tested
 Against a slow model that counts a day at a time, on random firms and rules:
-- That those steps add up to the right count, from the firm's logins and the month's published rules, and which of two overlapping bundles applies.
-- That a declaration and its adjustments equal the corrected count after every correction.
-- That each saving is exact, and that no single grant whose withdrawal would lower the count is missed.
+- That the routes for grants and holders save what they're asked to, and that the lists of access and adjustments are right.
+- That each what-if and each saving is exact.
+- That no saving is missed which takes a single grant, one charged feed at all of a user's vendors, or one of a user's products with the feeds that would be charged in its place.
 
-Other tests cover the routes and their replies, that a person's logins are merged into one user, that no firm can read another's records, and races, crashes and disk faults. test/run.py runs the built server. slow/largest_firm.py fills a firm with 500,000 grants, which take about half a second to count and 400 MB of memory.
+That no firm learns of another's records is tested in three ways: by trying every route on another firm's ids, by comparing every route's replies with and without another firm's login and grant, and by comparing a firm's whole history alone and among busy neighbors. None of them looks at timing.
+
+A race of two closes, three corrections and new rules is tried on the stored state in all 5,040 orders, and smaller races through the server in a few dozen. Other tests cover the routes' refusals, crashes and disk faults. test/run.py runs the built server. slow/largest_firm.py fills a firm with 500,000 grants, which take about half a second to count and 400 MB of memory.
