@@ -1,5 +1,5 @@
 // What a month's count has to be, written only for proofs. It starts from a flat list of who may
-// see what, and shares none of the code that groups and counts users.
+// see what. The helpers that it shares with the code, such as `user_for`, have claims of their own.
 import time { YearMonth }
 import ./login { Holder, Login }
 import ./names { Code }
