@@ -1,0 +1,73 @@
+#!/usr/bin/env python3
+"""Runs the built server on a firm whose 600 desk logins have a different holder every day.
+
+It takes over a minute. Run it in an empty folder, with PROGRAM and PORT set.
+"""
+import sys
+from multiprocessing import Pool
+from pathlib import Path
+
+sys.path.insert(0, str(Path(__file__).resolve().parent.parent / "test"))
+from service import Client, add_firm, log_in_staff, start
+
+FEEDS = [f"london-equities-order-book-{number:03}" for number in range(100)]
+DESKS = 600
+PEOPLE = 620  # Each of them has a turn at about 30 desks in the month.
+PAST, FUTURE = "2020-01", "2999-01"
+WORKERS = 16
+
+
+def add_desk(token, firm, people, desk):
+    admin = Client(token)
+    details = {"vendor": "wire", "name": f"desk {desk}"}
+    login = f"{firm}/logins/" + admin.call("POST", f"{firm}/logins", details)["id"]
+    for month in [PAST, FUTURE]:
+        for day in range(31):
+            holder = {"person": people[(desk + 7 * day) % PEOPLE]}
+            handover = {"holder": holder, "first_day": f"{month}-{day + 1:02}"}
+            admin.call("POST", f"{login}/holders", handover)
+    for feed in FEEDS:
+        admin.call("POST", f"{login}/grants", {"feed": feed, "first_day": "2020-01-01"})
+    return login
+
+
+def main():
+    server = start()
+    try:
+        staff = log_in_staff()
+        staff.call("PUT", "/vendors/wire", {"name": "Wire"})
+        for feed in FEEDS + ["extra"]:
+            staff.call("PUT", f"/feeds/{feed}", {"name": feed})
+        admin, firm = add_firm(staff, "acme", PAST)
+        people = [
+            admin.call("POST", f"{firm}/people", {"reference": str(number), "name": "A trader"})["id"]
+            for number in range(PEOPLE)
+        ]
+        with Pool(WORKERS) as pool:
+            jobs = [(admin.token, firm, people, desk) for desk in range(DESKS)]
+            logins = pool.starmap(add_desk, jobs)
+
+        admin = Client(admin.token)
+        total = PEOPLE * len(FEEDS)
+        closed = admin.timed("close", "POST", f"{firm}/declarations", {"month": PAST})
+        assert closed["declared"]["total"] == total
+
+        late = {"feed": "extra", "first_day": "2020-01-01"}
+        grant = admin.timed("correct", "POST", f"{logins[0]}/grants", late)["id"]
+        assert admin.call("GET", f"{firm}/declarations/{PAST}")["adjusted"]["total"] == 31
+        assert admin.timed("count", "GET", f"{firm}/months/{PAST}")["total"] == total + 31
+
+        future = f"{firm}/months/{FUTURE}"
+        listed = admin.timed("list access", "GET", f"{future}/access")["items"]
+        assert {item["feed"] for item in listed} >= set(FEEDS)
+        outcome = admin.timed("what if", "POST", f"{future}/what-if", {"withdraw": [grant]})
+        assert outcome["change"]["total"] == -31
+        saving = admin.timed("find savings", "GET", f"{future}/savings")["items"][0]
+        plan = {"withdraw": [access["grant"] for access in saving["withdraw"]]}
+        assert admin.call("POST", f"{future}/what-if", plan)["change"] == saving["change"]
+    finally:
+        server.kill()
+
+
+if __name__ == "__main__":
+    main()
