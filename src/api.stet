@@ -1,4 +1,4 @@
-// What the routes have in common: lists that come in pages, and quotas.
+// What the routes have in common: lists that come in pages, quotas and limits.
 import error
 import json { Json }
 import server/http
@@ -11,6 +11,9 @@ pub Paging is http.Query
 
 pub data Page<Item> { items: List<Item>, next: Text? }
 pub Page<Item: Json> is Json { writes_null = true }
+
+// The memory that one request may use to count a month, in bytes.
+pub const counting_memory = 256 << 20
 
 pub fn check_quota(wanted: Int, limit: Int) {
   if wanted > limit {

@@ -10,6 +10,7 @@ import server/http
 import server/members
 import server/saved_state
 import ./accounts
+import ./api { counting_memory }
 import ./catalog_routes
 import ./firm_routes
 import ./login_routes
@@ -31,7 +32,7 @@ fn add_routes(edit router: http.Router<Text>) {
   })
 
   // These go through a whole firm or rulebook, and take turns with other requests as they do.
-  router.with(http.Options { cpu: 10s }, group => {
+  router.with(http.Options { cpu: 10s, memory: counting_memory }, group => {
     catalog_routes.add_routes(edit group)
     month_routes.add_routes(edit group)
     declaration_routes.add_routes(edit group)

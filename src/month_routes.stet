@@ -8,7 +8,7 @@ import ./api { Page, Paging }
 import ./names { Code }
 import ./rulebook { Product }
 import ./savings { Adviser, Saving }
-import ./state { database, State }
+import ./state { database, State, Viewer }
 import ./tally { Heading, Summary }
 import ./usage { Access, feeds_in, Usage, User }
 
@@ -38,7 +38,7 @@ fn count_reply(state: State, caller: SignedIn<Text>, firm: Str, month: YearMonth
 }
 
 // `charged_as` is none if the user is charged for another feed that contains this one.
-data AccessView { user: User, login: Text, grant: Text, feed: Code, charged_as: Product? }
+pub data AccessView { user: User, login: Text, grant: Text, feed: Code, charged_as: Product? }
 AccessView is Json { writes_null = true }
 
 fn list_access(
@@ -48,22 +48,24 @@ fn list_access(
   month: YearMonth,
   paging: Paging,
 ) -> Page<AccessView> {
-  database.read(request, state => {
-    rules = state.rules_for(month)
-    page_by_user(state.usage(state.viewer(caller, firm), month), paging, (user, accesses) => {
-      charges = rules.charges(feeds_in(accesses))
-      accesses.map((Access { login, grant, feed }) => AccessView {
-        user,
-        login,
-        grant,
-        feed,
-        charged_as: charges.get(feed),
-      })
+  database.read(request, state => access_page(state, state.viewer(caller, firm), month, paging))
+}
+
+pub fn access_page(state: State, viewer: Viewer, month: YearMonth, paging: Paging) -> Page<AccessView> {
+  rules = state.rules_for(month)
+  page_by_user(state.usage(viewer, month), paging, (user, accesses) => {
+    charges = rules.charges(feeds_in(accesses))
+    accesses.map((Access { login, grant, feed }) => AccessView {
+      user,
+      login,
+      grant,
+      feed,
+      charged_as: charges.get(feed),
     })
   })
 }
 
-data SavingView is Json { user: User, withdraw: List<Access>, change: Summary }
+pub data SavingView is Json { user: User, withdraw: List<Access>, change: Summary }
 
 fn list_savings(
   caller: SignedIn<Text>,
@@ -76,20 +78,24 @@ fn list_savings(
   database.read(request, state => {
     viewer = state.viewer(caller, firm)
     check_not_begun(month, now)
-    (usage, rules) = (state.usage(viewer, month), state.rules_for(month))
-    adviser = Adviser(usage, rules)
-    page_by_user(usage, paging, (user, _) => {
-      adviser.savings_for(user).map((Saving { grants, change }) => SavingView {
-        user,
-        withdraw: grants,
-        change: change.summary(),
-      })
+    savings_page(state, viewer, month, paging)
+  })
+}
+
+pub fn savings_page(state: State, viewer: Viewer, month: YearMonth, paging: Paging) -> Page<SavingView> {
+  (usage, rules) = (state.usage(viewer, month), state.rules_for(month))
+  adviser = Adviser(usage, rules)
+  page_by_user(usage, paging, (user, _) => {
+    adviser.savings_for(user).map((Saving { grants, change }) => SavingView {
+      user,
+      withdraw: grants,
+      change: change.summary(),
     })
   })
 }
 
-data Plan is Json { withdraw: List<Text> }
-data Outcome is Json { before: Summary, after: Summary, change: Summary }
+pub data Plan is Json { withdraw: List<Text> }
+pub data Outcome is Json { before: Summary, after: Summary, change: Summary }
 
 fn what_if(
   caller: SignedIn<Text>,
@@ -102,22 +108,26 @@ fn what_if(
   database.read(request, state => {
     viewer = state.viewer(caller, firm)
     check_not_begun(month, now)
-    var usage = state.usage(viewer, month)
-    rules = state.rules_for(month)
-    before = usage.count(rules)
-    grants = Set.of(plan.withdraw)
-    error.check(
-      usage.withdraw(grants) == grants,
-      "One of those grants doesn't run in that month.",
-      code: "unknown_grant",
-    )
-    after = usage.count(rules)
-    Outcome {
-      before: before.summary(),
-      after: after.summary(),
-      change: before.adjustment_to(after).summary(),
-    }
+    outcome_of(state, viewer, month, plan)
   })
+}
+
+pub fn outcome_of(state: State, viewer: Viewer, month: YearMonth, plan: Plan) -> Outcome {
+  var usage = state.usage(viewer, month)
+  rules = state.rules_for(month)
+  before = usage.count(rules)
+  grants = Set.of(plan.withdraw)
+  error.check(
+    usage.withdraw(grants) == grants,
+    "One of those grants doesn't run in that month.",
+    code: "unknown_grant",
+  )
+  after = usage.count(rules)
+  Outcome {
+    before: before.summary(),
+    after: after.summary(),
+    change: before.adjustment_to(after).summary(),
+  }
 }
 
 // One day's access is charged as a whole month's, so it's too late to save on the current month.

@@ -1,0 +1,100 @@
+// These test that a firm inside its quotas can be counted and corrected within a request's memory.
+// Both the firm and the limit are a hundredth of the real size.
+import random
+import tasks
+import ./api { counting_memory }
+import ./login { Grant, Handover, Holder }
+import ./model { pick }
+import ./month_routes { access_page, outcome_of, Plan, savings_page }
+import ./samples { march }
+
+const scale = 100
+
+// How a firm spreads its grants. Each login has `holders` in turn during March. They're some of
+// the firm's `people`, after a day each as unlinked, a terminal and a program if it `is_marked`.
+data Shape { grants_per_login: Int, holders: Int, people: Int, is_marked: Bool = false }
+
+const feed_count = 25
+
+// As long as a code can be, and as long as a real id.
+fn long_id(number: Int) -> Code { number.zero_pad(32) }
+
+fn Shape.holder(self, login: Int, turn: Int) -> Holder {
+  if @is_marked and turn < 3 { return [Holder.unlinked, :terminal, :program][turn] }
+  :person(long_id((login * @holders + turn) % @people))
+}
+
+// It has as many logins as any of the quotas allows.
+fn firm_shaped(shape: Shape) -> (State, Viewer) {
+  var state = State {}
+  tx = saved_state.fake_tx("ann", Moment.epoch())
+  state.vendors.put("wire", "Wire")
+  for feed in 0..feed_count { state.feeds.put(long_id(feed), "A feed") }
+  state.firms.put("acme", Firm("Acme", march))
+  state.admins.put(("acme", "ann"), Appointment { at: tx.now })
+  editor = state.editor(tx, "acme")
+  for person in 0..shape.people {
+    state.save_person(editor, long_id(person), Person { reference: "{person}", name: "A trader" })
+  }
+
+  logins = min(
+    min(max_logins / scale, max_grants / scale / shape.grants_per_login),
+    shape.people * max_logins_per_person / min(shape.holders, shape.people),
+  )
+  for at in 0..logins {
+    var login = Login("wire", "{at}", shape.holder(at, 0))
+    for turn in 1..shape.holders {
+      first_day = march.first_day().with_day(turn + 1)
+      login.hand_over(Handover { first_day, holder: shape.holder(at, turn) })
+    }
+
+    login.grants = List.filled_by(shape.grants_per_login, number => Grant {
+      id: long_id(at * shape.grants_per_login + number),
+      feed: long_id((at + number) % feed_count),
+      first_day: march.first_day(),
+      last_day: none,
+    })
+
+    state.save_login(editor, tx, long_id(at), login)
+  }
+
+  (state, editor.viewer)
+}
+
+fn expect_to_fit(shape: Shape) {
+  (state, viewer) = firm_shaped(shape)
+  paging = Paging { limit: 1 }
+  limits = tasks.Limits { memory: counting_memory / scale }
+
+  _ = tasks.isolated(limits, () => state.draft(viewer, march))
+  access = tasks.isolated(limits, () => access_page(state, viewer, march, paging)).items[0]
+  _ = tasks.isolated(limits, () => savings_page(state, viewer, march, paging))
+  _ = tasks.isolated(limits, () => outcome_of(state, viewer, march, Plan {
+    withdraw: [access.grant],
+  }))
+
+  was = state.login(viewer, access.login)
+  emptied = Login(was.vendor, was.name, :unlinked)
+  _ = tasks.isolated(limits, () => state.count_change(viewer, access.login, was, emptied, march))
+}
+
+test "a firm at each corner of its quotas fits" {
+  set_time_limit(5m)
+  expect_to_fit(Shape {
+    grants_per_login: each(1, 25, 1_000),
+    holders: each(2, 31),
+    people: each(31, 1_000),
+    is_marked: each(false, true),
+  })
+}
+
+test "a firm of any shape fits" (seed: u64) {
+  set_time_limit(5m)
+  var rng = random.new(seed)
+  expect_to_fit(Shape {
+    grants_per_login: 1 + rng.below(pick(edit rng, [5, 50, max_grants_per_login])),
+    holders: 1 + rng.below(31),
+    people: 1 + rng.below(max_people / scale),
+    is_marked: rng.below(2) == 0,
+  })
+}
