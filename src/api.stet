@@ -12,8 +12,9 @@ pub Paging is http.Query
 pub data Page<Item> { items: List<Item>, next: Text? }
 pub Page<Item: Json> is Json { writes_null = true }
 
-// The memory that one request may use to count a month, in bytes.
-pub const counting_memory = 256 << 20
+// The memory that one request may use to count a month, in bytes. Inside the quotas, a month can
+// have a million users, and 15 million pairs of a user and a grant.
+pub const counting_memory = 1 << 30
 
 pub fn check_quota(wanted: Int, limit: Int) {
   if wanted > limit {

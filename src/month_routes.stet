@@ -10,7 +10,7 @@ import ./rulebook { Product }
 import ./savings { Adviser, Saving }
 import ./state { database, State, Viewer }
 import ./tally { Heading, Summary }
-import ./usage { Access, feeds_in, Usage, User }
+import ./usage { Access, feeds_in, SharedAccess, Usage, User }
 
 pub fn add_routes(edit router: http.Router<Text>) {
   router.read("GET /firms/:firm/months/:month", show_count)
@@ -51,7 +51,12 @@ fn list_access(
   database.read(request, state => access_page(state, state.viewer(caller, firm), month, paging))
 }
 
-pub fn access_page(state: State, viewer: Viewer, month: YearMonth, paging: Paging) -> Page<AccessView> {
+pub fn access_page(
+  state: State,
+  viewer: Viewer,
+  month: YearMonth,
+  paging: Paging,
+) -> Page<AccessView> {
   rules = state.rules_for(month)
   page_by_user(state.usage(viewer, month), paging, (user, accesses) => {
     charges = rules.charges(feeds_in(accesses))
@@ -82,7 +87,12 @@ fn list_savings(
   })
 }
 
-pub fn savings_page(state: State, viewer: Viewer, month: YearMonth, paging: Paging) -> Page<SavingView> {
+pub fn savings_page(
+  state: State,
+  viewer: Viewer,
+  month: YearMonth,
+  paging: Paging,
+) -> Page<SavingView> {
   (usage, rules) = (state.usage(viewer, month), state.rules_for(month))
   adviser = Adviser(usage, rules)
   page_by_user(usage, paging, (user, _) => {
@@ -141,7 +151,7 @@ fn check_not_begun(month: YearMonth, now: Moment) {
 fn page_by_user<Item: Owned>(
   usage: Usage,
   paging: Paging,
-  items_for: fn(User, [Access]) -> List<Item>,
+  items_for: fn(User, [SharedAccess]) -> List<Item>,
 ) -> Page<Item> {
   var users = usage.by_user.keys().filter_map(user => {
     cursor = user.sort_key()

@@ -3,22 +3,28 @@
 import ./names { Code }
 import ./rulebook { Product, Rulebook }
 import ./tally { Kind, Tally }
-import ./usage { Access, feeds_in, Usage, User }
+import ./usage { Access, feeds_in, SharedAccess, Usage, User }
 
 // Withdrawing all of `grants` changes the firm's count by `change`, whose total is negative.
 pub data Saving { grants: List<Access>, change: Tally }
 
-pub type Adviser { usage: read Usage, rules: read Rulebook, users_by_login: Map<Text, List<User>> }
+pub type Adviser {
+  usage: read Usage,
+  rules: read Rulebook,
+  users: List<User>,
+  users_by_login: Map<Text, List<Size>>,  // as positions in `users`
+}
 
 pub fn Adviser.new(usage: Usage, rules: Rulebook) -> Adviser {
-  var users_by_login = Map<Text, List<User>>()
-  for user, accesses in usage.by_user {
-    for access in accesses {
-      users_by_login.get_or_insert(access.login, []).push_unique(user)
+  users = usage.by_user.keys()
+  var users_by_login = Map<Text, List<Size>>()
+  for at, user in users {
+    for access in usage.by_user[user] {
+      users_by_login.get_or_insert(access.login, []).push_unique(at)
     }
   }
 
-  Adviser { usage, rules, users_by_login }
+  Adviser { usage, rules, users, users_by_login }
 }
 
 // For each product that the user is charged for, this tries withdrawing each of its feeds alone.
@@ -61,41 +67,54 @@ fn Adviser.only_inside(
 }
 
 // A login that changes hands in the month has several users, and a withdrawal affects them all.
-fn Adviser.trial_for(self, accesses: [Access]) -> Trial {
-  var users = Set<User>()
-  for access in accesses { users.extend(@users_by_login[access.login]) }
-  holdings = users.map(user => (user.kind(), by_feed(@usage.by_user[user])))
+fn Adviser.trial_for(self, accesses: [SharedAccess]) -> Trial {
+  var positions = Set<Size>()
+  for login in Set.of(accesses.map(access => access.login)) {
+    positions.extend(@users_by_login[login])
+  }
+
+  own = Set.of(accesses)
+  var stakes = List<Stake>()
+  for at in positions {
+    user = @users[at]
+    theirs = @usage.by_user[user]
+    safe = feeds_in(theirs.filter(access => not own.has(access)))
+    at_risk = feeds_in(theirs).difference(safe)
+    if at_risk.is_empty() { continue }
+    stakes.push(Stake { kind: user.kind(), safe: safe.keys(), at_risk: at_risk.keys() })
+  }
+
   Trial {
     rules: @rules,
-    own: by_feed(accesses),
-    holdings,
-    before: count_without(holdings, Set(), @rules),
+    own: accesses.map(access => access.value).group_by(access => access.feed),
+    stakes,
+    before: count_without(stakes, Set(), @rules),
   }
 }
 
-type ByFeed = Map<Code, List<Access>>
+// The feeds of someone who uses a trial's grants. Those that they have through no other grant are
+// `at_risk`.
+data Stake { kind: Kind, safe: List<Code>, at_risk: List<Code> }
 
-fn by_feed(accesses: [Access]) -> ByFeed { accesses.group_by(access => access.feed) }
-
-// One user's grants, and the holdings and count of everyone who uses any of them.
-type Trial { rules: read Rulebook, own: ByFeed, holdings: List<(Kind, ByFeed)>, before: Tally }
+// One user's grants by feed, and the stakes and count of everyone who depends on any of them.
+type Trial {
+  rules: read Rulebook,
+  own: Map<Code, List<Access>>,
+  stakes: List<Stake>,
+  before: Tally,
+}
 
 // Withdraws these feeds from the user at every vendor, and counts again.
 fn Trial.withdraw(self, feeds: [Code]) -> Saving {
-  grants = feeds.flat_map(feed => @own[feed])
-  after = count_without(@holdings, Set.of(grants), @rules)
-  Saving { grants, change: @before.adjustment_to(after) }
+  after = count_without(@stakes, Set.of(feeds), @rules)
+  Saving { grants: feeds.flat_map(feed => @own[feed]), change: @before.adjustment_to(after) }
 }
 
-fn count_without(holdings: [(Kind, ByFeed)], withdrawn: Set<Access>, rules: Rulebook) -> Tally {
+fn count_without(stakes: [Stake], withdrawn: Set<Code>, rules: Rulebook) -> Tally {
   var tally = Tally()
-  for (kind, feeds) in holdings {
-    var held = Set<Code>()
-    for feed, accesses in feeds {
-      if not accesses.all(access => withdrawn.has(access)) { held.add(feed) }
-    }
-
-    tally.count_one(kind, rules.products(held))
+  for stake in stakes {
+    held = Set.of(stake.safe + stake.at_risk.filter(feed => not withdrawn.has(feed)))
+    tally.count_one(stake.kind, rules.products(held))
   }
 
   tally

@@ -55,7 +55,10 @@ pub fn User.sort_key(self) -> Text {
 pub data Access { login: Text, grant: Text, feed: Code }
 pub Access is Json
 
-pub fn feeds_in(accesses: [Access]) -> Set<Code> {
+// A grant can have 31 users in a month, so they share one copy of its Access.
+pub type SharedAccess = Frozen<Access>
+
+pub fn feeds_in(accesses: [SharedAccess]) -> Set<Code> {
   claim every feed: Code {
     result.has(feed) == any access in accesses { access.feed == feed }
   }
@@ -65,7 +68,7 @@ pub fn feeds_in(accesses: [Access]) -> Set<Code> {
 
 pub type Usage {
   pub readonly month: YearMonth,
-  pub readonly by_user: Map<User, List<Access>> = Map(),
+  pub readonly by_user: Map<User, List<SharedAccess>> = Map(),
 }
 
 pub fn Usage.new(month: YearMonth) -> Usage { Usage { month } }
@@ -131,12 +134,12 @@ fn Usage.add_grant(edit self, id: Str, grant: Grant, holders: [Holder]) {
     }
   }
 
-  for holder in holders {
-    @add(user_for(id, holder), Access { login: id, grant: grant.id, feed: grant.feed })
-  }
+  if holders.is_empty() { return }
+  access = Frozen.of(Access { login: id, grant: grant.id, feed: grant.feed })
+  for holder in holders { @add(user_for(id, holder), access) }
 }
 
-fn Usage.add(edit self, user: User, access: Access) {
+fn Usage.add(edit self, user: User, access: SharedAccess) {
   claim @month == old @month
   claim every other: User {
     every feed: Code {
