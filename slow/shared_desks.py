@@ -1,8 +1,9 @@
 #!/usr/bin/env python3
 """Runs the built server on a firm whose 600 desk logins have a different holder every day.
 
-It takes over a minute. Run it in an empty folder, with PROGRAM and PORT set.
+It takes several minutes. Run it in an empty folder, with PROGRAM and PORT set.
 """
+import random
 import sys
 from multiprocessing import Pool
 from pathlib import Path
@@ -10,7 +11,7 @@ from pathlib import Path
 sys.path.insert(0, str(Path(__file__).resolve().parent.parent / "test"))
 from service import Client, add_firm, log_in_staff, start
 
-FEEDS = [f"london-equities-order-book-{number:03}" for number in range(100)]
+FEEDS = [f"london-equities-order-book-{number:03}" for number in range(499)]
 DESKS = 600
 PEOPLE = 620  # Each of them has a turn at about 30 desks in the month.
 PAST, FUTURE = "2020-01", "2999-01"
@@ -21,10 +22,10 @@ def add_desk(token, firm, people, desk):
     admin = Client(token)
     details = {"vendor": "wire", "name": f"desk {desk}"}
     login = f"{firm}/logins/" + admin.call("POST", f"{firm}/logins", details)["id"]
+    rota = random.Random(desk).sample(people, 31)
     for month in [PAST, FUTURE]:
-        for day in range(31):
-            holder = {"person": people[(desk + 7 * day) % PEOPLE]}
-            handover = {"holder": holder, "first_day": f"{month}-{day + 1:02}"}
+        for day, person in enumerate(rota, 1):
+            handover = {"holder": {"person": person}, "first_day": f"{month}-{day:02}"}
             admin.call("POST", f"{login}/holders", handover)
     for feed in FEEDS:
         admin.call("POST", f"{login}/grants", {"feed": feed, "first_day": "2020-01-01"})
@@ -53,7 +54,9 @@ def main():
         assert closed["declared"]["total"] == total
 
         late = {"feed": "extra", "first_day": "2020-01-01"}
-        grant = admin.timed("correct", "POST", f"{logins[0]}/grants", late)["id"]
+        admin.timed("correct a day", "POST", f"{logins[0]}/grants", {**late, "last_day": "2020-01-01"})
+        assert admin.call("GET", f"{firm}/declarations/{PAST}")["adjusted"]["total"] == 1
+        grant = admin.timed("correct the month", "POST", f"{logins[0]}/grants", late)["id"]
         assert admin.call("GET", f"{firm}/declarations/{PAST}")["adjusted"]["total"] == 31
         assert admin.timed("count", "GET", f"{firm}/months/{PAST}")["total"] == total + 31
 
