@@ -61,6 +61,9 @@ fn firm_shaped(shape: Shape) -> (State, Viewer) {
   (state, editor.viewer)
 }
 
+// This is room for a few copies of the largest login, whatever the size of the firm.
+const correction_memory = 2 << 20
+
 fn expect_to_fit(shape: Shape) {
   (state, viewer) = firm_shaped(shape)
   paging = Paging { limit: 1 }
@@ -75,7 +78,13 @@ fn expect_to_fit(shape: Shape) {
 
   was = state.login(viewer, access.login)
   emptied = Login(was.vendor, was.name, :unlinked)
-  _ = tasks.isolated(limits, () => state.count_change(viewer, access.login, was, emptied, march))
+
+  // Other writers wait for a correction, so it mustn't gather up the grants of the rest of the
+  // firm.
+  _ = tasks.isolated(
+    tasks.Limits { memory: correction_memory },
+    () => state.count_change(viewer, access.login, was, emptied, march),
+  )
 }
 
 test "a firm at each corner of its quotas fits" {
