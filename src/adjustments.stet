@@ -94,9 +94,8 @@ spec fn only_adds_adjustments(before: State, after: State, firm: Str) -> Bool {
 
 // How the firm's count changes when the login `was` is replaced by `now`.
 //
-// Only that login's users can be affected, so this recounts them with their other logins, and not
-// the whole firm. Anyone else who held one of those may be counted incompletely, but in the same
-// way on both sides.
+// Only the users who gain or lose a feed through that login can be affected, so this recounts just
+// them, and not the whole firm.
 fn State.count_change(
   self,
   viewer: Viewer,
@@ -111,73 +110,79 @@ fn State.count_change(
         - count_with(@logins, @rulebooks, viewer.firm, id, was, month, heading)
   }
 
+  (before, after) = (usage_of(id, was, month), usage_of(id, now, month))
+  users = before.users_changed_in(after)
   spec rest = other_sightings(@logins, viewer.firm, id, month)
-  spec lost = login_sightings(id, was, month)
-  spec gained = login_sightings(id, now, month)
-  var before = usage_of(id, was, month), after = usage_of(id, now, month)
-  if before == after {
-    proof equal_usages_agree(before, after)
+  spec earlier = rest + login_sightings(id, was, month)
+  spec later = rest + login_sightings(id, now, month)
+  if users.is_empty() {
     spec rules = rules_in_force(@rulebooks, month)
-    proof headcounts_agree(rest + lost, rest + gained, rules, rules)
+    proof headcounts_agree(earlier, later, rules, rules)
     return Tally()
   }
 
-  others = @neighbors(viewer, id, before.by_user.keys() + after.by_user.keys())
-  spec var near: [Sighting] = []
-  for other in others {
-    invariant have_same_members(before.sightings(), near + lost)
-    invariant have_same_members(after.sightings(), near + gained)
-    invariant every sighting in near { rest.has(sighting) }
-    invariant every done: Text {
-      if others.has(done)
-          and not _rest.has(done)
-          and @logins.row((viewer.firm, done)) is some(login) {
-        every sighting in login_sightings(done, login, month) { near.has(sighting) }
-      }
+  rules = @rules_for(month)
+  var counted = Tally(), corrected = Tally()
+  for at, user in users {
+    invariant every heading: Heading {
+      counted.of(heading) == users[..at].sum(it => share(earlier, rules, heading, it))
     }
 
-    login = @logins.get((viewer.firm, other)) else panic("the index lists it")
-    before.add_login(other, login)
-    after.add_login(other, login)
-    spec near = near + login_sightings(other, login, month)
+    invariant every heading: Heading {
+      corrected.of(heading) == users[..at].sum(it => share(later, rules, heading, it))
+    }
+
+    prove users.has(user) and before.differs_for(after, user)
+    prove any holder: Holder { user_for(id, holder) == user }
+    elsewhere = @feeds_elsewhere(viewer, id, user, month)
+    held_before = elsewhere.union(before.feeds_for(user))
+    held_after = elsewhere.union(after.feeds_for(user))
+    prove every feed: Code {
+      held_before.has(feed) == earlier.has(Sighting { user, feed })
+    }
+
+    prove every feed: Code { held_after.has(feed) == later.has(Sighting { user, feed }) }
+    proof repeats_are_free(rules, rules, held_before.keys(), feeds_of(earlier, user))
+    proof repeats_are_free(rules, rules, held_after.keys(), feeds_of(later, user))
+    counted.count_one(user.kind(), rules.products(held_before))
+    corrected.count_one(user.kind(), rules.products(held_after))
   }
 
-  rules = @rules_for(month)
-  prove every sighting in rest {
-    near.has(sighting) or every changed in lost + gained { changed.user != sighting.user }
-  }
-
-  proof headcounts_agree(before.sightings(), near + lost, rules, rules)
-  proof headcounts_agree(after.sightings(), near + gained, rules, rules)
   prove every heading: Heading {
-    headcount(rest + gained, rules, heading) - headcount(rest + lost, rules, heading)
-      == headcount(near + gained, rules, heading) - headcount(near + lost, rules, heading)
+    headcount(later, rules, heading) - headcount(earlier, rules, heading)
+      == corrected.of(heading) - counted.of(heading)
   } by {
-    recount_is_local(rest, near, lost, gained, rules, heading)
+    recount_is_local(users, earlier, later, rules, heading)
   }
 
-  before.count(rules).adjustment_to(after.count(rules))
+  counted.adjustment_to(corrected)
 }
 
-// The ids of the logins, other than this one, that any of these users has held.
-fn State.neighbors(self, viewer: Viewer, id: Str, users: [User]) -> Set<Text> {
-  claim not result.has(id)
-  claim every other: Text {
-    every person: Text {
-      if other != id
-          and users.has(:person(person))
-          and @logins.row((viewer.firm, other)) is some(login)
-          and login.holders().has(:person(person)) {
-        result.has(other)
-      }
+// The feeds that one of this login's users has through their other logins.
+fn State.feeds_elsewhere(self, viewer: Viewer, id: Str, user: User, month: YearMonth) -> Set<Code> {
+  claim if any holder: Holder { user_for(id, holder) == user } {
+    every feed: Code {
+      result.has(feed)
+        == other_sightings(@logins, viewer.firm, id, month).has(Sighting { user, feed })
     }
   }
 
-  var others = Set<Text>()
-  for user in users {
-    if user is :person(person) { others.extend(@logins_of(viewer, person)) }
+  var feeds = Set<Code>()
+  :person(person) = user else return feeds
+  others = @logins_of(viewer, person)
+  for at, other in others {
+    invariant every feed: Code {
+      feeds.has(feed) == any done in others[..at] {
+        done != id
+          and @logins.row((viewer.firm, done)) is some(login)
+          and login.gives(:person(person), feed, month)
+      }
+    }
+
+    if other == id { continue }
+    login = @logins.get((viewer.firm, other)) else panic("the index lists it")
+    login.add_feeds_given(edit feeds, :person(person), month)
   }
 
-  others.swap_remove(id)
-  others
+  feeds
 }

@@ -91,41 +91,38 @@ pub spec fn have_same_members(a: [Sighting], b: [Sighting]) -> Bool {
   every sighting: Sighting { a.has(sighting) == b.has(sighting) }
 }
 
-// When one login's sightings go from `was` to `now`, it's enough to recount them with `near`, if
-// that has all that their users see through the `rest` of the logins.
+// To find how a count changes, it's enough to recount a `roll` of the users whose feeds change.
 pub proof fn recount_is_local(
-  rest: [Sighting],
-  near: [Sighting],
+  roll: [User],
   was: [Sighting],
   now: [Sighting],
   rules: Rulebook,
   heading: Heading,
 ) {
-  require every sighting in near { rest.has(sighting) }
-  require every sighting in rest {
-    near.has(sighting) or every changed in was + now { changed.user != sighting.user }
+  require roll.all_distinct(user => user)
+  require every sighting: Sighting {
+    roll.has(sighting.user) or was.has(sighting) == now.has(sighting)
   }
 
-  claim headcount(rest + now, rules, heading) - headcount(rest + was, rules, heading)
-    == headcount(near + now, rules, heading) - headcount(near + was, rules, heading)
+  claim headcount(now, rules, heading) - headcount(was, rules, heading)
+    == roll.sum(user => share(now, rules, heading, user))
+      - roll.sum(user => share(was, rules, heading, user))
 
-  roll = users_in(rest + was + now)
-  count_by_roll(roll, rest + now, rules, heading)
-  count_by_roll(roll, rest + was, rules, heading)
-  count_by_roll(roll, near + now, rules, heading)
-  count_by_roll(roll, near + was, rules, heading)
-  prove every user in roll {
-    share(rest + now, rules, heading, user) - share(rest + was, rules, heading, user)
-      == share(near + now, rules, heading, user) - share(near + was, rules, heading, user)
+  everyone = users_in(was + now)
+  count_by_roll(everyone, now, rules, heading)
+  count_by_roll(everyone, was, rules, heading)
+  prove every user: User {
+    (roll.has(user) and everyone.has(user))
+      or share(now, rules, heading, user) == share(was, rules, heading, user)
   } by {
-    if any changed in was + now { changed.user == user } {
-      shares_agree(rest + now, near + now, rules, heading, user)
-      shares_agree(rest + was, near + was, rules, heading, user)
-    } else {
-      shares_agree(rest + now, rest + was, rules, heading, user)
-      shares_agree(near + now, near + was, rules, heading, user)
-    }
+    if not (roll.has(user) and everyone.has(user)) { shares_agree(now, was, rules, heading, user) }
   }
+
+  sums_agree(
+    everyone,
+    roll,
+    user => share(now, rules, heading, user) - share(was, rules, heading, user),
+  )
 }
 
 proof fn shares_agree(a: [Sighting], b: [Sighting], rules: Rulebook, heading: Heading, user: User) {

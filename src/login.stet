@@ -87,6 +87,17 @@ pub fn Login.holders_of(self, grant: Grant, month: YearMonth) -> List<Holder> {
   holders
 }
 
+// Adds the feeds that `holder` has through the login in the month.
+pub fn Login.add_feeds_given(self, edit feeds: Set<Code>, holder: Holder, month: YearMonth) {
+  claim every feed: Code {
+    feeds.has(feed) == ((old feeds).has(feed) or @gives(holder, feed, month))
+  }
+
+  for grant in @grants {
+    if not feeds.has(grant.feed) and @holders_of(grant, month).has(holder) { feeds.add(grant.feed) }
+  }
+}
+
 // Whether `holder` has this feed through the login, on some day of the month.
 pub spec fn Login.gives(self, holder: Holder, feed: Code, month: YearMonth) -> Bool {
   claim if result { @holders().has(holder) }

@@ -9,14 +9,15 @@ import server/saved_state { Tx }
 import server/store
 import ./api { check_quota, Paging }
 import ./census {
-  have_same_members, headcount, headcounts_agree, login_sightings, recount_is_local, Sighting,
+  feeds_of, have_same_members, headcount, headcounts_agree, login_sightings, recount_is_local,
+  share, Sighting,
 }
-import ./login { Login }
+import ./login { Holder, Login }
 import ./names { Code, Name }
-import ./rulebook { Rulebook }
+import ./rulebook { repeats_are_free, Rulebook }
 import ./sums { sums_agree }
 import ./tally { Heading, Tally }
-import ./usage { equal_usages_agree, Usage, User }
+import ./usage { equal_usages_agree, Usage, User, user_for }
 
 // The role of the exchange's staff. Everyone else has role 0.
 pub const staff_role = 1

@@ -93,6 +93,38 @@ pub proof fn equal_usages_agree(a: Usage, b: Usage) {
   }
 }
 
+pub fn Usage.feeds_for(self, user: User) -> Set<Code> {
+  claim every feed: Code {
+    result.has(feed) == @sightings().has(Sighting { user, feed })
+  }
+
+  feeds_in(@by_user.get(user) else return Set())
+}
+
+// The users who don't have the same feeds in both.
+pub fn Usage.users_changed_in(self, other: Usage) -> List<User> {
+  claim result.all_distinct(user => user)
+  claim every user: User { result.has(user) == @differs_for(other, user) }
+
+  var changed = Set<User>()
+  users = @by_user.keys() + other.by_user.keys()
+  for at, user in users {
+    invariant every done: User {
+      changed.has(done) == (users[..at].has(done) and @differs_for(other, done))
+    }
+
+    if @feeds_for(user) != other.feeds_for(user) { changed.add(user) }
+  }
+
+  changed.keys()
+}
+
+pub spec fn Usage.differs_for(self, other: Usage, user: User) -> Bool {
+  any feed: Code {
+    @sightings().has(Sighting { user, feed }) != other.sightings().has(Sighting { user, feed })
+  }
+}
+
 pub fn Usage.add_login(edit self, id: Str, login: Login) {
   claim @month == old @month
   claim every user: User {
