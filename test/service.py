@@ -24,6 +24,10 @@ def start():
     raise AssertionError("the server didn't start")
 
 
+class Refusal(Exception):
+    """A call that had to succeed didn't. Its `args` are the path, the status and the reply."""
+
+
 class Client:
     def __init__(self, token=None):
         self.token = token
@@ -38,7 +42,10 @@ class Client:
         self.connection.request(method, path, content, headers)
         reply = self.connection.getresponse()
         text = reply.read()
-        assert reply.status == status if status else reply.status < 300, (path, reply.status, text)
+        if status:
+            assert reply.status == status, (path, reply.status, text)
+        elif reply.status >= 300:
+            raise Refusal(path, reply.status, text)
         return json.loads(text) if text else None
 
     def timed(self, label, *arguments):
