@@ -4,6 +4,9 @@ part of state
 
 const max_adjustments = 1_000_000
 
+// One adjustment can have over a thousand lines, and none is ever removed.
+const max_adjustment_lines = 5_000_000
+
 // `login` is the one that was corrected.
 pub data Adjustment { made_at: Moment, made_by: Text, login: Text, tally: Tally }
 

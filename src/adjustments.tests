@@ -85,3 +85,38 @@ fn expect_books_match(
 
   expect state.firm(viewer).grant_count == books.logins.values().sum(login => login.grants.size)
 }
+
+// How many lines it takes to get from one count to the other.
+fn lines_between(one: Counts, other: Counts) -> Int {
+  Set.of(one.keys() + other.keys()).count(label => one.get(label) != other.get(label))
+}
+
+test "a correction is refused exactly if its lines would take the firm over its quota" (seed: u64) {
+  var rng = random.new(seed), state = State {}
+  months = YearMonth { year: 2027, month: 1 }.through(YearMonth { year: 2027, month: 4 })
+  tx = saved_state.fake_tx("admin", months[3].last_day().start_of_day() + 24h)
+  for feed in model.feeds { state.feeds.put(feed, "A feed") }
+  state.vendors.put("wire", "Wire")
+  terms = model.random_terms(edit rng)
+  state.publish_rules(months[0], Rulebook(terms))
+  var Books { editor, logins, .. } = open_books(edit state, tx, "acme", months[0])
+  for month in months { state.close(editor, tx, state.draft(editor.viewer, month)) }
+
+  room = rng.below(40)
+  expect state.firms.update("acme", firm => { firm.adjustment_lines = max_adjustment_lines - room })
+  for step in 0..40 {
+    var next = copy state, corrected = copy logins
+    id = model.random_change(edit rng, edit corrected, "{step}")
+    kept = state.adjustments.all().values().sum(adjustment => adjustment.tally.lines().size)
+    needed = months.sum(month => {
+      lines_between(model_count(logins, terms, month), model_count(corrected, terms, month))
+    })
+
+    if kept + needed > room {
+      expect next.save_login(editor, tx, id, corrected[id]) fails error.Error { status: 409, .. }
+    } else {
+      next.save_login(editor, tx, id, corrected[id])
+      (state, logins) = (next, corrected)
+    }
+  }
+}

@@ -28,6 +28,7 @@ pub data Firm {
   open_month: YearMonth,   // the first that it hasn't closed
   revision: Int = 0,       // This goes up whenever the open month's usage may have changed.
   grant_count: Int = 0,
+  adjustment_lines: Int = 0,  // in all of its adjustments together
 }
 
 pub fn Firm.new(name: Name, first_month: YearMonth) -> Firm {
