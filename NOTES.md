@@ -33,4 +33,4 @@
 - Savings are sought a user and a product at a time: each charged feed at all of the user's vendors, and then the whole product with the feeds that would be charged in its place. Other sets of grants may also lower the count, and only a what-if shows those.
 - The pages of `access` and `savings` never split a user, so they can run over their `limit`.
 - Anyone may sign up, but sees no firm until they're appointed. A firm's last administrator can be dismissed, and staff then appoint another.
-- Quotas, which get 409 `quota`: 500 feeds and 500 vendors; for a firm, 100 administrators, 100,000 people, 300,000 logins, 500,000 grants and a million adjustments; for a login, 1,000 grants and 500 changes of holder; for a person, 100 logins. Ended ones count too.
+- Quotas, which get 409 `quota`: 500 feeds and 500 vendors; for a firm, 100 administrators, 100,000 people, 300,000 logins, 500,000 grants, and a million adjustments with 5 million lines between them; for a login, 1,000 grants and 500 changes of holder; for a person, 100 logins. Ended ones count too. Lines that were saved before there was a quota on them don't.

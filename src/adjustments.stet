@@ -64,8 +64,9 @@ pub fn State.adjusted(self, viewer: Viewer, month: YearMonth) -> Tally {
   sum
 }
 
-// Adjusts each closed month whose count changes when the login `was` is replaced by `now`.
-fn State.adjust(edit self, viewer: Viewer, tx: Tx, id: Str, was: Login, now: Login) {
+// Adjusts each closed month whose count changes when the login `was` is replaced by `now`. Returns
+// how many lines those adjustments have.
+fn State.adjust(edit self, viewer: Viewer, tx: Tx, id: Str, was: Login, now: Login) -> Int {
   claim only_adds_adjustments(old self, self, viewer.firm)
   claim if succeeds {
     @has_adjusted(old @adjustments, viewer.firm, id, was, now, @declarations.contents().keys())
@@ -73,18 +74,22 @@ fn State.adjust(edit self, viewer: Viewer, tx: Tx, id: Str, was: Login, now: Log
 
   firm = viewer.firm
   closed = @declarations.all().under(firm).keys()
+  var lines = 0
   for at, (_, month) in closed {
     invariant @has_adjusted(old @adjustments, firm, id, was, now, closed[..at])
 
     tally = @count_change(viewer, id, was, now, month)
     if tally.is_zero() { continue }
     check_quota(@adjustments.count_under(firm) + 1, max_adjustments)
+    lines += tally.line_count()
     key: (Text, YearMonth, Int) = (firm, month, @adjustments.count_under((firm, month)))
     spec earlier = @adjustments
     @adjustments.insert(key, Adjustment { made_at: tx.now, made_by: tx.user_id, login: id, tally })
 
     proof one_more_adjustment(earlier, @adjustments, key)
   }
+
+  lines
 }
 
 spec fn only_adds_adjustments(before: State, after: State, firm: Str) -> Bool {

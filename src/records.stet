@@ -107,7 +107,8 @@ pub fn State.save_login(edit self, editor: Editor, tx: Tx, id: Str, take login: 
   if before != after { firm.revision += 1 }
   proof equal_usages_agree(before, after)
 
-  @adjust(editor.viewer, tx, id, was, login)
+  firm.adjustment_lines += @adjust(editor.viewer, tx, id, was, login)
+  check_quota(firm.adjustment_lines, max_adjustment_lines)
   @firms.put(key.0, firm)
   spec now = login
   @logins.put(key, login)

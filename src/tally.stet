@@ -82,6 +82,8 @@ pub fn Tally.adjustment_to(self, corrected: Tally) -> Tally {
 
 pub fn Tally.total(self) -> Int { @counts.values().sum() }
 
+pub fn Tally.line_count(self) -> Size { @counts.size }
+
 // In order of product and then of kind, without any whose count is 0.
 pub fn Tally.lines(self) -> List<Line> {
   claim @is_listed_in(result)
