@@ -44,6 +44,15 @@ try:
             lines = [{"product": {"feed": feed}, "kind": kind, "count": 1} for feed in sorted(feeds)]
             assert declaration[field]["lines"] == lines, declaration["month"]
 
+    # One what-if can take the grants of several logins.
+    spare = admin.call("POST", f"{firm}/logins", {"vendor": "wire", "name": "spare"})["id"]
+    spare = f"{firm}/logins/{spare}"
+    for feed in FEEDS * 2:
+        admin.call("POST", f"{spare}/grants", {"feed": feed, "first_day": "2020-01-01"})
+    grants = [grant["id"] for path in [login, spare] for grant in admin.call("GET", path)["grants"]]
+    what_if = f"{firm}/months/2999-01/what-if"
+    assert admin.call("POST", what_if, {"withdraw": grants})["change"]["total"] == -1_000
+
     server.terminate()
     assert server.wait(10) == 0
 finally:
