@@ -41,6 +41,15 @@ def fill(token, firm, busy_person, worker):
     ]
 
 
+def all_grants(admin, firm):
+    grants, cursor = [], ""
+    while cursor is not None:
+        page = admin.call("GET", f"{firm}/logins?limit=500&from={cursor}")
+        grants += [grant["id"] for login in page["items"] for grant in login["grants"]]
+        cursor = page["next"]
+    return grants
+
+
 def main():
     server = start()
     try:
@@ -65,6 +74,9 @@ def main():
         admin.timed("list savings, from the busy person on", "GET", f"{future}/savings")
         grant = admin.call("GET", busy_login)["grants"][0]["id"]
         admin.timed("what if", "POST", f"{future}/what-if", {"withdraw": [grant]})
+        everything = {"withdraw": all_grants(admin, firm)}
+        outcome = admin.timed("what if it all went", "POST", f"{future}/what-if", everything)
+        assert len(everything["withdraw"]) == 500_000 and outcome["change"]["total"] == -total
         for month in range(1, 13):
             admin.timed("close", "POST", f"{firm}/declarations", {"month": f"2020-{month:02}"})
         admin.timed("correct a year", "POST", f"{busy_login}/holders", {"holder": "program"})

@@ -53,6 +53,12 @@ try:
     what_if = f"{firm}/months/2999-01/what-if"
     assert admin.call("POST", what_if, {"withdraw": grants})["change"]["total"] == -1_000
 
+    # It can name as many as a firm may have, but only for someone who may see the firm.
+    longest = {"withdraw": grants * (500_000 // len(grants))}
+    assert admin.timed("ask the longest what-if", "POST", what_if, longest)["after"]["total"] == 0
+    stranger, _ = add_firm(log_in_staff(), "bell", MONTHS[0])
+    stranger.call("POST", what_if, {**longest, "unknown": "field"}, status=404)
+
     server.terminate()
     assert server.wait(10) == 0
 finally:
