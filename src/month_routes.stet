@@ -8,7 +8,7 @@ import ./api { Page, Paging }
 import ./names { Code }
 import ./rulebook { Product }
 import ./savings { Adviser, Saving }
-import ./state { database, State, Viewer }
+import ./state { database, max_grants, State, Viewer }
 import ./tally { Heading, Summary }
 import ./usage { Access, feeds_in, SharedAccess, Usage, User }
 
@@ -16,7 +16,11 @@ pub fn add_routes(edit router: http.Router<Text>) {
   router.read("GET /firms/:firm/months/:month", show_count)
   router.read("GET /firms/:firm/months/:month/access", list_access)
   router.read("GET /firms/:firm/months/:month/savings", list_savings)
-  router.read("POST /firms/:firm/months/:month/what-if", what_if)
+
+  // A what-if may name all of a firm's grants. Each id takes 32 bytes, and the JSON around it more.
+  router.with(http.Options { max_body: max_grants * 48 }, group => {
+    group.read("POST /firms/:firm/months/:month/what-if", what_if)
+  })
 }
 
 fn show_count(caller: SignedIn<Text>, request: Request, firm: Str, month: YearMonth) -> Summary {
@@ -112,9 +116,11 @@ fn what_if(
   request: Request,
   firm: Str,
   month: YearMonth,
-  plan: Plan,
+  body: http.Later<Plan>,
 ) -> Outcome {
-  now = Clock.now()
+  // The body can be long, so a stranger's isn't parsed.
+  _ = database.state().viewer(caller, firm)
+  (plan, now) = (body.read(), Clock.now())
   database.read(request, state => {
     viewer = state.viewer(caller, firm)
     check_not_begun(month, now)

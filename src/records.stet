@@ -3,7 +3,7 @@ part of state
 
 const max_people = 100_000
 const max_logins = 300_000
-const max_grants = 500_000
+pub const max_grants = 500_000
 const max_grants_per_login = 1_000
 const max_logins_per_person = 100
 const max_handovers_per_login = 500
