@@ -66,7 +66,7 @@ const correction_memory = 2 << 20
 
 fn expect_to_fit(shape: Shape) {
   (state, viewer) = firm_shaped(shape)
-  paging = Paging { limit: 1 }
+  paging = Paging { limit: 500 }
   limits = tasks.Limits { memory: counting_memory / scale }
 
   _ = tasks.isolated(limits, () => state.draft(viewer, march))
