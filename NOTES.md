@@ -31,6 +31,6 @@
 - A correction that needs over a second of recounting, such as one to a login with 1,000 grants across decades of closed months, gets 422 and saves nothing. It has to be made a period at a time.
 - Savings and what-ifs are only for months that haven't begun, and go by the total count, as there are no prices. Each saving is worked out alone, so two may not add up, and a what-if gives their combined effect.
 - Savings are sought a user and a product at a time: each charged feed at all of the user's vendors, and then the whole product with the feeds that would be charged in its place. Other sets of grants may also lower the count, and only a what-if shows those.
-- The pages of `access` and `savings` never split a user, so they can run over their `limit`.
+- The pages of `access` and `savings` never split a user, so they can run over their `limit`. A page of `savings` also ends once its users have 10,000 grants, so follow `next` until it's null.
 - Anyone may sign up, but sees no firm until they're appointed. A firm's last administrator can be dismissed, and staff then appoint another.
 - Quotas, which get 409 `quota`: 500 feeds and 500 vendors; for a firm, 100 administrators, 100,000 people, 300,000 logins, 500,000 grants, and a million adjustments with 5 million lines between them; for a login, 1,000 grants and 500 changes of holder; for a person, 100 logins. Ended ones count too. Lines that were saved before there was a quota on them don't.

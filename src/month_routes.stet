@@ -153,6 +153,9 @@ fn check_not_begun(month: YearMonth, now: Moment) {
   }
 }
 
+// One saving can list all of a user's grants, so a page also ends once its users have this many.
+const page_grants = 10_000
+
 // One user's items are never split between pages, so a page can run over its limit.
 fn page_by_user<Item: Owned>(
   usage: Usage,
@@ -165,10 +168,12 @@ fn page_by_user<Item: Owned>(
   })
 
   users.sort_by(entry => entry.0[..])
-  var items = List<Item>()
+  var items = List<Item>(), grants = 0
   for (cursor, user) in users {
-    if items.size >= paging.limit { return Page { items, next: cursor } }
-    items.append(items_for(user, usage.by_user[user]))
+    if items.size >= paging.limit or grants >= page_grants { return Page { items, next: cursor } }
+    accesses = usage.by_user[user]
+    items.append(items_for(user, accesses))
+    grants += accesses.size
   }
 
   Page { items, next: none }

@@ -107,3 +107,11 @@ test "a firm of any shape fits" (seed: u64) {
     is_marked: rng.below(2) == 0,
   })
 }
+
+test "a page of savings that ends early leads on to the other users" {
+  (state, viewer) = firm_shaped(Shape { grants_per_login: 1_000, holders: 3, people: 3 })
+  first = savings_page(state, viewer, march, Paging {})
+  second = savings_page(state, viewer, march, Paging { from: try first.next })
+  expect first.items.size == 2 * feed_count and second.items.size == feed_count
+  expect second.items.all(saving => saving.user == :person(long_id(2))) and second.next is none
+}
