@@ -286,6 +286,26 @@ test "a late link leaves the declaration as it was, and adjusts each closed mont
   })
 }
 
+test "an adjustment says who caused it and on which login, and a grant whose it is" {
+  with_server(() => {
+    acme = new_firm("acme")
+    (bo, bo_id) = join("bo")
+    expect acme.admin.put("{acme.path}/admins/{bo_id}", "").status() == 204
+    ann = acme.add_person("ann")
+    logins = ["wire", "tape"].map(vendor => acme.add_login(vendor, "ann", ann))
+    expect acme.close("2027-01").status() == 201
+    expect bo.post("{logins[1]}/grants", grant_body("top", "2027-01-01")).status() == 201
+
+    login = acme.admin.get(logins[1])
+    adjustments = acme.admin.get("{acme.path}/declarations/2027-01/adjustments")
+    expect adjustments.text_at("items.0.made_by") == bo_id
+    expect adjustments.text_at("items.0.login") == login.text_at("id")
+    access = acme.admin.get("{acme.path}/months/2027-01/access")
+    expect access.json_at("items.0.user") == login.json_at("first_holder")
+    expect access.text_at("items.0.login") == login.text_at("id")
+  })
+}
+
 test "a correction makes an adjustment only if it changes the count" {
   with_server(() => {
     acme = new_firm("acme")
