@@ -1,11 +1,15 @@
 # Notes
 
 ## Open questions
+- **May the exchange's staff act for a firm?** They can read all of a firm's records, as an auditor would, and can appoint its administrators, even themselves. So they can change its records and close its months for good. Those show under their id, but only the log keeps the appointment. The alternative is to need the firm's consent, and then a firm that loses its last administrator is locked out.
+- **May the exchange correct its rules for a closed month?** Not here. Once any firm has closed a month, the rules for that month and earlier ones are fixed, even if none were published. So a firm that joins later and declares from before the first rules pays for both a detailed feed and the one inside it. The alternative is to adjust every firm's closed months.
+- **Should linking a login cover the days when it was unlinked?** Not if the link has a `first_day`. Linking Ann's login from the 16th counts two people that month, though both may be Ann. The alternative would undercount a login that someone else had been using.
+- **Should a dated holder be removable?** It can only be replaced, and it still applies if it names the holder before it. So if a mistaken one is set back to `unlinked`, a later link from the start stops on that day. The login's `handovers` show this, but nothing warns of it.
+- **Are two references the same if they only look alike?** Only case is ignored. "E7" with a byte-order mark or a zero-width space is another person, who is counted again, and likewise for a login's name. The alternative is to refuse such characters, which some languages' names need.
 - **What is a bundle?** It's taken to be a counting rule, and not something that's granted: a user who would be charged for all of its feeds is counted once for the bundle instead.
-- **Which of two overlapping bundles applies?** The spec has no prices, so the one with more feeds does, and then the one that the rules list first. That isn't always the choice with the lowest count.
+- **Which of two overlapping bundles applies?** The spec has no prices, so the one with more feeds does, and then the one that the rules list first. That isn't always the lowest count: with bundles a+b, c+a and b+d in that order, a user of all four feeds counts 3, where 2 would do.
 - **How do shared terminals and programs count?** Each such login is one user, on lines apart from people's. Two of them are never merged, even if they're on one machine.
-- **May the exchange correct its rules for a closed month?** Not here. Once any firm has closed a month, the rules for that month and earlier ones are fixed.
-- **What may the exchange see?** Its staff can read all of a firm's records, as an auditor would, and can appoint the firm's administrators.
+- **Are the quotas below the right size?** The spec gives none. A firm that uses up its adjustments can never correct a closed month again. Nothing limits all firms together, or a firm's changes of holder in all, so the operator has to watch the server's memory.
 
 ## What must always hold
 1. A person is counted once per feed per month, however many vendors supply it.
@@ -28,9 +32,10 @@
 - A withdrawal never lengthens a grant, and can't end one before its first day. Such a grant is deleted instead.
 - Months close in order from the firm's first, which can't be changed. If the month's grants, holders or rules change while it's being counted, the close gets 409 `changed` and can be sent again.
 - A correction adjusts each closed month whose lines it changes, at once and under that month's rules. Adjustments stay with their own month, and aren't carried into a later declaration.
-- A correction that needs over a second of recounting, such as one to a login with 1,000 grants across decades of closed months, gets 422 and saves nothing. It has to be made a period at a time.
+- A correction that needs over a second of recounting, such as one across decades of closed months under rules where hundreds of feeds contain each other, gets 422 and saves nothing. It has to be made a period at a time.
 - Savings and what-ifs are only for months that haven't begun, and go by the total count, as there are no prices. Each saving is worked out alone, so two may not add up, and a what-if gives their combined effect.
-- Savings are sought a user and a product at a time: each charged feed at all of the user's vendors, and then the whole product with the feeds that would be charged in its place. Other sets of grants may also lower the count, and only a what-if shows those.
+- Savings are sought a user and a product at a time: each charged feed at all of the user's vendors, and then the whole product with the feeds that would be charged in its place. Other sets of grants may also lower the count, as when dropping two detailed feeds leaves a bundle, and only a what-if shows those.
 - The pages of `access` and `savings` never split a user, so they can run over their `limit`. A page of `savings` also ends once its users have 10,000 grants, so follow `next` until it's null.
 - Anyone may sign up, but sees no firm until they're appointed. A firm's last administrator can be dismissed, and staff then appoint another.
+- A request's body may be 64 KiB, which limits a month's rules, and a what-if's may be 24 MB. A longer one gets 413.
 - Quotas, which get 409 `quota`: 500 feeds and 500 vendors; for a firm, 100 administrators, 100,000 people, 300,000 logins, 500,000 grants, and a million adjustments with 5 million lines between them; for a login, 1,000 grants and 500 changes of holder; for a person, 100 logins. Ended ones count too. Lines that were saved before there was a quota on them don't.

@@ -50,7 +50,7 @@ The rest are under `/firms/:firm`.
 | `PUT`, `DELETE /admins/:member` | Appoints or dismisses an administrator |
 | `GET`, `POST /people`; `GET`, `PUT /people/:person` | `{reference, name}` |
 | `GET`, `POST /logins`; `GET /logins/:login` | `{vendor, name, holder?}`. A holder is `{"person": id}`, `"terminal"`, `"program"` or `"unlinked"` |
-| `POST /logins/:login/holders` | `{holder, first_day?}` links or marks a login, from that day or from the start, until its next change of holder |
+| `POST /logins/:login/holders` | `{holder, first_day?}` links or marks a login, from that day or from the start, until the next day in its `handovers` |
 | `POST /logins/:login/grants` | `{feed, first_day, last_day?}` |
 | `POST /logins/:login/grants/:grant/withdrawal` | `{last_day}` |
 | `PUT`, `DELETE /logins/:login/grants/:grant` | Corrects a grant, or cancels it altogether |
@@ -73,7 +73,7 @@ The proofs take the store and Stet's other libraries on trust. They say what's t
 - A user is charged for exactly the feeds that no other feed of theirs contains, and each feed they have is charged or is inside one that is.
 - Each charged feed comes under one product: itself, or a bundle that replaces all of its feeds. Bundles apply largest first, and then in the order they were listed.
 - A month is counted under the latest rules that start in it or before it, or under none if there aren't any.
-- The rules that `PUT /rules/:month` saves are those it was sent. One feed contains another exactly if they say so, directly or through other feeds.
+- The rules that `PUT /rules/:month` saves are those it was sent. One feed contains another exactly if they say so, directly or through other feeds. That it does save them is only tested.
 
 **A declaration and its adjustments add up to that count,** on every line, in a new store and after any route's change (src/balance.stet). So a route that saved a correction without its adjustments, or declared another number, wouldn't be proved. This isn't checked as the server runs, and the proof stops at two places:
 - A month is counted just before the change that closes it. It's proved that a count from `State.draft` is still right if the close accepts it, whatever changes came between. That the close is given such a count, and not one that was made up, rests on `Draft`'s fields being private to the state module.
@@ -86,7 +86,7 @@ The proofs take the store and Stet's other libraries on trust. They say what's t
 These are proved for every route, and are also checked at each change:
 - A closed declaration or an adjustment is never changed or removed. No rules are published for a closed month or an earlier one.
 - Only a firm's administrators change its people and logins, cause its adjustments or close its months, and only after the month has ended.
-- Only staff change feeds, vendors and rules, or add a firm. Only they and a firm's administrators choose its administrators.
+- Only staff change feeds, vendors and rules, or add a firm. Only they and a firm's administrators choose its administrators. Staff may choose themselves, and can then do all that an administrator can.
 
 ## What's only tested
 Against a slow model that counts a day at a time, on random firms and rules:
@@ -96,4 +96,9 @@ Against a slow model that counts a day at a time, on random firms and rules:
 
 That no firm learns of another's records is tested in three ways: by trying every route on another firm's ids, by comparing every route's replies with and without another firm's login and grant, and by comparing a firm's whole history alone and among busy neighbors. None of them looks at timing.
 
-A race of two closes, three corrections and new rules is tried on the stored state in all 5,040 orders, and smaller races through the server in a few dozen. Other tests cover the routes' refusals, crashes and disk faults. test/run.py runs the built server. slow/largest_firm.py fills a firm with 500,000 grants, which take about half a second to count and 400 MB of memory.
+A race of two closes, three corrections and new rules is tried on the stored state in all 5,040 orders, and smaller races through the server in a few dozen. Other tests cover the routes' refusals, crashes and disk faults.
+
+No proof covers time, memory or the quotas:
+- Firms of many shapes, at a hundredth of the quotas and with 25 feeds, are counted in a hundredth of a request's memory (src/records.tests).
+- test/run.py runs the built server, and test/churn.py checks that one firm's corrections can't fill it.
+- slow/largest_firm.py fills a firm with 500,000 grants, which take under half a second to count and 400 MB of memory. slow/shared_desks.py has 300,000 that change hands every day, which take about a second.
