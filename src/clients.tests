@@ -44,10 +44,9 @@ pub fn created(reply: Reply) -> Text {
 // A firm, as its first administrator sees it.
 pub data TestFirm { admin: TestClient, path: Text }
 
-// Adds a firm that declares from January 2027.
-pub fn new_firm(name: Str) -> TestFirm {
+pub fn new_firm(name: Str, first_month: Str = "2027-01") -> TestFirm {
   (admin, id) = join(name)
-  body = json.object().put("name", name).put("first_month", "2027-01").put("admin", id)
+  body = json.object().put("name", name).put("first_month", first_month).put("admin", id)
   TestFirm { admin, path: "/firms/{created(staff().post("/firms", body.finish()))}" }
 }
 
