@@ -76,6 +76,17 @@ pub fn is_inside(terms: Terms, outer: Code, inner: Code) -> Bool {
     and direct.any(feed => feed == inner or is_inside(terms, feed, inner))
 }
 
+// The login as it would be if no change of holder had ever been entered for that day.
+pub fn without_handover(login: Login, day: Date) -> Login {
+  var rebuilt = Login(login.vendor, login.name, login.first_holder)
+  rebuilt.grants = login.grants
+  for handover in login.handovers {
+    if handover.first_day != day { rebuilt.hand_over(handover) }
+  }
+
+  rebuilt
+}
+
 pub fn label_of(product: Product) -> Text {
   match product {
     :feed(code) => "feed {code}"
@@ -102,7 +113,7 @@ pub const people: List<Text> = ["ann", "bo", "cy"]
 pub fn pick<T: Copy>(edit rng: Rng, choices: [T]) -> T { choices[rng.below(choices.size)] }
 
 // A day from January to April 2027, often at the edge of a month.
-fn random_day(edit rng: Rng) -> Date {
+pub fn random_day(edit rng: Rng) -> Date {
   first = Date.of(2027, 1 + rng.below(4), 1) else panic("that's a date")
   pick(edit rng, [first, first.with_day(10), first.with_day(11), first.year_month().last_day()])
 }
@@ -147,11 +158,13 @@ pub fn random_change(edit rng: Rng, edit logins: Map<Text, Login>, grant_id: Str
   ])
   edit login = logins.get_or_insert(id, Login("wire", id, holder))
   grant = random_grant(edit rng, grant_id)
-  match rng.below(10) {
+  match rng.below(11) {
     0 => login.first_holder = holder
     1 | 2 => login.hand_over(Handover { first_day: random_day(edit rng), holder })
     3 if login.grants.size > 0 => _ = login.grants.remove(rng.below(login.grants.size))
     4 if login.grants.size > 0 => login.grants[rng.below(login.grants.size)] = grant
+    5 if login.handovers.size > 0 =>
+      login = without_handover(login, pick(edit rng, login.handovers).first_day)
     else => login.grants.push(grant)
   }
 

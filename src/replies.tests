@@ -15,6 +15,17 @@ import ./usage { Access }
 
 with scenarios
 
+fn with_model_catalog(scene: fn()) {
+  scenarios.run(main.main, settings: staff_settings, () => {
+    exchange = staff()
+    for path in model.feeds.map(feed => "/feeds/{feed}") + ["/vendors/wire", "/vendors/tape"] {
+      expect exchange.put(path, `{"name":"A name"}`).status() == 200
+    }
+
+    scene()
+  })
+}
+
 // A firm on the server, and the model's copy of its records under the server's ids.
 data Mirror {
   firm: TestFirm,
@@ -174,14 +185,10 @@ fn Mirror.expect_advice(self, terms: Terms, month: YearMonth, edit rng: Rng) {
 // The server's clock says March 2027, so January and February can close, and April hasn't begun.
 test "counts, declarations, access, savings and what-ifs are the model's" (seed: u64) {
   set_time_limit(5m)
-  scenarios.run(main.main, settings: staff_settings, () => {
+  with_model_catalog(() => {
     var rng = random.new(seed), published = Map<YearMonth, Terms>()
     months = YearMonth { year: 2027, month: 1 }.through(YearMonth { year: 2027, month: 4 })
     exchange = staff()
-    for path in model.feeds.map(feed => "/feeds/{feed}") + ["/vendors/wire", "/vendors/tape"] {
-      expect exchange.put(path, `{"name":"A name"}`).status() == 200
-    }
-
     for month in [months[0], pick(edit rng, months[1..])] {
       published[month] = model.random_terms(edit rng)
       expect exchange.put("/rules/{month}", json.encode(published[month])).status() == 200
@@ -210,6 +217,51 @@ test "counts, declarations, access, savings and what-ifs are the model's" (seed:
           mirror.expect_declaration(terms, month, declared)
         }
       }
+    }
+  })
+}
+
+// Tries to remove that day's change of holder, whether or not there is one.
+fn Mirror.remove_handover(edit self, id: Str, day: Date) {
+  reply = @firm.admin.delete("{@firm.path}/logins/{id}/holders/{day}")
+  expect reply.status()
+    == if @logins[id].handovers.any(it => it.first_day == day) { 200 } else { 404 }
+  @logins[id] = model.without_handover(@logins[id], day)
+  shown = @get("/logins/{id}")
+  expect reply.status() == 404 or reply.body == shown.body
+  expect shown.json_at("first_holder") == json.encode(@logins[id].first_holder)
+  expect shown.json_at("handovers") == json.encode(@logins[id].handovers)
+}
+
+test "any change of holder can be taken back, as if it had never been entered" (seed: u64) {
+  set_time_limit(5m)
+  with_model_catalog(() => {
+    var rng = random.new(seed), entered = List<(Text, Date)>()
+    months = YearMonth { year: 2027, month: 1 }.through(YearMonth { year: 2027, month: 2 })
+    terms = model.random_terms(edit rng)
+    expect staff().put("/rules/{months[0]}", json.encode(terms)).status() == 200
+
+    var mirror = new_mirror("acme", edit rng)
+    for month in months {
+      for _ in 0..8 { mirror.change(edit rng) }
+      for _ in 0..4 {
+        id = pick(edit rng, mirror.logins.keys())
+        (first_day, holder) = (model.random_day(edit rng), pick(edit rng, mirror.holders))
+        path = "{mirror.firm.path}/logins/{id}"
+        expect mirror.firm.set_holder(path, holder, "{first_day}").status() == 200
+        mirror.logins[id].hand_over(Handover { first_day, holder })
+        entered.push((id, first_day))
+      }
+
+      mirror.declared.push(counts_in(mirror.firm.close("{month}").json_at("declared")))
+    }
+
+    // Most of these other days have no change.
+    for id in mirror.logins.keys() { entered.push((id, model.random_day(edit rng))) }
+    rng.shuffle(edit entered)
+    for (id, day) in entered {
+      mirror.remove_handover(id, day)
+      for at, month in months { mirror.expect_declaration(terms, month, mirror.declared[at]) }
     }
   })
 }
