@@ -53,6 +53,18 @@ pub fn Login.hand_over(edit self, handover: Handover) {
   }
 }
 
+// The holder before it then carries on until the next one. Returns false if that day has none.
+pub fn Login.remove_handover(edit self, day: Date) -> Bool {
+  claim result == any handover in old @handovers { handover.first_day == day }
+  claim every other: Handover {
+    @handovers.has(other) == ((old @handovers).has(other) and other.first_day != day)
+  }
+
+  at = @handovers.find_where(handover => handover.first_day == day) else return false
+  _ = @handovers.remove(at)
+  true
+}
+
 // The ids of everyone who has ever held it.
 pub fn Login.people(self) -> Set<Text> {
   claim every id: Text { result.has(id) == @holders().has(:person(id)) }

@@ -1,4 +1,5 @@
 // The routes for a firm's logins at its vendors.
+import error
 import json { Json }
 import time { Date }
 import server/http { Created, Reply, Request, Response, SignedIn }
@@ -13,6 +14,7 @@ pub fn add_routes(edit router: http.Router<Text>) {
   router.read("GET /firms/:firm/logins", list_logins)
   router.read("GET /firms/:firm/logins/:login", show_login)
   router.write("POST /firms/:firm/logins/:login/holders", set_holder)
+  router.write("DELETE /firms/:firm/logins/:login/holders/:day", remove_handover)
 }
 
 data LoginView is Json {
@@ -74,6 +76,23 @@ fn set_holder(
       none => changed.first_holder = new.holder
     }
 
+    state.save_login(editor, tx, login, changed)
+    http.json_of(200, view(login, changed))
+  })
+}
+
+// This is for a change of holder that was entered by mistake.
+fn remove_handover(
+  caller: SignedIn<Text>,
+  request: Request,
+  firm: Str,
+  login: Str,
+  day: Date,
+) -> Response {
+  database.write(request, caller, (state, tx) => {
+    editor = state.editor(tx, firm)
+    var changed = state.login(editor.viewer, login)
+    if not changed.remove_handover(day) { fail error.not_found() }
     state.save_login(editor, tx, login, changed)
     http.json_of(200, view(login, changed))
   })

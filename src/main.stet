@@ -52,7 +52,7 @@ fn main() {
   http_config = http.Config {
     max_body: 65_536,
     staff_role,
-    logged_params: ["firm", "member", "login", "grant", "month"],
+    logged_params: ["firm", "member", "login", "grant", "month", "day"],
   }
 
   // Check the settings first, since opening the data may upgrade it, and that can't be undone.

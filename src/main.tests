@@ -457,6 +457,8 @@ fn set_up_customer(name: Str) -> Customer {
   expect firm.admin.put("{firm.path}/admins/{spare_id}", "").status() == 204
   login = firm.add_login("wire", name, firm.add_person(name))
   expect firm.set_holder(login, :terminal, "2027-06-01").status() == 200
+  expect firm.set_holder(login, :program, "2027-07-01").status() == 200
+  expect firm.admin.delete("{login}/holders/2027-07-01").status() == 200
   grant = firm.grant(login, "top")
   expect firm.admin.put(grant, grant_body("depth", "2027-01-05")).status() == 200
   expect firm.withdraw(grant, "2027-09-30").status() == 200
