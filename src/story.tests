@@ -1,5 +1,6 @@
 // One story of an exchange and two firms, Acme and Bolt. Each test goes on from the one before, by
 // playing the earlier chapters again.
+import json
 import server/scenarios
 import ./clients { new_firm, staff, staff_settings, TestFirm }
 import ./main
@@ -84,4 +85,28 @@ fn take_back_one_of_two(acme: TestFirm) {
 
 test "only that day's change of holder is removed, and only by the firm" {
   with_acme(acme => take_back_one_of_two(acme))
+}
+
+// ## Hidden characters
+
+fn details(reference: Str, name: Str = "Ann") -> Text {
+  json.object().put("reference", reference).put("name", name).finish()
+}
+
+fn paste_hidden_characters(acme: TestFirm) {
+  take_back_one_of_two(acme)
+  people = "{acme.path}/people"
+  for reference in ["\u{feff}E7", "E7\u{200b}", "E7\u{0}", "E\n7"] {
+    expect acme.admin.post(people, details(reference)).status() == 400
+  }
+
+  ann = "{people}/{acme.admin.get(people).text_at("items.0.id")}"
+  expect acme.admin.put(ann, details("\u{feff}E7")).status() == 400
+  expect acme.post_login("wire", "\u{feff}ann", :unlinked).status() == 400
+  expect acme.admin.post(people, details("e7")).status() == 409
+  expect acme.admin.post(people, details("Zoë 8", name: "Zo\u{200c}ë")).status() == 201
+}
+
+test "a hidden character doesn't make a second person or login" {
+  with_acme(acme => paste_hidden_characters(acme))
 }
