@@ -10,3 +10,9 @@ pub type Code = Text
 pub type Name = Text
   where 1 <= it.size <= 200 and unicode.trim(it) == it,
     "must be 1 to 200 bytes, with no space at either end"
+
+// Whether the text has no control or format character, such as a byte-order mark. Those can't be
+// seen, so they would make two texts differ that look the same.
+pub fn hides_nothing(text: Str) -> Bool {
+  text.chars.all(char => unicode.category(char) is not :control | :format)
+}

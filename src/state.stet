@@ -13,7 +13,7 @@ import ./census {
   share, Sighting,
 }
 import ./login { Holder, Login }
-import ./names { Code, Name }
+import ./names { Code, hides_nothing, Name }
 import ./rulebook { repeats_are_free, Rulebook }
 import ./sums { sums_agree }
 import ./tally { Heading, Tally }
@@ -124,6 +124,18 @@ pub State is saved_state.Stored {
     kept_admins_keep_records =
       tx.keeps_rule("only a firm's administrators change its records", admins_keep_records)
     proved require kept_admins_keep_records
+
+    // Older rows may have a hidden character, and such a login has to stay usable, since it can't
+    // be renamed.
+    nothing_is_hidden = people.all_changes(before.people, (_, _, now) => if now is some(person) {
+      hides_nothing(person.reference)
+    } else {
+      true
+    }) and logins.all_new_values(before.logins, login => login.name, name => hides_nothing(name))
+
+    kept_nothing_is_hidden =
+      tx.keeps_rule("no person or new login is saved under a hidden character", nothing_is_hidden)
+    proved require kept_nothing_is_hidden
 
     declarations_are_final = declarations.all_old_rows(before.declarations, _ => false)
     kept_declarations_are_final =

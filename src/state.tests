@@ -1,6 +1,6 @@
 // These tests break each rule in `State.rules` on purpose. The routes never do, so nothing else
 // would notice if a rule were weakened or removed.
-import ./samples { march }
+import ./samples { grant, march }
 
 // Returns whether the rules let `user_id` make this edit. "exchange" is the only member of staff.
 fn is_allowed(user_id: Str, make_edit: fn(edit State)) -> Bool {
@@ -24,6 +24,10 @@ fn sample_state() -> State {
     state.firms.put(firm, Firm("A firm", january))
     state.admins.put((firm, admin), Appointment { at: Moment.epoch() })
   }
+
+  // These two are from before hidden characters were refused.
+  state.people.put(("acme", "old"), Person { reference: "\u{feff}E7", name: "Ann" })
+  state.logins.put(("acme", "old"), Login("wire", "\u{feff}ann", :unlinked))
 
   declare(edit state, january)
   add_adjustment(edit state, 0, "1")
@@ -85,6 +89,27 @@ test "only a firm's administrators change its records" {
   (person, login) = (Person { reference: "7", name: "Cy" }, Login("wire", "cy", :unlinked))
   expect is_allowed(user, state => state.people.put(("acme", "1"), person)) == (user == "ann")
   expect is_allowed(user, state => state.logins.put(("acme", "1"), login)) == (user == "ann")
+}
+
+test "no person or new login is saved under a hidden character" {
+  (id, text) = (each("1", "old"), each("E8", "E8\u{200b}"))
+  (person, login) =
+    (Person { reference: text, name: "Zo\u{200c}ë" }, Login("wire", text, :unlinked))
+  expect is_allowed("ann", state => state.people.put(("acme", id), person)) == (text == "E8")
+  expect is_allowed("ann", state => state.logins.put(("acme", id), login)) == (text == "E8")
+}
+
+test "records that already have a hidden character stay usable" {
+  tx = saved_state.fake_tx("ann", march.first_day().start_of_day())
+  expect is_allowed("ann", state => {
+    editor = state.editor(tx, "acme")
+    var login = state.login(editor.viewer, "old")
+    (login.first_holder, login.grants) = (:person("old"), [grant("top")])
+    state.save_login(editor, tx, "old", login)
+  })
+
+  renamed = Person { reference: "\u{feff}E7", name: "Ann Lee" }
+  expect not is_allowed("ann", state => state.people.put(("acme", "old"), renamed))
 }
 
 test "a closed declaration never changes" {
