@@ -4,7 +4,6 @@
 - **May the exchange's staff act for a firm?** They can read all of a firm's records, as an auditor would, and can appoint its administrators, even themselves. So they can change its records and close its months for good. Those show under their id, but only the log keeps the appointment. The alternative is to need the firm's consent, and then a firm that loses its last administrator is locked out.
 - **May the exchange correct its rules for a closed month?** Not here. Once any firm has closed a month, the rules for that month and earlier ones are fixed, even if none were published. So a firm that joins later and declares from before the first rules pays for both a detailed feed and the one inside it. The alternative is to adjust every firm's closed months.
 - **Should linking a login cover the days when it was unlinked?** Not if the link has a `first_day`. Linking Ann's login from the 16th counts two people that month, though both may be Ann. The alternative would undercount a login that someone else had been using.
-- **Are two references the same if they only look alike?** Only case is ignored. "E7" with a byte-order mark or a zero-width space is another person, who is counted again, and likewise for a login's name. The alternative is to refuse such characters, which some languages' names need.
 - **What is a bundle?** It's taken to be a counting rule, and not something that's granted: a user who would be charged for all of its feeds is counted once for the bundle instead.
 - **Which of two overlapping bundles applies?** The spec has no prices, so the one with more feeds does, and then the one that the rules list first. That isn't always the lowest count: with bundles a+b, c+a and b+d in that order, a user of all four feeds counts 3, where 2 would do.
 - **How do shared terminals and programs count?** Each such login is one user, on lines apart from people's. Two of them are never merged, even if they're on one machine.
@@ -28,6 +27,7 @@
 - A login that changes holder during a month counts for each holder, including the days when it was unlinked. To avoid that, link it without a `first_day`.
 - A second change of holder on the same day replaces the first. It stays a change even if it names the holder before it, so a later link from the start stops on that day. Remove a mistaken one instead, which is a correction like any other.
 - A person's reference is unique in their firm, and a login's name at its firm and vendor, ignoring case. Neither is ever deleted. Merge two people by relinking their logins.
+- A person or a login that was saved with a control or format character stays usable, though editing such a person needs a clean reference. Its clean spelling still counts as another one, and can be entered beside it.
 - A withdrawal never lengthens a grant, and can't end one before its first day. Such a grant is deleted instead.
 - Months close in order from the firm's first, which can't be changed. If the month's grants, holders or rules change while it's being counted, the close gets 409 `changed` and can be sent again.
 - A correction adjusts each closed month whose lines it changes, at once and under that month's rules. Adjustments stay with their own month, and aren't carried into a later declaration.

@@ -63,6 +63,8 @@ The rest are under `/firms/:firm`.
 | `GET /declarations/:month` | What was `declared`, the sum `adjusted` since, and the `corrected` count |
 | `GET /declarations/:month/adjustments` | Each adjustment, with who caused it and on which login |
 
+A person's reference or a login's name gets 400 if it has a control or format character anywhere (Unicode's Cc and Cf), such as a byte-order mark or a zero-width space. People's names may have them. Visible characters that only look alike still differ, so "E7" with a Greek Ε is another person. So is "E7" with an invisible character of another category, such as a variation selector.
+
 A firm's lists come in pages of `{items, next}`: pass `?from=NEXT`, and a `limit` of up to 500. A refusal is `{error, message}`. A write that repeats an `idempotency-key` header is done once.
 
 ## What's proved
@@ -87,6 +89,7 @@ The proofs take the store and Stet's other libraries on trust. They say what's t
 These are proved for every route, and are also checked at each change:
 - A closed declaration or an adjustment is never changed or removed. No rules are published for a closed month or an earlier one.
 - Only a firm's administrators change its people and logins, cause its adjustments or close its months, and only after the month has ended.
+- No person is saved with a control or format character in their reference, and no new login with one in its name.
 - Only staff change feeds, vendors and rules, or add a firm. Only they and a firm's administrators choose its administrators. Staff may choose themselves, and can then do all that an administrator can.
 
 ## What's only tested

@@ -6,7 +6,7 @@ import server/http { Created, Reply, Request, Response, SignedIn }
 import server/verbs { Verbs }
 import ./api { Page, Paging }
 import ./login { Grant, Handover, Holder, Login }
-import ./names { Code, Name }
+import ./names { Code, Identifier, Name }
 import ./state { database }
 
 pub fn add_routes(edit router: http.Router<Text>) {
@@ -31,7 +31,7 @@ fn view(id: Str, login: Login) -> LoginView {
   LoginView { id, vendor, name, first_holder, handovers, grants }
 }
 
-data NewLogin is Json { vendor: Code, name: Name, holder: Holder = :unlinked }
+data NewLogin is Json { vendor: Code, name: Identifier, holder: Holder = :unlinked }
 
 fn add_login(caller: SignedIn<Text>, request: Request, firm: Str, new: NewLogin) -> Response {
   database.write(request, caller, (state, tx) => {

@@ -16,3 +16,7 @@ pub type Name = Text
 pub fn hides_nothing(text: Str) -> Bool {
   text.chars.all(char => unicode.category(char) is not :control | :format)
 }
+
+// What a firm tells its people or its logins apart by. It's only for input: rows keep theirs as a
+// Name, since older ones may have a hidden character and still have to be read.
+pub type Identifier = Name where hides_nothing(it), "can't have a control or format character"

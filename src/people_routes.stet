@@ -3,7 +3,7 @@ import json { Json }
 import server/http { Created, Reply, Request, Response, SignedIn }
 import server/verbs { Verbs }
 import ./api { Page, Paging }
-import ./names { Name }
+import ./names { Identifier, Name }
 import ./state { database, Person, State, Viewer }
 
 pub fn add_routes(edit router: http.Router<Text>) {
@@ -13,7 +13,7 @@ pub fn add_routes(edit router: http.Router<Text>) {
   router.write("PUT /firms/:firm/people/:person", rename_person)
 }
 
-data Details is Json { reference: Name, name: Name }
+data Details is Json { reference: Identifier, name: Name }
 data PersonView is Json { id: Text, reference: Name, name: Name, logins: List<Text> }
 
 fn view(state: State, viewer: Viewer, id: Str) -> PersonView {
