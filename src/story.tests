@@ -110,3 +110,45 @@ fn paste_hidden_characters(acme: TestFirm) {
 test "a hidden character doesn't make a second person or login" {
   with_acme(acme => paste_hidden_characters(acme))
 }
+
+// ## Rules for earlier months
+
+fn expect_rules_refused(month: Str) {
+  reply = staff().put("/rules/{month}", depth_contains_top)
+  expect reply.status() == 409 and reply.text_at("error") == "closed"
+}
+
+// Returns Bolt.
+fn join_from_before_the_rules(acme: TestFirm) -> TestFirm {
+  paste_hidden_characters(acme)
+  declarations = acme.admin.get("{acme.path}/declarations").body
+  bolt = new_firm("bolt", "2026-03")
+  login = bolt.add_login("wire", "bo", :unlinked)
+  for feed in ["top", "depth"] { _ = bolt.grant(login, feed, "2026-03-01") }
+  expect total_in(bolt, "2026-03") == 2
+
+  expect staff().put("/rules/2026-03", depth_contains_top).status() == 200
+  expect total_in(bolt, "2026-03") == 1
+  expect acme.admin.get("{acme.path}/declarations").body == declarations
+  for month in ["2026-06", "2026-08", "2026-11"] { expect_rules_refused(month) }
+  expect staff().put("/rules/2026-12", depth_contains_top).status() == 200
+  bolt
+}
+
+test "a firm that declares from before the first rules can be given some" {
+  with_acme(acme => _ = join_from_before_the_rules(acme))
+}
+
+// Returns Bolt.
+fn publish_around_a_closed_month(acme: TestFirm) -> TestFirm {
+  bolt = join_from_before_the_rules(acme)
+  expect bolt.close("2026-03").int_at("declared.total") == 1
+  expect_rules_refused("2026-03")
+  for month in ["2026-01", "2026-04"] { expect staff().put("/rules/{month}", `{}`).status() == 200 }
+  expect ["03", "04", "05", "06"].map(month => total_in(bolt, "2026-{month}")) == [1, 2, 2, 1]
+  bolt
+}
+
+test "rules can be published on either side of a closed month" {
+  with_acme(acme => _ = publish_around_a_closed_month(acme))
+}
