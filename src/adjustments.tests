@@ -63,6 +63,38 @@ test "whatever is corrected, a declaration stays put and its adjustments reach t
   }
 }
 
+// The firms begin in different months, so there are often open months between closed ones.
+test "rules are refused exactly if a closed month would come under them" (seed: u64) {
+  var rng = random.new(seed), state = State {}, published = Map<YearMonth, Terms>()
+  months = YearMonth { year: 2026, month: 7 }.through(YearMonth { year: 2027, month: 6 })
+  tx = saved_state.fake_tx("admin", months[11].last_day().start_of_day() + 24h)
+  var editors = List<Editor>(), closed = Map<YearMonth, Terms>()
+  for id in ["acme", "bell", "cole"] {
+    editors.push(open_books(edit state, tx, id, pick(edit rng, months)).editor)
+  }
+
+  for _ in 0..30 {
+    editor = pick(edit rng, editors)
+    open = state.firm(editor.viewer).open_month
+    if rng.below(4) == 0 and months.has(open) {
+      state.close(editor, tx, state.draft(editor.viewer, open))
+      closed[open] = terms_for(published, open)
+    }
+
+    (start, terms) = (pick(edit rng, months), model.random_terms(edit rng))
+    if closed.any(
+      (month, _) => start <= month and not published.any((next, _) => start < next <= month)
+    ) {
+      expect state.publish_rules(start, Rulebook(terms)) fails error.Error { status: 409, .. }
+    } else {
+      state.publish_rules(start, Rulebook(terms))
+      published[start] = terms
+    }
+
+    for month, counted_under in closed { expect state.rules_for(month) == Rulebook(counted_under) }
+  }
+}
+
 fn has_closed(edit state: State, editor: Editor, tx: Tx, draft: Draft) -> Bool {
   state.close(editor, tx, draft) catch error.Error { status: 409, .. } { return false }
   true

@@ -82,6 +82,10 @@ fn State.are_rules_fixed(self, month: YearMonth) -> Bool {
 
 // New rules for a closed month would change its count, with no adjustment to match.
 pub fn State.publish_rules(edit self, month: YearMonth, take rules: Rulebook) {
+  claim fails == any key: (Text, YearMonth) {
+    (old @declarations).row(key) is not none and would_come_under(old @rulebooks, month, key.1)
+  }
+
   claim if succeeds { identical(@rulebooks.row(month), some(old rules)) }
   claim if succeeds and (old self).adds_up() { @adds_up() }
 

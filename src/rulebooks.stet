@@ -40,7 +40,13 @@ spec fn latest_by(month: YearMonth, starts: [YearMonth]) -> YearMonth? {
 }
 
 spec fn is_latest_start(rulebooks: Rulebooks, month: YearMonth, start: YearMonth) -> Bool {
-  start <= month and rulebooks.row(start) is not none and every later: YearMonth {
+  rulebooks.row(start) is not none and would_come_under(rulebooks, start, month)
+}
+
+// Whether rules from `start` would apply to the month: it's their own, or a later one before the
+// next rules.
+spec fn would_come_under(rulebooks: Rulebooks, start: YearMonth, month: YearMonth) -> Bool {
+  start <= month and every later: YearMonth {
     if start < later <= month { rulebooks.row(later) is none }
   }
 }
