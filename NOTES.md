@@ -2,7 +2,6 @@
 
 ## Open questions
 - **May the exchange's staff act for a firm?** They can read all of a firm's records, as an auditor would, and can appoint its administrators, even themselves. So they can change its records and close its months for good. Those show under their id, but only the log keeps the appointment. The alternative is to need the firm's consent, and then a firm that loses its last administrator is locked out.
-- **May the exchange correct its rules for a closed month?** Not here. Once any firm has closed a month, the rules for that month and earlier ones are fixed, even if none were published. So a firm that joins later and declares from before the first rules pays for both a detailed feed and the one inside it. The alternative is to adjust every firm's closed months.
 - **Should linking a login cover the days when it was unlinked?** Not if the link has a `first_day`. Linking Ann's login from the 16th counts two people that month, though both may be Ann. The alternative would undercount a login that someone else had been using.
 - **What is a bundle?** It's taken to be a counting rule, and not something that's granted: a user who would be charged for all of its feeds is counted once for the bundle instead.
 - **Which of two overlapping bundles applies?** The spec has no prices, so the one with more feeds does, and then the one that the rules list first. That isn't always the lowest count: with bundles a+b, c+a and b+d in that order, a user of all four feeds counts 3, where 2 would do.
@@ -13,7 +12,7 @@
 1. A person is counted once per feed per month, however many vendors supply it.
 2. A feed contained in one already charged is never charged again, alone or in a bundle.
 3. Every feed that someone may see in a month is charged, or is contained in one that is.
-4. A closed declaration never changes.
+4. A closed declaration never changes, and nor do the rules that its month was counted under.
 5. A declaration's adjustments bring it exactly to the corrected count, also after a change of holder is removed.
 6. A withdrawal that's shown as a saving really lowers the count, by the amount shown.
 7. Only a firm's administrators change its records, and no other firm sees them.
@@ -22,6 +21,7 @@
 - One service serves one exchange. Any vendor may supply any feed, and no feed or vendor is ever removed.
 - Days and months are in UTC. One day's access is charged as the whole month, and an upgrade during a month is charged only as the detailed feed.
 - In a month with no published rules, each feed is counted on its own.
+- The exchange can't correct its rules for a month that any firm has closed, even if that month had none. Rules get 409 `closed` if such a month would come under them: their own, or a later one before the next published rules. Rules for any other month are accepted, however early.
 - Containment comes before bundles. A feed that's inside a more detailed one of the user's can't help to make up a bundle.
 - An unlinked login counts as a person of its own.
 - A login that changes holder during a month counts for each holder, including the days when it was unlinked. To avoid that, link it without a `first_day`.

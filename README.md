@@ -39,7 +39,7 @@ call $pat GET $firm/months/2099-01/savings               # it takes both withdra
 | `POST /join`, `/login`, `/logout` | `{name, password}` gets an account's `id` and a bearer `token` |
 | `GET /feeds`, `/vendors`, `/rules/:month` | For anyone who's signed in |
 | `PUT /feeds/:code`, `/vendors/:code` | Staff: `{name}` |
-| `PUT /rules/:month` | Staff: `{contains: {feed: [feed]}, bundles: [{code, feeds}]}`, from that month until the next rules |
+| `PUT /rules/:month` | Staff: `{contains: {feed: [feed]}, bundles: [{code, feeds}]}`, from that month until the next rules. 409 `closed` if a firm has closed one of those months |
 | `POST /firms` | Staff: `{name, first_month, admin}`, where `admin` is an account's id |
 | `GET /firms`, `/firms/:firm` | The firms that the caller may see |
 
@@ -82,12 +82,16 @@ The proofs take the store and Stet's other libraries on trust. They say what's t
 - A month is counted just before the change that closes it. It's proved that a count from `State.draft` is still right if the close accepts it, whatever changes came between. That the close is given such a count, and not one that was made up, rests on `Draft`'s fields being private to the state module.
 - It says that no change upsets the sum, so it doesn't vouch for data that an earlier release saved.
 
+**A closed month's rules:**
+- After any route's change, each closed month is under the same rules as before.
+- The step that saves new rules refuses them exactly if a month that some firm has closed would come under them. The route's status, 409 `closed`, is only tested.
+
 **Replies:**
 - Wherever a reply has a `total` and `lines`, the total is the sum of the lines, and no line is 0 or repeated.
 - `GET /months/:month` returns the count above. `GET /declarations/:month` returns what was declared, and an `adjusted` that takes it to `corrected`, which is that count too. Writing those as JSON is only tested.
 
 These are proved for every route, and are also checked at each change:
-- A closed declaration or an adjustment is never changed or removed. No rules are published for a closed month or an earlier one.
+- A closed declaration or an adjustment is never changed or removed. No rules are published that a closed month would come under.
 - Only a firm's administrators change its people and logins, cause its adjustments or close its months, and only after the month has ended.
 - No person is saved with a control or format character in their reference, and no new login with one in its name.
 - Only staff change feeds, vendors and rules, or add a firm. Only they and a firm's administrators choose its administrators. Staff may choose themselves, and can then do all that an administrator can.

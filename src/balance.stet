@@ -13,8 +13,7 @@ pub spec fn State.adds_up(self) -> Bool {
 spec fn State.line_adds_up(self, firm: Str, month: YearMonth, heading: Heading) -> Bool {
   adjusted = adjusted_by(@adjustments, firm, month, heading)
   declaration = @declarations.row((firm, month)) else return adjusted == 0
-  @are_rules_fixed(month)
-    and declaration.tally.of(heading) + adjusted == @true_count(firm, month, heading)
+  declaration.tally.of(heading) + adjusted == @true_count(firm, month, heading)
 }
 
 // What all of a month's adjustments add to one line.

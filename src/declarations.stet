@@ -3,6 +3,14 @@ part of state
 
 pub data Declaration { closed_at: Moment, closed_by: Text, tally: Tally }
 
+type Declarations = store.Table<(Text, YearMonth), Declaration, store.InMemory, DeclarationIndexes>
+
+data DeclarationIndexes { month: store.Index<YearMonth> }
+
+DeclarationIndexes is store.Indexes<(Text, YearMonth), Declaration> {
+  fn add_keys(edit self, key: (Text, YearMonth), _declaration: Declaration) { @month.add(key.1) }
+}
+
 pub fn State.declaration(self, viewer: Viewer, month: YearMonth) -> Declaration {
   error.found(@declarations.get((viewer.firm, month)))
 }
@@ -72,12 +80,41 @@ pub fn State.close(edit self, editor: Editor, tx: Tx, draft: Draft) {
   firm.open_month = month.plus_months(1) else panic("a month that has ended has another after it")
   firm.revision += 1
   @firms.put(draft.firm, firm)
-  @latest_closed = max(month, @latest_closed else month)
 }
 
-// Whether any firm has closed this month or a later one.
-fn State.are_rules_fixed(self, month: YearMonth) -> Bool {
-  @latest_closed is some(latest) and month <= latest
+// Whether a month that some firm has closed would come under rules from `start`.
+fn State.reaches_closed_month(self, start: YearMonth) -> Bool {
+  claim result == any key: (Text, YearMonth) {
+    @declarations.row(key) is not none and would_come_under(@rulebooks, start, key.1)
+  }
+
+  prove every key: (Text, YearMonth) {
+    @declarations.row(key) is none or @declarations.rows_with(it => it.month, key.1).has(key)
+  }
+
+  closed = @declarations.all_by(it => it.month).from(start).limit(1).keys()
+  prove every key: (Text, YearMonth) {
+    if @declarations.row(key) is not none and start <= key.1 {
+      closed.size > 0 and closed[0].1 <= key.1
+    }
+  }
+
+  (firm, first_closed) = closed.first() else return false
+  prove @declarations.row((firm, first_closed)) is not none and start <= first_closed
+  next_rules = @rulebooks.all().after(start).limit(1).keys().first() else return true
+  prove every month: YearMonth {
+    would_come_under(@rulebooks, start, month) == (start <= month < next_rules)
+  }
+
+  first_closed < next_rules
+}
+
+// Whether each closed month is still under the rules that it was counted under.
+spec fn keeps_closed_rules(before: State, after: State) -> Bool {
+  every key: (Text, YearMonth) {
+    before.declarations.row(key) is none
+      or identical(rules_in_force(after.rulebooks, key.1), rules_in_force(before.rulebooks, key.1))
+  }
 }
 
 // New rules for a closed month would change its count, with no adjustment to match.
@@ -89,14 +126,17 @@ pub fn State.publish_rules(edit self, month: YearMonth, take rules: Rulebook) {
   claim if succeeds { identical(@rulebooks.row(month), some(old rules)) }
   claim if succeeds and (old self).adds_up() { @adds_up() }
 
-  if @are_rules_fixed(month) {
-    fail error.conflict("A firm has closed that month or a later one.", code: "closed")
+  if @reaches_closed_month(month) {
+    fail error.conflict(
+      "A month that a firm has closed would come under those rules.",
+      code: "closed",
+    )
   }
 
   @rulebooks.put(month, rules)
-  prove every earlier: YearMonth {
-    if earlier < month {
-      identical(rules_in_force(@rulebooks, earlier), rules_in_force(old @rulebooks, earlier))
+  prove every other: YearMonth {
+    if not would_come_under(old @rulebooks, month, other) {
+      identical(rules_in_force(@rulebooks, other), rules_in_force(old @rulebooks, other))
     }
   }
 }

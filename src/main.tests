@@ -248,7 +248,7 @@ test "months close once each, in order, after they end" {
   })
 }
 
-test "the rules are fixed up to the latest month that any firm has closed" {
+test "rules are refused if any firm has closed a month that they would apply to" {
   with_server(() => {
     (acme, bell) = (new_firm("acme"), new_firm("bell"))
     for reply in [acme.close("2027-01"), acme.close("2027-02"), bell.close("2027-01")] {

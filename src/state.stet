@@ -51,16 +51,15 @@ pub type State {
   admins: store.Table<(Text, Text), Appointment, store.InMemory, AdminIndexes> = store.Table(),
   people: store.Table<(Text, Text), Person, store.InMemory, PersonIndexes> = store.Table(),
   logins: Logins = store.Table(),
-  declarations: store.Table<(Text, YearMonth), Declaration> = store.Table(),
+  declarations: Declarations = store.Table(),
   adjustments: Adjustments = store.Table(),
-  latest_closed: YearMonth? = none,  // by any firm
 
   // For proofs, the draft that each firm last closed a month with. The rows hold nothing as it
   // runs.
   used_drafts: store.Table<Text, ProofOnly<Draft>, store.Unsaved> = store.Table(),
 }
 
-pub State is store.Tables
+pub State is store.Tables { removed = ["latest_closed"] }
 
 pub const database = saved_state.Database<State>.new()
 
@@ -79,7 +78,6 @@ pub State is saved_state.Stored {
       logins,
       declarations,
       adjustments,
-      latest_closed: _,
       used_drafts: _,
     } = after
 
@@ -143,9 +141,7 @@ pub State is saved_state.Stored {
     proved require kept_declarations_are_final
 
     closed_after_ending = declarations.all_changes(before.declarations, ((firm, month), _, _) => {
-      before.is_admin(firm, tx.user_id)
-        and month < time.date(tx.now).year_month()
-        and after.are_rules_fixed(month)
+      before.is_admin(firm, tx.user_id) and month < time.date(tx.now).year_month()
     })
 
     kept_closed_after_ending = tx.keeps_rule(
@@ -156,8 +152,8 @@ pub State is saved_state.Stored {
 
     rules_stay_fixed = rulebooks.all_changes(
       before.rulebooks,
-      (month, _, _) => not after.are_rules_fixed(month),
-    ) and (if before.latest_closed is some(month) { after.are_rules_fixed(month) } else { true })
+      (start, _, _) => not after.reaches_closed_month(start),
+    )
     kept_rules_stay_fixed = tx.keeps_rule("a closed month's rules never change", rules_stay_fixed)
     proved require kept_rules_stay_fixed
 
@@ -171,8 +167,9 @@ pub State is saved_state.Stored {
     )
     proved require kept_adjustments_are_final
 
-    // These two would take a recount of the firm to test, so they're proved and never run.
+    // These would take a walk through whole tables to test, so they're proved and never run.
     if not tx.skips_proof {
+      proved require keeps_closed_rules(before, after)
       proved require keeps_drafts(before, after)
       proved require if before.adds_up() and backs_used_drafts(before, after) { after.adds_up() }
     }

@@ -1,6 +1,6 @@
 // These tests break each rule in `State.rules` on purpose. The routes never do, so nothing else
 // would notice if a rule were weakened or removed.
-import ./samples { grant, march }
+import ./samples { grant, march, sample_rules }
 
 // Returns whether the rules let `user_id` make this edit. "exchange" is the only member of staff.
 fn is_allowed(user_id: Str, make_edit: fn(edit State)) -> Bool {
@@ -13,6 +13,9 @@ fn is_allowed(user_id: Str, make_edit: fn(edit State)) -> Bool {
   tx.broken_rule is none
 }
 
+const october = YearMonth { year: 2026, month: 10 }
+const november = YearMonth { year: 2026, month: 11 }
+const december = YearMonth { year: 2026, month: 12 }
 const january = YearMonth { year: 2027, month: 1 }
 const february = YearMonth { year: 2027, month: 2 }
 
@@ -20,6 +23,7 @@ fn sample_state() -> State {
   var state = State {}
   state.feeds.put("top", "Best prices")
   state.vendors.put("wire", "Wire")
+  state.rulebooks.put(november, Rulebook.empty())
   for (firm, admin) in [("acme", "ann"), ("bell", "bo")] {
     state.firms.put(firm, Firm("A firm", january))
     state.admins.put((firm, admin), Appointment { at: Moment.epoch() })
@@ -49,8 +53,6 @@ fn declare(edit state: State, month: YearMonth, closed_by: Str = "ann") {
     closed_by,
     tally: Tally(),
   })
-
-  state.latest_closed = month
 }
 
 test "only staff change the catalog" {
@@ -124,12 +126,12 @@ test "only a firm's administrators close its month, once that has ended" {
 }
 
 test "a closed month's rules never change" {
-  expect not is_allowed("exchange", state => state.rulebooks.put(january, Rulebook.empty()))
-  expect not is_allowed("exchange", state => state.latest_closed = none)
-  expect not is_allowed("ann", state => {
-    declare(edit state, february)
-    state.latest_closed = january
-  })
+  for month in [november, december, january] {
+    expect not is_allowed("exchange", state => state.rulebooks.put(month, sample_rules()))
+  }
+
+  expect not is_allowed("exchange", state => state.rulebooks.remove(november))
+  expect is_allowed("exchange", state => state.rulebooks.put(october, sample_rules()))
 }
 
 test "only a firm's administrators cause its adjustments, and none is changed" {
