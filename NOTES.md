@@ -1,12 +1,8 @@
 # Notes
 
 ## Open questions
-- **May the exchange's staff act for a firm?** They can read all of a firm's records, as an auditor would, and can appoint its administrators, even themselves. So they can change its records and close its months for good. Those show under their id, but only the log keeps the appointment. The alternative is to need the firm's consent, and then a firm that loses its last administrator is locked out.
-- **Should linking a login cover the days when it was unlinked?** Not if the link has a `first_day`. Linking Ann's login from the 16th counts two people that month, though both may be Ann. The alternative would undercount a login that someone else had been using.
-- **What is a bundle?** It's taken to be a counting rule, and not something that's granted: a user who would be charged for all of its feeds is counted once for the bundle instead.
-- **Which of two overlapping bundles applies?** The spec has no prices, so the one with more feeds does, and then the one that the rules list first. That isn't always the lowest count: with bundles a+b, c+a and b+d in that order, a user of all four feeds counts 3, where 2 would do.
-- **How do shared terminals and programs count?** Each such login is one user, on lines apart from people's. Two of them are never merged, even if they're on one machine.
-- **Are the quotas below the right size?** The spec gives none. A firm that uses up its adjustments can never correct a closed month again. Nothing limits all firms together, or a firm's changes of holder in all, so the operator has to watch the server's memory.
+- **Should other invisible characters be refused too?** Only Unicode's Cc and Cf are. "E7" with a variation selector (U+FE0F) or a Hangul filler (U+3164) looks the same, and is still another person.
+- **Should published rules be removable?** They can only be replaced. So if mistaken rules for August are set back to June's, a later correction of June's stops at August, and has to be published for August too.
 
 ## What must always hold
 1. A person is counted once per feed per month, however many vendors supply it.
@@ -16,15 +12,19 @@
 5. A declaration's adjustments bring it exactly to the corrected count, also after a change of holder is removed.
 6. A withdrawal that's shown as a saving really lowers the count, by the amount shown.
 7. Only a firm's administrators change its records, and no other firm sees them.
+8. Every change of a firm's administrators is in its list for good, and no other firm sees it.
 
 ## Other rules
 - One service serves one exchange. Any vendor may supply any feed, and no feed or vendor is ever removed.
 - Days and months are in UTC. One day's access is charged as the whole month, and an upgrade during a month is charged only as the detailed feed.
 - In a month with no published rules, each feed is counted on its own.
 - The exchange can't correct its rules for a month that any firm has closed, even if that month had none. Rules get 409 `closed` if such a month would come under them: their own, or a later one before the next published rules. Rules for any other month are accepted, however early.
+- A bundle is a counting rule, and isn't granted: a user who would be charged for all of its feeds is counted once for the bundle instead.
+- Of two overlapping bundles, the one with more feeds applies, and then the one that the rules list first. That isn't always the lowest count: with bundles a+b, c+a and b+d in that order, a user of all four feeds counts 3.
 - Containment comes before bundles. A feed that's inside a more detailed one of the user's can't help to make up a bundle.
 - An unlinked login counts as a person of its own.
-- A login that changes holder during a month counts for each holder, including the days when it was unlinked. To avoid that, link it without a `first_day`.
+- Each login of a shared terminal or a program is one user, on lines apart from people's. Two of them are never merged, even if they're on one machine.
+- A login that changes holder during a month counts for each holder, including the days when it was unlinked. So linking Ann's login from the 16th counts two people that month. To avoid that, link it without a `first_day`.
 - A second change of holder on the same day replaces the first. It stays a change even if it names the holder before it, so a later link from the start stops on that day. Remove a mistaken one instead, which is a correction like any other.
 - A person's reference is unique in their firm, and a login's name at its firm and vendor, ignoring case. Neither is ever deleted. Merge two people by relinking their logins.
 - A person or a login that was saved with a control or format character stays usable, though editing such a person needs a clean reference. Its clean spelling still counts as another one, and can be entered beside it.
@@ -36,5 +36,10 @@
 - Savings are sought a user and a product at a time: each charged feed at all of the user's vendors, and then the whole product with the feeds that would be charged in its place. Other sets of grants may also lower the count, as when dropping two detailed feeds leaves a bundle, and only a what-if shows those.
 - The pages of `access` and `savings` never split a user, so they can run over their `limit`. A page of `savings` also ends once its users have 10,000 grants, so follow `next` until it's null.
 - Anyone may sign up, but sees no firm until they're appointed. A firm's last administrator can be dismissed, and staff then appoint another.
+- Staff can read all of a firm's records. They can appoint its administrators, even themselves, and can then change its records and close its months.
+- A firm's appointments list each appointment and dismissal, beginning with its first administrator. A request that changes nothing adds nothing. A firm that's older than the list starts with an empty one.
+- `by_staff` is true whenever the account that acted is staff, even if it's also one of the firm's administrators.
+- Once a firm has 10,000 appointments and dismissals, its administrators get 409 `quota` for more. Staff can still make them, within the quota of administrators.
 - A request's body may be 64 KiB, which limits a month's rules, and a what-if's may be 24 MB. A longer one gets 413.
 - Quotas, which get 409 `quota`: 500 feeds and 500 vendors; for a firm, 100 administrators, 100,000 people, 300,000 logins, 500,000 grants, and a million adjustments with 5 million lines between them; for a login, 1,000 grants and 500 changes of holder; for a person, 100 logins. Ended ones count too. Lines that were saved before there was a quota on them don't.
+- A firm that uses up its adjustments can never correct a closed month again. Nothing limits all firms together, or a firm's changes of holder in all, so the operator has to watch the server's memory.
