@@ -48,6 +48,7 @@ The rest are under `/firms/:firm`.
 | Route | Body, or what it does |
 |-|-|
 | `PUT`, `DELETE /admins/:member` | Appoints or dismisses an administrator |
+| `GET /appointments` | Each appointment or dismissal, oldest first: `{made_at, made_by, by_staff, member, change}`, where `change` is `"appointed"` or `"dismissed"` |
 | `GET`, `POST /people`; `GET`, `PUT /people/:person` | `{reference, name}` |
 | `GET`, `POST /logins`; `GET /logins/:login` | `{vendor, name, holder?}`. A holder is `{"person": id}`, `"terminal"`, `"program"` or `"unlinked"` |
 | `POST /logins/:login/holders` | `{holder, first_day?}` links or marks a login, from that day or from the start, until the next day in its `handovers` |
@@ -95,6 +96,7 @@ These are proved for every route, and are also checked at each change:
 - Only a firm's administrators change its people and logins, cause its adjustments or close its months, and only after the month has ended.
 - No person is saved with a control or format character in their reference, and no new login with one in its name.
 - Only staff change feeds, vendors and rules, or add a firm. Only they and a firm's administrators choose its administrators. Staff may choose themselves, and can then do all that an administrator can.
+- Each change of a firm's administrators adds an entry to its list, with who made it, when, and whether they're staff. No entry is changed or removed, and none is added for someone whose place didn't change. That `GET /appointments` shows them all, in order, is only tested.
 
 ## What's only tested
 Against a slow model that counts a day at a time, on random firms and rules:
@@ -109,4 +111,5 @@ A race of two closes, three corrections and new rules is tried on the stored sta
 No proof covers time, memory or the quotas:
 - Firms of many shapes, at a hundredth of the quotas and with 25 feeds, are counted in a hundredth of a request's memory (src/records.tests).
 - test/run.py runs the built server, and test/churn.py checks that one firm's corrections can't fill it.
+- test/appointments.py fills a firm's list of appointments, and has staff go past its quota.
 - slow/largest_firm.py fills a firm with 500,000 grants, which take under half a second to count and 400 MB of memory. slow/shared_desks.py has 300,000 that change hands every day, which take about a second.

@@ -70,9 +70,30 @@ pub fn State.add_firm(edit self, edit tx: Tx, take firm: Firm) -> Text {
 // Staff may appoint and dismiss them too, so a firm that loses its last one isn't locked out.
 
 const max_admins = 100
+const max_admin_changes = 10_000  // Staff may go past this.
+
+pub type AdminAction = appointed | dismissed
+
+// An entry in a firm's list of appointments.
+pub data AdminChange {
+  made_at: Moment,
+  made_by: Text,
+  by_staff: Bool,
+  member: Text,
+  change: AdminAction,
+}
+
+pub AdminChange is Json
+
+type AdminChanges = store.Table<(Text, Int), AdminChange>  // numbered from 0
 
 pub fn State.admin_ids(self, viewer: Viewer) -> List<Text> {
   @admins.all().under(viewer.firm).map(row => row.key().1)
+}
+
+pub fn State.admin_changes_page(self, viewer: Viewer, paging: Paging) -> store.Page<AdminChange> {
+  @admin_changes.all()
+    .under(viewer.firm).page<AdminChange>(paging.from, paging.limit, (_, entry) => entry)
 }
 
 pub fn State.appoint(edit self, tx: Tx, firm: Str, member: Str) {
@@ -83,12 +104,27 @@ pub fn State.appoint(edit self, tx: Tx, firm: Str, member: Str) {
 
   if @is_admin(firm, member) { return }
   check_quota(@admins.count_under(firm) + 1, max_admins)
+  @list_admin_change(tx, firm, member, :appointed)
   @admins.insert((firm, member), Appointment { at: tx.now })
 }
 
 pub fn State.dismiss(edit self, edit tx: Tx, firm: Str, member: Str) {
   _ = @admit(tx.user_id, tx.role, firm)
   if not @is_admin(firm, member) { fail error.not_found() }
+  @list_admin_change(tx, firm, member, :dismissed)
   @admins.remove((firm, member))
   tx.withhold_stored_responses(member)
+}
+
+fn State.list_admin_change(edit self, tx: Tx, firm: Str, member: Str, change: AdminAction) {
+  by_staff = tx.role >= staff_role
+  listed = @admin_changes.count_under(firm)
+  if not by_staff { check_quota(listed + 1, max_admin_changes) }
+  @admin_changes.insert((firm, listed), AdminChange {
+    made_at: tx.now,
+    made_by: tx.user_id,
+    by_staff,
+    member,
+    change,
+  })
 }

@@ -5,7 +5,7 @@ import server/http { Created, Reply, Request, Response, SignedIn, Staff }
 import server/verbs { Verbs }
 import ./api { Page, Paging }
 import ./names { Name }
-import ./state { database, Firm, State, Viewer }
+import ./state { AdminChange, database, Firm, State, Viewer }
 
 pub fn add_routes(edit router: http.Router<Text>) {
   router.write("POST /firms", add_firm)
@@ -13,6 +13,7 @@ pub fn add_routes(edit router: http.Router<Text>) {
   router.read("GET /firms/:firm", show_firm)
   router.write("PUT /firms/:firm/admins/:member", appoint)
   router.write("DELETE /firms/:firm/admins/:member", dismiss)
+  router.read("GET /firms/:firm/appointments", list_appointments)
 }
 
 // `admin` is an account's id, and not its name, which anyone might have taken first.
@@ -62,5 +63,17 @@ fn dismiss(caller: SignedIn<Text>, request: Request, firm: Str, member: Str) -> 
   database.write(request, caller, (state, tx) => {
     state.dismiss(edit tx, firm, member)
     http.empty(204)
+  })
+}
+
+fn list_appointments(
+  caller: SignedIn<Text>,
+  request: Request,
+  firm: Str,
+  paging: Paging,
+) -> Page<AdminChange> {
+  database.read(request, state => {
+    page = state.admin_changes_page(state.viewer(caller, firm), paging)
+    Page { items: page.items, next: page.next }
   })
 }

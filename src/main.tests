@@ -86,6 +86,7 @@ test "another firm's records look like ones that don't exist" {
     for path in [
       "",
       login,
+      "/appointments",
       "/people",
       "/months/2027-01/savings",
       "/declarations/2027-01/adjustments",
@@ -106,6 +107,29 @@ test "an administrator has access from their appointment to their dismissal" {
     expect bo.get(acme.path).int_at("admins.size") == 2
     expect staff().delete("{acme.path}/admins/{id}").status() == 204
     expect bo.get(acme.path).status() == 404
+  })
+}
+
+test "appointments and dismissals that race are each listed once, in the order they were made" {
+  with_server(() => {
+    (acme, exchange) = (new_firm("acme"), staff())
+    (_, id) = join("bo")
+    path = "{acme.path}/admins/{id}"
+    replies = simulate(only: [], () => tasks.map_index(4, at => match at {
+      0 => acme.admin.put(path, "")
+      1 => exchange.put(path, "")
+      2 => acme.admin.delete(path)
+      else => exchange.delete(path)
+    }))
+
+    // After the first administrator, Bo comes and goes in turn.
+    list = acme.admin.get("{acme.path}/appointments")
+    dismissals = replies[2..].count(reply => reply.status() == 204)
+    remaining = acme.admin.get(acme.path).int_at("admins.size")
+    expect list.int_at("items.size") == 2 * dismissals + remaining
+    for at in 1..list.int_at("items.size") {
+      expect list.text_at("items.{at}.change") == ["dismissed", "appointed"][at % 2]
+    }
   })
 }
 

@@ -62,6 +62,7 @@ fn transcript_of(firm: TestFirm, meanwhile: fn(Int)) -> List<Text> {
     replies.push(firm.what_if("2027-04", [grants[1]]))
     for rest in [
       "",
+      "/appointments",
       "/people",
       "/people/{person.text_at("id")}",
       "/logins",

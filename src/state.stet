@@ -2,6 +2,7 @@
 part access, adjustments, balance, correction_proof, declarations, records, rulebooks
 
 import error
+import json { Json }
 import time { YearMonth }
 import unicode
 import server/http
@@ -49,6 +50,7 @@ pub type State {
   rulebooks: Rulebooks = store.Table(),
   firms: store.Table<Text, Firm> = store.Table(),
   admins: store.Table<(Text, Text), Appointment, store.InMemory, AdminIndexes> = store.Table(),
+  admin_changes: AdminChanges = store.Table(),
   people: store.Table<(Text, Text), Person, store.InMemory, PersonIndexes> = store.Table(),
   logins: Logins = store.Table(),
   declarations: Declarations = store.Table(),
@@ -74,6 +76,7 @@ pub State is saved_state.Stored {
       rulebooks,
       firms,
       admins,
+      admin_changes,
       people,
       logins,
       declarations,
@@ -114,6 +117,37 @@ pub State is saved_state.Stored {
       insiders_appoint,
     )
     proved require kept_insiders_appoint
+
+    // This looks at just the next entry, so a request can change one administrator of each firm.
+    admin_changes_are_listed = admins.all_changes(before.admins, ((firm, member), _, now) => {
+      next: (Text, Int) = (firm, before.admin_changes.count_under(firm))
+      not before.admin_changes.has(next)
+        and admin_changes.get(next) == AdminChange {
+          made_at: tx.now,
+          made_by: tx.user_id,
+          by_staff: is_staff,
+          member,
+          change: if now is none { :dismissed } else { :appointed },
+        }
+    })
+
+    kept_admin_changes_are_listed = tx.keeps_rule(
+      "each change of a firm's administrators goes at the end of its list",
+      admin_changes_are_listed,
+    )
+    proved require kept_admin_changes_are_listed
+
+    entries_are_true = admin_changes.all_changes(before.admin_changes, ((firm, _), was, now) => {
+      was is none
+        and now is some(entry)
+        and before.is_admin(firm, entry.member) != after.is_admin(firm, entry.member)
+    })
+
+    kept_entries_are_true = tx.keeps_rule(
+      "a firm's list only gains real changes of its administrators, and none is changed",
+      entries_are_true,
+    )
+    proved require kept_entries_are_true
 
     admins_keep_records = people.all_changes(
       before.people,

@@ -27,6 +27,7 @@ fn sample_state() -> State {
   for (firm, admin) in [("acme", "ann"), ("bell", "bo")] {
     state.firms.put(firm, Firm("A firm", january))
     state.admins.put((firm, admin), Appointment { at: Moment.epoch() })
+    state.admin_changes.put((firm, 0), entry("exchange", admin, :appointed))
   }
 
   // These two are from before hidden characters were refused.
@@ -36,6 +37,11 @@ fn sample_state() -> State {
   declare(edit state, january)
   add_adjustment(edit state, 0, "1")
   state
+}
+
+fn entry(made_by: Str, member: Str, change: AdminAction) -> AdminChange {
+  made_at = march.first_day().start_of_day()
+  AdminChange { made_at, made_by, by_staff: made_by == "exchange", member, change }
 }
 
 fn add_adjustment(edit state: State, number: Int, login: Str) {
@@ -82,8 +88,51 @@ test "only staff add a firm, and it keeps its first month" {
 test "only staff and a firm's administrators choose its administrators" {
   user = each("exchange", "ann", "bo")
   appointment = Appointment { at: Moment.epoch() }
-  expect is_allowed(user, state => state.admins.put(("acme", "bo"), appointment)) == (user != "bo")
-  expect is_allowed(user, state => state.admins.remove(("acme", "ann"))) == (user != "bo")
+  expect (user != "bo") == is_allowed(user, state => {
+    state.admins.put(("acme", "bo"), appointment)
+    state.admin_changes.put(("acme", 1), entry(user, "bo", :appointed))
+  })
+
+  expect (user != "bo") == is_allowed(user, state => {
+    state.admins.remove(("acme", "ann"))
+    state.admin_changes.put(("acme", 1), entry(user, "ann", :dismissed))
+  })
+}
+
+test "each change of a firm's administrators goes at the end of its list" {
+  appointment = Appointment { at: Moment.epoch() }
+  expect not is_allowed("exchange", state => state.admins.put(("acme", "bo"), appointment))
+  expect not is_allowed("exchange", state => state.admins.remove(("acme", "ann")))
+
+  right = entry("exchange", "ann", :dismissed)
+  for (key, listed) in [
+    (("acme", 1), right),
+    (("acme", -1), right),
+    (("bell", 1), right),
+    (("acme", 1), AdminChange { ..right, made_at: Moment.epoch() }),
+    (("acme", 1), AdminChange { ..right, made_by: "ann" }),
+    (("acme", 1), AdminChange { ..right, by_staff: false }),
+    (("acme", 1), AdminChange { ..right, member: "bo" }),
+    (("acme", 1), AdminChange { ..right, change: :appointed }),
+  ] {
+    expect (key == ("acme", 1) and listed == right) == is_allowed("exchange", state => {
+      state.admins.remove(("acme", "ann"))
+      state.admin_changes.put(key, listed)
+    })
+  }
+}
+
+test "a firm's list only gains real changes of its administrators, and none is changed" {
+  user = each("exchange", "ann")
+  made_up = entry(user, "ann", each(:appointed, :dismissed))
+  expect not is_allowed(user, state => state.admin_changes.put(("acme", 1), made_up))
+  expect not is_allowed(user, state => state.admin_changes.remove(("acme", 0)))
+  expect not is_allowed(user, state => {
+    state.admins.remove(("acme", "ann"))
+    for number in [0, 1] {
+      state.admin_changes.put(("acme", number), entry(user, "ann", :dismissed))
+    }
+  })
 }
 
 test "only a firm's administrators change its records" {

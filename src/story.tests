@@ -1,8 +1,8 @@
 // One story of an exchange and two firms, Acme and Bolt. Each test goes on from the one before, by
 // playing the earlier chapters again.
 import json
-import server/scenarios
-import ./clients { new_firm, staff, staff_settings, TestFirm }
+import server/scenarios { anonymous, as_user, power_loss, start, wait }
+import ./clients { join, new_firm, staff, staff_settings, TestFirm }
 import ./main
 
 with scenarios
@@ -151,4 +151,53 @@ fn publish_around_a_closed_month(acme: TestFirm) -> TestFirm {
 
 test "rules can be published on either side of a closed month" {
   with_acme(acme => _ = publish_around_a_closed_month(acme))
+}
+
+// ## Appointments
+
+test "a firm sees everyone who has been its administrator" {
+  with_acme(acme => {
+    bolt = publish_around_a_closed_month(acme)
+    first = acme.admin.get(acme.path).text_at("admins.0")
+    session = anonymous().post("/login", "name=exchange&password=exchange+password", :form)
+    (exchange, staff_id) = (as_user("exchange").with_login(session), session.text_at("id"))
+    for _ in 0..2 {
+      expect exchange.put("{acme.path}/admins/{staff_id}", "").status() == 204
+    }
+
+    expect exchange.delete("{acme.path}/admins/{staff_id}").status() == 204
+    expect exchange.delete("{acme.path}/admins/{staff_id}").status() == 404
+    wait(24h)
+    (_, colleague) = join("cy")
+    expect acme.admin.put("{acme.path}/admins/{colleague}", "").status() == 204
+
+    path = "{acme.path}/appointments"
+    list = acme.admin.get(path)
+    expect list.int_at("items.size") == 4 and list.json_at("next") == "null"
+    for at, (day, made_by, by_staff, member, change) in [
+      ("2027-03-01", staff_id, true, first, "appointed"),
+      ("2027-03-01", staff_id, true, staff_id, "appointed"),
+      ("2027-03-01", staff_id, true, staff_id, "dismissed"),
+      ("2027-03-02", first, false, colleague, "appointed"),
+    ] {
+      made_at = list.text_at("items.{at}.made_at")
+      expect made_at.starts_with(day)
+      expect list.json_at("items.{at}")
+        == json.object()
+          .put("made_at", made_at)
+          .put("made_by", made_by)
+          .put("by_staff", by_staff)
+          .put("member", member)
+          .put("change", change)
+          .finish()
+    }
+
+    power_loss()
+    start([])
+    expect acme.admin.get(path).body == list.body and staff().get(path).body == list.body
+    rest = acme.admin.get("{path}?from={acme.admin.get("{path}?limit=3").text_at("next")}")
+    expect rest.int_at("items.size") == 1 and rest.json_at("items.0") == list.json_at("items.3")
+    expect bolt.admin.get(path).status() == 404
+    expect bolt.admin.get("{bolt.path}/appointments").int_at("items.size") == 1
+  })
 }
