@@ -33,7 +33,13 @@ try:
         assert status == 409 and b'"error":"quota"' in reply, (accepted, status, reply)
     assert accepted == 5_000_000 // (1_000 * len(MONTHS)), accepted
 
-    # The refused correction left nothing behind, and both firms can still work.
+    # Removing a change of holder needs room too. Setting this one up changes no month's count.
+    holder = admin.call("GET", login)["first_holder"]
+    admin.call("POST", f"{login}/holders", {"holder": holder, "first_day": "2014-01-01"})
+    admin.call("POST", f"{login}/holders", {"holder": "unlinked"})
+    assert admin.call("DELETE", f"{login}/holders/2014-01-01", status=409)["error"] == "quota"
+
+    # The refused corrections left nothing behind, and both firms can still work.
     for month in [MONTHS[0], MONTHS[-1]]:
         corrected = admin.call("GET", f"{firm}/declarations/{month}")["corrected"]
         assert corrected == admin.call("GET", f"{firm}/months/{month}")

@@ -44,6 +44,16 @@ try:
             lines = [{"product": {"feed": feed}, "kind": kind, "count": 1} for feed in sorted(feeds)]
             assert declaration[field]["lines"] == lines, declaration["month"]
 
+    # A login can have all of its changes of holder, and removing the first adjusts every month.
+    for year in range(3000, 3499):
+        admin.call("POST", f"{login}/holders", {"holder": "program", "first_day": f"{year}-01-01"})
+    admin.call("POST", f"{login}/holders", {"holder": "terminal", "first_day": "2014-01-01"})
+    one_more = {"holder": "program", "first_day": "3499-01-01"}
+    admin.call("POST", f"{login}/holders", one_more, status=409)
+    admin.timed("remove a change of holder", "DELETE", f"{login}/holders/2014-01-01")
+    assert admin.call("GET", f"{firm}/declarations?limit=500") == declarations
+    admin.call("POST", f"{login}/holders", one_more)
+
     # One what-if can take the grants of several logins.
     spare = admin.call("POST", f"{firm}/logins", {"vendor": "wire", "name": "spare"})["id"]
     spare = f"{firm}/logins/{spare}"
