@@ -94,9 +94,9 @@ The proofs take the store and Stet's other libraries on trust. They say what's t
 These are proved for every route, and are also checked at each change:
 - A closed declaration or an adjustment is never changed or removed. No rules are published that a closed month would come under.
 - Only a firm's administrators change its people and logins, cause its adjustments or close its months, and only after the month has ended.
-- No person is saved with a control or format character in their reference, and no new login with one in its name.
+- No person is saved with a control or format character in their reference, and no new login with one in its name. Which characters those are is only tested, on all of Unicode.
 - Only staff change feeds, vendors and rules, or add a firm. Only they and a firm's administrators choose its administrators. Staff may choose themselves, and can then do all that an administrator can.
-- Each change of a firm's administrators adds an entry to its list, with who made it, when, and whether they're staff. No entry is changed or removed, and none is added for someone whose place didn't change. That `GET /appointments` shows them all, in order, is only tested.
+- Each change of a firm's administrators adds one entry to its list, with who made it, when, and whether they're staff. No other entry is added, and none is changed or removed. That `GET /appointments` shows them all, in order, is only tested.
 
 ## What's only tested
 Against a slow model that counts a day at a time, on random firms and rules:

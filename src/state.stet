@@ -137,11 +137,15 @@ pub State is saved_state.Stored {
     )
     proved require kept_admin_changes_are_listed
 
-    entries_are_true = admin_changes.all_changes(before.admin_changes, ((firm, _), was, now) => {
-      was is none
-        and now is some(entry)
-        and before.is_admin(firm, entry.member) != after.is_admin(firm, entry.member)
-    })
+    entries_are_true = admin_changes.all_changes(
+      before.admin_changes,
+      ((firm, number), was, now) => {
+        was is none
+          and number == before.admin_changes.count_under(firm)
+          and now is some(entry)
+          and before.is_admin(firm, entry.member) != after.is_admin(firm, entry.member)
+      },
+    )
 
     kept_entries_are_true = tx.keeps_rule(
       "a firm's list only gains real changes of its administrators, and none is changed",

@@ -124,12 +124,13 @@ test "each change of a firm's administrators goes at the end of its list" {
 
 test "a firm's list only gains real changes of its administrators, and none is changed" {
   user = each("exchange", "ann")
+  extra = each(0, 2)
   made_up = entry(user, "ann", each(:appointed, :dismissed))
   expect not is_allowed(user, state => state.admin_changes.put(("acme", 1), made_up))
   expect not is_allowed(user, state => state.admin_changes.remove(("acme", 0)))
   expect not is_allowed(user, state => {
     state.admins.remove(("acme", "ann"))
-    for number in [0, 1] {
+    for number in [1, extra] {
       state.admin_changes.put(("acme", number), entry(user, "ann", :dismissed))
     }
   })
