@@ -50,6 +50,7 @@ The rest are under `/firms/:firm`.
 | `PUT`, `DELETE /admins/:member` | Appoints or dismisses an administrator |
 | `GET /appointments` | Each appointment or dismissal, oldest first: `{made_at, made_by, by_staff, member, change}`, where `change` is `"appointed"` or `"dismissed"` |
 | `GET`, `POST /people`; `GET`, `PUT /people/:person` | `{reference, name}` |
+| `GET /people?reference=`, `/logins?vendor=&name=` | A page of the one match, ignoring case, or an empty page |
 | `GET`, `POST /logins`; `GET /logins/:login` | `{vendor, name, holder?}`. A holder is `{"person": id}`, `"terminal"`, `"program"` or `"unlinked"` |
 | `POST /logins/:login/holders` | `{holder, first_day?}` links or marks a login, from that day or from the start, until the next day in its `handovers` |
 | `DELETE /logins/:login/holders/:day` | Removes that day's change of holder, so the holder before it carries on until the next change. 404 if there's none |

@@ -4,7 +4,7 @@ import json { Json }
 import time { Date }
 import server/http { Created, Reply, Request, Response, SignedIn }
 import server/verbs { Verbs }
-import ./api { Page, Paging }
+import ./api { Page, page_of_match, Paging }
 import ./login { Grant, Handover, Holder, Login }
 import ./names { Code, Identifier, Name }
 import ./state { database }
@@ -42,14 +42,28 @@ fn add_login(caller: SignedIn<Text>, request: Request, firm: Str, new: NewLogin)
   })
 }
 
+// An empty name finds no login, and not all of them.
+data Search { vendor: Text?, name: Text? }
+Search is http.Query { null_is_none = false }
+
 fn list_logins(
   caller: SignedIn<Text>,
   request: Request,
   firm: Str,
   paging: Paging,
+  search: Search,
 ) -> Page<LoginView> {
   database.read(request, state => {
-    page = state.logins_page(state.viewer(caller, firm), paging)
+    viewer = state.viewer(caller, firm)
+    if search != Search { vendor: none, name: none } {
+      (some(vendor), some(name)) = (search.vendor, search.name)
+        else fail error.bad_request("Give both a vendor and a name, or neither.")
+
+      found = state.find_login(viewer, vendor.lower_ascii(), name)
+      return page_of_match(found.map(((id, login)) => view(id, login)))
+    }
+
+    page = state.logins_page(viewer, paging)
     Page { items: page.items.map(((id, login)) => view(id, login)), next: page.next }
   })
 }

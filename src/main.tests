@@ -146,6 +146,32 @@ test "a person or a login can't be entered twice, however it's spelled" {
   })
 }
 
+test "a person is found by their reference, and a login by its vendor and name" {
+  with_server(() => {
+    (acme, bell) = (new_firm("acme"), new_firm("bell"))
+    for name in ["Zoë", "Zoë 2"] { _ = acme.add_login("wire", name, acme.add_person(name)) }
+    _ = bell.add_login("wire", "bo", bell.add_person("bo"))
+    for search in ["people?reference=", "logins?vendor=wire&name=", "logins?vendor=WIRE&name="] {
+      for reader in [acme.admin, staff()] {
+        found = reader.get("{acme.path}/{search}ZO%C3%8B")
+        expect found.int_at("items.size") == 1 and found.text_at("items.0.name") == "Zoë"
+        expect found.json_at("next") == "null"
+      }
+
+      for text in ["", "Zo", "bo", "x".repeat(30_000)] {
+        expect acme.admin.get("{acme.path}/{search}{text}").body == `{"items":[],"next":null}`
+      }
+
+      expect bell.admin.get("{acme.path}/{search}bo").status() == 404
+    }
+
+    expect acme.admin.get("{acme.path}/logins?vendor=post&name=Zo%C3%AB").int_at("items.size") == 0
+    for half in ["vendor=wire", "name=bo", "name="] {
+      expect acme.admin.get("{acme.path}/logins?{half}").status() == 400
+    }
+  })
+}
+
 test "a login needs a listed vendor, and a person of the same firm" {
   with_server(() => {
     (acme, bell) = (new_firm("acme"), new_firm("bell"))
@@ -480,6 +506,10 @@ fn set_up_customer(name: Str) -> Customer {
   (spare, spare_id) = join("spare-{name}")
   expect firm.admin.put("{firm.path}/admins/{spare_id}", "").status() == 204
   login = firm.add_login("wire", name, firm.add_person(name))
+  for search in ["people?reference={name}", "logins?vendor=wire&name={name}"] {
+    expect firm.admin.get("{firm.path}/{search}").int_at("items.size") == 1
+  }
+
   expect firm.set_holder(login, :terminal, "2027-06-01").status() == 200
   expect firm.set_holder(login, :program, "2027-07-01").status() == 200
   expect firm.admin.delete("{login}/holders/2027-07-01").status() == 200

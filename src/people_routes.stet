@@ -2,7 +2,7 @@
 import json { Json }
 import server/http { Created, Reply, Request, Response, SignedIn }
 import server/verbs { Verbs }
-import ./api { Page, Paging }
+import ./api { Page, page_of_match, Paging }
 import ./names { Identifier, Name }
 import ./state { database, Person, State, Viewer }
 
@@ -30,14 +30,23 @@ fn add_person(caller: SignedIn<Text>, request: Request, firm: Str, details: Deta
   })
 }
 
+// An empty reference finds nobody, and not everybody.
+data Search { reference: Text? }
+Search is http.Query { null_is_none = false }
+
 fn list_people(
   caller: SignedIn<Text>,
   request: Request,
   firm: Str,
   paging: Paging,
+  search: Search,
 ) -> Page<PersonView> {
   database.read(request, state => {
     viewer = state.viewer(caller, firm)
+    if search.reference is some(reference) {
+      return page_of_match(state.find_person(viewer, reference).map(id => view(state, viewer, id)))
+    }
+
     ids = state.person_ids(viewer, paging)
     Page { items: ids.items.map(id => view(state, viewer, id)), next: ids.next }
   })

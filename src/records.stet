@@ -30,6 +30,12 @@ pub fn State.person_ids(self, viewer: Viewer, paging: Paging) -> store.Page<Text
   @people.all().under(viewer.firm).page<Text>(paging.from, paging.limit, ((_, id), _) => id)
 }
 
+// The id of the person with this reference, ignoring case.
+pub fn State.find_person(self, viewer: Viewer, reference: Str) -> Text? {
+  ((_, id), _) = try @people.find(it => it.reference, (viewer.firm, unicode.name_key(reference)))
+  id
+}
+
 pub fn State.save_person(edit self, editor: Editor, id: Str, take person: Person) {
   key: (Text, Text) = (editor.viewer.firm, id)
   if not @people.has(key) { check_quota(@people.count_under(key.0) + 1, max_people) }
@@ -78,6 +84,12 @@ pub fn State.logins_page(self, viewer: Viewer, paging: Paging) -> store.Page<(Te
     paging.limit,
     ((_, id), login) => (id, login),
   )
+}
+
+// The vendor's login with this name, ignoring case, and its id.
+pub fn State.find_login(self, viewer: Viewer, vendor: Str, name: Str) -> (Text, Login)? {
+  ((_, id), login) = try @logins.find(it => it.name, (viewer.firm, vendor, unicode.name_key(name)))
+  (id, login)
 }
 
 // The ids of the logins that a person has held at any time.
