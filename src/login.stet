@@ -18,6 +18,11 @@ pub data Grant { id: Text, feed: Code, first_day: Date, last_day: Date? }
 
 pub Grant is Json { writes_null = true }
 
+// Whether the grant covers any day of the month.
+pub fn Grant.runs_in(self, month: YearMonth) -> Bool {
+  @first_day <= month.last_day() and month.first_day() <= (@last_day else month.first_day())
+}
+
 pub type Login {
   pub readonly vendor: Code,
   pub readonly name: Name,
@@ -75,6 +80,11 @@ pub fn Login.people(self) -> Set<Text> {
   }
 
   people
+}
+
+// The feeds that the login has on any day of the month.
+pub fn Login.feeds_in(self, month: YearMonth) -> Set<Code> {
+  Set.of(@grants.filter(grant => grant.runs_in(month)).map(grant => grant.feed))
 }
 
 // Whoever holds the login on a day of the month that the grant covers. One may be listed twice.
