@@ -98,6 +98,23 @@ pub fn TestFirm.close(self, month: Str) -> Reply {
   @admin.post("{@path}/declarations", json.object().put("month", month).finish())
 }
 
+// An entry in a vendor's list. `holder` is JSON.
+pub fn entry(name: Str, feeds: [Text], holder: Str? = none) -> Text {
+  rest = if holder is some(text) { `,"holder":` + text } else { "" }
+  `{"name":` + json.quote(name) + `,"feeds":` + json.encode(copy feeds) + rest + "}"
+}
+
+pub fn person(reference: Str, name: Str) -> Text {
+  json.object().put("reference", reference).put("name", name).finish()
+}
+
+pub fn list_body(entries: [Text]) -> Text { `{"logins":[` + entries.join(",") + "]}" }
+
+// `list` is a vendor and a month, such as "wire/2027-01".
+pub fn TestFirm.load(self, list: Str, entries: [Text]) -> Reply {
+  @admin.put("{@path}/lists/{list}", list_body(entries))
+}
+
 // Takes the grants' paths.
 pub fn TestFirm.what_if(self, month: Str, grants: [Text]) -> Reply {
   ids: List<Text> = grants.map(path => "{path.cut_last('/').1 else path}")

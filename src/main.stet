@@ -16,6 +16,7 @@ import ./firm_routes
 import ./login_routes
 import ./people_routes
 import ./grant_routes
+import ./list_routes
 import ./month_routes
 import ./declaration_routes
 import ./state { database, staff_role }
@@ -29,6 +30,11 @@ fn add_routes(edit router: http.Router<Text>) {
   router.with(http.Options { cpu: 1s }, group => {
     login_routes.add_routes(edit group)
     grant_routes.add_routes(edit group)
+  })
+
+  // A vendor's list is saved in one change, so other writers wait for all of it.
+  router.with(http.Options { cpu: 10s, memory: counting_memory }, group => {
+    list_routes.add_routes(edit group)
   })
 
   // These go through a whole firm or rulebook, and take turns with other requests as they do.
@@ -52,7 +58,7 @@ fn main() {
   http_config = http.Config {
     max_body: 65_536,
     staff_role,
-    logged_params: ["firm", "member", "login", "grant", "month", "day"],
+    logged_params: ["firm", "member", "login", "grant", "vendor", "month", "day"],
   }
 
   // Check the settings first, since opening the data may upgrade it, and that can't be undone.

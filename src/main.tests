@@ -4,7 +4,8 @@ import server/access_test { Customer }
 import server/request_search
 import server/scenarios { anonymous, power_loss, Reply, start }
 import ./clients {
-  grant_body, join, new_firm, publish_catalog, sign_up, staff, staff_settings, TestFirm,
+  entry, grant_body, join, new_firm, person, publish_catalog, sign_up, staff, staff_settings,
+  TestFirm,
 }
 
 with scenarios
@@ -522,6 +523,8 @@ fn set_up_customer(name: Str) -> Customer {
   expect staff().put("/rules/2030-01", `{}`).status() == 200
   expect firm.admin.get("{firm.path}/months/2027-05/savings").int_at("items.size") == 2
   expect firm.what_if("2027-05", [grant]).status() == 200
+  listed = [entry("{name} 2", ["top"], person("{name} 2", name))]
+  expect firm.load("tape/2027-01", listed).int_at("new_logins") == 1
   Customer {
     people: [firm.admin],
     staff: [staff()],
@@ -538,6 +541,8 @@ test "each route keeps firms apart" {
     :shared("/rules/*"),
     // A firm may appoint anyone who gives it their id, even if they also work for another firm.
     :shared_input("PUT /firms/:firm/admins/:member", "member"),
+    // The search makes a reference look like an id, but two firms may each have a person with it.
+    :shared_input("POST /firms/:firm/people", "reference"),
   ])
 }
 

@@ -1,5 +1,5 @@
 // The stored data, and the rules that every change to it has to follow.
-part access, adjustments, balance, correction_proof, declarations, records, rulebooks
+part access, adjustments, balance, correction_proof, declarations, lists, records, rulebooks
 
 import error
 import json { Json }
@@ -15,6 +15,7 @@ import ./census {
 }
 import ./login { Holder, Login }
 import ./names { Code, hides_nothing, Name }
+import ./period { Period }
 import ./rulebook { repeats_are_free, Rulebook }
 import ./sums { sums_agree }
 import ./tally { Heading, Tally }
@@ -53,6 +54,7 @@ pub type State {
   admin_changes: AdminChanges = store.Table(),
   people: store.Table<(Text, Text), Person, store.InMemory, PersonIndexes> = store.Table(),
   logins: Logins = store.Table(),
+  loads: Loads = store.Table(),
   declarations: Declarations = store.Table(),
   adjustments: Adjustments = store.Table(),
 
@@ -79,6 +81,7 @@ pub State is saved_state.Stored {
       admin_changes,
       people,
       logins,
+      loads,
       declarations,
       adjustments,
       used_drafts: _,
@@ -160,6 +163,18 @@ pub State is saved_state.Stored {
     kept_admins_keep_records =
       tx.keeps_rule("only a firm's administrators change its records", admins_keep_records)
     proved require kept_admins_keep_records
+
+    loads_are_true = loads.all_changes(before.loads, ((firm, month, _), _, now) => {
+      before.is_admin(firm, tx.user_id)
+        and month <= time.date(tx.now).year_month()
+        and now == Load { loaded_at: tx.now, loaded_by: tx.user_id }
+    })
+
+    kept_loads_are_true = tx.keeps_rule(
+      "only a firm's administrators load its list, for a month that has begun, and none is removed",
+      loads_are_true,
+    )
+    proved require kept_loads_are_true
 
     // Older rows may have a hidden character, and such a login has to stay usable, since it can't
     // be renamed.

@@ -34,6 +34,7 @@ fn sample_state() -> State {
   state.people.put(("acme", "old"), Person { reference: "\u{feff}E7", name: "Ann" })
   state.logins.put(("acme", "old"), Login("wire", "\u{feff}ann", :unlinked))
 
+  state.loads.put(("acme", january, "wire"), Load { loaded_at: Moment.epoch(), loaded_by: "ann" })
   declare(edit state, january)
   add_adjustment(edit state, 0, "1")
   state
@@ -141,6 +142,25 @@ test "only a firm's administrators change its records" {
   (person, login) = (Person { reference: "7", name: "Cy" }, Login("wire", "cy", :unlinked))
   expect is_allowed(user, state => state.people.put(("acme", "1"), person)) == (user == "ann")
   expect is_allowed(user, state => state.logins.put(("acme", "1"), login)) == (user == "ann")
+}
+
+test "only a firm's administrators load its list, for a month that has begun, and none is removed" {
+  user = each("exchange", "ann", "bo")
+  load = Load { loaded_at: march.first_day().start_of_day(), loaded_by: user }
+  for month in [january, march] {
+    expect is_allowed(user, state => state.loads.put(("acme", month, "wire"), load))
+      == (user == "ann")
+  }
+
+  for (month, wrong) in [
+    (YearMonth { year: 2027, month: 4 }, load),
+    (march, Load { ..load, loaded_at: Moment.epoch() }),
+    (march, Load { ..load, loaded_by: "cy" }),
+  ] {
+    expect not is_allowed(user, state => state.loads.put(("acme", month, "wire"), wrong))
+  }
+
+  expect not is_allowed(user, state => state.loads.remove(("acme", january, "wire")))
 }
 
 test "no person or new login is saved under a hidden character" {

@@ -1,0 +1,79 @@
+// The server's clock starts on 2027-03-01.
+import server/scenarios { Reply }
+import ./clients { entry, new_firm, person, publish_catalog, staff_settings, TestFirm }
+import ./main
+
+with scenarios
+
+fn with_acme(scene: fn(TestFirm)) {
+  scenarios.run(main.main, settings: staff_settings, () => {
+    publish_catalog()
+    scene(new_firm("acme"))
+  })
+}
+
+fn TestFirm.get(self, rest: Str) -> Reply { @admin.get("{@path}{rest}") }
+
+test "a list adds its unknown logins, and their holders as they were first given" {
+  with_acme(acme => {
+    _ = acme.add_login("wire", "old", :unlinked)
+    _ = acme.add_login("wire", "older", :unlinked)
+    reply = acme.load("wire/2027-03", [
+      entry("OLD", [], person("e7", "Ann")),
+      entry("older", [], person("E9", "Nobody")),
+      entry("ann", ["top"], person("E7", "Ann Lee")),
+      entry("ann2", [], person("E7", "A. Lee")),
+      entry("robot", [], `"program"`),
+      entry("spare", [], "null"),
+    ])
+
+    expect reply.int_at("new_logins") == 4 and reply.int_at("new_people") == 1
+    (people, logins) = (acme.get("/people"), acme.get("/logins"))
+    expect people.int_at("items.size") == 1 and people.int_at("items.0.logins.size") == 2
+    expect people.text_at("items.0.reference") == "e7" and people.text_at("items.0.name") == "Ann"
+    expect [0, 1, 4, 5].map(at => logins.text_at("items.{at}.first_holder"))
+      == ["unlinked", "unlinked", "program", "unlinked"]
+  })
+}
+
+test "a refusal says which entry it's about" {
+  with_acme(acme => {
+    for (bad, field, code) in [
+      (entry("ANN", []), "name", "repeated_login"),
+      (entry("bo", ["top", "gold"]), "feeds[1]", "unknown_feed"),
+      (entry("bo", ["TOP"]), "feeds[0]", "bad_request"),
+      (entry("bo ", []), "name", "bad_request"),
+      (entry("b\u{200b}o", []), "name", "bad_request"),
+      (entry("bo", [], person("E\u{0}8", "Bo")), "holder.reference", "bad_request"),
+      (entry("bo", [], person("E8", "")), "holder.name", "bad_request"),
+      (entry("bo", [], `"unlinked"`), "holder", "bad_request"),
+    ] {
+      reply = acme.load("wire/2027-01", [entry("ann", ["top"], person("E7", "Ann")), bad])
+      expect reply.status() == 400 and reply.text_at("error") == code
+      expect reply.text_at("field") == "logins[1].{field}"
+      expect reply.text_at("message").contains("logins[1]")
+    }
+
+    expect acme.load("wire/2027-04", []).text_at("error") == "not_begun"
+    expect acme.admin.put("{acme.path}/lists/wire/2027-01", "\{}").status() == 400
+    for rest in ["/people", "/logins"] { expect acme.get(rest).int_at("items.size") == 0 }
+  })
+}
+
+test "changes are listed once each, by the bytes of the saved name and then the feed" {
+  with_acme(acme => {
+    login = acme.add_login("wire", "Zed", :unlinked)
+    for feed in ["top", "swaps", "top"] { _ = acme.grant(login, feed) }
+    reply = acme.load("wire/2027-02", [
+      entry("émile", ["top"]),
+      entry("zed", ["depth", "bonds", "depth"]),
+      entry("ann", ["top"]),
+    ])
+
+    expect reply.json_at("granted")
+      == `[{"name":"Zed","feed":"bonds"},{"name":"Zed","feed":"depth"},`
+        + `{"name":"ann","feed":"top"},{"name":"émile","feed":"top"}]`
+    expect reply.json_at("withdrawn")
+      == `[{"name":"Zed","feed":"swaps"},{"name":"Zed","feed":"top"}]`
+  })
+}

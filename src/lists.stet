@@ -1,0 +1,197 @@
+// Loading a vendor's monthly list of a firm's logins and their feeds.
+part of state
+
+const max_lists = 10_000
+
+pub type Mark = terminal | program
+pub data ListedPerson { reference: Name, name: Name }
+pub type ListedHolder = person(ListedPerson) | marked(Mark)
+pub ListedHolder is Json { tag = :untagged }
+
+// One login in a list. Its name isn't an Identifier, since an older login's may hide a character.
+pub data Entry { name: Name, feeds: List<Code>, holder: ListedHolder? }
+pub Entry is Json
+
+// The latest load of one vendor's list for one month.
+pub data Load { loaded_at: Moment, loaded_by: Text }
+
+type Loads = store.Table<(Text, YearMonth, Text), Load>  // by firm, month and vendor
+
+// What a load did.
+pub data Report {
+  new_logins: Int = 0,
+  new_people: Int = 0,
+  granted: List<LoginFeed> = [],
+  withdrawn: List<LoginFeed> = [],
+}
+
+pub Report is Json
+
+pub data LoginFeed { name: Name, feed: Code }
+LoginFeed is Ordered
+
+pub fn State.load_list(
+  edit self,
+  editor: Editor,
+  edit tx: Tx,
+  vendor: Code,
+  month: YearMonth,
+  entries: [Entry],
+) -> Report {
+  if not @vendors.has(vendor) { fail error.not_found() }
+  error.check(
+    month <= time.date(tx.now).year_month(),
+    "That month hasn't begun.",
+    code: "not_begun",
+  )
+  listed = @listed_feeds(entries)
+  @record_load(editor, tx, vendor, month)
+
+  var report = Report {}
+  @add_unknown_logins(editor, edit tx, vendor, entries, edit report)
+  period = @period_of(editor.viewer, vendor, month)
+  for (id, was, now) in @regranted(editor.viewer, edit tx, vendor, period, listed) {
+    report.granted.append(feeds_only_in(now, was, month))
+    report.withdrawn.append(feeds_only_in(was, now, month))
+    @save_login(editor, tx, id, now)
+  }
+
+  report.granted.sort()
+  report.withdrawn.sort()
+  report
+}
+
+fn State.record_load(edit self, editor: Editor, tx: Tx, vendor: Code, month: YearMonth) {
+  key: (Text, YearMonth, Text) = (editor.viewer.firm, month, vendor)
+  if not @loads.has(key) { check_quota(@loads.count_under(key.0) + 1, max_lists) }
+  @loads.put(key, Load { loaded_at: tx.now, loaded_by: tx.user_id })
+}
+
+fn State.period_of(self, viewer: Viewer, vendor: Code, month: YearMonth) -> Period {
+  loaded = @loads.all().under(viewer.firm).keys()
+  Period {
+    month,
+    next: loaded.filter(key => key.2 == vendor and key.1 > month).map(key => key.1).min(),
+  }
+}
+
+// ## Entries
+
+// Each login's feeds, by its name's key.
+type ListedFeeds = Map<Text, Set<Code>>
+
+fn State.listed_feeds(self, entries: [Entry]) -> ListedFeeds {
+  var listed = ListedFeeds()
+  for at, entry in entries {
+    key = unicode.name_key(entry.name)
+    if listed.has(key) {
+      fail bad_entry(at, "name", "is listed twice", "repeated_login")
+    }
+
+    if entry.feeds.find_where(feed => not @feeds.has(feed)) is some(unknown) {
+      fail bad_entry(at, "feeds[{unknown}]", "isn't a listed feed", "unknown_feed")
+    }
+
+    listed[key] = Set.of(entry.feeds)
+  }
+
+  listed
+}
+
+fn bad_entry(at: Int, field: Str, reason: error.Sentence, code: error.Sentence) -> error.Error {
+  error.with_field(error.bad_request(reason, code), "logins[{at}].{field}")
+}
+
+fn check_identifier(text: Str, at: Int, field: Str) {
+  if not hides_nothing(text) {
+    fail bad_entry(at, field, "can't have a control or format character", "bad_request")
+  }
+}
+
+// ## Logins and people
+
+// Adds them with no grants, along with any of their holders who are unknown too.
+fn State.add_unknown_logins(
+  edit self,
+  editor: Editor,
+  edit tx: Tx,
+  vendor: Code,
+  entries: [Entry],
+  edit report: Report,
+) {
+  first_given = first_mentions(entries)
+  for at, entry in entries {
+    if @find_login(editor.viewer, vendor, entry.name) is not none { continue }
+    check_identifier(entry.name, at, "name")
+    if entry.holder is some(:person(given))
+        and @find_person(editor.viewer, given.reference) is none {
+      (first, person) = first_given[unicode.name_key(given.reference)]
+      check_identifier(person.reference, first, "holder.reference")
+      @save_person(editor, tx.new_id(), Person { reference: person.reference, name: person.name })
+      report.new_people += 1
+    }
+
+    holder = match entry.holder {
+      some(listed) => @find_holder(editor.viewer, listed) else panic("the person has been added")
+      none => Holder.unlinked
+    }
+
+    id = tx.new_id()
+    @save_login(editor, tx, id, Login(vendor, entry.name, holder))
+    report.new_logins += 1
+  }
+}
+
+// For each reference's key, the position of the first entry that has it, and the person there.
+fn first_mentions(entries: [Entry]) -> Map<Text, (Int, ListedPerson)> {
+  var mentions = Map<Text, (Int, ListedPerson)>()
+  for at, entry in entries {
+    if entry.holder is some(:person(person)) {
+      _ = mentions.get_or_insert(unicode.name_key(person.reference), (at, person))
+    }
+  }
+
+  mentions
+}
+
+// The holder as it's saved. It's none for a person who is unknown.
+fn State.find_holder(self, viewer: Viewer, listed: ListedHolder) -> Holder? {
+  match listed {
+    :person(person) => :person(try @find_person(viewer, person.reference))
+    :marked(:terminal) => :terminal
+    :marked(:program) => :program
+  }
+}
+
+// ## Grants
+
+// Each of the vendor's logins whose grants the list changes: its id, and the login before and
+// after.
+fn State.regranted(
+  self,
+  viewer: Viewer,
+  edit tx: Tx,
+  vendor: Code,
+  period: Period,
+  listed: ListedFeeds,
+) -> List<(Text, Login, Login)> {
+  var changes = List<(Text, Login, Login)>()
+  for row in @logins.all().under(viewer.firm) {
+    was = row.value()
+    if was.vendor != vendor { continue }
+    var now = copy was
+    period.apply(edit now, listed.get(unicode.name_key(was.name)) else Set(), () => tx.new_id())
+    if now != was { changes.push((row.key().1, was, now)) }
+  }
+
+  // Those that lose grants go first, so the firm only goes over its quota if it would stay there.
+  changes.sort_by(((_, was, now)) => now.grants.size - was.grants.size)
+  changes
+}
+
+// The feeds that one version of a login has in the month, and the other doesn't.
+fn feeds_only_in(login: Login, other: Login, month: YearMonth) -> List<LoginFeed> {
+  login.feeds_in(month)
+    .difference(other.feeds_in(month))
+    .map(feed => LoginFeed { name: login.name, feed })
+}
