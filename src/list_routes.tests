@@ -77,3 +77,41 @@ test "changes are listed once each, by the bytes of the saved name and then the 
       == `[{"name":"Zed","feed":"swaps"},{"name":"Zed","feed":"top"}]`
   })
 }
+
+test "a mismatch is a listed holder who has the login on no day of the month" {
+  with_acme(acme => {
+    (ann, _) = (acme.add_person("E7"), acme.add_person("E8"))
+    login = acme.add_login("wire", "Desk", :terminal)
+    expect acme.set_holder(login, ann, "2027-01-31").status() == 200
+    expect acme.set_holder(login, :program, "2027-03-01").status() == 200
+    holders = acme.admin.get(login).body
+    for (holder, months) in [
+      (`"terminal"`, "01"),
+      (person("e7", "Ann"), "01 02"),
+      (`"program"`, "03"),
+      (person("E8", "Bo"), ""),
+      (person("E9", "Cy"), ""),
+      ("null", "01 02 03"),
+    ] {
+      for month in ["01", "02", "03"] {
+        expect acme.load("wire/2027-{month}", [entry("desk", [], holder)]).json_at("mismatches")
+          == if months.contains(month) { "[]" } else { `["Desk"]` }
+      }
+    }
+
+    expect acme.admin.get(login).body == holders
+  })
+}
+
+test "a closed month isn't shown as adjusted if a feed only moves between logins" {
+  with_acme(acme => {
+    _ = acme.load("wire/2027-01", [entry("old", ["top"])])
+    for month in ["2027-01", "2027-02"] { expect acme.close(month).status() == 201 }
+    _ = acme.grant(acme.add_login("wire", "new", :unlinked), "top", "2027-02-01")
+    reply = acme.load("wire/2027-01", [entry("new", ["top"])])
+    expect reply.json_at("change") == `{"total":0,"lines":[]}`
+    expect reply.json_at("adjusted")
+      == `[{"month":"2027-02","change":{"total":-1,"lines":[`
+        + `{"product":{"feed":"top"},"kind":"person","count":-1}]}}]`
+  })
+}

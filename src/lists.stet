@@ -23,12 +23,17 @@ pub data Report {
   new_people: Int = 0,
   granted: List<LoginFeed> = [],
   withdrawn: List<LoginFeed> = [],
+  mismatches: List<Name> = [],
+  change: Summary = Tally().summary(),
+  adjusted: List<MonthChange> = [],
 }
 
 pub Report is Json
 
 pub data LoginFeed { name: Name, feed: Code }
 LoginFeed is Ordered
+
+pub data MonthChange { month: YearMonth, change: Summary }
 
 pub fn State.load_list(
   edit self,
@@ -47,17 +52,22 @@ pub fn State.load_list(
   listed = @listed_feeds(entries)
   @record_load(editor, tx, vendor, month)
 
-  var report = Report {}
+  var report = Report {}, change = Tally()
+  marks = @adjustment_counts(editor.viewer)
   @add_unknown_logins(editor, edit tx, vendor, entries, edit report)
   period = @period_of(editor.viewer, vendor, month)
   for (id, was, now) in @regranted(editor.viewer, edit tx, vendor, period, listed) {
     report.granted.append(feeds_only_in(now, was, month))
     report.withdrawn.append(feeds_only_in(was, now, month))
+    change.add_all(@count_change(editor.viewer, id, was, now, month))
     @save_login(editor, tx, id, now)
   }
 
   report.granted.sort()
   report.withdrawn.sort()
+  report.mismatches = @mismatches(editor.viewer, vendor, month, entries)
+  report.change = change.summary()
+  report.adjusted = @adjusted_since(editor.viewer, marks)
   report
 }
 
@@ -154,6 +164,26 @@ fn first_mentions(entries: [Entry]) -> Map<Text, (Int, ListedPerson)> {
   mentions
 }
 
+// The saved names of the logins whose listed holder holds them on no day of the month. A login that
+// the list has just added is never one.
+fn State.mismatches(
+  self,
+  viewer: Viewer,
+  vendor: Code,
+  month: YearMonth,
+  entries: [Entry],
+) -> List<Name> {
+  var names = List<Name>()
+  for entry in entries {
+    listed = entry.holder else continue
+    (_, login) = @find_login(viewer, vendor, entry.name) else panic("the login has been added")
+    is_held = @find_holder(viewer, listed) is some(holder) and login.holders_in(month).has(holder)
+    if not is_held { names.push(login.name) }
+  }
+
+  names.sorted()
+}
+
 // The holder as it's saved. It's none for a person who is unknown.
 fn State.find_holder(self, viewer: Viewer, listed: ListedHolder) -> Holder? {
   match listed {
@@ -194,4 +224,26 @@ fn feeds_only_in(login: Login, other: Login, month: YearMonth) -> List<LoginFeed
   login.feeds_in(month)
     .difference(other.feeds_in(month))
     .map(feed => LoginFeed { name: login.name, feed })
+}
+
+// ## Closed months
+
+// How many adjustments each closed month has, oldest first.
+fn State.adjustment_counts(self, viewer: Viewer) -> List<(YearMonth, Int)> {
+  @declarations.all().under(viewer.firm).keys().map(key => (key.1, @adjustments.count_under(key)))
+}
+
+// The closed months whose lines have changed since they had that many adjustments.
+fn State.adjusted_since(self, viewer: Viewer, counts: [(YearMonth, Int)]) -> List<MonthChange> {
+  var changes = List<MonthChange>()
+  for (month, count) in counts {
+    var sum = Tally()
+    for row in @adjustments.all().under((viewer.firm, month)).from((viewer.firm, month, count)) {
+      sum.add_all(row.value().tally)
+    }
+
+    if not sum.is_zero() { changes.push(MonthChange { month, change: sum.summary() }) }
+  }
+
+  changes
 }

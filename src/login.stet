@@ -100,6 +100,15 @@ pub fn Login.holders_of(self, grant: Grant, month: YearMonth) -> List<Holder> {
   first = max(grant.first_day, month.first_day())
   last = min(grant.last_day else month.last_day(), month.last_day())
   if first > last { return [] }
+  @holders_between(first, last)
+}
+
+// Whoever holds the login on any day of the month. One may be listed twice.
+pub fn Login.holders_in(self, month: YearMonth) -> List<Holder> {
+  @holders_between(month.first_day(), month.last_day())
+}
+
+fn Login.holders_between(self, first: Date, last: Date) -> List<Holder> {
   var holders = List<Holder>()
   holders.push(@holder_on(first))
   for handover in @handovers[@handovers_by(first)..@handovers_by(last)] {

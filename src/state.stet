@@ -18,7 +18,7 @@ import ./names { Code, hides_nothing, Name }
 import ./period { Period }
 import ./rulebook { repeats_are_free, Rulebook }
 import ./sums { sums_agree }
-import ./tally { Heading, Tally }
+import ./tally { Heading, Summary, Tally }
 import ./usage { equal_usages_agree, Usage, User, user_for }
 
 // The role of the exchange's staff. Everyone else has role 0.
