@@ -57,6 +57,9 @@ The rest are under `/firms/:firm`.
 | `POST /logins/:login/grants` | `{feed, first_day, last_day?}` |
 | `POST /logins/:login/grants/:grant/withdrawal` | `{last_day}` |
 | `PUT`, `DELETE /logins/:login/grants/:grant` | Corrects a grant, or cancels it altogether |
+| `PUT /lists/:vendor/:month` | `{logins: [{name, feeds, holder?}]}` loads all that the vendor supplied in that month (see below) |
+| `POST /lists/:vendor/:month/preview` | The same reply or refusal, with nothing saved |
+| `GET /lists` | Each pair's latest load, by month and then vendor: `{vendor, month, loaded_at, loaded_by}` |
 | `GET /months/:month` | The count as the records stand now |
 | `GET /months/:month/access` | Each user's grants, and what each is charged as |
 | `GET /months/:month/savings` | Sets of grants whose withdrawal before that month would lower its count |
@@ -68,6 +71,19 @@ The rest are under `/firms/:firm`.
 A person's reference or a login's name gets 400 if it has a control or format character anywhere (Unicode's Cc and Cf), such as a byte-order mark or a zero-width space. People's names may have them. Visible characters that only look alike still differ, so "E7" with a Greek Ε is another person. So is "E7" with an invisible character of another category, such as a variation selector.
 
 A firm's lists come in pages of `{items, next}`: pass `?from=NEXT`, and a `limit` of up to 500. A refusal is `{error, message}`. A write that repeats an `idempotency-key` header is done once.
+
+### Vendors' lists
+A list adds the logins and people that are unknown, and changes the grants of all the firm's logins at that vendor, so that they have just the listed feeds in that month. The changes last until the next month that has a list from that vendor. A listed holder is `{reference, name}`, `"terminal"` or `"program"`. The reply has:
+
+| Field | What it is |
+|-|-|
+| `new_logins`, `new_people` | How many were added |
+| `granted`, `withdrawn` | Each `{name, feed}`, by the login's saved name and then the feed |
+| `mismatches` | The names of existing logins whose listed holder holds them on no day of the month. A list never changes a holder |
+| `change` | The change in the month's count |
+| `adjusted` | `{month, change}` for each closed month whose lines change, oldest first |
+
+If an entry is refused, the refusal's `field` says which, counting from 0, as in `logins[2].feeds[0]`.
 
 ## What's proved
 The proofs take the store and Stet's other libraries on trust. They say what's true of a request that succeeds, and that valid ones do succeed is tested.

@@ -115,6 +115,10 @@ pub fn TestFirm.load(self, list: Str, entries: [Text]) -> Reply {
   @admin.put("{@path}/lists/{list}", list_body(entries))
 }
 
+pub fn TestFirm.preview(self, list: Str, entries: [Text]) -> Reply {
+  @admin.post("{@path}/lists/{list}/preview", list_body(entries))
+}
+
 // Takes the grants' paths.
 pub fn TestFirm.what_if(self, month: Str, grants: [Text]) -> Reply {
   ids: List<Text> = grants.map(path => "{path.cut_last('/').1 else path}")

@@ -1,6 +1,8 @@
 // The server's clock starts on 2027-03-01.
-import server/scenarios { Reply }
-import ./clients { entry, new_firm, person, publish_catalog, staff_settings, TestFirm }
+import server/scenarios { Reply, wait }
+import ./clients {
+  entry, join, list_body, new_firm, person, publish_catalog, staff, staff_settings, TestFirm,
+}
 import ./main
 
 with scenarios
@@ -113,5 +115,45 @@ test "a closed month isn't shown as adjusted if a feed only moves between logins
     expect reply.json_at("adjusted")
       == `[{"month":"2027-02","change":{"total":-1,"lines":[`
         + `{"product":{"feed":"top"},"kind":"person","count":-1}]}}]`
+  })
+}
+
+test "a preview saves nothing, and doesn't use up an idempotency key" {
+  with_acme(acme => {
+    keyed = TestFirm { ..acme, admin: acme.admin.with_header("idempotency-key", "one") }
+    list = [entry("ann", ["top"], person("E7", "Ann"))]
+    expect acme.close("2027-01").status() == 201
+    previewed = keyed.preview("wire/2027-01", list)
+    for rest in ["/people", "/logins", "/lists", "/declarations/2027-01/adjustments"] {
+      expect acme.get(rest).int_at("items.size") == 0
+    }
+
+    for _ in 0..2 {
+      expect keyed.load("wire/2027-01", list).body == previewed.body
+    }
+
+    expect keyed.preview("wire/2027-01", list).json_at("granted") == "[]"
+  })
+}
+
+test "each pair's latest load is shown, even one that changed nothing" {
+  with_acme(acme => {
+    (bo, id) = join("bo")
+    expect acme.admin.put("{acme.path}/admins/{id}", "").status() == 204
+    for list in ["wire/2027-02", "tape/2027-02", "wire/2026-01"] { _ = acme.load(list, []) }
+    wait(24h)
+    expect bo.put("{acme.path}/lists/wire/2027-02", list_body([])).status() == 200
+
+    first = staff().get("{acme.path}/lists?limit=2")
+    expect first.text_at("items.0.month") == "2026-01" and first.text_at("items.1.vendor") == "tape"
+    rest = acme.get("/lists?from={first.text_at("next")}")
+    loaded_at = rest.text_at("items.0.loaded_at")
+    expect loaded_at.starts_with("2027-03-02")
+    expect rest.body
+      == `{"items":[{"vendor":"wire","month":"2027-02","loaded_at":"`
+        + loaded_at
+        + `","loaded_by":"`
+        + id
+        + `"}],"next":null}`
   })
 }

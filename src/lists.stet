@@ -17,6 +17,18 @@ pub data Load { loaded_at: Moment, loaded_by: Text }
 
 type Loads = store.Table<(Text, YearMonth, Text), Load>  // by firm, month and vendor
 
+pub fn State.loads_page(
+  self,
+  viewer: Viewer,
+  paging: Paging,
+) -> store.Page<(YearMonth, Text, Load)> {
+  @loads.all().under(viewer.firm).page<(YearMonth, Text, Load)>(
+    paging.from,
+    paging.limit,
+    ((_, month, vendor), load) => (month, vendor, load),
+  )
+}
+
 // What a load did.
 pub data Report {
   new_logins: Int = 0,

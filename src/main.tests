@@ -89,6 +89,7 @@ test "another firm's records look like ones that don't exist" {
       login,
       "/appointments",
       "/people",
+      "/lists",
       "/months/2027-01/savings",
       "/declarations/2027-01/adjustments",
     ] {
@@ -524,6 +525,7 @@ fn set_up_customer(name: Str) -> Customer {
   expect firm.admin.get("{firm.path}/months/2027-05/savings").int_at("items.size") == 2
   expect firm.what_if("2027-05", [grant]).status() == 200
   listed = [entry("{name} 2", ["top"], person("{name} 2", name))]
+  expect firm.preview("tape/2027-01", listed).int_at("new_logins") == 1
   expect firm.load("tape/2027-01", listed).int_at("new_logins") == 1
   Customer {
     people: [firm.admin],
@@ -547,5 +549,7 @@ test "each route keeps firms apart" {
 }
 
 test "no sequence of requests breaks a rule" (seed: request_search.Seed) {
-  request_search.run(with_server, seed, set_up_customer)
+  request_search.run(with_server, seed, set_up_customer, except: [
+    "POST /firms/:firm/lists/:vendor/:month/preview",  // It's meant to save nothing.
+  ])
 }

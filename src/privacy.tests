@@ -1,7 +1,7 @@
 // These test that a firm's replies are the same, whatever other firms hold.
 import server/scenarios { Reply }
 import server/two_worlds
-import ./clients { grant_body, new_firm, publish_catalog, staff, staff_settings, TestFirm }
+import ./clients { entry, grant_body, new_firm, publish_catalog, staff, staff_settings, TestFirm }
 import ./login { Holder }
 import ./main
 
@@ -46,7 +46,7 @@ fn transcript_of(firm: TestFirm, meanwhile: fn(Int)) -> List<Text> {
   granted = logins.map(login => admin.post("{login}/grants", grant_body("top", "2027-01-01")))
   grants = [0, 1].map(at => "{logins[at]}/grants/{granted[at].text_at("id")}")
   var replies = [person] + posted + granted
-  for step in 1..=8 {
+  for step in 1..=10 {
     meanwhile(step)
     replies.push(match step {
       1 | 2 => firm.close("2027-01")
@@ -55,7 +55,9 @@ fn transcript_of(firm: TestFirm, meanwhile: fn(Int)) -> List<Text> {
       5 => admin.put(grants[0], grant_body("depth", "2027-01-01"))
       6 => firm.close("2027-02")
       7 => firm.withdraw(grants[0], "2027-01-31")
-      else => admin.delete(grants[1])
+      8 => admin.delete(grants[1])
+      9 => firm.preview("wire/2027-01", [entry("ANN", ["bonds"], clients.person("person 1", "Bo"))])
+      else => firm.load("beam/2027-01", [entry("ann", ["bonds"], clients.person("person 1", "Bo"))])
     })
 
     replies.push(admin.get("/firms"))
@@ -65,7 +67,10 @@ fn transcript_of(firm: TestFirm, meanwhile: fn(Int)) -> List<Text> {
       "/appointments",
       "/people",
       "/people/{person.text_at("id")}",
+      "/people?reference=person+1",
       "/logins",
+      "/logins?vendor=beam&name=ann",
+      "/lists?limit=1",
       "/logins?limit=1",
       "/months/2027-01",
       "/months/2027-02/access?limit=1",
@@ -125,7 +130,12 @@ test "a firm gets the same replies among busy neighbors as it would alone" {
         if step < 2 { expect firm.close("2027-0{step + 1}").status() == 201 }
         _ = firm.grant(logins[step % 3], ["bonds", "depth", "swaps"][step % 3])
         holder = if step % 2 == 0 { Holder.program } else { firm.add_person("person {step}") }
-        expect firm.set_holder(logins[step % 3], holder, "2027-01-1{step}").status() == 200
+        expect firm.set_holder(logins[step % 3], holder, "2027-01-{10 + step}").status() == 200
+        if step == 8 {
+          for list in ["wire/2027-02", "beam/2027-02"] {
+            expect firm.load(list, []).status() == 200
+          }
+        }
       },
     )
 
