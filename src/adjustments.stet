@@ -80,16 +80,23 @@ fn State.adjust(edit self, viewer: Viewer, tx: Tx, id: Str, was: Login, now: Log
 
     tally = @count_change(viewer, id, was, now, month)
     if tally.is_zero() { continue }
-    check_quota(@adjustments.count_under(firm) + 1, max_adjustments)
     lines += tally.line_count()
-    key: (Text, YearMonth, Int) = (firm, month, @adjustments.count_under((firm, month)))
+    key: (Text, YearMonth, Int) = (firm, month, @next_adjustment(firm, month))
     spec earlier = @adjustments
     @adjustments.insert(key, Adjustment { made_at: tx.now, made_by: tx.user_id, login: id, tally })
 
     proof one_more_adjustment(earlier, @adjustments, key)
   }
 
+  if lines > 0 { check_quota(@adjustments.count_under(firm), max_adjustments) }
   lines
+}
+
+// The number that the month's next adjustment gets. Counting them would give the same, but that's
+// slow in a change that has already added many, as a load's has.
+fn State.next_adjustment(self, firm: Str, month: YearMonth) -> Int {
+  last = @adjustments.all().under((firm, month)).reversed().limit(1).keys().first() else return 0
+  last.2 + 1
 }
 
 spec fn only_adds_adjustments(before: State, after: State, firm: Str) -> Bool {
@@ -123,13 +130,12 @@ fn State.count_change(
   spec rest = other_sightings(@logins, viewer.firm, id, month)
   spec earlier = rest + login_sightings(id, was, month)
   spec later = rest + login_sightings(id, now, month)
+  spec rules = rules_in_force(@rulebooks, month)
   if users.is_empty() {
-    spec rules = rules_in_force(@rulebooks, month)
     proof headcounts_agree(earlier, later, rules, rules)
     return Tally()
   }
 
-  rules = @rules_for(month)
   var counted = Tally(), corrected = Tally()
   for at, user in users {
     invariant every heading: Heading {
@@ -152,8 +158,8 @@ fn State.count_change(
     prove every feed: Code { held_after.has(feed) == later.has(Sighting { user, feed }) }
     proof repeats_are_free(rules, rules, held_before.keys(), feeds_of(earlier, user))
     proof repeats_are_free(rules, rules, held_after.keys(), feeds_of(later, user))
-    counted.count_one(user.kind(), rules.products(held_before))
-    corrected.count_one(user.kind(), rules.products(held_after))
+    counted.count_one(user.kind(), @products_for(month, held_before))
+    corrected.count_one(user.kind(), @products_for(month, held_after))
   }
 
   prove every heading: Heading {

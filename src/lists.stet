@@ -242,7 +242,7 @@ fn feeds_only_in(login: Login, other: Login, month: YearMonth) -> List<LoginFeed
 
 // How many adjustments each closed month has, oldest first.
 fn State.adjustment_counts(self, viewer: Viewer) -> List<(YearMonth, Int)> {
-  @declarations.all().under(viewer.firm).keys().map(key => (key.1, @adjustments.count_under(key)))
+  @declarations.all().under(viewer.firm).keys().map(key => (key.1, @next_adjustment(key.0, key.1)))
 }
 
 // The closed months whose lines have changed since they had that many adjustments.

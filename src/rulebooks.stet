@@ -7,9 +7,23 @@ type Rulebooks = store.Table<YearMonth, Rulebook>  // by the month that each sta
 pub fn State.rules_for(self, month: YearMonth) -> Rulebook {
   claim identical(result, rules_in_force(@rulebooks, month))
 
-  start =
-    @rulebooks.all().through(month).reversed().limit(1).keys().first() else return Rulebook.empty()
+  start = @rules_start(month) else return Rulebook.empty()
   @rulebooks.get(start) else panic("the table lists it")
+}
+
+// What a user of these feeds is counted for in the month. A load asks this for each of its logins,
+// so it doesn't copy the rulebook, which can take a millisecond.
+fn State.products_for(self, month: YearMonth, held: Set<Code>) -> Set<Product> {
+  claim every product: Product {
+    result.has(product) == rules_in_force(@rulebooks, month).is_charged(held.keys(), product)
+  }
+
+  start = @rules_start(month) else return Rulebook.empty().products(held)
+  @rulebooks.read(start, rules => rules.products(held)) else panic("the table lists it")
+}
+
+fn State.rules_start(self, month: YearMonth) -> YearMonth? {
+  @rulebooks.all().through(month).reversed().limit(1).keys().first()
 }
 
 // The rulebook that started last, by this month. Before the first one, there are no rules.

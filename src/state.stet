@@ -16,7 +16,7 @@ import ./census {
 import ./login { Holder, Login }
 import ./names { Code, hides_nothing, Name }
 import ./period { Period }
-import ./rulebook { repeats_are_free, Rulebook }
+import ./rulebook { Product, repeats_are_free, Rulebook }
 import ./sums { sums_agree }
 import ./tally { Heading, Summary, Tally }
 import ./usage { equal_usages_agree, Usage, User, user_for }
