@@ -1,5 +1,6 @@
 // The server's clock starts on 2027-03-01.
-import server/scenarios { Reply, wait }
+import tasks
+import server/scenarios { power_loss, Reply, start, wait }
 import ./clients {
   entry, join, list_body, new_firm, person, publish_catalog, staff, staff_settings, TestFirm,
 }
@@ -155,5 +156,55 @@ test "each pair's latest load is shown, even one that changed nothing" {
         + `","loaded_by":"`
         + id
         + `"}],"next":null}`
+  })
+}
+
+// ## Races and failures
+
+fn expect_january_adds_up(firm: TestFirm, total: Int) {
+  counted = firm.get("/months/2027-01")
+  expect firm.get("/declarations/2027-01").json_at("corrected") == counted.body
+  expect counted.int_at("total") == total
+}
+
+test "loads that race with a preview and the close take effect one at a time" {
+  set_time_limit(120s)
+  with_acme(acme => {
+    ann = person("E7", "Ann")
+    replies = simulate(only: [], () => tasks.map_index(4, at => match at {
+      0 => acme.load("wire/2027-01", [entry("ann", ["top"], ann)])
+      1 => acme.load("wire/2027-01", [entry("ANN", ["depth", "bonds"], ann)])
+      2 => acme.preview("wire/2027-01", [entry("bo", ["top"], ann)])
+      else => acme.close("2027-01")
+    }))
+
+    expect replies[2].status() == 200
+    expect replies[..2].map(reply => reply.int_at("new_logins")).sorted() == [0, 1]
+    if replies[3].status() != 201 {
+      expect replies[3].text_at("error") == "changed" and acme.close("2027-01").status() == 201
+    }
+
+    // The load that found Ann already there came last.
+    expect_january_adds_up(acme, if replies[0].int_at("new_logins") == 0 { 1 } else { 2 })
+    for rest in ["/people", "/logins"] { expect acme.get(rest).int_at("items.size") == 1 }
+  })
+}
+
+test "whatever fails, a load is saved whole or not at all" {
+  set_time_limit(120s)
+  with_acme(acme => {
+    _ = acme.grant(acme.add_login("wire", "old", :terminal), "top")
+    expect acme.close("2027-01").status() == 201
+    list = [entry("ann", ["top"], person("E7", "Ann")), entry("robot", ["bonds"], `"program"`)]
+    reply = simulate(() => acme.load("wire/2027-01", list))
+    power_loss()
+    start([])
+
+    sizes = ["/lists", "/people", "/logins", "/declarations/2027-01/adjustments"].map(
+      rest => acme.get(rest).int_at("items.size")
+    )
+    is_saved = reply.end is :status(200) or sizes[0] == 1
+    expect sizes == if is_saved { [1, 1, 3, 3] } else { [0, 0, 1, 0] }
+    expect_january_adds_up(acme, if is_saved { 2 } else { 1 })
   })
 }
