@@ -55,6 +55,54 @@ pub fn State.load_list(
   month: YearMonth,
   entries: [Entry],
 ) -> Report {
+  spec firm = editor.viewer.firm
+
+  // Each listed login is there, and the vendor's logins have exactly the listed feeds in the month.
+  claim if succeeds {
+    every entry in entries { has_login(@logins, firm, vendor, entry.name) }
+  }
+
+  claim if succeeds {
+    every id: Text {
+      if @logins.row((firm, id)) is some(login) and login.vendor == vendor {
+        every feed: Code {
+          login.has_in(feed, month) == is_listed(entries, login.name, feed)
+        }
+      }
+    }
+  }
+
+  // No other vendor's or firm's login changes, and nothing but the grants of this one's.
+  claim if succeeds {
+    every key: (Text, Text) {
+      is_supplied(@logins, key, firm, vendor) or identical(@logins.row(key), (old @logins).row(key))
+    }
+  }
+
+  claim if succeeds {
+    every key: (Text, Text) {
+      if (old @logins).row(key) is some(was) {
+        @logins.row(key) is some(now) and now.is_regranted(was)
+      }
+    }
+  }
+
+  // A day's access only changes inside the period, and then only to what the list says.
+  claim if succeeds {
+    every key: (Text, Text) {
+      every feed: Code {
+        every day: Date {
+          gives_access(@logins, key, feed, day) == gives_access(old @logins, key, feed, day)
+            or (is_in_period(old @loads, firm, vendor, month, day)
+              and @logins.row(key) is some(login)
+              and give_on(login.grants, feed, day) == is_listed(entries, login.name, feed))
+        }
+      }
+    }
+  }
+
+  claim if succeeds { only_saves_records(old self, self, firm) }
+
   if not @vendors.has(vendor) { fail error.not_found() }
   error.check(
     month <= time.date(tx.now).year_month(),
@@ -62,23 +110,14 @@ pub fn State.load_list(
     code: "not_begun",
   )
   listed = @listed_feeds(entries)
+  period = @period_of(editor.viewer, vendor, month)
   @record_load(editor, tx, vendor, month)
 
-  var report = Report {}, change = Tally()
+  var report = Report {}
   marks = @adjustment_counts(editor.viewer)
   @add_unknown_logins(editor, edit tx, vendor, entries, edit report)
-  period = @period_of(editor.viewer, vendor, month)
-  for (id, was, now) in @regranted(editor.viewer, edit tx, vendor, period, listed) {
-    report.granted.append(feeds_only_in(now, was, month))
-    report.withdrawn.append(feeds_only_in(was, now, month))
-    change.add_all(@count_change(editor.viewer, id, was, now, month))
-    @save_login(editor, tx, id, now)
-  }
-
-  report.granted.sort()
-  report.withdrawn.sort()
+  @regrant(editor, edit tx, vendor, period, listed, edit report)
   report.mismatches = @mismatches(editor.viewer, vendor, month, entries)
-  report.change = change.summary()
   report.adjusted = @adjusted_since(editor.viewer, marks)
   report
 }
@@ -90,11 +129,20 @@ fn State.record_load(edit self, editor: Editor, tx: Tx, vendor: Code, month: Yea
 }
 
 fn State.period_of(self, viewer: Viewer, vendor: Code, month: YearMonth) -> Period {
-  loaded = @loads.all().under(viewer.firm).keys()
-  Period {
-    month,
-    next: loaded.filter(key => key.2 == vendor and key.1 > month).map(key => key.1).min(),
+  claim result.month == month
+  claim every day: Date {
+    result.has(day) == is_in_period(@loads, viewer.firm, vendor, month, day)
   }
+
+  later = @loads.all().under(viewer.firm).keys().filter(key => key.2 == vendor and key.1 > month)
+  prove every other: YearMonth {
+    later.has((viewer.firm, other, vendor))
+      == (month < other and @loads.row((viewer.firm, other, vendor)) is not none)
+  }
+
+  (_, next, _) = later.min_by(key => key.1) else return Period { month, next: none }
+  prove @loads.row((viewer.firm, next, vendor)) is not none
+  Period { month, next }
 }
 
 // ## Entries
@@ -103,8 +151,12 @@ fn State.period_of(self, viewer: Viewer, vendor: Code, month: YearMonth) -> Peri
 type ListedFeeds = Map<Text, Set<Code>>
 
 fn State.listed_feeds(self, entries: [Entry]) -> ListedFeeds {
+  claim if succeeds { holds_feeds_of(result, entries) }
+
   var listed = ListedFeeds()
   for at, entry in entries {
+    invariant holds_feeds_of(listed, entries[..at])
+
     key = unicode.name_key(entry.name)
     if listed.has(key) {
       fail bad_entry(at, "name", "is listed twice", "repeated_login")
@@ -141,8 +193,20 @@ fn State.add_unknown_logins(
   entries: [Entry],
   edit report: Report,
 ) {
+  spec firm = editor.viewer.firm
+  claim if succeeds { only_adds_logins(old @logins, @logins, firm, vendor) }
+  claim if succeeds {
+    every entry in entries { has_login(@logins, firm, vendor, entry.name) }
+  }
+
+  claim if succeeds { only_saves_records(old self, self, firm) }
+
   first_given = first_mentions(entries)
   for at, entry in entries {
+    invariant only_adds_logins(old @logins, @logins, firm, vendor)
+    invariant every done in entries[..at] { has_login(@logins, firm, vendor, done.name) }
+    invariant only_saves_records(old self, self, firm)
+
     if @find_login(editor.viewer, vendor, entry.name) is not none { continue }
     check_identifier(entry.name, at, "name")
     if entry.holder is some(:person(given))
@@ -159,6 +223,7 @@ fn State.add_unknown_logins(
     }
 
     id = tx.new_id()
+    if @logins.has((editor.viewer.firm, id)) { panic("a new id isn't in use") }
     @save_login(editor, tx, id, Login(vendor, entry.name, holder))
     report.new_logins += 1
   }
@@ -207,6 +272,48 @@ fn State.find_holder(self, viewer: Viewer, listed: ListedHolder) -> Holder? {
 
 // ## Grants
 
+// Makes each of the vendor's logins follow the list.
+fn State.regrant(
+  edit self,
+  editor: Editor,
+  edit tx: Tx,
+  vendor: Code,
+  period: Period,
+  listed: ListedFeeds,
+  edit report: Report,
+) {
+  spec firm = editor.viewer.firm
+  claim if succeeds {
+    every key: (Text, Text) {
+      has_followed(old @logins, @logins, key, firm, vendor, period, listed)
+    }
+  }
+
+  claim if succeeds { only_saves_records(old self, self, firm) }
+
+  var change = Tally()
+  changes = @regranted(editor.viewer, edit tx, vendor, period, listed)
+  for at, (id, was, now) in changes {
+    invariant every key: (Text, Text) {
+      has_followed(old @logins, @logins, key, firm, vendor, period, listed)
+        or (identical(@logins.row(key), (old @logins).row(key))
+          and key.0 == firm
+          and any i in at..changes.size { changes[i].0 == key.1 })
+    }
+
+    invariant only_saves_records(old self, self, firm)
+
+    report.granted.append(feeds_only_in(now, was, period.month))
+    report.withdrawn.append(feeds_only_in(was, now, period.month))
+    change.add_all(@count_change(editor.viewer, id, was, now, period.month))
+    @save_login(editor, tx, id, now)
+  }
+
+  report.granted.sort()
+  report.withdrawn.sort()
+  report.change = change.summary()
+}
+
 // Each of the vendor's logins whose grants the list changes: its id, and the login before and
 // after.
 fn State.regranted(
@@ -217,8 +324,24 @@ fn State.regranted(
   period: Period,
   listed: ListedFeeds,
 ) -> List<(Text, Login, Login)> {
+  claim every change in result { is_due(@logins, viewer.firm, vendor, period, listed, change) }
+  claim every id: Text {
+    has_followed(@logins, @logins, (viewer.firm, id), viewer.firm, vendor, period, listed)
+      or any change in result { change.0 == id }
+  }
+
   var changes = List<(Text, Login, Login)>()
   for row in @logins.all().under(viewer.firm) {
+    invariant every change in changes {
+      is_due(@logins, viewer.firm, vendor, period, listed, change)
+    }
+
+    invariant every id: Text {
+      _rest.rows_left().has((viewer.firm, id))
+        or has_followed(@logins, @logins, (viewer.firm, id), viewer.firm, vendor, period, listed)
+        or any change in changes { change.0 == id }
+    }
+
     was = row.value()
     if was.vendor != vendor { continue }
     var now = copy was

@@ -20,6 +20,13 @@ pub Grant is Json { writes_null = true }
 
 // Whether the grant covers any day of the month.
 pub fn Grant.runs_in(self, month: YearMonth) -> Bool {
+  claim result == any day: Date { @covers(month, day) }
+
+  prove if @first_day <= month.last_day()
+      and month.first_day() <= (@last_day else month.first_day()) {
+    @covers(month, max(@first_day, month.first_day()))
+  }
+
   @first_day <= month.last_day() and month.first_day() <= (@last_day else month.first_day())
 }
 
@@ -84,6 +91,8 @@ pub fn Login.people(self) -> Set<Text> {
 
 // The feeds that the login has on any day of the month.
 pub fn Login.feeds_in(self, month: YearMonth) -> Set<Code> {
+  claim every feed: Code { result.has(feed) == @has_in(feed, month) }
+
   Set.of(@grants.filter(grant => grant.runs_in(month)).map(grant => grant.feed))
 }
 
@@ -136,6 +145,23 @@ pub spec fn Login.gives(self, holder: Holder, feed: Code, month: YearMonth) -> B
   any grant in @grants {
     grant.feed == feed and any day: Date { grant.covers(month, day) and @holder_on(day) == holder }
   }
+}
+
+// Whether the login has this feed on some day of the month.
+pub spec fn Login.has_in(self, feed: Code, month: YearMonth) -> Bool {
+  any day: Date { day.year_month() == month and give_on(@grants, feed, day) }
+}
+
+// Whether any of the grants gives this feed on this day.
+pub spec fn give_on(grants: [Grant], feed: Code, day: Date) -> Bool {
+  any grant in grants { grant.feed == feed and grant.runs_on(day) }
+}
+
+pub spec fn Grant.runs_on(self, day: Date) -> Bool { @first_day <= day <= (@last_day else day) }
+
+// Whether the two differ only in their grants.
+pub spec fn Login.is_regranted(self, was: Login) -> Bool {
+  identical(self, Login { ..was, grants: @grants })
 }
 
 pub spec fn Login.holders(self) -> [Holder] {

@@ -60,6 +60,11 @@ LoginIndexes is store.Indexes<(Text, Text), Login> {
           or (found.0 == key.0 and login.holders().has(:person(found.1))))
     }
 
+    claim every found: (Text, Text, Text) {
+      @name.has(found)
+        == ((old @name).has(found) or found == (key.0, login.vendor, unicode.name_key(login.name)))
+    }
+
     @name.add_unique((key.0, login.vendor, unicode.name_key(login.name)))
     people = login.people()
     for person in people {
@@ -88,6 +93,8 @@ pub fn State.logins_page(self, viewer: Viewer, paging: Paging) -> store.Page<(Te
 
 // The vendor's login with this name, ignoring case, and its id.
 pub fn State.find_login(self, viewer: Viewer, vendor: Str, name: Str) -> (Text, Login)? {
+  claim if result is not none { has_login(@logins, viewer.firm, vendor, name) }
+
   ((_, id), login) = try @logins.find(it => it.name, (viewer.firm, vendor, unicode.name_key(name)))
   (id, login)
 }
@@ -106,6 +113,10 @@ pub fn State.logins_of(self, viewer: Viewer, person: Str) -> List<Text> {
 pub fn State.save_login(edit self, editor: Editor, tx: Tx, id: Str, take login: Login) {
   claim if succeeds and (old self).adds_up() { @adds_up() }
   claim if succeeds { keeps_drafts(old self, self) }
+  claim if succeeds {
+    @logins.differs_only_at(old @logins, (editor.viewer.firm, id))
+      and identical(@logins.row((editor.viewer.firm, id)), some(old login))
+  }
 
   key: (Text, Text) = (editor.viewer.firm, id)
   @check_login(key, login)

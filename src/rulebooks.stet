@@ -23,6 +23,11 @@ fn State.products_for(self, month: YearMonth, held: Set<Code>) -> Set<Product> {
 }
 
 fn State.rules_start(self, month: YearMonth) -> YearMonth? {
+  claim match result {
+    some(start) => identical(@rulebooks.row(start), some(rules_in_force(@rulebooks, month)))
+    none => identical(rules_in_force(@rulebooks, month), Rulebook.empty())
+  }
+
   @rulebooks.all().through(month).reversed().limit(1).keys().first()
 }
 

@@ -1,9 +1,17 @@
 // The stored data, and the rules that every change to it has to follow.
-part access, adjustments, balance, correction_proof, declarations, lists, records, rulebooks
+part access
+part adjustments
+part balance
+part correction_proof
+part declarations
+part list_proof
+part lists
+part records
+part rulebooks
 
 import error
 import json { Json }
-import time { YearMonth }
+import time { Date, YearMonth }
 import unicode
 import server/http
 import server/saved_state { Tx }
@@ -13,7 +21,7 @@ import ./census {
   feeds_of, have_same_members, headcount, headcounts_agree, login_sightings, recount_is_local,
   share, Sighting,
 }
-import ./login { Holder, Login }
+import ./login { give_on, Holder, Login }
 import ./names { Code, hides_nothing, Name }
 import ./period { Period }
 import ./rulebook { Product, repeats_are_free, Rulebook }
