@@ -35,7 +35,7 @@
 - A withdrawal never lengthens a grant, and can't end one before its first day. Such a grant is deleted instead.
 - Months close in order from the firm's first, which can't be changed. If the month's grants, holders or rules change while it's being counted, the close gets 409 `changed` and can be sent again.
 - A correction adjusts each closed month whose lines it changes, at once and under that month's rules. Adjustments stay with their own month, and aren't carried into a later declaration.
-- A correction that needs over a second of recounting, such as one across decades of closed months under rules where hundreds of feeds contain each other, gets 422 and saves nothing. It has to be made a period at a time.
+- A correction to one login that needs over a second of recounting, such as one across decades of closed months under rules where hundreds of feeds contain each other, gets 422 and saves nothing. It has to be made a period at a time.
 - Savings and what-ifs are only for months that haven't begun, and go by the total count, as there are no prices. Each saving is worked out alone, so two may not add up, and a what-if gives their combined effect.
 - Savings are sought a user and a product at a time: each charged feed at all of the user's vendors, and then the whole product with the feeds that would be charged in its place. Other sets of grants may also lower the count, as when dropping two detailed feeds leaves a bundle, and only a what-if shows those.
 - The pages of `access` and `savings` never split a user, so they can run over their `limit`. A page of `savings` also ends once its users have 10,000 grants, so follow `next` until it's null.

@@ -83,7 +83,18 @@ A list adds the logins and people that are unknown, and changes the grants of al
 | `change` | The change in the month's count |
 | `adjusted` | `{month, change}` for each closed month whose lines change, oldest first |
 
-If an entry is refused, the refusal's `field` says which, counting from 0, as in `logins[2].feeds[0]`.
+If an entry is refused, the refusal's `field` says which, counting from 0, as in `logins[2].feeds[0]`. A load that repeats an `idempotency-key` gets 409 `already_done` if its first reply was over 1 MiB.
+
+**How heavy a load may be.** Its body may be 8 MiB, and it may write 64 MiB and use 1 GiB of memory, or else it gets 413. It may take 10 seconds of CPU time, or else it gets 422. Either way nothing is saved. Other writers wait for a load or a preview, so those times matter to every firm.
+
+| 10,000 new logins with five feeds each | Takes about |
+|-|-|
+| Into an open month, or one closed month | Half a second |
+| With 12 closed months in the period | 2 seconds |
+| With 24 closed months in the period | 3 seconds, if the feeds' codes are short |
+| With 18 closed months and 32-byte codes, or with 36 and short ones | It gets 413 |
+
+So a load has room for at least 120,000 adjustments of five lines. Each other closed month in which 10,000 changed logins have grants adds about 20 ms. To load a long history, begin with the latest month and work back, which keeps each period to one month.
 
 ## What's proved
 The proofs take the store and Stet's other libraries on trust. They say what's true of a request that succeeds, and that valid ones do succeed is tested.
@@ -104,6 +115,12 @@ The proofs take the store and Stet's other libraries on trust. They say what's t
 - After any route's change, each closed month is under the same rules as before.
 - The step that saves new rules refuses them exactly if a month that some firm has closed would come under them. The route's status, 409 `closed`, is only tested.
 
+**Loading a list** (`State.load_list` in src/lists.stet):
+- Each listed login then exists, and each of the firm's logins at that vendor has exactly its listed feeds in that month, or none if it isn't listed.
+- No other vendor's or firm's login changes, and no existing login's name or holders.
+- No day's access changes outside the list's period. Inside it, a login never loses a listed feed or gains an unlisted one.
+- Which of the period's days change, the grants' ids, the people and holders that it adds, its reply and its refusals are only tested. So is that the route hands it the list that was sent.
+
 **Replies:**
 - Wherever a reply has a `total` and `lines`, the total is the sum of the lines, and no line is 0 or repeated.
 - `GET /months/:month` returns the count above. `GET /declarations/:month` returns what was declared, and an `adjusted` that takes it to `corrected`, which is that count too. Writing those as JSON is only tested.
@@ -111,6 +128,7 @@ The proofs take the store and Stet's other libraries on trust. They say what's t
 These are proved for every route, and are also checked at each change:
 - A closed declaration or an adjustment is never changed or removed. No rules are published that a closed month would come under.
 - Only a firm's administrators change its people and logins, cause its adjustments or close its months, and only after the month has ended.
+- Only they load its lists, and only for a month that has begun. A record of a load says truly who made it and when, and is never removed. That each load is recorded is only tested.
 - No person is saved with a control or format character in their reference, and no new login with one in its name. Which characters those are is only tested, on all of Unicode.
 - Only staff change feeds, vendors and rules, or add a firm. Only they and a firm's administrators choose its administrators. Staff may choose themselves, and can then do all that an administrator can.
 - Each change of a firm's administrators adds one entry to its list, with who made it, when, and whether they're staff. No other entry is added, and none is changed or removed. That `GET /appointments` shows them all, in order, is only tested.
@@ -119,14 +137,18 @@ These are proved for every route, and are also checked at each change:
 Against a slow model that counts a day at a time, on random firms and rules:
 - That the routes for grants and holders save what they're asked to, and that the lists of access and adjustments are right.
 - That each what-if and each saving is exact.
+- That lists loaded in any order, among changes by hand, change the right days, report just what they did, and make at most one adjustment for each login and month.
 - That no saving is missed which takes a single grant, one charged feed at all of a user's vendors, or one of a user's products with the feeds that would be charged in its place.
 
 That no firm learns of another's records is tested in three ways: by trying every route on another firm's ids, by comparing every route's replies with and without another firm's login and grant, and by comparing a firm's whole history alone and among busy neighbors. None of them looks at timing.
 
 A race of two closes, three corrections and new rules is tried on the stored state in all 5,040 orders, and smaller races through the server in a few dozen. Other tests cover the routes' refusals, crashes and disk faults.
 
+A load is one change to the store, and a preview is the same change, checked and then discarded. That a load is saved whole or not at all, and that its preview matches it and saves nothing, are tested.
+
 No proof covers time, memory or the quotas:
 - Firms of many shapes, at a hundredth of the quotas and with 25 feeds, are counted in a hundredth of a request's memory (src/records.tests).
 - test/run.py runs the built server, and test/churn.py checks that one firm's corrections can't fill it.
+- test/largest_list.py loads 10,000 logins into a closed month and into a closed year, and fills a firm's quota of lists.
 - test/appointments.py fills a firm's list of appointments, and has staff go past its quota.
 - slow/largest_firm.py fills a firm with 500,000 grants, which take under half a second to count and 400 MB of memory. slow/shared_desks.py has 300,000 that change hands every day, which take about a second.
