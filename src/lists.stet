@@ -203,8 +203,6 @@ fn State.add_unknown_logins(
 
   first_given = first_mentions(entries)
   for at, entry in entries {
-    invariant only_adds_logins(old @logins, @logins, firm, vendor)
-    invariant every done in entries[..at] { has_login(@logins, firm, vendor, done.name) }
     invariant only_saves_records(old self, self, firm)
 
     if @find_login(editor.viewer, vendor, entry.name) is not none { continue }

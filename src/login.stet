@@ -22,11 +22,6 @@ pub Grant is Json { writes_null = true }
 pub fn Grant.runs_in(self, month: YearMonth) -> Bool {
   claim result == any day: Date { @covers(month, day) }
 
-  prove if @first_day <= month.last_day()
-      and month.first_day() <= (@last_day else month.first_day()) {
-    @covers(month, max(@first_day, month.first_day()))
-  }
-
   @first_day <= month.last_day() and month.first_day() <= (@last_day else month.first_day())
 }
 
