@@ -94,7 +94,7 @@ If an entry is refused, the refusal's `field` says which, counting from 0, as in
 | With 24 closed months in the period | 3 seconds, if the feeds' codes are short |
 | With 18 closed months and 32-byte codes, or with 36 and short ones | It gets 413 |
 
-So a load has room for at least 120,000 adjustments of five lines. Each other closed month in which 10,000 changed logins have grants adds about 20 ms. To load a long history, begin with the latest month and work back, which keeps each period to one month.
+So a load has room for at least 120,000 adjustments of five lines. Each other closed month in which 10,000 changed logins have grants adds about 20 ms. If a period is too long, load a later month's list first. That shortens it, though each part then gets grants of its own.
 
 ## What's proved
 The proofs take the store and Stet's other libraries on trust. They say what's true of a request that succeeds, and that valid ones do succeed is tested.

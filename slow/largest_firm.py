@@ -84,6 +84,14 @@ def main():
         assert declaration["declared"]["total"] == total
         assert declaration["corrected"] == admin.call("GET", f"{firm}/months/2020-12")
         assert declaration["adjusted"]["total"] == 498
+
+        # The firm has all of its grants, so this list only fits because it deletes as many as it adds.
+        feeds = lambda number: ["f4" if number < 10_000 else "f3"]
+        logins = [{"name": str(number), "feeds": feeds(number)} for number in range(PEOPLE)]
+        loaded = admin.timed("load a list", "PUT", f"{firm}/lists/beam/2020-01", {"logins": logins})
+        assert len(loaded["granted"]) == 10_000 and len(loaded["adjusted"]) == 12
+        declaration = admin.call("GET", f"{firm}/declarations/2020-12")
+        assert declaration["corrected"] == admin.call("GET", f"{firm}/months/2020-12")
         print(*[line for line in open(f"/proc/{server.pid}/status") if line.startswith("VmHWM")])
     finally:
         server.kill()
