@@ -1,8 +1,8 @@
 # Notes
 
 ## Open questions
-- **Should a list add a person whom only existing logins name?** It doesn't, since their holders never change and that person would hold nothing. Those logins are shown as mismatches.
-- **Should a mistaken list be removable?** It can only be loaded again. One that was loaded under the wrong month still ends the period of the list before it. And a corrected list gives a feed back from the month's first day to the period's end, and not on the days that the withdrawn grant had.
+- **Should savings and what-ifs allow for minimum terms?** The ticket on terms doesn't name them. They do, since rule 6 would break if they offered a withdrawal that a term puts off.
+- **Can a grant with a term be called off before it starts?** Savings and what-ifs assume that it can't, and keep the days of its term. It can still be deleted, but that's meant for mistakes.
 
 ## What must always hold
 1. A person is counted once per feed per month, however many vendors supply it.
@@ -15,6 +15,7 @@
 8. Every change of a firm's administrators is in its list for good, and no other firm sees it.
 9. After a vendor's list is loaded, that vendor's logins have exactly the listed feeds in its month. No other vendor's login changes, and no access outside the list's period.
 10. A load is saved whole or not at all, and does just what its preview would have shown at that moment.
+11. A withdrawal never takes away a day on or before the grant's `term_ends`, and never adds a day. A grant with no term ends on the day that was asked for, unless it already ends sooner.
 
 ## Other rules
 - One service serves one exchange. Any vendor may supply any feed, and no feed or vendor is ever removed.
@@ -32,7 +33,7 @@
 - A person's reference is unique in their firm, and a login's name at its firm and vendor, ignoring case. Neither is ever deleted. Merge two people by relinking their logins.
 - Only Unicode's Cc and Cf are refused in a reference or a login's name. Other invisible characters, such as a variation selector (U+FE0F) or a Hangul filler (U+3164), are allowed, and make it a different one.
 - A person or a login that was saved with a control or format character stays usable, though editing such a person needs a clean reference. Its clean spelling still counts as another one, and can be entered beside it.
-- A withdrawal never lengthens a grant, and can't end one before its first day. Such a grant is deleted instead.
+- A withdrawal whose `last_day` is before the grant's first day gets 400, whatever its term. Such a grant is deleted instead.
 - Months close in order from the firm's first, which can't be changed. If the month's grants, holders or rules change while it's being counted, the close gets 409 `changed` and can be sent again.
 - A correction adjusts each closed month whose lines it changes, at once and under that month's rules. Adjustments stay with their own month, and aren't carried into a later declaration.
 - A correction to one login that needs over a second of recounting, such as one across decades of closed months under rules where hundreds of feeds contain each other, gets 422 and saves nothing. It has to be made a period at a time.
@@ -48,9 +49,18 @@
 - Quotas, which get 409 `quota`: 500 feeds and 500 vendors; for a firm, 100 administrators, 100,000 people, 300,000 logins, 500,000 grants, lists for 10,000 pairs of vendor and month, and a million adjustments with 5 million lines between them; for a login, 1,000 grants and 500 changes of holder; for a person, 100 logins. Ended ones count too. Lines that were saved before there was a quota on them don't.
 - A firm that uses up its adjustments can never correct a closed month again. Nothing limits all firms together, or a firm's changes of holder in all, so the operator has to watch the server's memory.
 
+### Minimum terms
+- A grant's `term_ends` may be any day, even one outside its own. A term grants nothing by itself, and doesn't end the grant.
+- A withdrawal whose `last_day` is before `term_ends` ends the grant on `term_ends` instead. A grant that already ends sooner stays as it is.
+- A term doesn't stop a correction, a deletion or a vendor's list. A correction that leaves out `term_ends` removes it.
+- Each part of a grant that a list shortens or splits keeps its `term_ends`, and a grant that a list adds has none.
+- In a saving or a what-if, a withdrawn grant keeps its days up to `term_ends`. So it still counts for whoever holds the login on one of those days of the month, and not for someone who only takes it over afterwards. A what-if may name a grant that its term keeps all month, which then changes nothing.
+- A user's savings leave out each feed that a term keeps for them in that month, at all of their vendors.
+
 ### Vendors' lists
 - A list is everything that a vendor supplied in a month that has begun. Its *period* runs from that month's first day until the next month for which the firm has loaded that vendor's list, or without end.
 - Names and references match ignoring case. An unknown login is added with its listed holder from the start, or unlinked. If that holder's reference is unknown, the person is added as the first entry with that reference gives them. Existing people, and existing logins' holders, never change.
+- A list adds no person whom only existing logins name. Those logins are shown as mismatches.
 - For each of the vendor's logins, listed or not, a listed feed that it has on any day of the month is left alone. Any other listed feed is granted from the month's first day to the period's end, or to the day before the login's next grant of it if that's sooner.
 - A grant of an unlisted feed that covers any day of the month loses all its days in the period. If that splits it, the earlier part keeps its id. Grants that begin after the month are left alone.
 - A mismatch is an existing login whose listed holder holds it on no day of the month. An entry with no holder is never one.
@@ -58,4 +68,5 @@
 - A list gets 400 for a login that's listed twice, an unknown feed, or a control or format character in a name or a reference that it would add. Records that already have one can be listed. A name or a reference that's empty, too long or has a space at either end always gets 400. A repeated feed counts once, and an empty list is valid.
 - The quotas apply to what a load leaves, so a firm with all 500,000 grants can load a list that deletes as many as it adds.
 - Every load is recorded, even one that changes nothing, and replaces the record of the last for that vendor and month.
+- A list can be loaded again, but not removed. So one that was loaded under the wrong month still ends the period of the list before it. A corrected list gives a feed back as a new grant, without the days or the term that the withdrawn one had.
 - A search for a person or a login that gives an empty text, or an unknown vendor, finds nothing.
