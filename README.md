@@ -54,7 +54,7 @@ The rest are under `/firms/:firm`.
 | `GET`, `POST /logins`; `GET /logins/:login` | `{vendor, name, holder?}`. A holder is `{"person": id}`, `"terminal"`, `"program"` or `"unlinked"` |
 | `POST /logins/:login/holders` | `{holder, first_day?}` links or marks a login, from that day or from the start, until the next day in its `handovers` |
 | `DELETE /logins/:login/holders/:day` | Removes that day's change of holder, so the holder before it carries on until the next change. 404 if there's none |
-| `POST /logins/:login/grants` | `{feed, first_day, last_day?}` |
+| `POST /logins/:login/grants` | `{feed, first_day, last_day?, term_ends?}`, where `term_ends` is the last day of its minimum term |
 | `POST /logins/:login/grants/:grant/withdrawal` | `{last_day}` |
 | `PUT`, `DELETE /logins/:login/grants/:grant` | Corrects a grant, or cancels it altogether |
 | `PUT /lists/:vendor/:month` | `{logins: [{name, feeds, holder?}]}` loads all that the vendor supplied in that month (see below) |

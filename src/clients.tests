@@ -72,14 +72,29 @@ pub fn TestFirm.set_holder(self, login: Str, holder: Holder, first_day: Str? = n
   @admin.post("{login}/holders", body.finish())
 }
 
-pub fn grant_body(feed: Str, first_day: Str, last_day: Str? = none) -> Text {
-  body = json.object().put("feed", feed).put("first_day", first_day)
-  if last_day is some(day) { body.put("last_day", day).finish() } else { body.finish() }
+pub fn grant_body(
+  feed: Str,
+  first_day: Str,
+  last_day: Str? = none,
+  term_ends: Str? = none,
+) -> Text {
+  var body = json.object().put("feed", feed).put("first_day", first_day)
+  if last_day is some(day) { body = body.put("last_day", day) }
+  if term_ends is some(day) { body = body.put("term_ends", day) }
+  body.finish()
 }
 
 // Returns the new grant's path.
-pub fn TestFirm.grant(self, login: Str, feed: Str, first_day: Str = "2027-01-01") -> Text {
-  "{login}/grants/{created(@admin.post("{login}/grants", grant_body(feed, first_day)))}"
+pub fn TestFirm.grant(
+  self,
+  login: Str,
+  feed: Str,
+  first_day: Str = "2027-01-01",
+  last_day: Str? = none,
+  term_ends: Str? = none,
+) -> Text {
+  body = grant_body(feed, first_day, last_day, term_ends)
+  "{login}/grants/{created(@admin.post("{login}/grants", body))}"
 }
 
 pub fn TestFirm.withdraw(self, grant: Str, last_day: Str) -> Reply {

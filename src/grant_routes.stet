@@ -15,10 +15,10 @@ pub fn add_routes(edit router: http.Router<Text>) {
   router.write("DELETE /firms/:firm/logins/:login/grants/:grant", cancel)
 }
 
-data GrantDetails is Json { feed: Code, first_day: Date, last_day: Date? }
+data GrantDetails is Json { feed: Code, first_day: Date, last_day: Date?, term_ends: Date? }
 
 fn grant_from(id: Str, details: GrantDetails) -> Grant {
-  GrantDetails { feed, first_day, last_day } = details
+  GrantDetails { feed, first_day, last_day, term_ends } = details
   if last_day is some(last) and last < first_day {
     fail error.bad_request(
       "A grant can't end before it starts. To cancel one, delete it.",
@@ -26,7 +26,7 @@ fn grant_from(id: Str, details: GrantDetails) -> Grant {
     )
   }
 
-  Grant { id, feed, first_day, last_day }
+  Grant { id, feed, first_day, last_day, term_ends }
 }
 
 fn position_of(login: Login, id: Str) -> Int {
@@ -64,11 +64,12 @@ fn withdraw(
     editor = state.editor(tx, firm)
     var changed = state.login(editor.viewer, login)
     at = position_of(changed, grant)
-    Grant { feed, first_day, last_day, .. } = changed.grants[at]
+    Grant { feed, first_day, last_day, term_ends, .. } = changed.grants[at]
 
     // A withdrawal never lengthens a grant that has already ended.
     earliest = min(withdrawal.last_day, last_day else withdrawal.last_day)
-    changed.grants[at] = grant_from(grant, GrantDetails { feed, first_day, last_day: earliest })
+    changed.grants[at] =
+      grant_from(grant, GrantDetails { feed, first_day, last_day: earliest, term_ends })
     state.save_login(editor, tx, login, changed)
     http.json_of(200, changed.grants[at])
   })

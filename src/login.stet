@@ -13,7 +13,8 @@ pub data Handover { first_day: Date, holder: Holder }
 pub Handover is Json
 
 // Both days are included. A grant with no last day goes on until it's withdrawn.
-pub data Grant { id: Text, feed: Code, first_day: Date, last_day: Date? }
+// `term_ends` is the last day of the vendor's minimum term, which needn't be one of the grant's.
+pub data Grant { id: Text, feed: Code, first_day: Date, last_day: Date?, term_ends: Date? = none }
   where last_day is none or first_day <= (last_day else first_day)
 
 pub Grant is Json { writes_null = true }

@@ -247,6 +247,53 @@ test "a grant needs a listed feed, and at least one day" {
   })
 }
 
+test "a grant's term may end on any day, and a correction that leaves it out removes it" {
+  with_server(() => {
+    acme = new_firm("acme")
+    login = acme.add_login("wire", "ann1", :unlinked)
+    grant = acme.grant(login, "top", term_ends: "2027-06-30")
+    expect acme.admin.get("{acme.path}/logins").text_at("items.0.grants.0.term_ends")
+      == "2027-06-30"
+    expect acme.withdraw(grant, "2027-07-31").text_at("term_ends") == "2027-06-30"
+    for day in ["0000-01-01", "2027-02-10", "9999-12-31"] {
+      body = grant_body("top", "2027-02-01", "2027-03-31", day)
+      expect acme.admin.put(grant, body).text_at("term_ends") == day
+      expect ["01", "02", "03", "04"].map(month => {
+        acme.admin.get("{acme.path}/months/2027-{month}").int_at("total")
+      }) == [0, 1, 1, 0]
+    }
+
+    expect acme.admin.put(grant, grant_body("top", "2027-02-01")).json_at("term_ends") == "null"
+    expect acme.admin.get(login).json_at("grants.0.term_ends") == "null"
+  })
+}
+
+test "a term has to be a day or null" {
+  with_server(() => {
+    acme = new_firm("acme")
+    login = acme.add_login("wire", "ann1", :unlinked)
+    grant = acme.grant(login, "top", term_ends: "2027-06-30")
+    (was, opening) =
+      (acme.admin.get(login).body, `{"feed":"top","first_day":"2027-01-01","term_ends":`)
+    for term in [
+      `"2027-02-30"`,
+      `"2027-06"`,
+      `"2027-06-30T00:00:00Z"`,
+      `""`,
+      "20270630",
+      "false",
+      "[]",
+    ] {
+      expect acme.admin.post("{login}/grants", opening + term + "}").status() == 400
+      expect acme.admin.put(grant, opening + term + "}").status() == 400
+    }
+
+    expect acme.admin.get(login).body == was
+    expect acme.admin.post("{login}/grants", opening + "null}").json_at("term_ends") == "null"
+    expect acme.admin.put(grant, opening + "null}").json_at("term_ends") == "null"
+  })
+}
+
 // ## Counts
 
 test "a month's count merges a person's vendors, and keeps programs apart" {

@@ -71,6 +71,7 @@ pub fn Period.apply(self, edit login: Login, listed: Set<Code>, new_id: fn() -> 
 // What's left of a grant before the period and after it. The first part keeps its id.
 fn Period.parts_outside(self, grant: Grant, new_id: fn() -> Text) -> List<Grant> {
   require grant.runs_in(@month)
+  claim every part in result { part.term_ends == grant.term_ends }
   claim every feed: Code {
     every day: Date {
       give_on(result, feed, day) == (grant.feed == feed and grant.runs_on(day) and not @has(day))
@@ -93,6 +94,7 @@ fn Period.parts_outside(self, grant: Grant, new_id: fn() -> Text) -> List<Grant>
 // A grant from the period's first day, which stops short of the login's next one of that feed.
 fn Period.grant_for(self, login: Login, feed: Code, id: Str) -> Grant {
   claim result.feed == feed and result.runs_on(@month.first_day())
+  claim result.term_ends is none
   claim every day: Date {
     if result.runs_on(day) { @has(day) }
   }

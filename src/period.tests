@@ -1,4 +1,4 @@
-import ./samples { day, grant, login_with, march }
+import ./samples { day, grant, login_with, march, with_term }
 
 const may = YearMonth { year: 2027, month: 5 }
 
@@ -39,6 +39,15 @@ test "an unlisted feed's grant is shortened, deleted or split" {
   expect after_list([grant("top", "03-01"), grant("top", "03-10", "03-11")], []) == []
   expect after_list([grant("top", "01-01", "05-01")], [], may)
     == [before, new_grant("top", "05-01", "05-01")]
+}
+
+test "a term doesn't stop a list, and stays with each part of its grant" {
+  held = with_term(grant("top"), "12-31")
+  before = Grant { ..held, last_day: day("02-28") }
+  expect after_list([held], ["depth"]) == [before, new_grant("depth", "03-01")]
+  expect after_list([held], [], may) == [before, with_term(new_grant("top", "05-01"), "12-31")]
+  expect after_list([with_term(grant("top", "03-01"), "12-31")], []) == []
+  expect after_list([before], ["top"]) == [before, new_grant("top", "03-01")]
 }
 
 test "grants outside the month are left alone, even in the period" {

@@ -15,6 +15,10 @@ pub fn grant(feed: Code, first_day: Str = "01-01", last_day: Str? = none) -> Gra
   Grant { id: "{feed}", feed, first_day: day(first_day), last_day: last_day.map(text => day(text)) }
 }
 
+pub fn with_term(take grant: Grant, term_ends: Str) -> Grant {
+  Grant { ..grant, term_ends: day(term_ends) }
+}
+
 // Each feed is granted from January on, and the grant's id is the feed's code.
 pub fn login_with(holder: Holder, feeds: [Code]) -> Login {
   var login = Login("wire", "a login", holder)
