@@ -55,8 +55,8 @@ The rest are under `/firms/:firm`.
 | `POST /logins/:login/holders` | `{holder, first_day?}` links or marks a login, from that day or from the start, until the next day in its `handovers` |
 | `DELETE /logins/:login/holders/:day` | Removes that day's change of holder, so the holder before it carries on until the next change. 404 if there's none |
 | `POST /logins/:login/grants` | `{feed, first_day, last_day?, term_ends?}`, where `term_ends` is the last day of its minimum term |
-| `POST /logins/:login/grants/:grant/withdrawal` | `{last_day}` |
-| `PUT`, `DELETE /logins/:login/grants/:grant` | Corrects a grant, or cancels it altogether |
+| `POST /logins/:login/grants/:grant/withdrawal` | `{last_day}` ends the grant on that day, or on its `term_ends` if that's later. It never lengthens the grant |
+| `PUT`, `DELETE /logins/:login/grants/:grant` | Corrects a grant, or cancels it altogether, whatever its term. A correction that leaves out `term_ends` removes it |
 | `PUT /lists/:vendor/:month` | `{logins: [{name, feeds, holder?}]}` loads all that the vendor supplied in that month (see below) |
 | `POST /lists/:vendor/:month/preview` | The same reply or refusal, with nothing saved |
 | `GET /lists` | Each pair's latest load, by month and then vendor: `{vendor, month, loaded_at, loaded_by}` |

@@ -50,6 +50,17 @@ pub fn new_firm(name: Str, first_month: Str = "2027-01") -> TestFirm {
   TestFirm { admin, path: "/firms/{created(staff().post("/firms", body.finish()))}" }
 }
 
+pub fn TestFirm.get(self, rest: Str) -> Reply { @admin.get("{@path}{rest}") }
+
+pub fn TestFirm.totals(self, months: [Text]) -> List<Int> {
+  months.map(month => @get("/months/{month}").int_at("total"))
+}
+
+// The login's path.
+pub fn TestFirm.find(self, vendor: Str, name: Str) -> Text {
+  "{@path}/logins/{@get("/logins?vendor={vendor}&name={name}").text_at("items.0.id")}"
+}
+
 // Returns the holder that stands for the new person.
 pub fn TestFirm.add_person(self, name: Str) -> Holder {
   body = json.object().put("reference", name).put("name", name).finish()

@@ -19,14 +19,17 @@ data GrantDetails is Json { feed: Code, first_day: Date, last_day: Date?, term_e
 
 fn grant_from(id: Str, details: GrantDetails) -> Grant {
   GrantDetails { feed, first_day, last_day, term_ends } = details
+  check_days(first_day, last_day)
+  Grant { id, feed, first_day, last_day, term_ends }
+}
+
+fn check_days(first_day: Date, last_day: Date?) {
   if last_day is some(last) and last < first_day {
     fail error.bad_request(
       "A grant can't end before it starts. To cancel one, delete it.",
       code: "ends_before_start",
     )
   }
-
-  Grant { id, feed, first_day, last_day, term_ends }
 }
 
 fn position_of(login: Login, id: Str) -> Int {
@@ -64,12 +67,8 @@ fn withdraw(
     editor = state.editor(tx, firm)
     var changed = state.login(editor.viewer, login)
     at = position_of(changed, grant)
-    Grant { feed, first_day, last_day, term_ends, .. } = changed.grants[at]
-
-    // A withdrawal never lengthens a grant that has already ended.
-    earliest = min(withdrawal.last_day, last_day else withdrawal.last_day)
-    changed.grants[at] =
-      grant_from(grant, GrantDetails { feed, first_day, last_day: earliest, term_ends })
+    check_days(changed.grants[at].first_day, withdrawal.last_day)
+    changed.grants[at].withdraw(withdrawal.last_day)
     state.save_login(editor, tx, login, changed)
     http.json_of(200, changed.grants[at])
   })
@@ -93,7 +92,8 @@ fn correct(
   })
 }
 
-// This is for a grant that was entered by mistake, or is called off before it starts.
+// This is for a grant that was entered by mistake, or is called off before it starts. It doesn't
+// look at the grant's term.
 fn cancel(caller: SignedIn<Text>, request: Request, firm: Str, login: Str, grant: Str) -> Response {
   database.write(request, caller, (state, tx) => {
     editor = state.editor(tx, firm)

@@ -15,8 +15,6 @@ fn with_acme(scene: fn(TestFirm)) {
   })
 }
 
-fn TestFirm.get(self, rest: Str) -> Reply { @admin.get("{@path}{rest}") }
-
 test "a list adds its unknown logins, and their holders as they were first given" {
   with_acme(acme => {
     _ = acme.add_login("wire", "old", :unlinked)

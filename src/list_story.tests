@@ -2,36 +2,13 @@
 // earlier chapters again. test/largest_list.py has the last chapter.
 import json
 import server/scenarios { power_loss, Reply, start }
-import ./clients { created, entry, grant_body, new_firm, person, staff, staff_settings, TestFirm }
+import ./acme { with_acme }
+import ./clients { created, entry, grant_body, new_firm, person, staff, TestFirm }
 import ./login { Grant }
-import ./main
 import ./model { label_of }
 import ./tally { Line }
 
 with scenarios
-
-fn with_acme(scene: fn(TestFirm)) {
-  scenarios.run(main.main, settings: staff_settings, () => {
-    exchange = staff()
-    for path in ["/feeds/top", "/feeds/depth", "/feeds/bonds", "/vendors/wire", "/vendors/tape"] {
-      expect exchange.put(path, `{"name":"A name"}`).status() == 200
-    }
-
-    expect exchange.put("/rules/2026-06", `{"contains":{"depth":["top"]}}`).status() == 200
-    scene(new_firm("acme", "2026-09"))
-  })
-}
-
-fn TestFirm.get(self, rest: Str) -> Reply { @admin.get("{@path}{rest}") }
-
-fn TestFirm.totals(self, months: [Text]) -> List<Int> {
-  months.map(month => @get("/months/{month}").int_at("total"))
-}
-
-// The login's path.
-fn TestFirm.find(self, vendor: Str, name: Str) -> Text {
-  "{@path}/logins/{@get("/logins?vendor={vendor}&name={name}").text_at("items.0.id")}"
-}
 
 // Each grant's feed, first day and last day.
 fn TestFirm.grants(self, vendor: Str, name: Str) -> List<Text> {

@@ -26,6 +26,34 @@ pub fn Grant.runs_in(self, month: YearMonth) -> Bool {
   @first_day <= month.last_day() and month.first_day() <= (@last_day else month.first_day())
 }
 
+// Ends the grant on `last_day`, or with its term if that's later, unless it already ends sooner.
+pub fn Grant.withdraw(edit self, last_day: Date) {
+  require @first_day <= last_day
+
+  // It keeps exactly those of its days that are up to `last_day` or inside its term.
+  claim every day: Date {
+    @runs_on(day) == ((old self).runs_on(day) and (day <= last_day or @is_in_term(day)))
+  }
+
+  claim identical(self, Grant { ..old self, last_day: @last_day })
+
+  // It never gains a day, or loses one that the vendor still supplies.
+  claim every day: Date {
+    if @runs_on(day) { (old self).runs_on(day) }
+  }
+
+  claim if old @term_ends is some(term_ends) {
+    every day: Date {
+      if day <= term_ends and (old self).runs_on(day) { @runs_on(day) }
+    }
+  }
+
+  claim if old @term_ends is none { @last_day == min(last_day, old @last_day else last_day) }
+
+  allowed = max(last_day, @term_ends else last_day)
+  @last_day = min(allowed, @last_day else allowed)
+}
+
 pub type Login {
   pub readonly vendor: Code,
   pub readonly name: Name,
@@ -154,6 +182,8 @@ pub spec fn give_on(grants: [Grant], feed: Code, day: Date) -> Bool {
 }
 
 pub spec fn Grant.runs_on(self, day: Date) -> Bool { @first_day <= day <= (@last_day else day) }
+
+spec fn Grant.is_in_term(self, day: Date) -> Bool { @term_ends is some(last) and day <= last }
 
 // Whether the two differ only in their grants.
 pub spec fn Login.is_regranted(self, was: Login) -> Bool {

@@ -518,6 +518,26 @@ test "a close and one correction add up, whichever comes first" {
   })
 }
 
+test "a withdrawal that races with a correction goes by the term that it finds" {
+  with_server(() => {
+    acme = new_firm("acme")
+    login = acme.add_login("wire", "desk", :terminal)
+    grant = acme.grant(login, "top")
+    replies = simulate(only: [], () => tasks.map_index(2, at => if at == 0 {
+      acme.withdraw(grant, "2027-01-31")
+    } else {
+      acme.admin.put(grant, grant_body("top", "2027-01-01", term_ends: "2027-06-30"))
+    }))
+
+    saved = acme.admin.get(login).json_at("grants.0")
+    if replies[0].json_at("term_ends") == "null" {
+      expect replies[0].text_at("last_day") == "2027-01-31" and saved == replies[1].body
+    } else {
+      expect replies[0].text_at("last_day") == "2027-06-30" and saved == replies[0].body
+    }
+  })
+}
+
 fn grant_late(firm: TestFirm, login: Str, at: Int) -> Reply {
   body = grant_body(["depth", "bonds"][at], "2027-01-01")
   firm.admin.with_header("idempotency-key", "key-{at}").post("{login}/grants", body)
