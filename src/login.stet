@@ -136,6 +136,22 @@ pub fn Login.holders_of(self, grant: Grant, month: YearMonth) -> List<Holder> {
   @holders_between(first, last)
 }
 
+// Those of the grant's holders who would still have it in the month after any withdrawal, because
+// one of their days is inside its term.
+pub fn Login.holders_in_term(self, grant: Grant, month: YearMonth) -> List<Holder> {
+  claim every holder: Holder {
+    result.has(holder) == any day: Date {
+      grant.covers(month, day) and grant.is_in_term(day) and @holder_on(day) == holder
+    }
+  }
+
+  term_ends = grant.term_ends else return []
+  if term_ends < grant.first_day { return [] }
+  var shortest = copy grant
+  shortest.withdraw(grant.first_day)
+  @holders_of(shortest, month)
+}
+
 // Whoever holds the login on any day of the month. One may be listed twice.
 pub fn Login.holders_in(self, month: YearMonth) -> List<Holder> {
   @holders_between(month.first_day(), month.last_day())

@@ -1,4 +1,5 @@
 // These tests run the real server on a simulated network, disk and clock. It starts on 2027-03-01.
+import json
 import tasks
 import server/access_test { Customer }
 import server/request_search
@@ -470,6 +471,32 @@ test "any set of withdrawals can be tried, without making them" {
     expect acme.what_if("2027-04", [top, "other"]).text_at("error") == "unknown_grant"
     expect acme.what_if("2027-03", [top]).text_at("error") == "begun"
     expect acme.admin.get("{acme.path}/months/2027-04").int_at("total") == 1
+  })
+}
+
+test "a saving and a what-if show just what withdrawals would do, once terms are allowed for" {
+  with_server(() => {
+    acme = new_firm("acme")
+    login = acme.add_login("wire", "desk", :terminal)
+    expect acme.set_holder(login, :program, "2027-04-16").status() == 200
+    top = acme.grant(login, "top", term_ends: "2027-04-15")
+    bonds = acme.grant(login, "bonds", term_ends: "2027-04-16")
+    expect acme.what_if("2027-04", [bonds]).json_at("change") == `{"total":0,"lines":[]}`
+    expect acme.get("/months/2027-05/savings").int_at("items.size") == 2
+
+    savings = acme.get("/months/2027-04/savings")
+    expect savings.int_at("items.size") == 1
+    (login_id, top_id) =
+      (acme.admin.get(login).text_at("id"), acme.admin.get(login).text_at("grants.0.id"))
+    offered = json.object().put("login", login_id).put("grant", top_id).put("feed", "top").finish()
+    expect savings.json_at("items.0.withdraw") == "[{offered}]"
+    expect savings.json_at("items.0.change")
+      == `{"total":-1,"lines":[{"product":{"feed":"top"},"kind":"program","count":-1}]}`
+
+    shown = acme.what_if("2027-04", [top, bonds])
+    expect shown.json_at("change") == savings.json_at("items.0.change")
+    for grant in [top, bonds] { expect acme.withdraw(grant, "2027-03-31").status() == 200 }
+    expect acme.get("/months/2027-04").body == shown.json_at("after")
   })
 }
 

@@ -87,6 +87,38 @@ pub fn without_handover(login: Login, day: Date) -> Login {
   rebuilt
 }
 
+// The grant after a withdrawal that asks for this last day.
+pub fn model_withdraw(grant: Grant, asked: Date) -> Grant {
+  last_day = if grant.term_ends is some(term_ends) and asked < term_ends {
+    term_ends
+  } else {
+    asked
+  }
+
+  if grant.last_day is some(sooner) and sooner < last_day { return grant }
+  Grant { ..grant, last_day }
+}
+
+// The logins once these grants are withdrawn before the month. One that hasn't begun by then is
+// withdrawn on its first day if that's in its term, and is otherwise deleted.
+pub fn withdrawn_before(
+  take logins: Map<Text, Login>,
+  month: YearMonth,
+  ids: [Text],
+) -> Map<Text, Login> {
+  eve = month.first_day().plus_days(-1) else panic("that's a date")
+  for _, edit login in logins {
+    login.grants = login.grants.filter_map(grant => {
+      if not ids.has(grant.id) { return some(grant) }
+      if grant.first_day <= eve { return model_withdraw(grant, eve) }
+      if (try grant.term_ends) < grant.first_day { return none }
+      model_withdraw(grant, grant.first_day)
+    })
+  }
+
+  logins
+}
+
 pub fn label_of(product: Product) -> Text {
   match product {
     :feed(code) => "feed {code}"
@@ -141,7 +173,8 @@ pub fn random_terms(edit rng: Rng) -> Terms {
 pub fn random_grant(edit rng: Rng, id: Str) -> Grant {
   (one, other) = (random_day(edit rng), random_day(edit rng))
   last_day = if rng.below(3) == 0 { some(max(one, other)) } else { none }
-  Grant { id, feed: pick(edit rng, feeds), first_day: min(one, other), last_day }
+  term_ends = if rng.below(3) == 0 { some(random_day(edit rng)) } else { none }
+  Grant { id, feed: pick(edit rng, feeds), first_day: min(one, other), last_day, term_ends }
 }
 
 // Makes one of the changes that an administrator can to one of five logins, and returns its id.

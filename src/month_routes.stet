@@ -64,7 +64,7 @@ pub fn access_page(
   rules = state.rules_for(month)
   page_by_user(state.usage(viewer, month), paging, (user, accesses) => {
     charges = rules.charges(feeds_in(accesses))
-    accesses.map((Access { login, grant, feed }) => AccessView {
+    accesses.map((Access { login, grant, feed, is_in_term: _ }) => AccessView {
       user,
       login,
       grant,

@@ -57,6 +57,7 @@ fn Mirror.change(edit self, edit rng: Rng) {
     .put("feed", grant.feed)
     .put("first_day", grant.first_day)
     .put("last_day", grant.last_day)
+    .put("term_ends", grant.term_ends)
     .finish()
   edit login = @logins[id]
   at = rng.below(max(login.grants.size, 1))
@@ -80,11 +81,13 @@ fn Mirror.change(edit self, edit rng: Rng) {
     (5, some(was)) => {
       day = max(grant.first_day, was.first_day)
       expect firm.withdraw("{path}/grants/{was.id}", "{day}").status() == 200
-      login.grants[at] = Grant { ..was, last_day: min(day, was.last_day else day) }
+      login.grants[at] = model.model_withdraw(was, day)
     }
     else =>
       login.grants.push(Grant { ..grant, id: created(firm.admin.post("{path}/grants", body)) })
   }
+
+  expect firm.admin.get(path).json_at("grants") == json.encode(login.grants)
 }
 
 data ShownCount is Json { total: Int, lines: List<Line> }
@@ -152,8 +155,7 @@ fn Mirror.expect_access(self, terms: Terms, month: YearMonth) {
 
 // Returns the change that the what-if shows.
 fn Mirror.expect_what_if(self, terms: Terms, month: YearMonth, grants: [Text]) -> Counts {
-  var without = copy @logins
-  for _, edit login in without { login.grants.retain(grant => not grants.has(grant.id)) }
+  without = model.withdrawn_before(@logins, month, grants)
   (before, after) = (model_count(@logins, terms, month), model_count(without, terms, month))
   shown = @firm.what_if("{month}", grants)
   change = counts_in(shown.json_at("change"))

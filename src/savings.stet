@@ -1,5 +1,6 @@
 // Finds the withdrawals that would really lower a month's count. Many wouldn't: another vendor may
-// supply the same feed, a simpler feed may become chargeable, or a bundle may fall apart.
+// supply the same feed, a simpler feed may become chargeable, a bundle may fall apart, or a minimum
+// term may keep the grant going.
 import ./names { Code }
 import ./rulebook { Product, Rulebook }
 import ./tally { Kind, Tally }
@@ -28,11 +29,13 @@ pub fn Adviser.new(usage: Usage, rules: Rulebook) -> Adviser {
 }
 
 // For each product that the user is charged for, this tries withdrawing each of its feeds alone.
-// Then it tries them all, with the simpler feeds that would be charged in their place.
+// Then it tries them all, with the simpler feeds that would be charged in their place. A feed that
+// a term keeps for the user is never withdrawn.
 pub fn Adviser.savings_for(self, user: User) -> List<Saving> {
   accesses = @usage.by_user[user]
   held = feeds_in(accesses)
-  trial = @trial_for(accesses)
+  bound = feeds_in(accesses.filter(access => access.is_in_term))
+  trial = @trial_for(accesses.filter(access => not bound.has(access.feed)))
   charges = @rules.charges(held)
   var savings = List<Saving>()
   for _, feeds in charges.keys().group_by(feed => charges[feed]) {
@@ -66,7 +69,8 @@ fn Adviser.only_inside(
   })
 }
 
-// A login that changes hands in the month has several users, and a withdrawal affects them all.
+// A login that changes hands in the month has several users, and a withdrawal affects them all,
+// except those for whom the grant is in its term. Their Access differs, so it isn't one of `own`.
 fn Adviser.trial_for(self, accesses: [SharedAccess]) -> Trial {
   var positions = Set<Size>()
   for login in Set.of(accesses.map(access => access.login)) {
@@ -96,7 +100,8 @@ fn Adviser.trial_for(self, accesses: [SharedAccess]) -> Trial {
 // `at_risk`.
 data Stake { kind: Kind, safe: List<Code>, at_risk: List<Code> }
 
-// One user's grants by feed, and the stakes and count of everyone who depends on any of them.
+// The grants that one user could give up, by feed, and the stakes and count of everyone who depends
+// on any of them.
 type Trial {
   rules: read Rulebook,
   own: Map<Code, List<Access>>,
@@ -107,7 +112,10 @@ type Trial {
 // Withdraws these feeds from the user at every vendor, and counts again.
 fn Trial.withdraw(self, feeds: [Code]) -> Saving {
   after = count_without(@stakes, Set.of(feeds), @rules)
-  Saving { grants: feeds.flat_map(feed => @own[feed]), change: @before.adjustment_to(after) }
+  Saving {
+    grants: feeds.flat_map(feed => @own.get(feed) else []),
+    change: @before.adjustment_to(after),
+  }
 }
 
 fn count_without(stakes: [Stake], withdrawn: Set<Code>, rules: Rulebook) -> Tally {

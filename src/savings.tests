@@ -1,8 +1,8 @@
 import random
 import ./login { Handover, Login }
-import ./model { model_count, model_feeds, model_products, model_users, plus }
+import ./model { model_count, model_feeds, model_products, model_users, plus, withdrawn_before }
 import ./rulebook { Terms }
-import ./samples { day, login_with, march, sample_rules, usage_in_march }
+import ./samples { day, login_with, march, sample_rules, usage_in_march, with_term }
 
 // Ann's savings, with each grant written as its login and its feed.
 fn advice(logins: [Login]) -> List<Text> {
@@ -38,13 +38,51 @@ test "a withdrawal from a login that changes hands counts for both holders" {
   expect advice([lent, login_with(:person("bo"), ["swaps"])]) == ["0/bonds: -1"]
 }
 
-// The model's count for March, once these grants are withdrawn.
-fn count_after(take logins: Map<Text, Login>, terms: Terms, grants: [Access]) -> model.Counts {
-  for access in grants {
-    logins[access.login].grants.retain(grant => grant.id != access.grant)
-  }
+// The login's first grant is given a term.
+fn bound(take login: Login, term_ends: Str) -> Login {
+  login.grants[0] = with_term(login.grants[0], term_ends)
+  login
+}
 
-  model_count(logins, terms, march)
+test "a feed isn't offered if a term keeps it for even a day of the month, at any vendor" {
+  expect advice([bound(ann_with(["top"]), "02-28")]) == ["0/top: -1"]
+  expect advice([bound(ann_with(["top"]), "03-01")]) == []
+  expect advice([bound(ann_with(["top", "bonds"]), "12-31"), ann_with(["top"])]) == ["0/bonds: -1"]
+}
+
+test "a feed that a term keeps is charged in place of a detailed one or a bundle" {
+  expect advice([bound(ann_with(["top", "depth"]), "03-01")]) == []
+  expect advice([bound(ann_with(["bonds", "swaps"]), "03-01")]) == []
+}
+
+test "a grant that begins in the month is only offered if its term ends before it" {
+  var login = ann_with(["top"])
+  login.grants[0].first_day = day("03-10")
+  expect advice([bound(login, "03-09")]) == ["0/top: -1"]
+  expect advice([bound(login, "03-10")]) == []
+}
+
+test "a term only keeps a grant for those who hold the login by the time it ends" {
+  var taken = login_with(:person("bo"), ["top"])
+  taken.hand_over(Handover { first_day: day("03-10"), holder: :person("ann") })
+  expect advice([bound(taken, "03-09")]) == ["0/top: -1"]
+  expect advice([bound(taken, "03-10")]) == []
+
+  var lent = ann_with(["top"])
+  lent.hand_over(Handover { first_day: day("03-10"), holder: :person("bo") })
+  lent.hand_over(Handover { first_day: day("03-20"), holder: :person("ann") })
+  expect advice([bound(lent, "03-09")]) == []
+}
+
+// The model's count for March, once these grants are withdrawn.
+fn count_after(logins: Map<Text, Login>, terms: Terms, grants: [Access]) -> model.Counts {
+  model_count(withdrawn_before(logins, march, grants.map(it => it.grant)), terms, march)
+}
+
+// The feeds that the user would still have in March, if all of their grants were withdrawn.
+fn feeds_left(logins: Map<Text, Login>, user: (Text, Text), grants: [Access]) -> List<Code> {
+  after = withdrawn_before(logins, march, grants.map(it => it.grant))
+  model_feeds(model_users(after, march).get(user) else [])
 }
 
 // Random logins and terms, and all the savings that are found for them in March.
@@ -85,9 +123,10 @@ test "no saving is missed that takes one of a user's charged feeds away at every
   seed: u64,
 ) {
   (logins, terms, savings) = random_savings(seed)
-  for _, grants in model_users(logins, march) {
+  for user, grants in model_users(logins, march) {
+    left = feeds_left(logins, user, grants)
     for feed in model_products(terms, model_feeds(grants)).values().flat_map(feeds => feeds) {
-      withdrawn = grants.filter(it => it.feed == feed)
+      withdrawn = grants.filter(it => it.feed == feed and not left.has(feed))
       if total_change(logins, terms, withdrawn) < 0 {
         expect savings.any(saving => Set.of(saving.grants) == Set.of(withdrawn))
       }
@@ -97,12 +136,14 @@ test "no saving is missed that takes one of a user's charged feeds away at every
 
 test "no saving is missed that leaves a user with only their other products" (seed: u64) {
   (logins, terms, savings) = random_savings(seed)
-  for _, grants in model_users(logins, march) {
-    products = model_products(terms, model_feeds(grants))
+  for user, grants in model_users(logins, march) {
+    (products, left) =
+      (model_products(terms, model_feeds(grants)), feeds_left(logins, user, grants))
     for dropped, _ in products {
       kept = products.keys().filter(it => it != dropped).flat_map(it => products[it])
       withdrawn = grants.filter(access => {
-        not kept.any(feed => feed == access.feed or model.is_inside(terms, feed, access.feed))
+        not left.has(access.feed)
+          and not kept.any(feed => feed == access.feed or model.is_inside(terms, feed, access.feed))
       })
 
       // Some of those grants may be enough to save as much.

@@ -51,11 +51,12 @@ pub fn User.sort_key(self) -> Text {
   }
 }
 
-// One grant through which a user may see a feed.
-pub data Access { login: Text, grant: Text, feed: Code }
-pub Access is Json
+// One grant through which a user may see a feed. If it `is_in_term` on one of their days, then no
+// withdrawal takes it from them in that month.
+pub data Access { login: Text, grant: Text, feed: Code, is_in_term: Bool = false }
+pub Access is Json { skip is_in_term }
 
-// A grant can have 31 users in a month, so they share one copy of its Access.
+// A grant can have 31 users in a month, so those with the same Access share one copy.
 pub type SharedAccess = Frozen<Access>
 
 pub fn feeds_in(accesses: [SharedAccess]) -> Set<Code> {
@@ -142,7 +143,10 @@ pub fn Usage.add_login(edit self, id: Str, login: Login) {
       == ((old self).sightings().has(sighting) or login_sightings(id, login, @month).has(sighting))
   }
 
-  for grant in login.grants { @add_grant(id, grant, login.holders_of(grant, @month)) }
+  for grant in login.grants {
+    @add_grant(id, grant, login.holders_of(grant, @month), login.holders_in_term(grant, @month))
+  }
+
   proof holders_are_sighted(id, login, @month)
 }
 
@@ -156,7 +160,7 @@ proof fn holders_are_sighted(id: Str, login: Login, month: YearMonth) {
   }
 }
 
-fn Usage.add_grant(edit self, id: Str, grant: Grant, holders: [Holder]) {
+fn Usage.add_grant(edit self, id: Str, grant: Grant, holders: [Holder], in_term: [Holder]) {
   claim @month == old @month
   claim every user: User {
     every feed: Code {
@@ -168,7 +172,15 @@ fn Usage.add_grant(edit self, id: Str, grant: Grant, holders: [Holder]) {
 
   if holders.is_empty() { return }
   access = Frozen.of(Access { login: id, grant: grant.id, feed: grant.feed })
-  for holder in holders { @add(user_for(id, holder), access) }
+  bound = if in_term.is_empty() {
+    access
+  } else {
+    Frozen.of(Access { ..access.value, is_in_term: true })
+  }
+
+  for holder in holders {
+    @add(user_for(id, holder), if in_term.has(holder) { bound } else { access })
+  }
 }
 
 fn Usage.add(edit self, user: User, access: SharedAccess) {
@@ -186,7 +198,8 @@ fn Usage.add(edit self, user: User, access: SharedAccess) {
   if accesses.last() != some(access) { accesses.push(access) }
 }
 
-// Takes these grants away from all their users, and returns the ids of those that were in use.
+// Takes these grants away from all their users, except where a term keeps them. Returns the ids of
+// those that were in use.
 pub fn Usage.withdraw(edit self, grants: Set<Text>) -> Set<Text> {
   var found = Set<Text>()
   for _, edit accesses in @by_user {
@@ -194,7 +207,7 @@ pub fn Usage.withdraw(edit self, grants: Set<Text>) -> Set<Text> {
       if grants.has(access.grant) { found.add(access.grant) }
     }
 
-    accesses.retain(access => not grants.has(access.grant))
+    accesses.retain(access => access.is_in_term or not grants.has(access.grant))
   }
 
   found
