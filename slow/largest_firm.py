@@ -21,7 +21,8 @@ def add_login(admin, firm, vendor, name, person, feeds):
     details = {"vendor": vendor, "name": name, "holder": {"person": person}}
     login = f"{firm}/logins/" + admin.call("POST", f"{firm}/logins", details)["id"]
     for feed in feeds:
-        admin.call("POST", f"{login}/grants", {"feed": feed, "first_day": "2020-01-01"})
+        details = {"feed": feed, "first_day": "2020-01-01", "term_ends": "2998-12-01"}
+        admin.call("POST", f"{login}/grants", details)
     return login
 
 
@@ -77,6 +78,10 @@ def main():
         everything = {"withdraw": all_grants(admin, firm)}
         outcome = admin.timed("what if it all went", "POST", f"{future}/what-if", everything)
         assert len(everything["withdraw"]) == 500_000 and outcome["change"]["total"] == -total
+        in_term = f"{firm}/months/2998-12"
+        assert admin.timed("list savings in a term", "GET", f"{in_term}/savings")["items"] == []
+        outcome = admin.timed("what if it all went in a term", "POST", f"{in_term}/what-if", everything)
+        assert outcome["after"]["total"] == total
         for month in range(1, 13):
             admin.timed("close", "POST", f"{firm}/declarations", {"month": f"2020-{month:02}"})
         admin.timed("correct a year", "POST", f"{busy_login}/holders", {"holder": "program"})

@@ -15,6 +15,7 @@ FEEDS = [f"london-equities-order-book-{number:03}" for number in range(499)]
 DESKS = 600
 PEOPLE = 620  # Each of them has a turn at about 30 desks in the month.
 PAST, FUTURE = "2020-01", "2999-01"
+TERM = "2998-01"  # The grants' terms end on its last day but one.
 WORKERS = 16
 
 
@@ -23,12 +24,13 @@ def add_desk(token, firm, people, desk):
     details = {"vendor": "wire", "name": f"desk {desk}"}
     login = f"{firm}/logins/" + admin.call("POST", f"{firm}/logins", details)["id"]
     rota = random.Random(desk).sample(people, 31)
-    for month in [PAST, FUTURE]:
+    for month in [PAST, TERM, FUTURE]:
         for day, person in enumerate(rota, 1):
             handover = {"holder": {"person": person}, "first_day": f"{month}-{day:02}"}
             admin.call("POST", f"{login}/holders", handover)
     for feed in FEEDS:
-        admin.call("POST", f"{login}/grants", {"feed": feed, "first_day": "2020-01-01"})
+        details = {"feed": feed, "first_day": "2020-01-01", "term_ends": f"{TERM}-30"}
+        admin.call("POST", f"{login}/grants", details)
     return login
 
 
@@ -68,6 +70,15 @@ def main():
         saving = admin.timed("find savings", "GET", f"{future}/savings")["items"][0]
         plan = {"withdraw": [access["grant"] for access in saving["withdraw"]]}
         assert admin.call("POST", f"{future}/what-if", plan)["change"] == saving["change"]
+
+        # Everyone has a turn at some other desk inside its term, so only the extra feed can go.
+        in_term = f"{firm}/months/{TERM}"
+        grants = admin.call("GET", logins[0])["grants"]
+        plan = {"withdraw": [grant["id"] for grant in grants if grant["last_day"] is None]}
+        outcome = admin.timed("what if, in a term", "POST", f"{in_term}/what-if", plan)
+        assert outcome["change"]["total"] == -31
+        savings = admin.timed("find savings in a term", "GET", f"{in_term}/savings")["items"]
+        assert all(access["feed"] == "extra" for saving in savings for access in saving["withdraw"])
     finally:
         server.kill()
 

@@ -12,7 +12,14 @@ const scale = 100
 
 // How a firm spreads its grants. Each login has `holders` in turn during March. They're some of
 // the firm's `people`, after a day each as unlinked, a terminal and a program if it `is_marked`.
-data Shape { grants_per_login: Int, holders: Int, people: Int, is_marked: Bool = false }
+// If it `has_terms`, they all end on the first of March, so only the first holder is kept.
+data Shape {
+  grants_per_login: Int,
+  holders: Int,
+  people: Int,
+  is_marked: Bool = false,
+  has_terms: Bool = false,
+}
 
 const feed_count = 25
 
@@ -53,6 +60,7 @@ fn firm_shaped(shape: Shape) -> (State, Viewer) {
       feed: long_id((at + number) % feed_count),
       first_day: march.first_day(),
       last_day: none,
+      term_ends: if shape.has_terms { some(march.first_day()) } else { none },
     })
 
     state.save_login(editor, tx, long_id(at), login)
@@ -94,6 +102,7 @@ test "a firm at each corner of its quotas fits" {
     holders: each(2, 31),
     people: each(31, 1_000),
     is_marked: each(false, true),
+    has_terms: each(false, true),
   })
 }
 
@@ -105,6 +114,7 @@ test "a firm of any shape fits" (seed: u64) {
     holders: 1 + rng.below(31),
     people: 1 + rng.below(max_people / scale),
     is_marked: rng.below(2) == 0,
+    has_terms: rng.below(2) == 0,
   })
 }
 

@@ -22,7 +22,8 @@ try:
     login = admin.call("POST", f"{firm}/logins", {"vendor": "wire", "name": "ann"})["id"]
     login = f"{firm}/logins/{login}"
     for feed in FEEDS * 2:
-        admin.call("POST", f"{login}/grants", {"feed": feed, "first_day": "2014-01-01"})
+        details = {"feed": feed, "first_day": "2014-01-01", "term_ends": "2998-12-01"}
+        admin.call("POST", f"{login}/grants", details)
     admin.call("POST", f"{login}/grants", {"feed": "f0", "first_day": "2014-01-01"}, status=409)
     for month in MONTHS:
         admin.call("POST", f"{firm}/declarations", {"month": month})
@@ -68,6 +69,17 @@ try:
     assert admin.timed("ask the longest what-if", "POST", what_if, longest)["after"]["total"] == 0
     stranger, _ = add_firm(log_in_staff(), "bell", MONTHS[0])
     stranger.call("POST", what_if, {**longest, "unknown": "field"}, status=404)
+
+    # A month earlier, the first login's grants are still in their term.
+    last_month = f"{firm}/months/2998-12"
+    outcome = admin.timed("ask it inside a term", "POST", f"{last_month}/what-if", longest)
+    assert outcome["after"]["total"] == 500
+    savings = admin.call("GET", f"{last_month}/savings")["items"]
+    assert [saving["user"] for saving in savings] == [{"unlinked": spare.split("/")[-1]}] * 500
+    withdrawal = f"{login}/grants/{grants[0]}/withdrawal"
+    ended = admin.timed("withdraw inside a term", "POST", withdrawal, {"last_day": "2014-01-01"})
+    assert ended["last_day"] == "2998-12-01"
+    assert admin.call("GET", f"{firm}/declarations?limit=500") == declarations
 
     server.terminate()
     assert server.wait(10) == 0
