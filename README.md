@@ -62,8 +62,8 @@ The rest are under `/firms/:firm`.
 | `GET /lists` | Each pair's latest load, by month and then vendor: `{vendor, month, loaded_at, loaded_by}` |
 | `GET /months/:month` | The count as the records stand now |
 | `GET /months/:month/access` | Each user's grants, and what each is charged as |
-| `GET /months/:month/savings` | Sets of grants whose withdrawal before that month would lower its count |
-| `POST /months/:month/what-if` | `{withdraw: [grant id]}` shows the count without those grants, and saves nothing |
+| `GET /months/:month/savings` | Sets of grants whose withdrawal before that month would lower its count, allowing for their terms |
+| `POST /months/:month/what-if` | `{withdraw: [grant id]}` shows the count if those grants were withdrawn before that month, and saves nothing. Each keeps the days of its term |
 | `GET`, `POST /declarations` | `{month}` closes a month |
 | `GET /declarations/:month` | What was `declared`, the sum `adjusted` since, and the `corrected` count |
 | `GET /declarations/:month/adjustments` | Each adjustment, with who caused it and on which login |
@@ -115,11 +115,16 @@ The proofs take the store and Stet's other libraries on trust. They say what's t
 - After any route's change, each closed month is under the same rules as before.
 - The step that saves new rules refuses them exactly if a month that some firm has closed would come under them. The route's status, 409 `closed`, is only tested.
 
+**Withdrawing a grant** (`Grant.withdraw` in src/login.stet):
+- It keeps exactly those of its days that are on or before the day that was asked for, or its `term_ends`. So it never loses a day of its term, and never gains a day. Nothing but its last day changes.
+- With no term, it ends on the day that was asked for, unless it already ended sooner.
+- That the route saves this result, and refuses a day before the grant's first, is only tested.
+
 **Loading a list** (`State.load_list` in src/lists.stet):
 - Each listed login then exists, and each of the firm's logins at that vendor has exactly its listed feeds in that month, or none if it isn't listed.
 - No other vendor's or firm's login changes, and no existing login's name or holders.
 - No day's access changes outside the list's period. Inside it, a login never loses a listed feed or gains an unlisted one.
-- Which of the period's days change, the grants' ids, the people and holders that it adds, its reply and its refusals are only tested. So is that the route hands it the list that was sent.
+- Which of the period's days change, the grants' ids and terms, the people and holders that it adds, its reply and its refusals are only tested. So is that the route hands it the list that was sent.
 
 **Replies:**
 - Wherever a reply has a `total` and `lines`, the total is the sum of the lines, and no line is 0 or repeated.
@@ -136,9 +141,9 @@ These are proved for every route, and are also checked at each change:
 ## What's only tested
 Against a slow model that counts a day at a time, on random firms and rules:
 - That the routes for grants and holders save what they're asked to, and that the lists of access and adjustments are right.
-- That each what-if and each saving is exact.
+- That each what-if and each saving is exact, also when a term ends during the month on a login that changes hands.
 - That lists loaded in any order, among changes by hand, change the right days, report just what they did, and make at most one adjustment for each login and month.
-- That no saving is missed which takes a single grant, one charged feed at all of a user's vendors, or one of a user's products with the feeds that would be charged in its place.
+- That no saving is missed which takes a single grant, one charged feed at all of a user's vendors, or one of a user's products with the feeds that would be charged in its place. Feeds that a term keeps for that user are left out.
 
 That no firm learns of another's records is tested in three ways: by trying every route on another firm's ids, by comparing every route's replies with and without another firm's login and grant, and by comparing a firm's whole history alone and among busy neighbors. None of them looks at timing.
 
@@ -151,4 +156,4 @@ No proof covers time, memory or the quotas:
 - test/run.py runs the built server, and test/churn.py checks that one firm's corrections can't fill it.
 - test/largest_list.py loads 10,000 logins into a closed month and into a closed year, and fills a firm's quota of lists.
 - test/appointments.py fills a firm's list of appointments, and has staff go past its quota.
-- slow/largest_firm.py fills a firm with 500,000 grants, which take under half a second to count and 400 MB of memory. slow/shared_desks.py has 300,000 that change hands every day, which take about a second.
+- slow/largest_firm.py fills a firm with 500,000 grants, which take under half a second to count and 450 MB of memory. slow/shared_desks.py has 300,000 that change hands every day, which take one or two seconds. Both firms' grants have terms.
