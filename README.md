@@ -97,42 +97,45 @@ If an entry is refused, the refusal's `field` says which, counting from 0, as in
 So a load has room for at least 120,000 adjustments of five lines. Each other closed month in which 10,000 changed logins have grants adds about 20 ms. If a period is too long, load a later month's list first. That shortens it, though each part then gets grants of its own.
 
 ## What's proved
-The proofs take the store and Stet's other libraries on trust. They say what's true of a request that succeeds, and that valid ones do succeed is tested.
+The proofs say what's true of a request that succeeds. That valid requests do succeed is only tested. They take Stet's libraries on trust, including the store, and who is signed in or is staff.
+
+Savings, what-ifs and keeping one firm from reading another's records are under "What's only tested".
 
 **A month's count,** from the saved records to its lines (src/census.stet):
-- Each line is the number of different users who are charged for that product, through all of the firm's logins and no other firm's. One person's logins make one user, at however many vendors, and no other two logins do.
+- Each line is the number of different users who are charged for that product, through all of the firm's logins and no other firm's.
+- Logins that are linked to the same person make one user, at however many vendors, and no other two logins do. So someone who's entered twice, or has an unlinked login, counts as more than one user.
 - A user has a feed exactly if they hold a login on a day of the month that one of its grants for that feed covers.
 - A user is charged for exactly the feeds that no other feed of theirs contains, and each feed they have is charged or is inside one that is.
 - Each charged feed comes under one product: itself, or a bundle that replaces all of its feeds. Bundles apply largest first, and then in the order they were listed.
 - A month is counted under the latest rules that start in it or before it, or under none if there aren't any.
 - The rules that `PUT /rules/:month` saves are those it was sent. One feed contains another exactly if they say so, directly or through other feeds. That it does save them is only tested.
 
-**A declaration and its adjustments add up to that count,** on every line, in a new store and after any route's change (src/balance.stet). So a route that saved a correction without its adjustments, or declared another number, wouldn't be proved. This isn't checked as the server runs, and the proof stops at two places:
-- A month is counted just before the change that closes it. It's proved that a count from `State.draft` is still right if the close accepts it, whatever changes came between. That the close is given such a count, and not one that was made up, rests on `Draft`'s fields being private to the state module.
-- It says that no change upsets the sum, so it doesn't vouch for data that an earlier release saved.
+**A declaration and its adjustments add up to that count,** on every line, in a new store and after any route's change (src/balance.stet). So a route that saved a correction without its adjustments, or declared another number, wouldn't be proved. This isn't checked as the server runs, and the proof has two gaps:
+- Closing a month takes two steps: `State.draft` counts it, and then that count is saved. It's proved that the count is still right if it's saved, whatever changed in between. It's assumed that the count came from `State.draft`, since only the state module can make one.
+- The proof shows that no change upsets the sum. It doesn't show that data from an earlier release added up to begin with.
 
 **A closed month's rules:**
 - After any route's change, each closed month is under the same rules as before.
 - The step that saves new rules refuses them exactly if a month that some firm has closed would come under them. The route's status, 409 `closed`, is only tested.
 
 **Withdrawing a grant** (`Grant.withdraw` in src/login.stet):
-- It keeps exactly those of its days that are on or before the day that was asked for, or its `term_ends`. So it never loses a day of its term, and never gains a day. Nothing but its last day changes.
-- With no term, it ends on the day that was asked for, unless it already ended sooner.
-- That the route saves this result, and refuses a day before the grant's first, is only tested.
+- The grant ends on the day that was asked for, or on its `term_ends` if that's later. If it already ended sooner, it stays as it is. Nothing but its last day changes.
+- So a withdrawal never takes away a day of the term, and never adds a day. A correction, a deletion or a vendor's list can still take those days away.
+- The routes are only tested: that a grant is saved with the `term_ends` that was sent, that a withdrawal's result is saved, and that a day before the grant's first is refused.
 
 **Loading a list** (`State.load_list` in src/lists.stet):
 - Each listed login then exists, and each of the firm's logins at that vendor has exactly its listed feeds in that month, or none if it isn't listed.
 - No other vendor's or firm's login changes, and no existing login's name or holders.
-- No day's access changes outside the list's period. Inside it, a login never loses a listed feed or gains an unlisted one.
-- Which of the period's days change, the grants' ids and terms, the people and holders that it adds, its reply and its refusals are only tested. So is that the route hands it the list that was sent.
+- No day's access changes outside the list's period, which runs from its month until the next month that has a list from that vendor. Inside it, a login never loses a listed feed or gains an unlisted one.
+- The rest is only tested: which of the period's days change, the grants' ids and terms, the people and holders that are added, the reply and the refusals, and that the route passes on the list that was sent.
 
 **Replies:**
 - Wherever a reply has a `total` and `lines`, the total is the sum of the lines, and no line is 0 or repeated.
 - `GET /months/:month` returns the count above. `GET /declarations/:month` returns what was declared, and an `adjusted` that takes it to `corrected`, which is that count too. Writing those as JSON is only tested.
 
-These are proved for every route, and are also checked at each change:
+**Who may change what.** These are proved for every route, and are also checked at each change:
 - A closed declaration or an adjustment is never changed or removed. No rules are published that a closed month would come under.
-- Only a firm's administrators change its people and logins, cause its adjustments or close its months, and only after the month has ended.
+- Only a firm's administrators change its people and logins, cause its adjustments or close its months. A month can't be closed until it has ended.
 - Only they load its lists, and only for a month that has begun. A record of a load says truly who made it and when, and is never removed. That each load is recorded is only tested.
 - No person is saved with a control or format character in their reference, and no new login with one in its name. Which characters those are is only tested, on all of Unicode.
 - Only staff change feeds, vendors and rules, or add a firm. Only they and a firm's administrators choose its administrators. Staff may choose themselves, and can then do all that an administrator can.
