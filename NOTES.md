@@ -1,8 +1,7 @@
 # Notes
 
 ## Open questions
-- **Should savings and what-ifs allow for minimum terms?** The ticket on terms doesn't name them. They do, since rule 6 would break if they offered a withdrawal that a term puts off.
-- **Can a grant with a term be called off before it starts?** Savings and what-ifs assume that it can't, and keep the days of its term. It can still be deleted, but that's meant for mistakes.
+None.
 
 ## What must always hold
 1. A person is counted once per feed per month, however many vendors supply it.
@@ -54,7 +53,8 @@
 - A withdrawal whose `last_day` is before `term_ends` ends the grant on `term_ends` instead. A grant that already ends sooner stays as it is.
 - A term doesn't stop a correction, a deletion or a vendor's list. A correction that leaves out `term_ends` removes it.
 - Each part of a grant that a list shortens or splits keeps its `term_ends`, and a grant that a list adds has none.
-- In a saving or a what-if, a withdrawn grant keeps its days up to `term_ends`. So it still counts for whoever holds the login on one of those days of the month, and not for someone who only takes it over afterwards. A what-if may name a grant that its term keeps all month, which then changes nothing.
+- Savings and what-ifs allow for terms: a withdrawn grant keeps its days up to `term_ends`. So it still counts for whoever holds the login on one of those days of the month, and not for someone who only takes it over afterwards. A what-if may name a grant that its term keeps all month, which then changes nothing.
+- They assume that a grant with a term can't be called off before it starts, so it keeps the days of its term too. It can still be deleted, but that's meant for mistakes.
 - A user's savings leave out each feed that a term keeps for them in that month, at all of their vendors.
 
 ### Vendors' lists
