@@ -15,6 +15,17 @@ spec fn is_listed(entries: [Entry], name: Str, feed: Code) -> Bool {
   }
 }
 
+// Whether all who have the reference of this entry's holder have their name too, ignoring case.
+spec fn has_one_name(entries: [Entry], entry: Entry) -> Bool {
+  every other in entries {
+    if entry.holder is some(:person(own))
+        and other.holder is some(:person(theirs))
+        and unicode.name_key(own.reference) == unicode.name_key(theirs.reference) {
+      unicode.name_key(own.name) == unicode.name_key(theirs.name)
+    }
+  }
+}
+
 // Whether the firm has a login at the vendor with this name, ignoring case.
 spec fn has_login(logins: Logins, firm: Str, vendor: Str, name: Str) -> Bool {
   any id: Text {

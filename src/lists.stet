@@ -72,6 +72,13 @@ pub fn State.load_list(
     }
   }
 
+  // A new login's holder has one name throughout the list, so two people aren't taken for one.
+  claim if succeeds {
+    every entry in entries {
+      has_login(old @logins, firm, vendor, entry.name) or has_one_name(entries, entry)
+    }
+  }
+
   // No other vendor's or firm's login changes, and nothing but the grants of this one's.
   claim if succeeds {
     every key: (Text, Text) {

@@ -77,7 +77,11 @@ fn random_list(edit rng: Rng) -> List<Entry> {
   rng.shuffle(edit names)
   names[..rng.below(8)].map(name => {
     reference = pick<Text>(edit rng, ["ann", "ANN", "bo", "di", "DI", "ed"])
-    person = ListedHolder.person(ListedPerson { reference, name })
+    person = ListedHolder.person(ListedPerson {
+      reference,
+      name: pick<Text>(edit rng, [reference, reference.upper_ascii()]),
+    })
+
     Entry {
       name,
       feeds: List.filled_by(rng.below(4), _ => pick(edit rng, model.feeds)),
@@ -219,13 +223,70 @@ test "lists in any order, among changes by hand, do what the model says" (seed: 
   }
 }
 
+fn person_in(entry: Entry) -> ListedPerson? {
+  if entry.holder is some(:person(person)) { person } else { none }
+}
+
+// The names that the entries give to this reference, in lower case and in order.
+fn names_for(entries: [Entry], reference: Str) -> List<Text> {
+  entries
+    .filter_map(entry => person_in(entry))
+    .filter(it => it.reference.lower_ascii() == reference.lower_ascii())
+    .map(it => it.name.lower_ascii())
+}
+
+// The position of the entry that the list has to be refused for.
+fn State.first_stranger(self, vendor: Code, entries: [Entry]) -> Int? {
+  known = @logins_in("acme").values().filter(it => it.vendor == vendor)
+  added = entries.filter(entry => not known.any(it => it.name.equals_no_case_ascii(entry.name)))
+  entries.find_where(entry => {
+    person_in(entry) is some(person)
+      and not names_for(added, person.reference).is_empty()
+      and person.name.lower_ascii() != names_for(entries, person.reference)[0]
+  })
+}
+
+test "no new login is linked to a reference with two names, and no other list is refused" (
+  seed: u64,
+) {
+  var rng = random.new(seed), (state, editor, tx) = new_state()
+  for _ in 0..8 {
+    vendor = pick<Code>(edit rng, ["wire", "wire2"])
+    var entries = random_list(edit rng), after = copy state
+    for edit entry in entries {
+      if edit entry.holder is some(:person(person)) {
+        person.name = pick<Text>(edit rng, ["Di Fox", "DI FOX", "Bob Roy"])
+      }
+    }
+
+    stranger = state.first_stranger(vendor, entries)
+    _ = after.load_list(editor, edit tx, vendor, months[0], entries) catch error.Error(refusal) {
+      expect refusal.status == 400
+      expect error.field_of(refusal) == "logins[{try stranger}].holder.name"
+      continue
+    }
+
+    for id, login in after.logins_in("acme") {
+      if not state.logins.has(("acme", id)) and login.first_holder is :person(person) {
+        expect Set.of(names_for(entries, after.person(editor.viewer, person).reference)).size == 1
+      }
+    }
+
+    expect stranger is none
+    state = after
+  }
+}
+
 // ## Corners
 
 fn listing(name: Name, feeds: [Code], reference: Name? = none) -> Entry {
   Entry {
     name,
     feeds,
-    holder: reference.map(it => ListedHolder.person(ListedPerson { reference: it, name })),
+    holder: reference.map(it => ListedHolder.person(ListedPerson {
+      reference: it,
+      name: "A trader",
+    })),
   }
 }
 
