@@ -15,6 +15,7 @@ None.
 9. After a vendor's list is loaded, that vendor's logins have exactly the listed feeds in its month. No other vendor's login changes, and no access outside the list's period.
 10. A load is saved whole or not at all, and does just what its preview would have shown at that moment.
 11. A withdrawal never takes away a day on or before the grant's `term_ends`, and never adds a day. A grant with no term ends on the day that was asked for, unless it already ends sooner.
+12. No load links a new login to a reference that its list gives to two different names.
 
 ## Other rules
 - One service serves one exchange. Any vendor may supply any feed, and no feed or vendor is ever removed.
@@ -60,6 +61,7 @@ None.
 ### Vendors' lists
 - A list is everything that a vendor supplied in a month that has begun. Its *period* runs from that month's first day until the next month for which the firm has loaded that vendor's list, or without end.
 - Names and references match ignoring case. An unknown login is added with its listed holder from the start, or unlinked. If that holder's reference is unknown, the person is added as the first entry with that reference gives them. Existing people, and existing logins' holders, never change.
+- A list gets 400 `two_names` if it gives one reference two names that differ by more than case, and would add a login for that reference, even if the person is already known. Its `field` names the earliest entry whose name differs from the list's first for such a reference. An accented letter is the same whether it's typed as one character or two.
 - A list adds no person whom only existing logins name. Those logins are shown as mismatches.
 - For each of the vendor's logins, listed or not, a listed feed that it has on any day of the month is left alone. Any other listed feed is granted from the month's first day to the period's end, or to the day before the login's next grant of it if that's sooner.
 - A grant of an unlisted feed that covers any day of the month loses all its days in the period. If that splits it, the earlier part keeps its id. Grants that begin after the month are left alone.

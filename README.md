@@ -85,6 +85,8 @@ A list adds the logins and people that are unknown, and changes the grants of al
 
 If an entry is refused, the refusal's `field` says which, counting from 0, as in `logins[2].feeds[0]`. A load that repeats an `idempotency-key` gets 409 `already_done` if its first reply was over 1 MiB.
 
+**A reference has to stand for one person.** A list gets 400 if it gives a reference two names that differ by more than case, and would add a login for it. So leave out a holder whose reference is a placeholder, such as "N/A". Names are only compared within one list, and not with a saved person's or another list's. If two lists each give "N/A" to one new login, those two are still counted as one person.
+
 **How heavy a load may be.** Its body may be 8 MiB, and it may write 64 MiB and use 1 GiB of memory, or else it gets 413. It may take 10 seconds of CPU time, or else it gets 422. Either way nothing is saved. Other writers wait for a load or a preview, so those times matter to every firm.
 
 | 10,000 new logins with five feeds each | Takes about |
@@ -125,6 +127,7 @@ Savings, what-ifs and keeping one firm from reading another's records are under 
 
 **Loading a list** (`State.load_list` in src/lists.stet):
 - Each listed login then exists, and each of the firm's logins at that vendor has exactly its listed feeds in that month, or none if it isn't listed.
+- If an entry adds a login, the list gives its holder's reference only one name, ignoring case.
 - No other vendor's or firm's login changes, and no existing login's name or holders.
 - No day's access changes outside the list's period, which runs from its month until the next month that has a list from that vendor. Inside it, a login never loses a listed feed or gains an unlisted one.
 - The rest is only tested: which of the period's days change, the grants' ids and terms, the people and holders that are added, the reply and the refusals, and that the route passes on the list that was sent.

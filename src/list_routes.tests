@@ -20,10 +20,10 @@ test "a list adds its unknown logins, and their holders as they were first given
     _ = acme.add_login("wire", "old", :unlinked)
     _ = acme.add_login("wire", "older", :unlinked)
     reply = acme.load("wire/2027-03", [
-      entry("OLD", [], person("e7", "Ann")),
+      entry("OLD", [], person("e7", "Ann lee")),
       entry("older", [], person("E9", "Nobody")),
       entry("ann", ["top"], person("E7", "Ann Lee")),
-      entry("ann2", [], person("E7", "A. Lee")),
+      entry("ann2", [], person("E7", "ANN LEE")),
       entry("robot", [], `"program"`),
       entry("spare", [], "null"),
     ])
@@ -31,7 +31,8 @@ test "a list adds its unknown logins, and their holders as they were first given
     expect reply.int_at("new_logins") == 4 and reply.int_at("new_people") == 1
     (people, logins) = (acme.get("/people"), acme.get("/logins"))
     expect people.int_at("items.size") == 1 and people.int_at("items.0.logins.size") == 2
-    expect people.text_at("items.0.reference") == "e7" and people.text_at("items.0.name") == "Ann"
+    expect people.text_at("items.0.reference") == "e7"
+      and people.text_at("items.0.name") == "Ann lee"
     expect [0, 1, 4, 5].map(at => logins.text_at("items.{at}.first_holder"))
       == ["unlinked", "unlinked", "program", "unlinked"]
   })
@@ -47,6 +48,7 @@ test "a refusal says which entry it's about" {
       (entry("b\u{200b}o", []), "name", "bad_request"),
       (entry("bo", [], person("E\u{0}8", "Bo")), "holder.reference", "bad_request"),
       (entry("bo", [], person("E8", "")), "holder.name", "bad_request"),
+      (entry("bo", [], person("e7", "Bo")), "holder.name", "two_names"),
       (entry("bo", [], `"unlinked"`), "holder", "bad_request"),
     ] {
       reply = acme.load("wire/2027-01", [entry("ann", ["top"], person("E7", "Ann")), bad])

@@ -117,6 +117,7 @@ pub fn State.load_list(
     code: "not_begun",
   )
   listed = @listed_feeds(entries)
+  @check_names(editor.viewer, vendor, entries)
   period = @period_of(editor.viewer, vendor, month)
   @record_load(editor, tx, vendor, month)
 
@@ -177,6 +178,47 @@ fn State.listed_feeds(self, entries: [Entry]) -> ListedFeeds {
   }
 
   listed
+}
+
+// A reference with two names, such as "N/A", stands for different people. A list never changes an
+// existing login's holder, so that only matters if it would link a new one.
+fn State.check_names(self, viewer: Viewer, vendor: Code, entries: [Entry]) {
+  claim if succeeds {
+    every entry in entries {
+      has_login(@logins, viewer.firm, vendor, entry.name) or has_one_name(entries, entry)
+    }
+  }
+
+  var linked = Set<Text>()
+  for at, entry in entries {
+    invariant every done in entries[..at] {
+      if done.holder is some(:person(person)) {
+        linked.has(unicode.name_key(person.reference))
+          or has_login(@logins, viewer.firm, vendor, done.name)
+      }
+    }
+
+    if entry.holder is some(:person(person)) and @find_login(viewer, vendor, entry.name) is none {
+      linked.add(unicode.name_key(person.reference))
+    }
+  }
+
+  first_given = first_mentions(entries)
+  for at, entry in entries {
+    invariant every done in entries[..at] {
+      if done.holder is some(:person(person)) and linked.has(unicode.name_key(person.reference)) {
+        first_given.get(unicode.name_key(person.reference)) is some((_, first))
+          and unicode.name_key(person.name) == unicode.name_key(first.name)
+      }
+    }
+
+    some(:person(person)) = entry.holder else continue
+    key = unicode.name_key(person.reference)
+    (_, first) = first_given[key]
+    if linked.has(key) and unicode.name_key(person.name) != unicode.name_key(first.name) {
+      fail bad_entry(at, "holder.name", "isn't the list's first for that reference", "two_names")
+    }
+  }
 }
 
 fn bad_entry(at: Int, field: Str, reason: error.Sentence, code: error.Sentence) -> error.Error {

@@ -262,7 +262,7 @@ test "no new login is linked to a reference with two names, and no other list is
     stranger = state.first_stranger(vendor, entries)
     _ = after.load_list(editor, edit tx, vendor, months[0], entries) catch error.Error(refusal) {
       expect refusal.status == 400
-      expect error.field_of(refusal) == "logins[{try stranger}].holder.name"
+      expect stranger is some(at) and error.field_of(refusal) == "logins[{at}].holder.name"
       continue
     }
 
