@@ -1,0 +1,109 @@
+// One story of Acme's and the exchange's passwords. Each test goes on from the one before, by
+// playing the earlier chapters again.
+import json
+import server/scenarios { anonymous, as_user, power_loss, Reply, start, TestClient }
+import ./acme { with_acme }
+import ./clients { log_in, staff, staff_settings, TestFirm }
+
+with scenarios
+
+fn try_password(name: Str, password: Str) -> Reply {
+  anonymous().post("/login", json.object().put("name", name).put("password", password).finish())
+}
+
+fn change_password(client: TestClient, old_password: Str, new_password: Str) -> Reply {
+  body = json.object().put("old_password", old_password).put("new_password", new_password)
+  client.post("/password", body.finish())
+}
+
+fn add_feed(client: TestClient) -> Int { client.put("/feeds/swaps", `{"name":"A name"}`).status() }
+
+fn restart_with_staff(name: Str, password: Str) {
+  power_loss()
+  start(["STAFF_NAME={name}", "STAFF_PASSWORD={password}"])
+}
+
+// Returns Acme as its administrator sees it with their new token, and the staff's new client.
+fn change_passwords(acme: TestFirm) -> (TestFirm, TestClient) {
+  tokens = [acme.admin, log_in("acme")]
+  expect change_password(acme.admin, "not the password", "a later password").status() == 403
+  for client in tokens { expect client.get(acme.path).status() == 200 }
+
+  changed = change_password(acme.admin, "acme password", "a later password")
+  admin = as_user("acme").with_login(changed)
+  expect changed.status() == 200 and admin.get(acme.path).status() == 200
+  for _ in 0..2 {
+    for client in tokens { expect client.get(acme.path).status() == 401 }
+    expect try_password("acme", "acme password").status() == 401
+    logged_in = try_password("acme", "a later password")
+    expect logged_in.body.replace(logged_in.text_at("token"), changed.text_at("token"))
+      == changed.body
+    power_loss()
+    start([])
+  }
+
+  earlier = staff()
+  exchange =
+    as_user("exchange").with_login(change_password(earlier, "exchange password", "a fresh secret"))
+  expect add_feed(earlier) == 401 and add_feed(exchange) == 200
+  expect try_password("exchange", "exchange password").status() == 401
+  (TestFirm { ..acme, admin }, exchange)
+}
+
+test "a new password ends the old one, and all of the account's tokens" {
+  with_acme(acme => _ = change_passwords(acme))
+}
+
+fn expect_exchange_shut_out() {
+  for password in ["exchange password", "a fresh secret"] {
+    expect try_password("exchange", password).status() == 401
+  }
+}
+
+fn replace_staff(before: TestFirm) -> TestFirm {
+  (acme, exchange) = change_passwords(before)
+  id = try_password("exchange", "a fresh secret").text_at("id")
+  expect exchange.put("{acme.path}/admins/{id}", "").status() == 204
+  appointments = acme.get("/appointments")
+  expect appointments.text_at("items.1.made_by") == id
+
+  restart_with_staff("exchange2", "exchange2 password")
+  expect exchange.get(acme.path).status() == 401 and add_feed(exchange) == 401
+  expect_exchange_shut_out()
+  successor = log_in("exchange2")
+  expect add_feed(successor) == 200
+  for reader in [successor, acme.admin] {
+    expect reader.get("{acme.path}/appointments").body == appointments.body
+  }
+
+  acme
+}
+
+test "a new staff account shuts out the one before, whose appointments stay on record" {
+  with_acme(acme => _ = replace_staff(acme))
+}
+
+test "a start that creates no staff account changes nobody's access" {
+  set_time_limit(120s)
+  with_acme(before => {
+    acme = replace_staff(before)
+    for (name, password) in [
+      ("exchange", "exchange password"),
+      ("acme", "acme password"),
+      ("", ""),
+    ] {
+      restart_with_staff(name, password)
+      expect add_feed(log_in("exchange2")) == 200 and add_feed(acme.admin) == 403
+      expect_exchange_shut_out()
+    }
+  })
+}
+
+test "a leaked staff password stops working once there's a new staff account" {
+  with_acme(acme => {
+    thief = staff()
+    restart_with_staff("exchange2", "exchange2 password")
+    expect thief.get(acme.path).status() == 401
+    expect_exchange_shut_out()
+  })
+}
