@@ -1,7 +1,7 @@
 # Notes
 
 ## Open questions
-None.
+- **Should an upgrade shut out the extra staff accounts that an earlier release left?** It doesn't, since the ticket ties that to a start that creates one, and an exchange may be using them all. They stay staff until the next start with a new `STAFF_NAME`.
 
 ## What must always hold
 1. A person is counted once per feed per month, however many vendors supply it.
@@ -16,6 +16,7 @@ None.
 10. A load is saved whole or not at all, and does just what its preview would have shown at that moment.
 11. A withdrawal never takes away a day on or before the grant's `term_ends`, and never adds a day. A grant with no term ends on the day that was asked for, unless it already ends sooner.
 12. No load links a new login to a reference that its list gives to two different names.
+13. Once a new staff account is created, no earlier one can read or change anything.
 
 ## Other rules
 - One service serves one exchange. Any vendor may supply any feed, and no feed or vendor is ever removed.
@@ -42,6 +43,8 @@ None.
 - The pages of `access` and `savings` never split a user, so they can run over their `limit`. A page of `savings` also ends once its users have 10,000 grants, so follow `next` until it's null.
 - Anyone may sign up, but sees no firm until they're appointed. A firm's last administrator can be dismissed, and staff then appoint another.
 - Staff can read all of a firm's records. They can appoint its administrators, even themselves, and can then change its records and close its months.
+- A staff account that's shut out gets 401 at `/login`, as for a wrong password. Nobody can take its name. It's still shown among the `admins` of any firm that it was appointed to, until it's dismissed.
+- After five wrong old passwords, `POST /password` allows one try every 30 seconds.
 - A firm's appointments list each appointment and dismissal, beginning with its first administrator. A request that changes nothing adds nothing. A firm that's older than the list starts with an empty one.
 - `by_staff` is true whenever the account that acted is staff, even if it's also one of the firm's administrators.
 - Once a firm has 10,000 appointments and dismissals, its administrators get 409 `quota` for more. Staff can still make them, within the quota of administrators.

@@ -5,7 +5,7 @@ An HTTP service that records who may see an exchange's price feeds through which
     stet build
     STAFF_NAME=exchange STAFF_PASSWORD='a long password' tmp/main
 
-Those two settings create the staff account. It listens on `HOST` and `PORT` (127.0.0.1:8080), and keeps its data in `DATA` (data/).
+Those two settings create the staff account. `STAFF_PASSWORD` is only read for a new name, so after that, change the password with `POST /password`. The server listens on `HOST` and `PORT` (127.0.0.1:8080), and keeps its data in `DATA` (data/).
 
 This example, in another shell, gives Ann a login at each of two vendors:
 
@@ -33,10 +33,16 @@ call $pat GET $firm/declarations/2026-11                 # declared 2, adjusted 
 call $pat GET $firm/months/2099-01/savings               # it takes both withdrawals to save 1
 ```
 
+### If the staff password leaks
+1. Restart with a new `STAFF_PASSWORD`, and a `STAFF_NAME` that no account has ever had. That creates a staff account, and shuts out every earlier one for good: it can't log in, and its tokens get 401. This works even if the thief has changed the old password, or the password is just lost.
+2. Log in as the new account, and see that its `role` is 1. If the name was taken, or the name or the password wasn't acceptable, the server only logs a warning, and the old account is still staff.
+3. Look over what the old account did, which all stays. Check the feeds, vendors, rules and firms, and each firm's `GET /appointments` for entries with `by_staff`. Dismiss anyone whom the thief appointed, and anyone whom they appointed in turn, since those accounts still work.
+
 ## Routes
 | Route | Body, or what it does |
 |-|-|
 | `POST /join`, `/login`, `/logout` | `{name, password}` gets an account's `id` and a bearer `token` |
+| `POST /password` | `{old_password, new_password}`, for anyone who's signed in. It ends all their tokens, and answers as `/login` does. A wrong old password gets 403 |
 | `GET /feeds`, `/vendors`, `/rules/:month` | For anyone who's signed in |
 | `PUT /feeds/:code`, `/vendors/:code` | Staff: `{name}` |
 | `PUT /rules/:month` | Staff: `{contains: {feed: [feed]}, bundles: [{code, feeds}]}`, from that month until the next rules. 409 `closed` if a firm has closed one of those months |
@@ -152,6 +158,8 @@ Against a slow model that counts a day at a time, on random firms and rules:
 - That no saving is missed which takes a single grant, one charged feed at all of a user's vendors, or one of a user's products with the feeds that would be charged in its place. Feeds that a term keeps for that user are left out.
 
 That no firm learns of another's records is tested in three ways: by trying every route on another firm's ids, by comparing every route's replies with and without another firm's login and grant, and by comparing a firm's whole history alone and among busy neighbors. None of them looks at timing.
+
+That a new staff account shuts out the earlier ones, and a new password ends the old one and its tokens, are tested on random runs of starts, sign-ups and changes of password (src/accounts.tests).
 
 A race of two closes, three corrections and new rules is tried on the stored state in all 5,040 orders, and smaller races through the server in a few dozen. Other tests cover the routes' refusals, crashes and disk faults.
 

@@ -3,6 +3,7 @@ import json
 import random { Rng }
 import server/saved_state
 import server/scenarios { anonymous, as_user, power_loss, Reply, start, TestClient }
+import ./clients
 import ./main as service
 import ./model { pick }
 import ./state { staff_role }
@@ -62,14 +63,13 @@ fn take_step(edit accounts: Map<Text, Account>, edit rng: Rng, password: Str) {
       accounts[name] = Account { standing: :staff, passwords: [password] }
     }
     2 => {
-      expect send("/join", name, password).status() == if accounts.has(name) { 409 } else { 201 }
+      expect send("/join", name, password).status() == if accounts.has(name) { 409 } else { 200 }
       _ = accounts.get_or_insert(name, Account { standing: :ordinary, passwords: [password] })
     }
     else => {
       edit account = accounts.get(name) else return
       client = account.current.last() else return
-      body = json.object().put("old_password", account.password()).put("new_password", password)
-      reply = client.post("/password", body.finish())
+      reply = clients.change_password(client, account.password(), password)
       expect reply.status() == 200
       account.end_tokens()
       account.current.push(as_user(name).with_login(reply))

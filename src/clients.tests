@@ -21,6 +21,11 @@ pub fn log_in(name: Str) -> TestClient {
 
 pub fn staff() -> TestClient { log_in("exchange") }
 
+pub fn change_password(client: TestClient, old_password: Str, new_password: Str) -> Reply {
+  body = json.object().put("old_password", old_password).put("new_password", new_password)
+  client.post("/password", body.finish())
+}
+
 // Lists some feeds and vendors, and applies the sample rules from 2020.
 pub fn publish_catalog() {
   exchange = staff()

@@ -64,7 +64,7 @@ fn main() {
   // Check the settings first, since opening the data may upgrade it, and that can't be undone.
   http_config.validate(host)
   with saved_state.Store = database.open() {
-    members.add_admin_from_env("STAFF_NAME", "STAFF_PASSWORD", database, role: staff_role)
+    accounts.add_staff_from_env()
     cores.each(config.core_count(port), _ => {
       http.serve(
         host,

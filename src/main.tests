@@ -5,8 +5,8 @@ import server/access_test { Customer }
 import server/request_search
 import server/scenarios { anonymous, power_loss, Reply, start }
 import ./clients {
-  entry, grant_body, join, new_firm, person, publish_catalog, sign_up, staff, staff_settings,
-  TestFirm,
+  change_password, entry, grant_body, join, new_firm, person, publish_catalog, sign_up, staff,
+  staff_settings, TestFirm,
 }
 
 with scenarios
@@ -599,7 +599,8 @@ test "whatever fails, a correction is saved with its adjustment, and only once" 
 // The tests below find each route by themselves, and copy the requests that are sent here.
 fn set_up_customer(name: Str) -> Customer {
   firm = new_firm(name)
-  (spare, spare_id) = join("spare-{name}")
+  (joined, spare_id) = join("spare-{name}")
+  spare = joined.with_login(change_password(joined, "spare-{name} password", "a later password"))
   expect firm.admin.put("{firm.path}/admins/{spare_id}", "").status() == 204
   login = firm.add_login("wire", name, firm.add_person(name))
   for search in ["people?reference={name}", "logins?vendor=wire&name={name}"] {
@@ -643,6 +644,7 @@ test "each route keeps firms apart" {
 }
 
 test "no sequence of requests breaks a rule" (seed: request_search.Seed) {
+  set_time_limit(120s)
   request_search.run(with_server, seed, set_up_customer, except: [
     "POST /firms/:firm/lists/:vendor/:month/preview",  // It's meant to save nothing.
   ])

@@ -1,19 +1,15 @@
 // One story of Acme's and the exchange's passwords. Each test goes on from the one before, by
 // playing the earlier chapters again.
 import json
+import tasks
 import server/scenarios { anonymous, as_user, power_loss, Reply, start, TestClient }
 import ./acme { with_acme }
-import ./clients { log_in, staff, staff_settings, TestFirm }
+import ./clients { change_password, log_in, staff, TestFirm }
 
 with scenarios
 
 fn try_password(name: Str, password: Str) -> Reply {
   anonymous().post("/login", json.object().put("name", name).put("password", password).finish())
-}
-
-fn change_password(client: TestClient, old_password: Str, new_password: Str) -> Reply {
-  body = json.object().put("old_password", old_password).put("new_password", new_password)
-  client.post("/password", body.finish())
 }
 
 fn add_feed(client: TestClient) -> Int { client.put("/feeds/swaps", `{"name":"A name"}`).status() }
@@ -105,5 +101,43 @@ test "a leaked staff password stops working once there's a new staff account" {
     restart_with_staff("exchange2", "exchange2 password")
     expect thief.get(acme.path).status() == 401
     expect_exchange_shut_out()
+  })
+}
+
+test "a change of password needs a token, the old password, and a new one that could sign up" {
+  with_acme(acme => {
+    expect change_password(anonymous(), "acme password", "a later password").status() == 401
+    expect change_password(acme.admin, "acme password", "short").status() == 400
+    for half in [`{"new_password":"a later password"}`, `{"old_password":"acme password"}`] {
+      expect acme.admin.post("/password", half).status() == 400
+    }
+
+    expect acme.get("").status() == 200 and try_password("acme", "acme password").status() == 200
+  })
+}
+
+test "of two changes of password that race, one takes effect" {
+  with_acme(acme => {
+    (tokens, passwords) = ([acme.admin, log_in("acme")], ["the first choice", "the second choice"])
+    replies = simulate(only: [], () => tasks.map_index(2, at => {
+      change_password(tokens[at], "acme password", passwords[at])
+    }))
+
+    expect replies.count(reply => reply.status() == 200) == 1
+    for at, reply in replies {
+      expect tokens[at].get(acme.path).status() == 401
+      expect (try_password("acme", passwords[at]).status() == 200) == (reply.status() == 200)
+    }
+  })
+}
+
+test "whatever fails, a start creates the new staff account and shuts out the old, or does neither" {
+  set_time_limit(120s)
+  with_acme(_ => {
+    earlier = staff()
+    simulate(() => start(["STAFF_NAME=exchange2", "STAFF_PASSWORD=exchange2 password"]))
+    restart_with_staff("", "")
+    is_created = try_password("exchange2", "exchange2 password").status() == 200
+    expect add_feed(earlier) == if is_created { 401 } else { 200 }
   })
 }
