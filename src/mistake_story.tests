@@ -1,5 +1,6 @@
 // One story of Acme and some mistaken lists. Each test goes on from the one before, by playing the
 // earlier chapters again.
+import json
 import server/scenarios
 import ./acme { with_acme }
 import ./clients { entry, person, TestFirm }
@@ -50,4 +51,39 @@ fn list_it_again(acme: TestFirm) {
 
 test "names only have to agree within one list, and for a reference that gets a new login" {
   with_acme(acme => list_it_again(acme))
+}
+
+// The id at the end of a path, as JSON.
+fn id_in(path: Str) -> Text { json.quote(path.cut_last('/').1 else path) }
+
+test "a list shows the last days and terms that it cuts, and a corrected one doesn't restore them" {
+  with_acme(acme => {
+    list_it_again(acme)
+    cy = acme.add_login("tape", "cy", acme.add_person("Cy"))
+    top = acme.grant(cy, "top", "2026-10-01", term_ends: "2027-08-31")
+    bonds = acme.grant(cy, "bonds", "2026-11-01", "2026-11-20")
+    for reply in [acme.preview("tape/2026-11", []), acme.load("tape/2026-11", [])] {
+      expect reply.json_at("withdrawn")
+        == `[{"name":"alee","feed":"top"},{"name":"cy","feed":"bonds"},{"name":"cy","feed":"top"}]`
+      expect reply.json_at("cut")
+        == `[{"name":"cy","id":`
+          + id_in(bonds)
+          + `,"feed":"bonds","first_day":"2026-11-01","last_day":"2026-11-20","term_ends":null},`
+          + `{"name":"cy","id":`
+          + id_in(top)
+          + `,"feed":"top","first_day":"2026-10-01","last_day":null,"term_ends":"2027-08-31"}]`
+    }
+
+    corrected = acme.load("tape/2026-11", [entry("cy", ["top", "bonds"])])
+    expect corrected.json_at("granted")
+      == `[{"name":"cy","feed":"bonds"},{"name":"cy","feed":"top"}]`
+    expect corrected.json_at("cut") == "[]"
+    login = acme.admin.get(cy)
+    expect login.int_at("grants.size") == 3
+    for added in ["grants.1", "grants.2"] {
+      expect login.text_at("{added}.first_day") == "2026-11-01"
+      expect login.json_at("{added}.last_day") == "null"
+        and login.json_at("{added}.term_ends") == "null"
+    }
+  })
 }
