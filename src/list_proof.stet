@@ -45,6 +45,24 @@ spec fn gives_access(logins: Logins, key: (Text, Text), feed: Code, day: Date) -
   logins.row(key) is some(login) and give_on(login.grants, feed, day)
 }
 
+// Whether each grant that had a last day or a term is still just as it was, or else is in `cut`.
+spec fn keeps_or_shows_ends(before: Logins, after: Logins, cut: [CutGrant]) -> Bool {
+  every key: (Text, Text) {
+    if before.row(key) is some(was) {
+      every grant in was.grants {
+        (grant.last_day is none and grant.term_ends is none)
+          or (after.row(key) is some(now) and now.grants.has(grant))
+          or shows(cut, was.name, grant)
+      }
+    }
+  }
+}
+
+spec fn shows(cut: [CutGrant], name: Name, grant: Grant) -> Bool {
+  Grant { id, feed, first_day, last_day, term_ends } = grant
+  cut.has(CutGrant { name, id, feed, first_day, last_day, term_ends })
+}
+
 // Whether the only difference is some new logins at the vendor, which have no grants.
 spec fn only_adds_logins(before: Logins, after: Logins, firm: Str, vendor: Str) -> Bool {
   every key: (Text, Text) {

@@ -52,7 +52,7 @@ fn load_september(acme: TestFirm) {
   expect acme.totals(["2026-09", "2099-01"]) == [4, 4]
   expect acme.get("/people/{ann}").text_at("name") == "Ann Lee"
   expect acme.load("wire/2026-09", list).body
-    == `{"new_logins":0,"new_people":0,"granted":[],"withdrawn":[],"mismatches":[],`
+    == `{"new_logins":0,"new_people":0,"granted":[],"withdrawn":[],"cut":[],"mismatches":[],`
       + `"change":{"total":0,"lines":[]},"adjusted":[]}`
 }
 

@@ -35,6 +35,7 @@ pub data Report {
   new_people: Int = 0,
   granted: List<LoginFeed> = [],
   withdrawn: List<LoginFeed> = [],
+  cut: List<CutGrant> = [],
   mismatches: List<Name> = [],
   change: Summary = Tally().summary(),
   adjusted: List<MonthChange> = [],
@@ -44,6 +45,18 @@ pub Report is Json
 
 pub data LoginFeed { name: Name, feed: Code }
 LoginFeed is Ordered
+
+// A grant as it was before a list took days from it, with its login's name.
+pub data CutGrant {
+  name: Name,
+  id: Text,
+  feed: Code,
+  first_day: Date,
+  last_day: Date?,
+  term_ends: Date?,
+}
+
+pub CutGrant is Json { writes_null = true }
 
 pub data MonthChange { month: YearMonth, change: Summary }
 
@@ -108,6 +121,8 @@ pub fn State.load_list(
     }
   }
 
+  // No last day or term is lost without trace.
+  claim if succeeds { keeps_or_shows_ends(old @logins, @logins, result.cut) }
   claim if succeeds { only_saves_records(old self, self, firm) }
 
   if not @vendors.has(vendor) { fail error.not_found() }

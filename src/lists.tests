@@ -126,6 +126,23 @@ fn expect_logins(before: State, after: State, given: Given, report: Report) {
       }
     }
 
+    for Grant { id: grant_id, feed, first_day, last_day, term_ends } in was.grants {
+      loses_a_day = month.first_day().through(month.last_day()).any(day => {
+        first_day <= day <= (last_day else day) and not has_on(now, feed, day)
+      })
+
+      if loses_a_day and (last_day is not none or term_ends is not none) {
+        expected.cut.push(CutGrant {
+          name: was.name,
+          id: grant_id,
+          feed,
+          first_day,
+          last_day,
+          term_ends,
+        })
+      }
+    }
+
     for feed in model.feeds {
       is_listed = entry is some(listed) and listed.feeds.has(feed)
       expect has_in(now, feed, month) == is_listed
@@ -158,6 +175,7 @@ fn expect_logins(before: State, after: State, given: Given, report: Report) {
   )
   expect report.granted == expected.granted.sorted_by(it => "{it.name} {it.feed}")
   expect report.withdrawn == expected.withdrawn.sorted_by(it => "{it.name} {it.feed}")
+  expect report.cut == expected.cut.sorted_by(it => "{it.name} {it.feed} {it.first_day} {it.id}")
   expect report.mismatches == expected.mismatches.sorted()
   expect after.people.all_old_rows(before.people, _ => false)
   expect report.new_people == after.people.size() - before.people.size()

@@ -3,7 +3,7 @@
 import random
 import tasks
 import ./api { counting_memory }
-import ./login { Grant, Handover, Holder }
+import ./login { Handover }
 import ./model { pick }
 import ./month_routes { access_page, outcome_of, Plan, savings_page }
 import ./samples { march }

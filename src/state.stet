@@ -21,7 +21,7 @@ import ./census {
   feeds_of, have_same_members, headcount, headcounts_agree, login_sightings, recount_is_local,
   share, Sighting,
 }
-import ./login { give_on, Holder, Login }
+import ./login { give_on, Grant, Holder, Login }
 import ./names { Code, hides_nothing, Name }
 import ./period { Period }
 import ./rulebook { Product, repeats_are_free, Rulebook }
