@@ -17,6 +17,7 @@
 11. A withdrawal never takes away a day on or before the grant's `term_ends`, and never adds a day. A grant with no term ends on the day that was asked for, unless it already ends sooner.
 12. No load links a new login to a reference that its list gives to two different names.
 13. Once a new staff account is created, no earlier one can read or change anything.
+14. A load's reply shows every last day and term of the grants that it takes days from.
 
 ## Other rules
 - One service serves one exchange. Any vendor may supply any feed, and no feed or vendor is ever removed.
@@ -73,5 +74,6 @@
 - A list gets 400 for a login that's listed twice, an unknown feed, or a control or format character in a name or a reference that it would add. Records that already have one can be listed. A name or a reference that's empty, too long or has a space at either end always gets 400. A repeated feed counts once, and an empty list is valid.
 - The quotas apply to what a load leaves, so a firm with all 500,000 grants can load a list that deletes as many as it adds.
 - Every load is recorded, even one that changes nothing, and replaces the record of the last for that vendor and month.
-- A list can be loaded again, but not removed. So one that was loaded under the wrong month still ends the period of the list before it. A corrected list gives a feed back as a new grant, without the days or the term that the withdrawn one had.
+- A list can be loaded again, but not removed. So one that was loaded under the wrong month still ends the period of the list before it.
+- A last day that an earlier list gave a grant counts for `cut` like any other.
 - A search for a person or a login that gives an empty text, or an unknown vendor, finds nothing.

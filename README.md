@@ -85,11 +85,14 @@ A list adds the logins and people that are unknown, and changes the grants of al
 |-|-|
 | `new_logins`, `new_people` | How many were added |
 | `granted`, `withdrawn` | Each `{name, feed}`, by the login's saved name and then the feed |
+| `cut` | Each grant that loses a day and had a last day or a term, as it was before: `{name, id, feed, first_day, last_day, term_ends}`. They're sorted as `withdrawn` is, and then by first day and id |
 | `mismatches` | The names of existing logins whose listed holder holds them on no day of the month. A list never changes a holder |
 | `change` | The change in the month's count |
 | `adjusted` | `{month, change}` for each closed month whose lines change, oldest first |
 
 If an entry is refused, the refusal's `field` says which, counting from 0, as in `logins[2].feeds[0]`. A load that repeats an `idempotency-key` gets 409 `already_done` if its first reply was over 1 MiB.
+
+**A corrected list doesn't bring back what a mistaken one cut.** It gives the feed back as a new grant, without the old one's days or term. So check `cut` in a preview, and keep the load's reply, since `cut` isn't shown anywhere else. Put those grants right by hand, with `PUT /logins/:login/grants/:grant`.
 
 **A reference has to stand for one person.** A list gets 400 if it gives a reference two names that differ by more than case, and would add a login for it. So leave out a holder whose reference is a placeholder, such as "N/A". Names are only compared within one list, and not with a saved person's or another list's. If two lists each give "N/A" to one new login, those two are still counted as one person.
 
@@ -136,7 +139,8 @@ Savings, what-ifs and keeping one firm from reading another's records are under 
 - If an entry adds a login, the list gives its holder's reference only one name, ignoring case.
 - No other vendor's or firm's login changes, and no existing login's name or holders.
 - No day's access changes outside the list's period, which runs from its month until the next month that has a list from that vendor. Inside it, a login never loses a listed feed or gains an unlisted one.
-- The rest is only tested: which of the period's days change, the grants' ids and terms, the people and holders that are added, the reply and the refusals, and that the route passes on the list that was sent.
+- Each grant that had a last day or a term is either just as it was, or is in the reply's `cut` as it was.
+- The rest is only tested: which of the period's days change, the ids and terms of what's left of a cut grant, the people and holders that are added, that `cut` has nothing else, the rest of the reply and its JSON, the refusals, and that the route passes on the list that was sent.
 
 **Replies:**
 - Wherever a reply has a `total` and `lines`, the total is the sum of the lines, and no line is 0 or repeated.

@@ -351,6 +351,7 @@ fn State.regrant(
     }
   }
 
+  claim if succeeds { keeps_or_shows_ends(old @logins, @logins, report.cut) }
   claim if succeeds { only_saves_records(old self, self, firm) }
 
   var change = Tally()
@@ -363,16 +364,19 @@ fn State.regrant(
           and any i in at..changes.size { changes[i].0 == key.1 })
     }
 
+    invariant keeps_or_shows_ends(old @logins, @logins, report.cut)
     invariant only_saves_records(old self, self, firm)
 
     report.granted.append(feeds_only_in(now, was, period.month))
     report.withdrawn.append(feeds_only_in(was, now, period.month))
+    report.cut.append(grants_cut(was, now))
     change.add_all(@count_change(editor.viewer, id, was, now, period.month))
     @save_login(editor, tx, id, now)
   }
 
   report.granted.sort()
   report.withdrawn.sort()
+  report.cut.sort_by(cut => (cut.name[..], cut.feed[..], cut.first_day, cut.id[..]))
   report.change = change.summary()
 }
 
@@ -421,6 +425,27 @@ fn feeds_only_in(login: Login, other: Login, month: YearMonth) -> List<LoginFeed
   login.feeds_in(month)
     .difference(other.feeds_in(month))
     .map(feed => LoginFeed { name: login.name, feed })
+}
+
+// The grants with a last day or a term that the list has changed, which it only does by taking
+// days.
+fn grants_cut(was: Login, now: Login) -> List<CutGrant> {
+  claim every grant in was.grants {
+    (grant.last_day is none and grant.term_ends is none)
+      or now.grants.has(grant)
+      or shows(result, was.name, grant)
+  }
+
+  kept = Set.of(now.grants)
+  var cut = List<CutGrant>()
+  for grant in was.grants {
+    Grant { id, feed, first_day, last_day, term_ends } = grant
+    if (last_day is not none or term_ends is not none) and not kept.has(grant) {
+      cut.push(CutGrant { name: was.name, id, feed, first_day, last_day, term_ends })
+    }
+  }
+
+  cut
 }
 
 // ## Closed months
