@@ -24,6 +24,12 @@ def start():
     raise AssertionError("the server didn't start")
 
 
+def cpu_seconds(server):
+    """The time that the server has computed for. Unlike the clock's, other scripts add little to it."""
+    fields = open(f"/proc/{server.pid}/stat").read().rpartition(")")[2].split()
+    return (int(fields[11]) + int(fields[12])) / os.sysconf("SC_CLK_TCK")
+
+
 class Refusal(Exception):
     """A call that had to succeed didn't. Its `args` are the path, the status and the reply."""
 

@@ -1,0 +1,45 @@
+#!/usr/bin/env python3
+"""Follows `next` through the access and savings of large firms."""
+import time
+
+from service import add_firm, cpu_seconds, log_in_staff, start
+
+MONTH = "months/2099-02"
+
+
+def read_all(admin, path, seconds):
+    """Yields the list's items, and fails once they've taken the server that long."""
+    began, spent, cursor = time.monotonic(), cpu_seconds(server), ""
+    while cursor is not None:
+        page = admin.call("GET", f"{path}?limit=500&from={cursor}")
+        assert cpu_seconds(server) - spent < seconds, f"{path} takes over {seconds:.1f} s"
+        yield from page["items"]
+        cursor = page["next"]
+    print(f"{time.monotonic() - began:6.2f} s  {path.split('/', 3)[3]}", flush=True)
+
+
+def person(number):
+    return {"reference": f"E{number}", "name": "Di"}
+
+
+def load(admin, firm, vendor, feeds, size, holder):
+    logins = [{"name": f"u{at}", "feeds": list(feeds), "holder": holder(at)} for at in range(size)]
+    admin.call("PUT", f"{firm}/lists/{vendor}/2026-09", {"logins": logins})
+
+
+server = start()
+try:
+    staff = log_in_staff()
+    for path in [f"/feeds/{feed}" for feed in "abcde"] + ["/vendors/wire", "/vendors/tape", "/vendors/beam"]:
+        staff.call("PUT", path, {"name": "A name"})
+
+    admin, firm = add_firm(staff, "acme", "2026-09")
+    for vendor, feeds in [("wire", "ab"), ("tape", "bc"), ("beam", "de")]:
+        load(admin, firm, vendor, feeds, 80_000, person)
+    assert admin.call("GET", f"{firm}/{MONTH}")["total"] == 400_000
+    grants = [item["grant"] for item in read_all(admin, f"{firm}/{MONTH}/access", 20)]
+    assert len(grants) == len(set(grants)) == 480_000
+    changes = [item["change"]["total"] for item in read_all(admin, f"{firm}/{MONTH}/savings", 20)]
+    assert changes == [-1] * 400_000
+finally:
+    server.kill()
