@@ -41,5 +41,26 @@ try:
     assert len(grants) == len(set(grants)) == 480_000
     changes = [item["change"]["total"] for item in read_all(admin, f"{firm}/{MONTH}/savings", 20)]
     assert changes == [-1] * 400_000
+
+    # Whoever holds the logins, eight times as many take about eight times as long, and not 64. Each
+    # list of the larger firm is allowed eight times what all of the smaller one's took.
+    holders = {
+        "people": person,
+        "programs": lambda at: "program",
+        "terminals": lambda at: "terminal",
+        "unlinked": lambda at: None,
+        "mixed": lambda at: [person(at // 20), "program", "terminal", None][at % 4],
+    }
+    for kind, holder in holders.items():
+        seconds = 20
+        for size in [5_000, 40_000]:
+            admin, firm = add_firm(log_in_staff(), f"{kind}{size}", "2026-09")
+            load(admin, firm, "wire", "abc", size, holder)
+            spent = cpu_seconds(server)
+            assert sum(1 for _ in read_all(admin, f"{firm}/{MONTH}/access", seconds)) == 3 * size
+            savings = sum(1 for _ in read_all(admin, f"{firm}/{MONTH}/savings", seconds))
+            assert savings == admin.call("GET", f"{firm}/{MONTH}")["total"]
+            assert not list(read_all(admin, f"{firm}/months/2026-08/access", seconds))
+            seconds = 8 * (cpu_seconds(server) - spent) + 1
 finally:
     server.kill()
