@@ -173,5 +173,6 @@ No proof covers time, memory or the quotas:
 - Firms of many shapes, at a hundredth of the quotas and with 25 feeds, are counted in a hundredth of a request's memory (src/records.tests).
 - test/run.py runs the built server, and test/churn.py checks that one firm's corrections can't fill it.
 - test/largest_list.py loads 10,000 logins into a closed month and into a closed year, and fills a firm's quota of lists.
+- test/long_lists.py follows `next` through the `access` and `savings` of 80,000 people with 480,000 grants, which take about 3 and 6 seconds. It also checks that the time grows in proportion to the firm, for each kind of holder.
 - test/appointments.py fills a firm's list of appointments, and has staff go past its quota.
 - slow/largest_firm.py fills a firm with 500,000 grants, which take under half a second to count and 450 MB of memory. slow/shared_desks.py has 300,000 that change hands every day, which take one or two seconds. Both firms' grants have terms.

@@ -8,9 +8,9 @@ import ./api { Page, Paging }
 import ./names { Code }
 import ./rulebook { Product }
 import ./savings { Adviser, Saving }
-import ./state { database, max_grants, State, Viewer }
+import ./state { database, Excerpt, max_grants, State, Viewer }
 import ./tally { Heading, Summary }
-import ./usage { Access, feeds_in, SharedAccess, Usage, User }
+import ./usage { Access, feeds_in, SharedAccess, User }
 
 pub fn add_routes(edit router: http.Router<Text>) {
   router.read("GET /firms/:firm/months/:month", show_count)
@@ -62,7 +62,7 @@ pub fn access_page(
   paging: Paging,
 ) -> Page<AccessView> {
   rules = state.rules_for(month)
-  page_by_user(state.usage(viewer, month), paging, (user, accesses) => {
+  page_by_user(state, viewer, month, paging, (_, user, accesses) => {
     charges = rules.charges(feeds_in(accesses))
     accesses.map((Access { login, grant, feed, is_in_term: _ }) => AccessView {
       user,
@@ -97,10 +97,13 @@ pub fn savings_page(
   month: YearMonth,
   paging: Paging,
 ) -> Page<SavingView> {
-  (usage, rules) = (state.usage(viewer, month), state.rules_for(month))
-  adviser = Adviser(usage, rules)
-  page_by_user(usage, paging, (user, _) => {
-    adviser.savings_for(user).map((Saving { grants, change }) => SavingView {
+  rules = state.rules_for(month)
+  page_by_user(state, viewer, month, paging, (excerpt, user, accesses) => {
+    logins = Set.of(accesses.filter(access => not access.is_in_term).map(access => access.login))
+    sharers = state.users_of(viewer, logins, month)
+    for sharer in sharers { state.gather(viewer, edit excerpt, sharer) }
+    adviser = Adviser { usage: excerpt.usage, rules }
+    adviser.savings_for(user, sharers).map((Saving { grants, change }) => SavingView {
       user,
       withdraw: grants,
       change: change.summary(),
@@ -158,23 +161,26 @@ const page_grants = 10_000
 
 // One user's items are never split between pages, so a page can run over its limit.
 fn page_by_user<Item: Owned>(
-  usage: Usage,
+  state: State,
+  viewer: Viewer,
+  month: YearMonth,
   paging: Paging,
-  items_for: fn(User, [SharedAccess]) -> List<Item>,
+  items_for: fn(edit Excerpt, User, [SharedAccess]) -> List<Item>,
 ) -> Page<Item> {
-  var users = usage.by_user.keys().filter_map(user => {
-    cursor = user.sort_key()
-    if cursor >= paging.from { (cursor, user) } else { none }
+  var page = Page<Item> { items: [], next: none }, excerpt = Excerpt(month), grants = 0
+  state.scan_users(viewer, month, paging.from, user => {
+    state.gather(viewer, edit excerpt, user)
+    accesses = excerpt.usage.accesses_of(user)
+    if accesses.is_empty() { return true }
+    if page.items.size >= paging.limit or grants >= page_grants {
+      page.next = user.sort_key()
+      return false
+    }
+
+    page.items.append(items_for(edit excerpt, user, accesses))
+    grants += accesses.size
+    true
   })
 
-  users.sort_by(entry => entry.0[..])
-  var items = List<Item>(), grants = 0
-  for (cursor, user) in users {
-    if items.size >= paging.limit or grants >= page_grants { return Page { items, next: cursor } }
-    accesses = usage.by_user[user]
-    items.append(items_for(user, accesses))
-    grants += accesses.size
-  }
-
-  Page { items, next: none }
+  page
 }

@@ -191,7 +191,8 @@ test "from any cursor, pages have the items that the whole firm's usage gives, i
 
     savings = all_items(paging, it => savings_page(state, viewer, march, it))
     expect savings.map(it => (it.user, it.withdraw, it.change.lines)) == users.flat_map(user => {
-      Adviser(usage, rules).savings_for(user).map(it => (user, it.grants, it.change.lines()))
+      Adviser { usage, rules }.savings_for(user, usage.by_user.keys())
+        .map(it => (user, it.grants, it.change.lines()))
     })
   }
 }

@@ -9,33 +9,19 @@ import ./usage { Access, feeds_in, SharedAccess, Usage, User }
 // Withdrawing all of `grants` changes the firm's count by `change`, whose total is negative.
 pub data Saving { grants: List<Access>, change: Tally }
 
-pub type Adviser {
-  usage: read Usage,
-  rules: read Rulebook,
-  users: List<User>,
-  users_by_login: Map<Text, List<Size>>,  // as positions in `users`
-}
-
-pub fn Adviser.new(usage: Usage, rules: Rulebook) -> Adviser {
-  users = usage.by_user.keys()
-  var users_by_login = Map<Text, List<Size>>()
-  for at, user in users {
-    for access in usage.by_user[user] {
-      users_by_login.get_or_insert(access.login, []).push_unique(at)
-    }
-  }
-
-  Adviser { usage, rules, users, users_by_login }
-}
+pub data Adviser { usage: read Usage, rules: read Rulebook }
 
 // For each product that the user is charged for, this tries withdrawing each of its feeds alone.
 // Then it tries them all, with the simpler feeds that would be charged in their place. A feed that
 // a term keeps for the user is never withdrawn.
-pub fn Adviser.savings_for(self, user: User) -> List<Saving> {
-  accesses = @usage.by_user[user]
+//
+// `sharers` has to include the user and everyone else who has one of their grants that isn't in its
+// term, and the usage has to have all of those users' access.
+pub fn Adviser.savings_for(self, user: User, sharers: [User]) -> List<Saving> {
+  accesses = @usage.accesses_of(user)
   held = feeds_in(accesses)
   bound = feeds_in(accesses.filter(access => access.is_in_term))
-  trial = @trial_for(accesses.filter(access => not bound.has(access.feed)))
+  trial = @trial_for(accesses.filter(access => not bound.has(access.feed)), sharers)
   charges = @rules.charges(held)
   var savings = List<Saving>()
   for _, feeds in charges.keys().group_by(feed => charges[feed]) {
@@ -71,17 +57,11 @@ fn Adviser.only_inside(
 
 // A login that changes hands in the month has several users, and a withdrawal affects them all,
 // except those for whom the grant is in its term. Their Access differs, so it isn't one of `own`.
-fn Adviser.trial_for(self, accesses: [SharedAccess]) -> Trial {
-  var positions = Set<Size>()
-  for login in Set.of(accesses.map(access => access.login)) {
-    positions.extend(@users_by_login[login])
-  }
-
+fn Adviser.trial_for(self, accesses: [SharedAccess], sharers: [User]) -> Trial {
   own = Set.of(accesses)
   var stakes = List<Stake>()
-  for at in positions {
-    user = @users[at]
-    theirs = @usage.by_user[user]
+  for user in sharers {
+    theirs = @usage.by_user.get(user) else continue
     safe = feeds_in(theirs.filter(access => not own.has(access)))
     at_risk = feeds_in(theirs).difference(safe)
     if at_risk.is_empty() { continue }

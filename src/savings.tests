@@ -8,7 +8,7 @@ import ./samples { day, login_with, march, sample_rules, usage_in_march, with_te
 fn advice(logins: [Login]) -> List<Text> {
   usage = usage_in_march(logins)
   rules = sample_rules()
-  Adviser(usage, rules).savings_for(:person("ann")).map(saving => {
+  Adviser { usage, rules }.savings_for(:person("ann"), usage.by_user.keys()).map(saving => {
     grants = saving.grants.map(access => "{access.login}/{access.feed}")
     "{grants.join(" ")}: {saving.change.total()}"
   })
@@ -92,8 +92,8 @@ fn random_savings(seed: u64) -> (Map<Text, Login>, Terms, List<Saving>) {
   for id, login in logins { usage.add_login(id, login) }
   terms = model.random_terms(edit rng)
   rules = Rulebook(terms)
-  adviser = Adviser(usage, rules)
-  savings = usage.by_user.keys().flat_map(user => adviser.savings_for(user))
+  adviser = Adviser { usage, rules }
+  savings = usage.by_user.keys().flat_map(user => adviser.savings_for(user, usage.by_user.keys()))
   (logins, terms, savings)
 }
 

@@ -4,6 +4,7 @@ part adjustments
 part balance
 part correction_proof
 part declarations
+part excerpts
 part list_proof
 part lists
 part records

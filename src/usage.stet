@@ -102,6 +102,11 @@ pub fn Usage.feeds_for(self, user: User) -> Set<Code> {
   feeds_in(@by_user.get(user) else return Set())
 }
 
+// In the order of the logins' ids, whatever order they were added in.
+pub fn Usage.accesses_of(self, user: User) -> List<SharedAccess> {
+  (@by_user.get(user) else return []).sorted_by(access => access.login[..])
+}
+
 // The users who don't have the same feeds in both.
 pub fn Usage.users_changed_in(self, other: Usage) -> List<User> {
   claim result.all_distinct(user => user)
