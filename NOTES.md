@@ -2,6 +2,7 @@
 
 ## Open questions
 - **Should an upgrade shut out the extra staff accounts that an earlier release left?** It doesn't, since the ticket ties that to a start that creates one, and an exchange may be using them all. They stay staff until the next start with a new `STAFF_NAME`.
+- **Does a list have to change 10,000 desks that each have a year's daily rota?** It can't, since those logins come to more than the 64 MiB that one change may write. That would take storing changes of holder apart from their login. README.md gives the limit.
 
 ## What must always hold
 1. A person is counted once per feed per month, however many vendors supply it.

@@ -107,6 +107,17 @@ If an entry is refused, the refusal's `field` says which, counting from 0, as in
 
 So a load has room for at least 120,000 adjustments of five lines. Each other closed month in which 10,000 changed logins have grants adds about 20 ms. If a period is too long, load a later month's list first. That shortens it, though each part then gets grants of its own.
 
+**What changes of holder add.** For each login that a list changes, everyone who held it is looked at in each closed month of the period, along with their other logins. These times are for teams of 100 who each move on one desk every weekday, with five feeds on each desk:
+
+| A list that changes every desk | Takes about |
+|-|-|
+| 1,000 desks with a year's rota, into one closed month | 1 to 2 seconds |
+| The same, with 12 closed months in the period | 6 seconds |
+| 1,000 desks that each gain a feed which the rest of their team lacks | 3 seconds for each closed month |
+| 10,000 desks with one month's rota, into that closed month | 3 seconds |
+
+A changed login is also written whole, at about 42 bytes for each change of holder that it has ever had. So the logins that one list changes can have about 1.5 million between them, and a list can't change 10,000 desks that each have a year's daily rota. Such a list has to be loaded in stages, each of which changes some of the desks and lists the rest as they are.
+
 ## What's proved
 The proofs say what's true of a request that succeeds. That valid requests do succeed is only tested. They take Stet's libraries on trust, including the store, and who is signed in or is staff.
 
@@ -174,5 +185,6 @@ No proof covers time, memory or the quotas:
 - test/run.py runs the built server, and test/churn.py checks that one firm's corrections can't fill it.
 - test/largest_list.py loads 10,000 logins into a closed month and into a closed year, and fills a firm's quota of lists.
 - test/long_lists.py follows `next` through the `access` and `savings` of 80,000 people with 480,000 grants, which take about 3 and 6 seconds. It also checks that the time grows in proportion to the firm, for each kind of holder.
+- test/rota_loads.py times lists of 100 desks with a year's rota, and slow/largest_rota.py one of 1,000.
 - test/appointments.py fills a firm's list of appointments, and has staff go past its quota.
 - slow/largest_firm.py fills a firm with 500,000 grants, which take under half a second to count and 450 MB of memory. slow/shared_desks.py has 300,000 that change hands every day, which take one or two seconds. Both firms' grants have terms.

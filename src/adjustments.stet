@@ -126,7 +126,7 @@ fn State.count_change(
   }
 
   (before, after) = (usage_of(id, was, month), usage_of(id, now, month))
-  users = before.users_changed_in(after)
+  users = @users_affected(viewer, id, before, after)
   spec rest = other_sightings(@logins, viewer.firm, id, month)
   spec earlier = rest + login_sightings(id, was, month)
   spec later = rest + login_sightings(id, now, month)
@@ -194,9 +194,112 @@ fn State.feeds_elsewhere(self, viewer: Viewer, id: Str, user: User, month: YearM
     }
 
     if other == id { continue }
-    login = @logins.get((viewer.firm, other)) else panic("the index lists it")
-    login.add_feeds_given(edit feeds, :person(person), month)
+    @add_feeds_through(viewer, other, edit feeds, :person(person), month)
   }
 
   feeds
+}
+
+// This doesn't copy the login, which may have hundreds of changes of holder.
+fn State.add_feeds_through(
+  self,
+  viewer: Viewer,
+  id: Str,
+  edit feeds: Set<Code>,
+  holder: Holder,
+  month: YearMonth,
+) {
+  claim every feed: Code {
+    feeds.has(feed)
+      == ((old feeds).has(feed)
+        or (@logins.row((viewer.firm, id)) is some(login) and login.gives(holder, feed, month)))
+  }
+
+  _ = @logins.read((viewer.firm, id), login => login.add_feeds_given(edit feeds, holder, month))
+    else panic("the index lists it")
+}
+
+// ## Rotas
+// A desk on a rota has many users in a month, and each of them has many other desks. Recounting
+// them all for each desk would take too long, but few of them really gain or lose a feed.
+
+// Those to recount when the login's usage goes from `before` to `after`. Nobody else's feeds
+// change.
+fn State.users_affected(self, viewer: Viewer, id: Str, before: Usage, after: Usage) -> List<User> {
+  claim result.all_distinct(user => user)
+  claim every user in result { before.differs_for(after, user) }
+  claim every sighting: Sighting {
+    result.has(sighting.user)
+      or before.sightings().has(sighting) == after.sightings().has(sighting)
+      or other_sightings(@logins, viewer.firm, id, before.month).has(sighting)
+  }
+
+  changed = before.users_changed_in(after)
+  if changed.size <= 1 { return changed }
+  changed.filter(user => not @is_covered(viewer, id, user, before, after))
+}
+
+// Whether the user's other logins give them each feed that this one adds or drops. It may miss that
+// they do, since it only looks where a load would leave them. That saves logins mostly in the order
+// of their ids, so the earlier ones have the feeds that it grants, and the later ones still have
+// those that it withdraws.
+fn State.is_covered(
+  self,
+  viewer: Viewer,
+  id: Str,
+  user: User,
+  before: Usage,
+  after: Usage,
+) -> Bool {
+  claim if result {
+    every feed: Code {
+      sighting = Sighting { user, feed }
+      before.sightings().has(sighting) == after.sightings().has(sighting)
+        or other_sightings(@logins, viewer.firm, id, before.month).has(sighting)
+    }
+  }
+
+  :person(person) = user else return false
+  (had, has) = (before.feeds_for(user), after.feeds_for(user))
+  earlier = @logins.all_with_key(it => it.person, (viewer.firm, person)).before((viewer.firm, id))
+  later = @logins.all_with_key(it => it.person, (viewer.firm, person)).after((viewer.firm, id))
+  @finds_feeds(viewer, id, earlier.reversed(), person, before.month, has.difference(had))
+    and @finds_feeds(viewer, id, later, person, before.month, had.difference(has))
+}
+
+type LoginWalk = store.Iter<(Text, Text), Login, store.InMemory, store.ByIndex<(Text, Text)>>
+
+// Whether the person has the `wanted` feeds through those logins, other than `id`. It reads no more
+// of them than it has to.
+fn State.finds_feeds(
+  self,
+  viewer: Viewer,
+  id: Str,
+  take logins: LoginWalk,
+  person: Str,
+  month: YearMonth,
+  wanted: Set<Code>,
+) -> Bool {
+  claim if result {
+    every feed in wanted {
+      other_sightings(@logins, viewer.firm, id, month).has(Sighting { user: :person(person), feed })
+    }
+  }
+
+  if wanted.is_empty() { return true }
+  var feeds = Set<Code>()
+  for row in take logins {
+    invariant every feed in feeds {
+      other_sightings(@logins, viewer.firm, id, month).has(Sighting { user: :person(person), feed })
+    }
+
+    (_, other) = row.key()
+    if other != id {
+      @add_feeds_through(viewer, other, edit feeds, :person(person), month)
+    }
+
+    if feeds.has_all(wanted) { return true }
+  }
+
+  false
 }

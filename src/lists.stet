@@ -142,6 +142,10 @@ pub fn State.load_list(
   @regrant(editor, edit tx, vendor, period, listed, edit report)
   report.mismatches = @mismatches(editor.viewer, vendor, month, entries)
   report.adjusted = @adjusted_since(editor.viewer, marks)
+  if report.adjusted.first_where(it => it.month == month) is some(own) {
+    report.change = own.change
+  }
+
   report
 }
 
@@ -354,6 +358,8 @@ fn State.regrant(
   claim if succeeds { keeps_or_shows_ends(old @logins, @logins, report.cut) }
   claim if succeeds { only_saves_records(old self, self, firm) }
 
+  // A closed month's change is that of its adjustments, so it isn't counted twice.
+  is_open = not @declarations.has((editor.viewer.firm, period.month))
   var change = Tally()
   changes = @regranted(editor.viewer, edit tx, vendor, period, listed)
   for at, (id, was, now) in changes {
@@ -370,7 +376,10 @@ fn State.regrant(
     report.granted.append(feeds_only_in(now, was, period.month))
     report.withdrawn.append(feeds_only_in(was, now, period.month))
     report.cut.append(grants_cut(was, now))
-    change.add_all(@count_change(editor.viewer, id, was, now, period.month))
+    if is_open {
+      change.add_all(@count_change(editor.viewer, id, was, now, period.month))
+    }
+
     @save_login(editor, tx, id, now)
   }
 

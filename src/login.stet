@@ -173,9 +173,35 @@ pub fn Login.add_feeds_given(self, edit feeds: Set<Code>, holder: Holder, month:
     feeds.has(feed) == ((old feeds).has(feed) or @gives(holder, feed, month))
   }
 
-  for grant in @grants {
-    if not feeds.has(grant.feed) and @holders_of(grant, month).has(holder) { feeds.add(grant.feed) }
+  if not @is_held_between(holder, month.first_day(), month.last_day()) { return }
+  for at, grant in @grants {
+    invariant every feed: Code {
+      feeds.has(feed)
+        == ((old feeds).has(feed) or any done in @grants[..at] {
+          done.feed == feed
+            and any day: Date { done.covers(month, day) and @holder_on(day) == holder }
+        })
+    }
+
+    if not feeds.has(grant.feed) and @is_holder_of(holder, grant, month) { feeds.add(grant.feed) }
   }
+}
+
+// Whether `holders_of` would list them. On a rota, that list is too slow to make for each recount.
+fn Login.is_holder_of(self, holder: Holder, grant: Grant, month: YearMonth) -> Bool {
+  claim result == any day: Date { grant.covers(month, day) and @holder_on(day) == holder }
+
+  first = max(grant.first_day, month.first_day())
+  last = min(grant.last_day else month.last_day(), month.last_day())
+  first <= last and @is_held_between(holder, first, last)
+}
+
+fn Login.is_held_between(self, holder: Holder, first: Date, last: Date) -> Bool {
+  require first <= last
+  claim result == any day: Date { first <= day <= last and @holder_on(day) == holder }
+
+  @holder_on(first) == holder
+    or @handovers[@handovers_by(first)..@handovers_by(last)].any(it => it.holder == holder)
 }
 
 // Whether `holder` has this feed through the login, on some day of the month.
