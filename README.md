@@ -38,6 +38,8 @@ call $pat GET $firm/months/2099-01/savings               # it takes both withdra
 2. Log in as the new account, and see that its `role` is 1. If the name was taken, or the name or the password wasn't acceptable, the server only logs a warning, and the old account is still staff.
 3. Look over what the old account did, which all stays. Check the feeds, vendors, rules and firms, and each firm's `GET /appointments` for entries with `by_staff`. Dismiss anyone whom the thief appointed, and anyone whom they appointed in turn, since those accounts still work.
 
+Earlier releases left the old account as staff after a restart with a new `STAFF_NAME`. An upgrade doesn't change that, so if you ever changed the name, take these steps once.
+
 ## Routes
 | Route | Body, or what it does |
 |-|-|
@@ -170,6 +172,7 @@ Against a slow model that counts a day at a time, on random firms and rules:
 - That the routes for grants and holders save what they're asked to, and that the lists of access and adjustments are right.
 - That each what-if and each saving is exact, also when a term ends during the month on a login that changes hands.
 - That lists loaded in any order, among changes by hand, change the right days, report just what they did, and make at most one adjustment for each login and month.
+- That a list is refused for a reference with two names exactly when it should be, and at the right entry.
 - That no saving is missed which takes a single grant, one charged feed at all of a user's vendors, or one of a user's products with the feeds that would be charged in its place. Feeds that a term keeps for that user are left out.
 
 That no firm learns of another's records is tested in three ways: by trying every route on another firm's ids, by comparing every route's replies with and without another firm's login and grant, and by comparing a firm's whole history alone and among busy neighbors. None of them looks at timing.

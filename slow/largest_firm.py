@@ -4,6 +4,7 @@
 It takes several minutes. Run it in an empty folder, with PROGRAM and PORT set.
 """
 import sys
+import time
 from multiprocessing import Pool
 from pathlib import Path
 
@@ -42,13 +43,17 @@ def fill(token, firm, busy_person, worker):
     ]
 
 
-def all_grants(admin, firm):
-    grants, cursor = [], ""
+def all_items(admin, path):
+    began, cursor = time.monotonic(), ""
     while cursor is not None:
-        page = admin.call("GET", f"{firm}/logins?limit=500&from={cursor}")
-        grants += [grant["id"] for login in page["items"] for grant in login["grants"]]
+        page = admin.call("GET", f"{path}?limit=500&from={cursor}")
+        yield from page["items"]
         cursor = page["next"]
-    return grants
+    print(f"{time.monotonic() - began:6.2f} s  read all of {path.split('/', 3)[3]}", flush=True)
+
+
+def all_grants(admin, firm):
+    return [grant["id"] for login in all_items(admin, f"{firm}/logins") for grant in login["grants"]]
 
 
 def main():
@@ -73,6 +78,10 @@ def main():
         assert admin.timed("count", "GET", future)["total"] == total
         admin.timed("list access", "GET", f"{future}/access")
         admin.timed("list savings, from the busy person on", "GET", f"{future}/savings")
+        assert sum(1 for _ in all_items(admin, f"{future}/access")) == 500_000
+        assert sum(1 for _ in all_items(admin, f"{future}/savings")) == total
+        everyone = admin.timed("preview an empty list", "POST", f"{firm}/lists/wire/2020-01/preview", {"logins": []})
+        assert len(everyone["cut"]) == 2 * PEOPLE + 1_000 * BUSY_LOGINS
         grant = admin.call("GET", busy_login)["grants"][0]["id"]
         admin.timed("what if", "POST", f"{future}/what-if", {"withdraw": [grant]})
         everything = {"withdraw": all_grants(admin, firm)}
