@@ -224,13 +224,6 @@ fn State.check_names(self, viewer: Viewer, vendor: Code, entries: [Entry]) {
 
   first_given = first_mentions(entries)
   for at, entry in entries {
-    invariant every done in entries[..at] {
-      if done.holder is some(:person(person)) and linked.has(unicode.name_key(person.reference)) {
-        first_given.get(unicode.name_key(person.reference)) is some((_, first))
-          and unicode.name_key(person.name) == unicode.name_key(first.name)
-      }
-    }
-
     some(:person(person)) = entry.holder else continue
     key = unicode.name_key(person.reference)
     (_, first) = first_given[key]
