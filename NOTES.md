@@ -1,9 +1,5 @@
 # Notes
 
-## Open questions
-- **Should an upgrade shut out the extra staff accounts that an earlier release left?** It doesn't, since the ticket ties that to a start that creates one, and an exchange may be using them all. They stay staff until the next start with a new `STAFF_NAME`.
-- **Does a list have to change 10,000 desks that each have a year's daily rota?** It can't, since those logins come to more than the 64 MiB that one change may write. That would take storing changes of holder apart from their login. README.md gives the limit.
-
 ## What must always hold
 1. A person is counted once per feed per month, however many vendors supply it.
 2. A feed contained in one already charged is never charged again, alone or in a bundle.
@@ -46,7 +42,8 @@
 - Anyone may sign up, but sees no firm until they're appointed. A firm's last administrator can be dismissed, and staff then appoint another.
 - Staff can read all of a firm's records. They can appoint its administrators, even themselves, and can then change its records and close its months.
 - A staff account that's shut out gets 401 at `/login`, as for a wrong password. Nobody can take its name. It's still shown among the `admins` of any firm that it was appointed to, until it's dismissed.
-- After five wrong old passwords, `POST /password` allows one try every 30 seconds.
+- An upgrade shuts out no staff account. Several that an earlier release left all stay staff, until a start creates a new one.
+- `POST /password` answers five wrong old passwords in a row at once, and five more after a wait of 1.5 seconds each, all with 403. After that it allows one try every 30 seconds, and the others get 429, even with the right password. The caller's tokens still work.
 - A firm's appointments list each appointment and dismissal, beginning with its first administrator. A request that changes nothing adds nothing. A firm that's older than the list starts with an empty one.
 - `by_staff` is true whenever the account that acted is staff, even if it's also one of the firm's administrators.
 - Once a firm has 10,000 appointments and dismissals, its administrators get 409 `quota` for more. Staff can still make them, within the quota of administrators.
@@ -77,4 +74,5 @@
 - Every load is recorded, even one that changes nothing, and replaces the record of the last for that vendor and month.
 - A list can be loaded again, but not removed. So one that was loaded under the wrong month still ends the period of the list before it.
 - A last day that an earlier list gave a grant counts for `cut` like any other.
+- A list needn't be able to change 10,000 desks that each have a year's daily rota.
 - A search for a person or a login that gives an empty text, or an unknown vendor, finds nothing.
