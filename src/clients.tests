@@ -1,10 +1,7 @@
 // Helpers for the tests that call the server.
 import json
 import server/scenarios { Reply, TestClient, anonymous, as_user }
-import ./login { Holder }
-import ./samples { sample_terms }
-
-pub const staff_settings: List<Text> = ["STAFF_NAME=exchange", "STAFF_PASSWORD=exchange password"]
+import ./login { Grant, Holder }
 
 // Returns the new account's client and its id.
 pub fn join(name: Str) -> (TestClient, Text) {
@@ -26,25 +23,14 @@ pub fn change_password(client: TestClient, old_password: Str, new_password: Str)
   client.post("/password", body.finish())
 }
 
-// Lists some feeds and vendors, and applies the sample rules from 2020.
-pub fn publish_catalog() {
-  exchange = staff()
-  for feed in ["top", "depth", "bonds", "swaps"] {
-    expect exchange.put("/feeds/{feed}", `{"name":"A feed"}`).status() == 200
-  }
-
-  for vendor in ["wire", "tape", "beam"] {
-    expect exchange.put("/vendors/{vendor}", `{"name":"A vendor"}`).status() == 200
-  }
-
-  expect exchange.put("/rules/2020-01", sample_terms).body == sample_terms
-}
-
 // The id of what a request has just created.
 pub fn created(reply: Reply) -> Text {
   expect reply.status() == 201
   reply.text_at("id")
 }
+
+// The id at the end of a path.
+pub fn id_in(path: Str) -> Text { path.cut_last('/').1 else path }
 
 // A firm, as its first administrator sees it.
 pub data TestFirm { admin: TestClient, path: Text }
@@ -66,10 +52,25 @@ pub fn TestFirm.find(self, vendor: Str, name: Str) -> Text {
   "{@path}/logins/{@get("/logins?vendor={vendor}&name={name}").text_at("items.0.id")}"
 }
 
+// Each of the login's grants, such as "top 2026-09-01 2026-09-30" or, with no last day but a term,
+// "top 2026-09-01 on, term 2027-08-31".
+pub fn TestFirm.grants(self, vendor: Str, name: Str) -> List<Text> {
+  json.decode<List<Grant>>(@admin.get(@find(vendor, name)).json_at("grants")).map(grant => {
+    last_day = grant.last_day.map(day => "{day}") else "on"
+    "{grant.feed} {grant.first_day} {last_day}{grant.term_ends.map(day => ", term {day}") else ""}"
+  })
+}
+
+// Checks that the closed month's corrected count is its count now, which comes to `total`.
+pub fn TestFirm.expect_to_add_up(self, month: Str, total: Int) {
+  counted = @get("/months/{month}")
+  expect @get("/declarations/{month}").json_at("corrected") == counted.body
+  expect counted.int_at("total") == total
+}
+
 // Returns the holder that stands for the new person.
 pub fn TestFirm.add_person(self, name: Str) -> Holder {
-  body = json.object().put("reference", name).put("name", name).finish()
-  :person(created(@admin.post("{@path}/people", body)))
+  :person(created(@admin.post("{@path}/people", person(name, name))))
 }
 
 pub fn TestFirm.post_login(self, vendor: Str, name: Str, holder: Holder) -> Reply {
@@ -152,6 +153,6 @@ pub fn TestFirm.preview(self, list: Str, entries: [Text]) -> Reply {
 
 // Takes the grants' paths.
 pub fn TestFirm.what_if(self, month: Str, grants: [Text]) -> Reply {
-  ids: List<Text> = grants.map(path => "{path.cut_last('/').1 else path}")
+  ids = grants.map(path => id_in(path))
   @admin.post("{@path}/months/{month}/what-if", json.object().put("withdraw", ids).finish())
 }

@@ -1,22 +1,13 @@
 // The server's clock starts on 2027-03-01.
 import tasks
 import server/scenarios { power_loss, Reply, start, wait }
-import ./clients {
-  entry, join, list_body, new_firm, person, publish_catalog, staff, staff_settings, TestFirm,
-}
-import ./main
+import ./clients { entry, join, list_body, person, staff, TestFirm }
+import ./scenes { with_acme }
 
 with scenarios
 
-fn with_acme(scene: fn(TestFirm)) {
-  scenarios.run(main.main, settings: staff_settings, () => {
-    publish_catalog()
-    scene(new_firm("acme"))
-  })
-}
-
 test "a list adds its unknown logins, and their holders as they were first given" {
-  with_acme(acme => {
+  with_acme(first_month: "2027-01", acme => {
     _ = acme.add_login("wire", "old", :unlinked)
     _ = acme.add_login("wire", "older", :unlinked)
     reply = acme.load("wire/2027-03", [
@@ -39,7 +30,7 @@ test "a list adds its unknown logins, and their holders as they were first given
 }
 
 test "a refusal says which entry it's about" {
-  with_acme(acme => {
+  with_acme(first_month: "2027-01", acme => {
     for (bad, field, code) in [
       (entry("ANN", []), "name", "repeated_login"),
       (entry("bo", ["top", "gold"]), "feeds[1]", "unknown_feed"),
@@ -64,7 +55,7 @@ test "a refusal says which entry it's about" {
 }
 
 test "changes are listed once each, by the bytes of the saved name and then the feed" {
-  with_acme(acme => {
+  with_acme(first_month: "2027-01", acme => {
     login = acme.add_login("wire", "Zed", :unlinked)
     for feed in ["top", "swaps", "top"] { _ = acme.grant(login, feed) }
     reply = acme.load("wire/2027-02", [
@@ -82,7 +73,7 @@ test "changes are listed once each, by the bytes of the saved name and then the 
 }
 
 test "a mismatch is a listed holder who has the login on no day of the month" {
-  with_acme(acme => {
+  with_acme(first_month: "2027-01", acme => {
     (ann, _) = (acme.add_person("E7"), acme.add_person("E8"))
     login = acme.add_login("wire", "Desk", :terminal)
     expect acme.set_holder(login, ann, "2027-01-31").status() == 200
@@ -107,7 +98,7 @@ test "a mismatch is a listed holder who has the login on no day of the month" {
 }
 
 test "a closed month isn't shown as adjusted if a feed only moves between logins" {
-  with_acme(acme => {
+  with_acme(first_month: "2027-01", acme => {
     _ = acme.load("wire/2027-01", [entry("old", ["top"])])
     for month in ["2027-01", "2027-02"] { expect acme.close(month).status() == 201 }
     _ = acme.grant(acme.add_login("wire", "new", :unlinked), "top", "2027-02-01")
@@ -120,7 +111,7 @@ test "a closed month isn't shown as adjusted if a feed only moves between logins
 }
 
 test "a preview saves nothing, and doesn't use up an idempotency key" {
-  with_acme(acme => {
+  with_acme(first_month: "2027-01", acme => {
     keyed = TestFirm { ..acme, admin: acme.admin.with_header("idempotency-key", "one") }
     list = [entry("ann", ["top"], person("E7", "Ann"))]
     expect acme.close("2027-01").status() == 201
@@ -138,7 +129,7 @@ test "a preview saves nothing, and doesn't use up an idempotency key" {
 }
 
 test "each pair's latest load is shown, even one that changed nothing" {
-  with_acme(acme => {
+  with_acme(first_month: "2027-01", acme => {
     (bo, id) = join("bo")
     expect acme.admin.put("{acme.path}/admins/{id}", "").status() == 204
     for list in ["wire/2027-02", "tape/2027-02", "wire/2026-01"] { _ = acme.load(list, []) }
@@ -161,15 +152,9 @@ test "each pair's latest load is shown, even one that changed nothing" {
 
 // ## Races and failures
 
-fn expect_january_adds_up(firm: TestFirm, total: Int) {
-  counted = firm.get("/months/2027-01")
-  expect firm.get("/declarations/2027-01").json_at("corrected") == counted.body
-  expect counted.int_at("total") == total
-}
-
 test "loads that race with a preview and the close take effect one at a time" {
   set_time_limit(120s)
-  with_acme(acme => {
+  with_acme(first_month: "2027-01", acme => {
     ann = person("E7", "Ann")
     replies = simulate(only: [], () => tasks.map_index(4, at => match at {
       0 => acme.load("wire/2027-01", [entry("ann", ["top"], ann)])
@@ -185,14 +170,14 @@ test "loads that race with a preview and the close take effect one at a time" {
     }
 
     // The load that found Ann already there came last.
-    expect_january_adds_up(acme, if replies[0].int_at("new_logins") == 0 { 1 } else { 2 })
+    acme.expect_to_add_up("2027-01", if replies[0].int_at("new_logins") == 0 { 1 } else { 2 })
     for rest in ["/people", "/logins"] { expect acme.get(rest).int_at("items.size") == 1 }
   })
 }
 
 test "whatever fails, a load is saved whole or not at all" {
   set_time_limit(120s)
-  with_acme(acme => {
+  with_acme(first_month: "2027-01", acme => {
     _ = acme.grant(acme.add_login("wire", "old", :terminal), "top")
     expect acme.close("2027-01").status() == 201
     list = [entry("ann", ["top"], person("E7", "Ann")), entry("robot", ["bonds"], `"program"`)]
@@ -205,6 +190,6 @@ test "whatever fails, a load is saved whole or not at all" {
     )
     is_saved = reply.end is :status(200) or sizes[0] == 1
     expect sizes == if is_saved { [1, 1, 3, 3] } else { [0, 0, 1, 0] }
-    expect_january_adds_up(acme, if is_saved { 2 } else { 1 })
+    acme.expect_to_add_up("2027-01", if is_saved { 2 } else { 1 })
   })
 }

@@ -2,20 +2,12 @@
 // earlier chapters again. test/largest_list.py has the last chapter.
 import json
 import server/scenarios { power_loss, Reply, start }
-import ./acme { with_acme }
+import ./scenes { with_acme }
 import ./clients { created, entry, grant_body, new_firm, person, staff, TestFirm }
-import ./login { Grant }
 import ./model { label_of }
 import ./tally { Line }
 
 with scenarios
-
-// Each grant's feed, first day and last day.
-fn TestFirm.grants(self, vendor: Str, name: Str) -> List<Text> {
-  json.decode<List<Grant>>(@admin.get(@find(vendor, name)).json_at("grants")).map(grant => {
-    "{grant.feed} {grant.first_day} {grant.last_day.map(day => "{day}") else "on"}"
-  })
-}
 
 // A reply's `granted` or `withdrawn`.
 fn pairs(reply: Reply, field: Str) -> List<Text> {

@@ -5,21 +5,14 @@ import server/access_test { Customer }
 import server/request_search
 import server/scenarios { anonymous, power_loss, Reply, start }
 import ./clients {
-  change_password, entry, grant_body, join, new_firm, person, publish_catalog, sign_up, staff,
-  staff_settings, TestFirm,
+  change_password, entry, grant_body, join, new_firm, person, sign_up, staff, TestFirm,
 }
+import ./scenes { with_exchange }
 
 with scenarios
 
-fn with_server(scene: fn()) {
-  scenarios.run(main, settings: staff_settings, () => {
-    publish_catalog()
-    scene()
-  })
-}
-
 test "only staff list a feed" {
-  with_server(() => {
+  with_exchange(() => {
     naming = `{"name":"Best prices"}`
     expect anonymous().put("/feeds/top", naming).status() == 401
     expect sign_up("ann").put("/feeds/top", naming).status() == 403
@@ -29,7 +22,7 @@ test "only staff list a feed" {
 }
 
 test "anyone who's signed in can read the catalog" {
-  with_server(() => {
+  with_exchange(() => {
     ann = sign_up("ann")
     expect ann.get("/feeds").int_at("items.size") == 4
     expect ann.get("/vendors").text_at("items.0.code") == "beam"
@@ -38,17 +31,17 @@ test "anyone who's signed in can read the catalog" {
 }
 
 test "rules apply from their month until the next ones do" {
-  with_server(() => {
+  with_exchange(() => {
     exchange = staff()
     expect exchange.put("/rules/2027-06", `{"contains":{"swaps":["bonds"]}}`).status() == 200
-    expect exchange.get("/rules/2019-12").body == `{"contains":{},"bundles":[]}`
+    expect exchange.get("/rules/2026-05").body == `{"contains":{},"bundles":[]}`
     expect exchange.get("/rules/2027-05").text_at("bundles.0.code") == "rates"
     expect exchange.get("/rules/2027-06").body == `{"contains":{"swaps":["bonds"]},"bundles":[]}`
   })
 }
 
 test "rules that can't be applied are refused" {
-  with_server(() => {
+  with_exchange(() => {
     exchange = staff()
     for (terms, code) in [
       (`{"contains":{"gold":["top"]}}`, "unknown_feed"),
@@ -65,7 +58,7 @@ test "rules that can't be applied are refused" {
 // ## Firms
 
 test "a firm is seen by its administrators and by staff" {
-  with_server(() => {
+  with_exchange(() => {
     (acme, bell) = (new_firm("acme"), new_firm("bell"))
     expect acme.admin.get(acme.path).text_at("first_month") == "2027-01"
     expect staff().get(acme.path).text_at("name") == "acme"
@@ -80,7 +73,7 @@ test "a firm is seen by its administrators and by staff" {
 }
 
 test "another firm's records look like ones that don't exist" {
-  with_server(() => {
+  with_exchange(() => {
     (acme, bell) = (new_firm("acme"), new_firm("bell"))
     logins = acme.add_ann()
     login = logins[0].trim_prefix(acme.path)
@@ -101,7 +94,7 @@ test "another firm's records look like ones that don't exist" {
 }
 
 test "an administrator has access from their appointment to their dismissal" {
-  with_server(() => {
+  with_exchange(() => {
     acme = new_firm("acme")
     (bo, id) = join("bo")
     expect bo.put("{acme.path}/admins/{id}", "").status() == 404
@@ -114,7 +107,7 @@ test "an administrator has access from their appointment to their dismissal" {
 }
 
 test "appointments and dismissals that race are each listed once, in the order they were made" {
-  with_server(() => {
+  with_exchange(() => {
     (acme, exchange) = (new_firm("acme"), staff())
     (_, id) = join("bo")
     path = "{acme.path}/admins/{id}"
@@ -139,7 +132,7 @@ test "appointments and dismissals that race are each listed once, in the order t
 // ## People and logins
 
 test "a person or a login can't be entered twice, however it's spelled" {
-  with_server(() => {
+  with_exchange(() => {
     (acme, bell) = (new_firm("acme"), new_firm("bell"))
     for firm in [acme, bell] { _ = firm.add_login("wire", "ann1", firm.add_person("E7")) }
     expect acme.admin.post("{acme.path}/people", `{"reference":"e7","name":"Ann"}`).status() == 409
@@ -150,7 +143,7 @@ test "a person or a login can't be entered twice, however it's spelled" {
 }
 
 test "a person is found by their reference, and a login by its vendor and name" {
-  with_server(() => {
+  with_exchange(() => {
     (acme, bell) = (new_firm("acme"), new_firm("bell"))
     for name in ["Zoë", "Zoë 2"] { _ = acme.add_login("wire", name, acme.add_person(name)) }
     _ = bell.add_login("wire", "bo", bell.add_person("bo"))
@@ -176,7 +169,7 @@ test "a person is found by their reference, and a login by its vendor and name" 
 }
 
 test "a login needs a listed vendor, and a person of the same firm" {
-  with_server(() => {
+  with_exchange(() => {
     (acme, bell) = (new_firm("acme"), new_firm("bell"))
     login = acme.add_login("wire", "ann1", :unlinked)
     expect acme.post_login("post", "ann1", :unlinked).text_at("error") == "unknown_vendor"
@@ -185,7 +178,7 @@ test "a login needs a listed vendor, and a person of the same firm" {
 }
 
 test "a login is linked to a person, and later marked as a terminal" {
-  with_server(() => {
+  with_exchange(() => {
     acme = new_firm("acme")
     login = acme.add_login("wire", "ann1", :unlinked)
     expect acme.set_holder(login, acme.add_person("ann")).status() == 200
@@ -201,7 +194,7 @@ test "a login is linked to a person, and later marked as a terminal" {
 }
 
 test "staff can read a firm's records, but not change them" {
-  with_server(() => {
+  with_exchange(() => {
     login = new_firm("acme").add_login("wire", "ann1", :unlinked)
     expect staff().get(login).status() == 200
     expect staff().post("{login}/holders", `{"holder":"program"}`).status() == 403
@@ -211,7 +204,7 @@ test "staff can read a firm's records, but not change them" {
 // ## Grants
 
 test "a grant is withdrawn, corrected and canceled" {
-  with_server(() => {
+  with_exchange(() => {
     acme = new_firm("acme")
     login = acme.add_login("wire", "ann1", :unlinked)
     grant = acme.grant(login, "top")
@@ -230,7 +223,7 @@ test "a grant is withdrawn, corrected and canceled" {
 }
 
 test "a grant needs a listed feed, and at least one day" {
-  with_server(() => {
+  with_exchange(() => {
     acme = new_firm("acme")
     login = acme.add_login("wire", "ann1", :unlinked)
     grant = acme.grant(login, "top", "2027-03-10")
@@ -249,7 +242,7 @@ test "a grant needs a listed feed, and at least one day" {
 }
 
 test "a grant's term may end on any day, and a correction that leaves it out removes it" {
-  with_server(() => {
+  with_exchange(() => {
     acme = new_firm("acme")
     login = acme.add_login("wire", "ann1", :unlinked)
     grant = acme.grant(login, "top", term_ends: "2027-06-30")
@@ -270,7 +263,7 @@ test "a grant's term may end on any day, and a correction that leaves it out rem
 }
 
 test "a term has to be a day or null" {
-  with_server(() => {
+  with_exchange(() => {
     acme = new_firm("acme")
     login = acme.add_login("wire", "ann1", :unlinked)
     grant = acme.grant(login, "top", term_ends: "2027-06-30")
@@ -298,7 +291,7 @@ test "a term has to be a day or null" {
 // ## Counts
 
 test "a month's count merges a person's vendors, and keeps programs apart" {
-  with_server(() => {
+  with_exchange(() => {
     acme = new_firm("acme")
     _ = acme.add_ann()
     _ = acme.grant(acme.add_login("wire", "robot", :program), "top", "2027-02-28")
@@ -312,7 +305,7 @@ test "a month's count merges a person's vendors, and keeps programs apart" {
 }
 
 test "each grant shows what it's charged as, a user at a time" {
-  with_server(() => {
+  with_exchange(() => {
     acme = new_firm("acme")
     _ = acme.grant(acme.add_ann()[2], "depth")
     terminal = acme.add_login("wire", "desk", :terminal)
@@ -332,7 +325,7 @@ test "each grant shows what it's charged as, a user at a time" {
 // ## Declarations
 
 test "months close once each, in order, after they end" {
-  with_server(() => {
+  with_exchange(() => {
     acme = new_firm("acme")
     _ = acme.add_ann()
     expect acme.close("2026-12").text_at("error") == "out_of_order"
@@ -349,7 +342,7 @@ test "months close once each, in order, after they end" {
 }
 
 test "rules are refused if any firm has closed a month that they would apply to" {
-  with_server(() => {
+  with_exchange(() => {
     (acme, bell) = (new_firm("acme"), new_firm("bell"))
     for reply in [acme.close("2027-01"), acme.close("2027-02"), bell.close("2027-01")] {
       expect reply.status() == 201
@@ -366,7 +359,7 @@ test "rules are refused if any firm has closed a month that they would apply to"
 // ## Adjustments
 
 test "a late link leaves the declaration as it was, and adjusts each closed month" {
-  with_server(() => {
+  with_exchange(() => {
     acme = new_firm("acme")
     ann = acme.add_person("ann")
     _ = acme.grant(acme.add_login("wire", "ann", ann), "depth")
@@ -387,7 +380,7 @@ test "a late link leaves the declaration as it was, and adjusts each closed mont
 }
 
 test "an adjustment says who caused it and on which login, and a grant whose it is" {
-  with_server(() => {
+  with_exchange(() => {
     acme = new_firm("acme")
     (bo, bo_id) = join("bo")
     expect acme.admin.put("{acme.path}/admins/{bo_id}", "").status() == 204
@@ -407,7 +400,7 @@ test "an adjustment says who caused it and on which login, and a grant whose it 
 }
 
 test "a correction makes an adjustment only if it changes the count" {
-  with_server(() => {
+  with_exchange(() => {
     acme = new_firm("acme")
     ann = acme.add_person("ann")
     grants = ["wire", "tape"].map(vendor => acme.grant(acme.add_login(vendor, "ann", ann), "top"))
@@ -426,7 +419,7 @@ test "a correction makes an adjustment only if it changes the count" {
 }
 
 test "a month is adjusted under its own rules, and not later ones" {
-  with_server(() => {
+  with_exchange(() => {
     acme = new_firm("acme")
     logins = acme.add_ann()
     expect staff().put("/rules/2027-02", `{}`).status() == 200
@@ -441,7 +434,7 @@ test "a month is adjusted under its own rules, and not later ones" {
 // ## Savings
 
 test "a saving is offered for next month, and lowers its count once it's all withdrawn" {
-  with_server(() => {
+  with_exchange(() => {
     acme = new_firm("acme")
     _ = acme.add_ann()
     expect acme.admin.get("{acme.path}/months/2027-03/savings").text_at("error") == "begun"
@@ -461,7 +454,7 @@ test "a saving is offered for next month, and lowers its count once it's all wit
 }
 
 test "any set of withdrawals can be tried, without making them" {
-  with_server(() => {
+  with_exchange(() => {
     acme = new_firm("acme")
     login = acme.add_login("wire", "desk", :terminal)
     (top, depth) = (acme.grant(login, "top"), acme.grant(login, "depth"))
@@ -475,7 +468,7 @@ test "any set of withdrawals can be tried, without making them" {
 }
 
 test "a saving and a what-if show just what withdrawals would do, once terms are allowed for" {
-  with_server(() => {
+  with_exchange(() => {
     acme = new_firm("acme")
     login = acme.add_login("wire", "desk", :terminal)
     expect acme.set_holder(login, :program, "2027-04-16").status() == 200
@@ -502,14 +495,8 @@ test "a saving and a what-if show just what withdrawals would do, once terms are
 
 // ## Races and failures
 
-fn expect_january_adds_up(firm: TestFirm, total: Int) {
-  corrected = firm.admin.get("{firm.path}/declarations/2027-01").json_at("corrected")
-  counted = firm.admin.get("{firm.path}/months/2027-01")
-  expect corrected == counted.body and counted.int_at("total") == total
-}
-
 test "corrections that race with the close are declared or adjusted, and never both" {
-  with_server(() => {
+  with_exchange(() => {
     acme = new_firm("acme")
     logins = acme.add_ann()
     replies = simulate(only: [], () => tasks.map_index(4, at => match at {
@@ -520,13 +507,13 @@ test "corrections that race with the close are declared or adjusted, and never b
 
     closes = [replies[0], replies[1], acme.close("2027-01")]
     expect closes.map(reply => reply.status()).sorted() == [201, 409, 409]
-    expect_january_adds_up(acme, 2)
+    acme.expect_to_add_up("2027-01", 2)
   })
 }
 
 // This is short, so that the simulation has time for many orders.
 test "a close and one correction add up, whichever comes first" {
-  with_server(() => {
+  with_exchange(() => {
     acme = new_firm("acme")
     login = acme.add_login("wire", "desk", :terminal)
     replies = simulate(only: [], () => tasks.map_index(2, at => if at == 0 {
@@ -541,12 +528,12 @@ test "a close and one correction add up, whichever comes first" {
       expect acme.close("2027-01").int_at("declared.total") == 1
     }
 
-    expect_january_adds_up(acme, 1)
+    acme.expect_to_add_up("2027-01", 1)
   })
 }
 
 test "a withdrawal that races with a correction goes by the term that it finds" {
-  with_server(() => {
+  with_exchange(() => {
     acme = new_firm("acme")
     login = acme.add_login("wire", "desk", :terminal)
     grant = acme.grant(login, "top")
@@ -572,7 +559,7 @@ fn grant_late(firm: TestFirm, login: Str, at: Int) -> Reply {
 
 test "whatever fails, a correction is saved with its adjustment, and only once" {
   set_time_limit(120s)
-  with_server(() => {
+  with_exchange(() => {
     acme = new_firm("acme")
     login = acme.add_ann()[0]
     declared = acme.close("2027-01").json_at("declared")
@@ -583,11 +570,11 @@ test "whatever fails, a correction is saved with its adjustment, and only once" 
       if reply.end is :status(201) { expect saved.contains(reply.text_at("id")) }
     }
 
-    expect_january_adds_up(acme, if saved.contains("bonds") { 2 } else { 1 })
+    acme.expect_to_add_up("2027-01", if saved.contains("bonds") { 2 } else { 1 })
     for at in 0..2 { expect grant_late(acme, login, at).status() == 201 }
     power_loss()
     start([])
-    expect_january_adds_up(acme, 2)
+    acme.expect_to_add_up("2027-01", 2)
     expect acme.admin.get(login).int_at("grants.size") == 3
     expect acme.admin.get("{acme.path}/declarations/2027-01").json_at("declared") == declared
     expect acme.admin.get("{acme.path}/declarations/2027-01/adjustments").int_at("items.size") == 2
@@ -632,7 +619,7 @@ fn set_up_customer(name: Str) -> Customer {
 
 test "each route keeps firms apart" {
   set_time_limit(5m)
-  access_test.run(with_server, set_up_customer, [
+  access_test.run(with_exchange, set_up_customer, [
     :shared("/feeds/*"),
     :shared("/vendors/*"),
     :shared("/rules/*"),
@@ -645,7 +632,7 @@ test "each route keeps firms apart" {
 
 test "no sequence of requests breaks a rule" (seed: request_search.Seed) {
   set_time_limit(120s)
-  request_search.run(with_server, seed, set_up_customer, except: [
+  request_search.run(with_exchange, seed, set_up_customer, except: [
     "POST /firms/:firm/lists/:vendor/:month/preview",  // It's meant to save nothing.
   ])
 }

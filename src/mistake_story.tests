@@ -2,8 +2,8 @@
 // earlier chapters again.
 import json
 import server/scenarios
-import ./acme { with_acme }
-import ./clients { entry, person, TestFirm }
+import ./scenes { with_acme }
+import ./clients { entry, id_in, person, TestFirm }
 
 with scenarios
 
@@ -53,9 +53,6 @@ test "names only have to agree within one list, and for a reference that gets a 
   with_acme(acme => list_it_again(acme))
 }
 
-// The id at the end of a path, as JSON.
-fn id_in(path: Str) -> Text { json.quote(path.cut_last('/').1 else path) }
-
 test "a list shows the last days and terms that it cuts, and a corrected one doesn't restore them" {
   with_acme(acme => {
     list_it_again(acme)
@@ -67,10 +64,10 @@ test "a list shows the last days and terms that it cuts, and a corrected one doe
         == `[{"name":"alee","feed":"top"},{"name":"cy","feed":"bonds"},{"name":"cy","feed":"top"}]`
       expect reply.json_at("cut")
         == `[{"name":"cy","id":`
-          + id_in(bonds)
+          + json.quote(id_in(bonds))
           + `,"feed":"bonds","first_day":"2026-11-01","last_day":"2026-11-20","term_ends":null},`
           + `{"name":"cy","id":`
-          + id_in(top)
+          + json.quote(id_in(top))
           + `,"feed":"top","first_day":"2026-10-01","last_day":null,"term_ends":"2027-08-31"}]`
     }
 

@@ -3,7 +3,7 @@
 import json
 import tasks
 import server/scenarios { anonymous, as_user, power_loss, Reply, start, TestClient }
-import ./acme { with_acme }
+import ./scenes { with_acme }
 import ./clients { change_password, log_in, staff, TestFirm }
 
 with scenarios
@@ -12,7 +12,7 @@ fn try_password(name: Str, password: Str) -> Reply {
   anonymous().post("/login", json.object().put("name", name).put("password", password).finish())
 }
 
-fn add_feed(client: TestClient) -> Int { client.put("/feeds/swaps", `{"name":"A name"}`).status() }
+fn add_feed(client: TestClient) -> Int { client.put("/feeds/metals", `{"name":"A name"}`).status() }
 
 fn restart_with_staff(name: Str, password: Str) {
   power_loss()

@@ -1,23 +1,16 @@
 // These test that a firm's replies are the same, whatever other firms hold.
 import server/scenarios { Reply }
 import server/two_worlds
-import ./clients { entry, grant_body, new_firm, publish_catalog, staff, staff_settings, TestFirm }
+import ./clients { entry, grant_body, new_firm, TestFirm }
 import ./login { Holder }
-import ./main
+import ./scenes { Catalog, with_exchange }
 
 with scenarios
 
 // The sweep below puts every word of its scene in every input of every route. With any more than
 // this, it outgrows the test runner.
 fn with_tiny_catalog(scene: fn()) {
-  scenarios.run(main.main, settings: staff_settings, () => {
-    exchange = staff()
-    for path in ["/feeds/a", "/vendors/a"] {
-      expect exchange.put(path, `{"name":"a"}`).status() == 200
-    }
-
-    scene()
-  })
+  with_exchange(Catalog { feeds: ["a"], vendors: ["a"] }, scene)
 }
 
 test "no route tells one firm that another has a login and a grant" {
@@ -116,8 +109,7 @@ fn in_common_terms(replies: [Reply], name: Str) -> List<Text> {
 }
 
 test "a firm gets the same replies among busy neighbors as it would alone" {
-  scenarios.run(main.main, settings: staff_settings, () => {
-    publish_catalog()
+  with_exchange(() => {
     alone = transcript_of(new_firm("solo"), _ => {})
 
     // The neighbors' rows are on both sides of Bell's, and have the same names.

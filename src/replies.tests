@@ -2,29 +2,20 @@
 import json { Json }
 import random { Rng }
 import time { Date, YearMonth }
-import server/scenarios { Reply }
-import ./clients { created, grant_body, new_firm, staff, staff_settings, TestFirm }
+import server/scenarios
+import ./clients { created, grant_body, new_firm, staff, TestFirm }
 import ./login { Grant, Handover, Holder, Login }
-import ./main
 import ./model {
   Counts, model_count, model_feeds, model_products, model_users, pick, plus, terms_for,
 }
 import ./rulebook { Product, Terms }
+import ./scenes { Catalog, with_exchange }
 import ./tally { Line }
 import ./usage { Access }
 
 with scenarios
 
-fn with_model_catalog(scene: fn()) {
-  scenarios.run(main.main, settings: staff_settings, () => {
-    exchange = staff()
-    for path in model.feeds.map(feed => "/feeds/{feed}") + ["/vendors/wire", "/vendors/tape"] {
-      expect exchange.put(path, `{"name":"A name"}`).status() == 200
-    }
-
-    scene()
-  })
-}
+const model_catalog = Catalog { feeds: model.feeds, vendors: ["wire", "tape"] }
 
 // A firm on the server, and the model's copy of its records under the server's ids.
 data Mirror {
@@ -106,13 +97,11 @@ fn sum_of(take first: Counts, second: Counts) -> Counts {
   first
 }
 
-fn Mirror.get(self, path: Str) -> Reply { @firm.admin.get("{@firm.path}{path}") }
-
 // All the items of a list, read two at a time.
 fn Mirror.items(self, path: Str) -> List<json.Doc> {
   var items = List<json.Doc>(), from = ""
   loop {
-    page = @get("{path}?limit=2&from={from}")
+    page = @firm.get("{path}?limit=2&from={from}")
     for at in 0..page.int_at("items.size") { items.push(json.parse(page.json_at("items.{at}"))) }
     if page.json_at("next") == "null" { return items }
     from = page.text_at("next")
@@ -121,7 +110,7 @@ fn Mirror.items(self, path: Str) -> List<json.Doc> {
 
 fn Mirror.expect_declaration(self, terms: Terms, month: YearMonth, declared: Counts) {
   corrected = model_count(@logins, terms, month)
-  shown = @get("/declarations/{month}")
+  shown = @firm.get("/declarations/{month}")
   expect counts_in(shown.json_at("declared")) == declared
   expect counts_in(shown.json_at("corrected")) == corrected
   expect sum_of(declared, counts_in(shown.json_at("adjusted"))) == corrected
@@ -187,7 +176,7 @@ fn Mirror.expect_advice(self, terms: Terms, month: YearMonth, edit rng: Rng) {
 // The server's clock says March 2027, so January and February can close, and April hasn't begun.
 test "counts, declarations, access, savings and what-ifs are the model's" (seed: u64) {
   set_time_limit(5m)
-  with_model_catalog(() => {
+  with_exchange(model_catalog, () => {
     var rng = random.new(seed), published = Map<YearMonth, Terms>()
     months = YearMonth { year: 2027, month: 1 }.through(YearMonth { year: 2027, month: 4 })
     exchange = staff()
@@ -212,7 +201,7 @@ test "counts, declarations, access, savings and what-ifs are the model's" (seed:
       mirror.expect_advice(terms_for(published, months[3]), months[3], edit rng)
       for at, month in months {
         terms = terms_for(published, month)
-        expect counts_in(mirror.get("/months/{month}").body)
+        expect counts_in(mirror.firm.get("/months/{month}").body)
           == model_count(mirror.logins, terms, month)
         mirror.expect_access(terms, month)
         if mirror.declared.get(at) is some(declared) {
@@ -229,7 +218,7 @@ fn Mirror.remove_handover(edit self, id: Str, day: Date) {
   expect reply.status()
     == if @logins[id].handovers.any(it => it.first_day == day) { 200 } else { 404 }
   @logins[id] = model.without_handover(@logins[id], day)
-  shown = @get("/logins/{id}")
+  shown = @firm.get("/logins/{id}")
   expect reply.status() == 404 or reply.body == shown.body
   expect shown.json_at("first_holder") == json.encode(@logins[id].first_holder)
   expect shown.json_at("handovers") == json.encode(@logins[id].handovers)
@@ -237,7 +226,7 @@ fn Mirror.remove_handover(edit self, id: Str, day: Date) {
 
 test "any change of holder can be taken back, as if it had never been entered" (seed: u64) {
   set_time_limit(5m)
-  with_model_catalog(() => {
+  with_exchange(model_catalog, () => {
     var rng = random.new(seed), entered = List<(Text, Date)>()
     months = YearMonth { year: 2027, month: 1 }.through(YearMonth { year: 2027, month: 2 })
     terms = model.random_terms(edit rng)

@@ -2,29 +2,12 @@
 // playing the earlier chapters again.
 import json
 import server/scenarios { anonymous, as_user, power_loss, start, wait }
-import ./clients { join, new_firm, staff, staff_settings, TestFirm }
-import ./main
+import ./clients { join, new_firm, person, staff, TestFirm }
+import ./scenes { with_acme }
 
 with scenarios
 
 const depth_contains_top = `{"contains":{"depth":["top"]}}`
-
-// The only rules start in June 2026, and Acme declares from October.
-fn with_acme(scene: fn(TestFirm)) {
-  scenarios.run(main.main, settings: staff_settings, () => {
-    exchange = staff()
-    for path in ["/feeds/top", "/feeds/depth", "/vendors/wire", "/vendors/tape"] {
-      expect exchange.put(path, `{"name":"A name"}`).status() == 200
-    }
-
-    expect exchange.put("/rules/2026-06", depth_contains_top).status() == 200
-    scene(new_firm("acme", "2026-10"))
-  })
-}
-
-fn total_in(firm: TestFirm, month: Str) -> Int {
-  firm.admin.get("{firm.path}/months/{month}").int_at("total")
-}
 
 // ## A mistaken change of holder
 
@@ -56,7 +39,7 @@ fn expect_one_adjustment_each(acme: TestFirm, login: Str) {
 }
 
 test "removing a mistaken change of holder adjusts the closed months" {
-  with_acme(acme => _ = take_back_a_mistake(acme))
+  with_acme(first_month: "2026-10", acme => _ = take_back_a_mistake(acme))
 }
 
 // The kind of user on each line of a month's count.
@@ -73,42 +56,38 @@ fn take_back_one_of_two(acme: TestFirm) {
 
   expect acme.set_holder(login, :terminal, "2026-12-10").status() == 200
   expect acme.set_holder(login, :program, "2026-12-20").status() == 200
-  expect total_in(acme, "2026-12") == 3
+  expect acme.totals(["2026-12"]) == [3]
   expect kinds_in(acme, "2026-12").sorted() == ["person", "program", "terminal"]
 
   expect staff().delete("{login}/holders/2026-12-20").status() == 403
   expect new_firm("cole").admin.delete("{login}/holders/2026-12-20").status() == 404
   expect acme.admin.delete("{login}/holders/2026-12-10").status() == 200
-  expect total_in(acme, "2026-12") == 2 and kinds_in(acme, "2026-12") == ["person", "program"]
+  expect acme.totals(["2026-12"]) == [2] and kinds_in(acme, "2026-12") == ["person", "program"]
   expect_one_adjustment_each(acme, login)
 }
 
 test "only that day's change of holder is removed, and only by the firm" {
-  with_acme(acme => take_back_one_of_two(acme))
+  with_acme(first_month: "2026-10", acme => take_back_one_of_two(acme))
 }
 
 // ## Hidden characters
-
-fn details(reference: Str, name: Str = "Ann") -> Text {
-  json.object().put("reference", reference).put("name", name).finish()
-}
 
 fn paste_hidden_characters(acme: TestFirm) {
   take_back_one_of_two(acme)
   people = "{acme.path}/people"
   for reference in ["\u{feff}E7", "E7\u{200b}", "E7\u{0}", "E\n7"] {
-    expect acme.admin.post(people, details(reference)).status() == 400
+    expect acme.admin.post(people, person(reference, "Ann")).status() == 400
   }
 
   ann = "{people}/{acme.admin.get(people).text_at("items.0.id")}"
-  expect acme.admin.put(ann, details("\u{feff}E7")).status() == 400
+  expect acme.admin.put(ann, person("\u{feff}E7", "Ann")).status() == 400
   expect acme.post_login("wire", "\u{feff}ann", :unlinked).status() == 400
-  expect acme.admin.post(people, details("e7")).status() == 409
-  expect acme.admin.post(people, details("Zoë 8", name: "Zo\u{200c}ë")).status() == 201
+  expect acme.admin.post(people, person("e7", "Ann")).status() == 409
+  expect acme.admin.post(people, person("Zoë 8", "Zo\u{200c}ë")).status() == 201
 }
 
 test "a hidden character doesn't make a second person or login" {
-  with_acme(acme => paste_hidden_characters(acme))
+  with_acme(first_month: "2026-10", acme => paste_hidden_characters(acme))
 }
 
 // ## Rules for earlier months
@@ -125,10 +104,10 @@ fn join_from_before_the_rules(acme: TestFirm) -> TestFirm {
   bolt = new_firm("bolt", "2026-03")
   login = bolt.add_login("wire", "bo", :unlinked)
   for feed in ["top", "depth"] { _ = bolt.grant(login, feed, "2026-03-01") }
-  expect total_in(bolt, "2026-03") == 2
+  expect bolt.totals(["2026-03"]) == [2]
 
   expect staff().put("/rules/2026-03", depth_contains_top).status() == 200
-  expect total_in(bolt, "2026-03") == 1
+  expect bolt.totals(["2026-03"]) == [1]
   expect acme.admin.get("{acme.path}/declarations").body == declarations
   for month in ["2026-06", "2026-08", "2026-11"] { expect_rules_refused(month) }
   expect staff().put("/rules/2026-12", depth_contains_top).status() == 200
@@ -136,7 +115,7 @@ fn join_from_before_the_rules(acme: TestFirm) -> TestFirm {
 }
 
 test "a firm that declares from before the first rules can be given some" {
-  with_acme(acme => _ = join_from_before_the_rules(acme))
+  with_acme(first_month: "2026-10", acme => _ = join_from_before_the_rules(acme))
 }
 
 // Returns Bolt.
@@ -145,18 +124,18 @@ fn publish_around_a_closed_month(acme: TestFirm) -> TestFirm {
   expect bolt.close("2026-03").int_at("declared.total") == 1
   expect_rules_refused("2026-03")
   for month in ["2026-01", "2026-04"] { expect staff().put("/rules/{month}", `{}`).status() == 200 }
-  expect ["03", "04", "05", "06"].map(month => total_in(bolt, "2026-{month}")) == [1, 2, 2, 1]
+  expect bolt.totals(["2026-03", "2026-04", "2026-05", "2026-06"]) == [1, 2, 2, 1]
   bolt
 }
 
 test "rules can be published on either side of a closed month" {
-  with_acme(acme => _ = publish_around_a_closed_month(acme))
+  with_acme(first_month: "2026-10", acme => _ = publish_around_a_closed_month(acme))
 }
 
 // ## Appointments
 
 test "a firm sees everyone who has been its administrator" {
-  with_acme(acme => {
+  with_acme(first_month: "2026-10", acme => {
     bolt = publish_around_a_closed_month(acme)
     first = acme.admin.get(acme.path).text_at("admins.0")
     session = anonymous().post("/login", "name=exchange&password=exchange+password", :form)

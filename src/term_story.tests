@@ -1,24 +1,12 @@
 // One story of Acme's grants and their minimum terms. Each test goes on from the one before, by
 // playing the earlier chapters again.
-import json
-import time { Date }
 import server/scenarios { power_loss, start }
-import ./acme { with_acme }
+import ./scenes { with_acme }
 import ./clients { created, entry, grant_body, TestFirm }
-import ./login { Grant }
 
 with scenarios
 
 const autumn: List<Text> = ["2026-09", "2026-10", "2026-11"]
-
-fn day_or_null(day: Date?) -> Text { day.map(it => "{it}") else "null" }
-
-// Each grant's feed, first day, last day and term.
-fn TestFirm.grants(self, vendor: Str, name: Str) -> List<Text> {
-  json.decode<List<Grant>>(@admin.get(@find(vendor, name)).json_at("grants")).map(grant => {
-    "{grant.feed} {grant.first_day} {day_or_null(grant.last_day)} {day_or_null(grant.term_ends)}"
-  })
-}
 
 // The path of the login's first grant.
 fn TestFirm.first_grant(self, vendor: Str, name: Str) -> Text {
@@ -46,11 +34,11 @@ fn withdraw_early(acme: TestFirm) {
   added =
     acme.admin.post("{login}/grants", grant_body("top", "2026-09-01", term_ends: "2026-11-15"))
   expect added.text_at("term_ends") == "2026-11-15" and added.json_at("last_day") == "null"
-  expect acme.grants("wire", "ann") == ["top 2026-09-01 null 2026-11-15"]
+  expect acme.grants("wire", "ann") == ["top 2026-09-01 on, term 2026-11-15"]
   expect acme.totals(["2099-01"]) == [1]
   for _ in 0..2 {
     expect acme.end("{login}/grants/{created(added)}", "2026-09-30") == "2026-11-15"
-    expect acme.grants("wire", "ann") == ["top 2026-09-01 2026-11-15 2026-11-15"]
+    expect acme.grants("wire", "ann") == ["top 2026-09-01 2026-11-15, term 2026-11-15"]
     expect acme.totals(autumn + ["2026-12"]) == [1, 1, 1, 0]
   }
 }
@@ -64,7 +52,7 @@ fn withdraw_around_the_term(acme: TestFirm) {
   expect acme.end(grant, "2026-10-20") == "2026-10-20"
   refusal = acme.withdraw(grant, "2026-08-31")
   expect refusal.status() == 400 and refusal.text_at("error") == "ends_before_start"
-  expect acme.grants("wire", "bob") == ["depth 2026-09-01 2026-10-20 2026-09-30"]
+  expect acme.grants("wire", "bob") == ["depth 2026-09-01 2026-10-20, term 2026-09-30"]
   expect acme.end(grant, "2026-09-05") == "2026-09-30"
   expect acme.totals(["2026-09", "2026-10"]) == [2, 1]
 }
@@ -119,9 +107,9 @@ fn split_by_a_list(acme: TestFirm) {
   expect acme.load("tape/2026-10", [entry("cy", ["depth"]), entry("desk", ["bonds"])]).status()
     == 200
   expect acme.grants("tape", "cy") == [
-    "top 2026-09-01 2026-09-30 2027-08-31",
-    "top 2026-12-01 null 2027-08-31",
-    "depth 2026-10-01 2026-11-30 null",
+    "top 2026-09-01 2026-09-30, term 2027-08-31",
+    "top 2026-12-01 on, term 2027-08-31",
+    "depth 2026-10-01 2026-11-30",
   ]
   expect acme.admin.get(cy).json_at("grants.2.term_ends") == "null"
   expect acme.corrected() == [4, 2, 1]
