@@ -3,7 +3,7 @@ import json
 import tasks
 import server/access_test { Customer }
 import server/request_search
-import server/scenarios { anonymous, power_loss, Reply, start }
+import server/scenarios { anonymous, as_user, power_loss, Reply, start, wait }
 import ./clients {
   change_password, entry, grant_body, join, new_firm, person, sign_up, staff, TestFirm,
 }
@@ -106,6 +106,53 @@ test "an administrator has access from their appointment to their dismissal" {
   })
 }
 
+test "a firm sees everyone who has been its administrator" {
+  with_exchange(() => {
+    (acme, bolt) = (new_firm("acme"), new_firm("bolt"))
+    first = acme.admin.get(acme.path).text_at("admins.0")
+    session = anonymous().post("/login", "name=exchange&password=exchange+password", :form)
+    (exchange, staff_id) = (as_user("exchange").with_login(session), session.text_at("id"))
+    for _ in 0..2 {
+      expect exchange.put("{acme.path}/admins/{staff_id}", "").status() == 204
+    }
+
+    expect exchange.delete("{acme.path}/admins/{staff_id}").status() == 204
+    expect exchange.delete("{acme.path}/admins/{staff_id}").status() == 404
+    wait(24h)
+    (_, colleague) = join("cy")
+    expect acme.admin.put("{acme.path}/admins/{colleague}", "").status() == 204
+
+    path = "{acme.path}/appointments"
+    list = acme.admin.get(path)
+    expect list.int_at("items.size") == 4 and list.json_at("next") == "null"
+    for at, (day, made_by, by_staff, member, change) in [
+      ("2027-03-01", staff_id, true, first, "appointed"),
+      ("2027-03-01", staff_id, true, staff_id, "appointed"),
+      ("2027-03-01", staff_id, true, staff_id, "dismissed"),
+      ("2027-03-02", first, false, colleague, "appointed"),
+    ] {
+      made_at = list.text_at("items.{at}.made_at")
+      expect made_at.starts_with(day)
+      expect list.json_at("items.{at}")
+        == json.object()
+          .put("made_at", made_at)
+          .put("made_by", made_by)
+          .put("by_staff", by_staff)
+          .put("member", member)
+          .put("change", change)
+          .finish()
+    }
+
+    power_loss()
+    start([])
+    expect acme.admin.get(path).body == list.body and staff().get(path).body == list.body
+    rest = acme.admin.get("{path}?from={acme.admin.get("{path}?limit=3").text_at("next")}")
+    expect rest.int_at("items.size") == 1 and rest.json_at("items.0") == list.json_at("items.3")
+    expect bolt.admin.get(path).status() == 404
+    expect bolt.admin.get("{bolt.path}/appointments").int_at("items.size") == 1
+  })
+}
+
 test "appointments and dismissals that race are each listed once, in the order they were made" {
   with_exchange(() => {
     (acme, exchange) = (new_firm("acme"), staff())
@@ -139,6 +186,23 @@ test "a person or a login can't be entered twice, however it's spelled" {
     expect acme.post_login("wire", "ANN1", :unlinked).status() == 409
     expect acme.post_login("tape", "ann1", :unlinked).status() == 201
     expect acme.admin.get("{acme.path}/logins").int_at("items.size") == 2
+  })
+}
+
+test "a hidden character doesn't make a second person or login" {
+  with_exchange(() => {
+    acme = new_firm("acme")
+    _ = acme.add_login("wire", "ann", acme.add_person("E7"))
+    people = "{acme.path}/people"
+    for reference in ["\u{feff}E7", "E7\u{200b}", "E7\u{0}", "E\n7"] {
+      expect acme.admin.post(people, person(reference, "Ann")).status() == 400
+    }
+
+    ann = "{people}/{acme.admin.get(people).text_at("items.0.id")}"
+    expect acme.admin.put(ann, person("\u{feff}E7", "Ann")).status() == 400
+    expect acme.post_login("wire", "\u{feff}ann", :unlinked).status() == 400
+    expect acme.admin.post(people, person("e7", "Ann")).status() == 409
+    expect acme.admin.post(people, person("Zoë 8", "Zo\u{200c}ë")).status() == 201
   })
 }
 
