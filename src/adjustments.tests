@@ -10,29 +10,20 @@ data Books {
   drafts: List<Draft> = [],
 }
 
-fn open_books(edit state: State, tx: Tx, firm: Str, first_month: YearMonth) -> Books {
-  state.firms.put(firm, Firm("A firm", first_month))
-  state.admins.put((firm, tx.user_id), Appointment { at: tx.now })
-  editor = state.editor(tx, firm)
-  for id in model.people {
-    state.save_person(editor, id, Person { reference: id, name: id })
-  }
-
-  Books { editor }
-}
-
 // The firms use the same ids for their people and logins, and one's own id begins with the other's.
 test "whatever is corrected, a declaration stays put and its adjustments reach the model's count" (
   seed: u64,
 ) {
   set_time_limit(120s)
-  var rng = random.new(seed), state = State {}, published = Map<YearMonth, Terms>()
+  var rng = random.new(seed)
+  var state = state_listing(model.feeds)
+  var published = Map<YearMonth, Terms>()
   months = YearMonth { year: 2027, month: 1 }.through(YearMonth { year: 2027, month: 4 })
-  tx = saved_state.fake_tx("admin", months[3].last_day().start_of_day() + 24h)
-  for feed in model.feeds { state.feeds.put(feed, "A feed") }
-  state.vendors.put("wire", "Wire")
+  tx = ann_after(months[3])
   var firms = List<Books>()
-  for id in ["acme", "acme2"] { firms.push(open_books(edit state, tx, id, months[0])) }
+  for id in ["acme", "acme2"] {
+    firms.push(Books { editor: state.open_firm(tx, id, months[0], model.people) })
+  }
 
   for step in 1..=100 {
     if step <= 2 or rng.below(10) == 0 {
@@ -65,12 +56,14 @@ test "whatever is corrected, a declaration stays put and its adjustments reach t
 
 // The firms begin in different months, so there are often open months between closed ones.
 test "rules are refused exactly if a closed month would come under them" (seed: u64) {
-  var rng = random.new(seed), state = State {}, published = Map<YearMonth, Terms>()
+  var rng = random.new(seed)
+  var state = state_listing(model.feeds)
+  var published = Map<YearMonth, Terms>()
   months = YearMonth { year: 2026, month: 7 }.through(YearMonth { year: 2027, month: 6 })
-  tx = saved_state.fake_tx("admin", months[11].last_day().start_of_day() + 24h)
+  tx = ann_after(months[11])
   var editors = List<Editor>(), closed = Map<YearMonth, Terms>()
   for id in ["acme", "bell", "cole"] {
-    editors.push(open_books(edit state, tx, id, pick(edit rng, months)).editor)
+    editors.push(state.open_firm(tx, id, pick(edit rng, months), model.people))
   }
 
   for _ in 0..30 {
@@ -124,14 +117,13 @@ fn lines_between(one: Counts, other: Counts) -> Int {
 }
 
 test "a correction is refused exactly if its lines would take the firm over its quota" (seed: u64) {
-  var rng = random.new(seed), state = State {}
+  var rng = random.new(seed), state = state_listing(model.feeds)
   months = YearMonth { year: 2027, month: 1 }.through(YearMonth { year: 2027, month: 4 })
-  tx = saved_state.fake_tx("admin", months[3].last_day().start_of_day() + 24h)
-  for feed in model.feeds { state.feeds.put(feed, "A feed") }
-  state.vendors.put("wire", "Wire")
+  tx = ann_after(months[3])
   terms = model.random_terms(edit rng)
   state.publish_rules(months[0], Rulebook(terms))
-  var Books { editor, logins, .. } = open_books(edit state, tx, "acme", months[0])
+  editor = state.open_firm(tx, "acme", months[0], model.people)
+  var logins = Map<Text, Login>()
   for month in months { state.close(editor, tx, state.draft(editor.viewer, month)) }
 
   room = rng.below(40)

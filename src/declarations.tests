@@ -3,15 +3,11 @@ import ./model { Counts, model_count, plus }
 import ./rulebook { Bundle, Terms }
 import ./samples { grant, login_with, march, sample_terms }
 
-// Ann administers Acme, which declares from March. It's now April.
+// Ann administers Acme, which declares from March and employs Cy. It's now April.
 fn acme() -> (State, Editor, Tx) {
-  var state = State {}
-  for feed in ["top", "depth", "bonds", "swaps"] { state.feeds.put(feed, "A feed") }
-  state.vendors.put("wire", "Wire")
-  state.firms.put("acme", Firm("Acme", march))
-  state.admins.put(("acme", "ann"), Appointment { at: Moment.epoch() })
-  tx = saved_state.fake_tx("ann", march.last_day().start_of_day() + 24h)
-  editor = state.editor(tx, "acme")
+  var state = state_listing(["top", "depth", "bonds", "swaps"])
+  tx = ann_after(march)
+  editor = state.open_firm(tx, "acme", march, ["cy"])
   (state, editor, tx)
 }
 
@@ -112,7 +108,6 @@ test "in every order of two closes, corrections and new rules, the month adds up
   set_time_limit(120s)
   (state, editor, tx) = acme()
   var race = Race { state }
-  race.state.save_person(editor, "cy", Person { reference: "cy", name: "Cy" })
   (cy, stray) = (login_with(:person("cy"), ["top"]), Login("wire", "stray", :unlinked))
   race.take_step(editor, tx, :save("1", cy))
 

@@ -7,20 +7,11 @@ import ./samples { login_with }
 const months = YearMonth { year: 2027, month: 1 }.through(YearMonth { year: 2027, month: 5 })
 
 // Ann administers Acme and Acme2, which declare from January. It's now June.
-fn new_state() -> (State, Editor, Tx) {
-  var state = State {}
-  for feed in model.feeds { state.feeds.put(feed, "A feed") }
-  for vendor in ["wire", "wire2"] { state.vendors.put(vendor, "A vendor") }
-  tx = saved_state.fake_tx("ann", months[4].last_day().start_of_day() + 24h)
-  for firm in ["acme", "acme2"] {
-    state.firms.put(firm, Firm("A firm", months[0]))
-    state.admins.put((firm, "ann"), Appointment { at: tx.now })
-    for id in model.people {
-      state.save_person(state.editor(tx, firm), id, Person { reference: id, name: id })
-    }
-  }
-
-  editor = state.editor(tx, "acme")
+fn two_firms() -> (State, Editor, Tx) {
+  var state = state_listing(model.feeds)
+  tx = ann_after(months[4])
+  editor = state.open_firm(tx, "acme", months[0], model.people)
+  _ = state.open_firm(tx, "acme2", months[0], model.people)
   (state, editor, tx)
 }
 
@@ -209,7 +200,7 @@ fn expect_counts(
 
 test "lists in any order, among changes by hand, do what the model says" (seed: u64) {
   set_time_limit(5m)
-  var rng = random.new(seed), (state, editor, tx) = new_state(), loaded = List<(Code, YearMonth)>()
+  var rng = random.new(seed), (state, editor, tx) = two_firms(), loaded = List<(Code, YearMonth)>()
   terms = model.random_terms(edit rng)
   state.publish_rules(months[0], Rulebook(terms))
   for round in 0..8 {
@@ -267,7 +258,7 @@ fn State.first_stranger(self, vendor: Code, entries: [Entry]) -> Int? {
 test "no new login is linked to a reference with two names, and no other list is refused" (
   seed: u64,
 ) {
-  var rng = random.new(seed), (state, editor, tx) = new_state()
+  var rng = random.new(seed), (state, editor, tx) = two_firms()
   for _ in 0..8 {
     vendor = pick<Code>(edit rng, ["wire", "wire2"])
     var entries = random_list(edit rng), after = copy state
@@ -309,7 +300,7 @@ fn listing(name: Name, feeds: [Code], reference: Name? = none) -> Entry {
 }
 
 test "records that already have a hidden character can be listed" {
-  var (state, editor, tx) = new_state()
+  var (state, editor, tx) = two_firms()
   state.people.put(("acme", "old"), Person { reference: "\u{feff}E7", name: "Ann" })
   state.logins.put(("acme", "old"), Login("wire", "\u{feff}ann", :person("old")))
   before = copy state
@@ -324,7 +315,7 @@ test "records that already have a hidden character can be listed" {
 }
 
 test "a firm with all of its grants can load a list that deletes as many as it adds" {
-  var (state, editor, tx) = new_state()
+  var (state, editor, tx) = two_firms()
   state.save_login(editor, tx, "1", Login("wire", "first", :unlinked))
   state.save_login(editor, tx, "2", login_with(:terminal, ["a"]))
   expect state.firms.update("acme", firm => { firm.grant_count = max_grants })
@@ -335,7 +326,7 @@ test "a firm with all of its grants can load a list that deletes as many as it a
 }
 
 test "a list can't give a person more logins than their quota" {
-  var (state, editor, tx) = new_state()
+  var (state, editor, tx) = two_firms()
   list = List.filled_by(max_logins_per_person, at => listing("{at}", [], "di"))
   _ = state.load_list(editor, edit tx, "wire", months[0], list)
   expect state.load_list(editor, edit tx, "wire2", months[0], list[..1]) fails error.Error {
