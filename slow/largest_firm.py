@@ -44,11 +44,9 @@ def fill(token, firm, busy_person, worker):
 
 
 def all_items(admin, path):
-    began, cursor = time.monotonic(), ""
-    while cursor is not None:
-        page = admin.call("GET", f"{path}?limit=500&from={cursor}")
-        yield from page["items"]
-        cursor = page["next"]
+    began = time.monotonic()
+    for page in admin.pages(path):
+        yield from page
     print(f"{time.monotonic() - began:6.2f} s  read all of {path.split('/', 3)[3]}", flush=True)
 
 

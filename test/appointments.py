@@ -31,11 +31,8 @@ try:
     server.wait()
     server = start()
     admin = Client(admin.token)
-    entries, cursor = [], ""
-    while cursor is not None:
-        page = admin.call("GET", f"{firm}/appointments?limit=500&from={cursor}")
-        entries += [(item["member"], item["change"], item["by_staff"]) for item in page["items"]]
-        cursor = page["next"]
+    pages = admin.pages(f"{firm}/appointments")
+    entries = [(item["member"], item["change"], item["by_staff"]) for page in pages for item in page]
     turns = [(bo, ["appointed", "dismissed"][turn % 2], False) for turn in range(9_999)]
     assert entries[1:] == turns + [(bo, "dismissed", True), (cy, "appointed", True)]
 finally:

@@ -9,12 +9,10 @@ MONTH = "months/2099-02"
 
 def read_all(admin, path, seconds):
     """Yields the list's items, and fails once they've taken the server that long."""
-    began, spent, cursor = time.monotonic(), cpu_seconds(server), ""
-    while cursor is not None:
-        page = admin.call("GET", f"{path}?limit=500&from={cursor}")
+    began, spent = time.monotonic(), cpu_seconds(server)
+    for page in admin.pages(path):
         assert cpu_seconds(server) - spent < seconds, f"{path} takes over {seconds:.1f} s"
-        yield from page["items"]
-        cursor = page["next"]
+        yield from page
     print(f"{time.monotonic() - began:6.2f} s  {path.split('/', 3)[3]}", flush=True)
 
 

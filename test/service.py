@@ -54,6 +54,14 @@ class Client:
             raise Refusal(path, reply.status, text)
         return json.loads(text) if text else None
 
+    def pages(self, path):
+        """Follows `next` through a list, and yields each page's items."""
+        cursor = ""
+        while cursor is not None:
+            page = self.call("GET", f"{path}?limit=500&from={cursor}")
+            yield page["items"]
+            cursor = page["next"]
+
     def timed(self, label, *arguments):
         began = time.monotonic()
         reply = self.call(*arguments)
