@@ -1,7 +1,9 @@
 // Helpers for the tests that call the server.
 import json
-import server/scenarios { Reply, TestClient, anonymous, as_user }
+import server/scenarios { Reply, TestClient, anonymous, as_user, power_loss, start }
 import ./login { Grant, Holder }
+import ./model { label_of }
+import ./tally { Line }
 
 // Returns the new account's client and its id.
 pub fn join(name: Str) -> (TestClient, Text) {
@@ -18,6 +20,15 @@ pub fn log_in(name: Str) -> TestClient {
 
 pub fn staff() -> TestClient { log_in("exchange") }
 
+pub fn try_password(name: Str, password: Str) -> Reply {
+  anonymous().post("/login", json.object().put("name", name).put("password", password).finish())
+}
+
+pub fn restart_with_staff(name: Str, password: Str) {
+  power_loss()
+  start(["STAFF_NAME={name}", "STAFF_PASSWORD={password}"])
+}
+
 pub fn change_password(client: TestClient, old_password: Str, new_password: Str) -> Reply {
   body = json.object().put("old_password", old_password).put("new_password", new_password)
   client.post("/password", body.finish())
@@ -31,6 +42,13 @@ pub fn created(reply: Reply) -> Text {
 
 // The id at the end of a path.
 pub fn id_in(path: Str) -> Text { path.cut_last('/').1 else path }
+
+// The lines of a count's JSON, such as "1 person feed top".
+pub fn lines(count: Str) -> List<Text> {
+  json.parse(count)
+    .at("lines").decode<List<Line>>()
+    .map(line => "{line.count} {line.kind} {label_of(line.product)}")
+}
 
 // A firm, as its first administrator sees it.
 pub data TestFirm { admin: TestClient, path: Text }
@@ -50,6 +68,12 @@ pub fn TestFirm.totals(self, months: [Text]) -> List<Int> {
 // The login's path.
 pub fn TestFirm.find(self, vendor: Str, name: Str) -> Text {
   "{@path}/logins/{@get("/logins?vendor={vendor}&name={name}").text_at("items.0.id")}"
+}
+
+// The path of the login's first grant.
+pub fn TestFirm.first_grant(self, vendor: Str, name: Str) -> Text {
+  login = @find(vendor, name)
+  "{login}/grants/{@admin.get(login).text_at("grants.0.id")}"
 }
 
 // Each of the login's grants, such as "top 2026-09-01 2026-09-30" or, with no last day but a term,

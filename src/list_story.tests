@@ -1,11 +1,8 @@
 // One story of Acme and its vendors' lists. Each test goes on from the one before, by playing the
 // earlier chapters again. test/largest_list.py has the last chapter.
-import json
 import server/scenarios { power_loss, Reply, start }
 import ./scenes { with_acme }
-import ./clients { created, entry, grant_body, new_firm, person, staff, TestFirm }
-import ./model { label_of }
-import ./tally { Line }
+import ./clients { created, entry, grant_body, lines, new_firm, person, staff, TestFirm }
 
 with scenarios
 
@@ -14,11 +11,6 @@ fn pairs(reply: Reply, field: Str) -> List<Text> {
   List.filled_by(reply.int_at("{field}.size"), at => {
     "{reply.text_at("{field}.{at}.name")} {reply.text_at("{field}.{at}.feed")}"
   })
-}
-
-fn lines(reply: Reply, field: Str) -> List<Text> {
-  json.decode<List<Line>>(reply.json_at("{field}.lines"))
-    .map(line => "{line.count} {line.kind} {label_of(line.product)}")
 }
 
 fn load_september(acme: TestFirm) {
@@ -36,7 +28,7 @@ fn load_september(acme: TestFirm) {
   expect shown.int_at("new_logins") == 4 and shown.int_at("new_people") == 1
   expect pairs(shown, "granted") == ["ann depth", "ann top", "bob top", "desk top", "x1 bonds"]
   expect shown.int_at("change.total") == 3
-  expect lines(shown, "change")
+  expect lines(shown.json_at("change"))
     == ["1 person feed bonds", "1 person feed depth", "1 terminal feed top"]
   expect acme.totals(["2026-09"]) == [1] and acme.get("/lists").int_at("items.size") == 0
 
@@ -55,8 +47,7 @@ test "a first list adds logins, people and grants, as its preview showed" {
 fn load_october(acme: TestFirm) {
   load_september(acme)
   bob = acme.find("wire", "bob")
-  grant = "{bob}/grants/{acme.admin.get(bob).text_at("grants.0.id")}"
-  expect acme.withdraw(grant, "2026-10-10").status() == 200
+  expect acme.withdraw(acme.first_grant("wire", "bob"), "2026-10-10").status() == 200
   was = acme.admin.get(bob).body
 
   reply = acme.load("wire/2026-10", [
@@ -91,7 +82,8 @@ fn correct_september(acme: TestFirm) {
   expect acme.grants("wire", "desk") == ["top 2026-10-01 on"]
   expect reply.int_at("adjusted.size") == 1 and reply.text_at("adjusted.0.month") == "2026-09"
   expect reply.int_at("adjusted.0.change.total") == 0
-  expect lines(reply, "adjusted.0.change") == ["1 person feed bonds", "-1 terminal feed top"]
+  expect lines(reply.json_at("adjusted.0.change"))
+    == ["1 person feed bonds", "-1 terminal feed top"]
 
   made = acme.get("/declarations/2026-09/adjustments")
   expect made.int_at("items.size") == 2
@@ -121,7 +113,7 @@ fn split_a_grant(acme: TestFirm) {
   expect reply.int_at("adjusted.size") == 2
   for at, (month, corrected) in [("2026-10", 4), ("2026-11", 3)] {
     expect reply.text_at("adjusted.{at}.month") == month
-    expect lines(reply, "adjusted.{at}.change") == ["1 person feed bonds"]
+    expect lines(reply.json_at("adjusted.{at}.change")) == ["1 person feed bonds"]
     expect acme.get("/declarations/{month}").int_at("corrected.total") == corrected
   }
 

@@ -1,23 +1,13 @@
 // One story of Acme's and the exchange's passwords. Each test goes on from the one before, by
 // playing the earlier chapters again.
-import json
 import tasks
 import server/scenarios { anonymous, as_user, power_loss, Reply, start, TestClient }
 import ./scenes { with_acme }
-import ./clients { change_password, log_in, staff, TestFirm }
+import ./clients { change_password, log_in, restart_with_staff, staff, TestFirm, try_password }
 
 with scenarios
 
-fn try_password(name: Str, password: Str) -> Reply {
-  anonymous().post("/login", json.object().put("name", name).put("password", password).finish())
-}
-
 fn add_feed(client: TestClient) -> Int { client.put("/feeds/metals", `{"name":"A name"}`).status() }
-
-fn restart_with_staff(name: Str, password: Str) {
-  power_loss()
-  start(["STAFF_NAME={name}", "STAFF_PASSWORD={password}"])
-}
 
 // Returns Acme as its administrator sees it with their new token, and the staff's new client.
 fn change_passwords(acme: TestFirm) -> (TestFirm, TestClient) {

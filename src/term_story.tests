@@ -8,12 +8,6 @@ with scenarios
 
 const autumn: List<Text> = ["2026-09", "2026-10", "2026-11"]
 
-// The path of the login's first grant.
-fn TestFirm.first_grant(self, vendor: Str, name: Str) -> Text {
-  login = @find(vendor, name)
-  "{login}/grants/{@admin.get(login).text_at("grants.0.id")}"
-}
-
 // Withdraws the grant, and returns the day that it then ends on.
 fn TestFirm.end(self, grant: Str, last_day: Str) -> Text {
   reply = @withdraw(grant, last_day)
