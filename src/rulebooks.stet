@@ -1,4 +1,4 @@
-// Which of the published rulebooks applies to a month.
+// Publishing the exchange's rulebooks, and finding the one that applies to a month.
 part of state
 
 type Rulebooks = store.Table<YearMonth, Rulebook>  // by the month that each starts
@@ -29,6 +29,69 @@ fn State.rules_start(self, month: YearMonth) -> YearMonth? {
   }
 
   @rulebooks.all().through(month).reversed().limit(1).keys().first()
+}
+
+// ## Publishing
+
+// New rules for a closed month would change its count, with no adjustment to match.
+pub fn State.publish_rules(edit self, month: YearMonth, take rules: Rulebook) {
+  claim fails == any key: (Text, YearMonth) {
+    (old @declarations).row(key) is not none and would_come_under(old @rulebooks, month, key.1)
+  }
+
+  claim if succeeds { identical(@rulebooks.row(month), some(old rules)) }
+  claim if succeeds and (old self).adds_up() { @adds_up() }
+
+  if @reaches_closed_month(month) {
+    fail error.conflict(
+      "A month that a firm has closed would come under those rules.",
+      code: "closed",
+    )
+  }
+
+  @rulebooks.put(month, rules)
+  prove every other: YearMonth {
+    if not would_come_under(old @rulebooks, month, other) {
+      identical(rules_in_force(@rulebooks, other), rules_in_force(old @rulebooks, other))
+    }
+  }
+}
+
+// Whether a month that some firm has closed would come under rules from `start`.
+fn State.reaches_closed_month(self, start: YearMonth) -> Bool {
+  claim result == any key: (Text, YearMonth) {
+    @declarations.row(key) is not none and would_come_under(@rulebooks, start, key.1)
+  }
+
+  prove every key: (Text, YearMonth) {
+    @declarations.row(key) is none or @declarations.rows_with(it => it.month, key.1).has(key)
+  }
+
+  closed = @declarations.all_by(it => it.month).from(start).limit(1).keys()
+  prove every key: (Text, YearMonth) {
+    if @declarations.row(key) is not none and start <= key.1 {
+      closed.size > 0 and closed[0].1 <= key.1
+    }
+  }
+
+  (firm, first_closed) = closed.first() else return false
+  prove @declarations.row((firm, first_closed)) is not none and start <= first_closed
+  next_rules = @rulebooks.all().after(start).limit(1).keys().first() else return true
+  prove every month: YearMonth {
+    would_come_under(@rulebooks, start, month) == (start <= month < next_rules)
+  }
+
+  first_closed < next_rules
+}
+
+// ## Only for proofs
+
+// Whether each closed month is still under the rules that it was counted under.
+spec fn keeps_closed_rules(before: State, after: State) -> Bool {
+  every key: (Text, YearMonth) {
+    before.declarations.row(key) is none
+      or identical(rules_in_force(after.rulebooks, key.1), rules_in_force(before.rulebooks, key.1))
+  }
 }
 
 // The rulebook that started last, by this month. Before the first one, there are no rules.

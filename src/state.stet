@@ -1,14 +1,17 @@
-// The stored data, and the rules that every change to it has to follow.
-part access
-part adjustments
+// The stored data. Each table's rows, and the code that reads and changes them, are in a part.
+part permissions   // who may read or change a firm's records
+part firms         // firms and their administrators
+part records       // people and logins, and a month's count of them
+part excerpts      // reading a month a few users at a time
+part rulebooks     // the exchange's counting rules for each month
+part declarations  // closing a month
+part adjustments   // late corrections to closed months
+part lists         // vendors' lists
+
+// These are only for proofs.
 part balance
 part correction_proof
-part declarations
-part excerpts
 part list_proof
-part lists
-part records
-part rulebooks
 
 import error
 import json { Json }
@@ -30,36 +33,13 @@ import ./sums { sums_agree }
 import ./tally { Heading, Summary, Tally }
 import ./usage { equal_usages_agree, Usage, User, user_for }
 
-// The role of the exchange's staff. Everyone else has role 0.
-pub const staff_role = 1
-
-pub data Firm {
-  name: Name,
-  first_month: YearMonth,  // the first that it has to declare
-  open_month: YearMonth,   // the first that it hasn't closed
-  revision: Int = 0,       // This goes up whenever the open month's usage may have changed.
-  grant_count: Int = 0,
-  adjustment_lines: Int = 0,  // in all of its adjustments together
-}
-
-pub fn Firm.new(name: Name, first_month: YearMonth) -> Firm {
-  Firm { name, first_month, open_month: first_month }
-}
-
-data Appointment { at: Moment }
-data AdminIndexes { member: store.Index<Text> }
-
-AdminIndexes is store.Indexes<(Text, Text), Appointment> {
-  fn add_keys(edit self, key: (Text, Text), _appointment: Appointment) { @member.add(key.1) }
-}
-
 // The key of each of a firm's rows begins with the firm's id.
 pub type State {
   pub feeds: store.Table<Code, Name> = store.Table(),
   pub vendors: store.Table<Code, Name> = store.Table(),
   rulebooks: Rulebooks = store.Table(),
   firms: store.Table<Text, Firm> = store.Table(),
-  admins: store.Table<(Text, Text), Appointment, store.InMemory, AdminIndexes> = store.Table(),
+  admins: Admins = store.Table(),
   admin_changes: AdminChanges = store.Table(),
   people: store.Table<(Text, Text), Person, store.InMemory, PersonIndexes> = store.Table(),
   logins: Logins = store.Table(),
@@ -72,6 +52,8 @@ pub type State {
   used_drafts: store.Table<Text, ProofOnly<Draft>, store.Unsaved> = store.Table(),
 }
 
+// Early releases stored `latest_closed`, which the declarations' index by month has replaced. Their
+// data only opens while it's listed here.
 pub State is store.Tables { removed = ["latest_closed"] }
 
 pub const database = saved_state.Database<State>.new()

@@ -1,45 +1,20 @@
-// Who may do what. A firm's tables are private to this module and its other parts, whose functions
-// take the firm from a Viewer or an Editor. So a handler can't skip the check.
+// The firms, and who administers each.
 part of state
 
-// Someone who may read a firm's records: one of its administrators, or the exchange's staff.
-pub check Viewer { pub readonly firm: Text }
-
-// Someone who may also change them. Staff may not, since they're what the firm declares.
-pub check Editor { pub readonly viewer: Viewer }
-
-pub fn State.viewer(self, caller: http.SignedIn<Text>, firm: Str) -> Viewer {
-  claim succeeds
-    == (@firms.has(firm) and (caller.role >= staff_role or @admins.has((firm, caller.id))))
-  claim if succeeds { result.firm == firm }
-
-  @admit(caller.id, caller.role, firm)
-}
-
-pub fn State.editor(self, tx: Tx, firm: Str) -> Editor {
-  claim succeeds == (@firms.has(firm) and @admins.has((firm, tx.user_id)))
-  claim if succeeds { result.viewer.firm == firm }
-
-  viewer = @admit(tx.user_id, tx.role, firm)
-  if not @is_admin(firm, tx.user_id) {
-    fail error.forbidden("Only the firm's administrators can do that.")
-  }
-
-  Editor { viewer }
-}
-
-// Another firm gets 404, as if it didn't exist.
-fn State.admit(self, member: Str, role: Int, firm: Str) -> Viewer {
-  if not @firms.has(firm) or not (role >= staff_role or @is_admin(firm, member)) {
-    fail error.not_found()
-  }
-
-  Viewer { firm }
-}
-
-fn State.is_admin(self, firm: Str, member: Str) -> Bool { @admins.has((firm, member)) }
-
 // ## Firms
+
+pub data Firm {
+  name: Name,
+  first_month: YearMonth,  // the first that it has to declare
+  open_month: YearMonth,   // the first that it hasn't closed
+  revision: Int = 0,       // This goes up whenever the open month's usage may have changed.
+  grant_count: Int = 0,
+  adjustment_lines: Int = 0,  // in all of its adjustments together
+}
+
+pub fn Firm.new(name: Name, first_month: YearMonth) -> Firm {
+  Firm { name, first_month, open_month: first_month }
+}
 
 pub fn State.firm(self, viewer: Viewer) -> Firm {
   @firms.get(viewer.firm) else panic("a firm is never removed")
@@ -71,6 +46,15 @@ pub fn State.add_firm(edit self, edit tx: Tx, take firm: Firm) -> Text {
 
 const max_admins = 100
 const max_admin_changes = 10_000  // Staff may go past this.
+
+type Admins = store.Table<(Text, Text), Appointment, store.InMemory, AdminIndexes>
+
+data Appointment { at: Moment }
+data AdminIndexes { member: store.Index<Text> }
+
+AdminIndexes is store.Indexes<(Text, Text), Appointment> {
+  fn add_keys(edit self, key: (Text, Text), _appointment: Appointment) { @member.add(key.1) }
+}
 
 pub type AdminAction = appointed | dismissed
 
