@@ -1,6 +1,6 @@
 import random
-import ./model { Counts, model_count, pick, plus, terms_for }
-import ./rulebook { Terms }
+import ./model { Counts, model_count, pick, plus, model_rules_for }
+import ./rulebook { WrittenRules }
 
 // One firm in the test, with what the model knows of it.
 data Books {
@@ -17,7 +17,7 @@ test "whatever is corrected, a declaration stays put and its adjustments reach t
   set_time_limit(120s)
   var rng = random.new(seed)
   var state = state_listing(model.feeds)
-  var published = Map<YearMonth, Terms>()
+  var published = Map<YearMonth, WrittenRules>()
   months = YearMonth { year: 2027, month: 1 }.through(YearMonth { year: 2027, month: 4 })
   tx = ann_after(months[3])
   var firms = List<Books>()
@@ -27,12 +27,12 @@ test "whatever is corrected, a declaration stays put and its adjustments reach t
 
   for step in 1..=100 {
     if step <= 2 or rng.below(10) == 0 {
-      (start, terms) = (pick(edit rng, months), model.random_terms(edit rng))
+      (start, rules) = (pick(edit rng, months), model.random_rules(edit rng))
       if firms.any(firm => months[..firm.declared.size].has(start)) {
-        expect state.publish_rules(start, Rulebook(terms)) fails error.Error { status: 409, .. }
+        expect state.publish_rules(start, Rulebook(rules)) fails error.Error { status: 409, .. }
       } else {
-        state.publish_rules(start, Rulebook(terms))
-        published[start] = terms
+        state.publish_rules(start, Rulebook(rules))
+        published[start] = rules
       }
     }
 
@@ -46,7 +46,7 @@ test "whatever is corrected, a declaration stays put and its adjustments reach t
       firm.drafts.push(state.draft(viewer, month))
       if step % 20 < 2 and step > 2 {
         expect firm.drafts.count(draft => has_closed(edit state, firm.editor, tx, draft)) == 1
-        firm.declared.push(model_count(firm.logins, terms_for(published, month), month))
+        firm.declared.push(model_count(firm.logins, model_rules_for(published, month), month))
       }
     }
 
@@ -58,10 +58,10 @@ test "whatever is corrected, a declaration stays put and its adjustments reach t
 test "rules are refused exactly if a closed month would come under them" (seed: u64) {
   var rng = random.new(seed)
   var state = state_listing(model.feeds)
-  var published = Map<YearMonth, Terms>()
+  var published = Map<YearMonth, WrittenRules>()
   months = YearMonth { year: 2026, month: 7 }.through(YearMonth { year: 2027, month: 6 })
   tx = ann_after(months[11])
-  var editors = List<Editor>(), closed = Map<YearMonth, Terms>()
+  var editors = List<Editor>(), closed = Map<YearMonth, WrittenRules>()
   for id in ["acme", "bell", "cole"] {
     editors.push(state.open_firm(tx, id, pick(edit rng, months), model.people))
   }
@@ -71,17 +71,17 @@ test "rules are refused exactly if a closed month would come under them" (seed: 
     open = state.firm(editor.viewer).open_month
     if rng.below(4) == 0 and months.has(open) {
       state.close(editor, tx, state.draft(editor.viewer, open))
-      closed[open] = terms_for(published, open)
+      closed[open] = model_rules_for(published, open)
     }
 
-    (start, terms) = (pick(edit rng, months), model.random_terms(edit rng))
+    (start, rules) = (pick(edit rng, months), model.random_rules(edit rng))
     if closed.any(
       (month, _) => start <= month and not published.any((next, _) => start < next <= month)
     ) {
-      expect state.publish_rules(start, Rulebook(terms)) fails error.Error { status: 409, .. }
+      expect state.publish_rules(start, Rulebook(rules)) fails error.Error { status: 409, .. }
     } else {
-      state.publish_rules(start, Rulebook(terms))
-      published[start] = terms
+      state.publish_rules(start, Rulebook(rules))
+      published[start] = rules
     }
 
     for month, counted_under in closed { expect state.rules_for(month) == Rulebook(counted_under) }
@@ -96,13 +96,13 @@ fn has_closed(edit state: State, editor: Editor, tx: Tx, draft: Draft) -> Bool {
 fn expect_books_match(
   state: State,
   books: Books,
-  published: Map<YearMonth, Terms>,
+  published: Map<YearMonth, WrittenRules>,
   months: [YearMonth],
 ) {
   viewer = books.editor.viewer
   for at, counts in books.declared {
     month = months[at]
-    corrected = model_count(books.logins, terms_for(published, month), month)
+    corrected = model_count(books.logins, model_rules_for(published, month), month)
     expect plus(Map(), state.declaration(viewer, month).tally.lines()) == counts
     expect plus(counts, state.adjusted(viewer, month).lines()) == corrected
     expect plus(Map(), state.count(viewer, month).lines()) == corrected
@@ -120,8 +120,8 @@ test "a correction is refused exactly if its lines would take the firm over its 
   var rng = random.new(seed), state = state_listing(model.feeds)
   months = YearMonth { year: 2027, month: 1 }.through(YearMonth { year: 2027, month: 4 })
   tx = ann_after(months[3])
-  terms = model.random_terms(edit rng)
-  state.publish_rules(months[0], Rulebook(terms))
+  rules = model.random_rules(edit rng)
+  state.publish_rules(months[0], Rulebook(rules))
   editor = state.open_firm(tx, "acme", months[0], model.people)
   var logins = Map<Text, Login>()
   for month in months { state.close(editor, tx, state.draft(editor.viewer, month)) }
@@ -133,7 +133,7 @@ test "a correction is refused exactly if its lines would take the firm over its 
     id = model.random_change(edit rng, edit corrected, "{step}")
     kept = state.adjustments.all().values().sum(adjustment => adjustment.tally.lines().size)
     needed = months.sum(month => {
-      lines_between(model_count(logins, terms, month), model_count(corrected, terms, month))
+      lines_between(model_count(logins, rules, month), model_count(corrected, rules, month))
     })
 
     if kept + needed > room {

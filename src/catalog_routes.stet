@@ -7,7 +7,7 @@ import server/store
 import server/verbs { Verbs }
 import ./api { check_quota }
 import ./names { Code, Name }
-import ./rulebook { Rulebook, Terms }
+import ./rulebook { Rulebook, WrittenRules }
 import ./state { database, State }
 
 const max_listings = 500
@@ -51,29 +51,34 @@ fn put_listing(edit names: store.Table<Code, Name>, code: Code, name: Name) -> R
   http.json_of(200, Listing { code, name })
 }
 
-fn show_rules(_: SignedIn<Text>, request: Request, month: YearMonth) -> Terms {
-  database.read(request, state => state.rules_for(month).terms)
+fn show_rules(_: SignedIn<Text>, request: Request, month: YearMonth) -> WrittenRules {
+  database.read(request, state => state.rules_for(month).written)
 }
 
-fn put_rules(caller: Staff<Text>, request: Request, month: YearMonth, terms: Terms) -> Response {
-  claim before State.publish_rules(_, start, rules) { start == month and rules.follows(terms) }
+fn put_rules(
+  caller: Staff<Text>,
+  request: Request,
+  month: YearMonth,
+  written: WrittenRules,
+) -> Response {
+  claim before State.publish_rules(_, start, rules) { start == month and rules.follows(written) }
 
   // Feeds are never removed, so this needn't be checked again in the change.
   database.read(request, state => {
     error.check(
-      terms.feeds().all(feed => state.feeds.has(feed)),
+      written.feeds().all(feed => state.feeds.has(feed)),
       "The rules name a feed that isn't listed.",
       code: "unknown_feed",
     )
   })
 
-  rules = request.compute(() => Rulebook(terms) catch flaw {
+  rules = request.compute(() => Rulebook(written) catch flaw {
     fail error.bad_request(flaw.explanation, code: "{flaw}")
   })
 
-  prove rules.follows(terms)
+  prove rules.follows(written)
   database.write(request, caller, (state, _) => {
     state.publish_rules(month, rules)
-    http.json_of(200, rules.terms)
+    http.json_of(200, rules.written)
   })
 }

@@ -1,6 +1,6 @@
 // These tests break each rule in `State.rules` on purpose. The routes never do, so nothing else
 // would notice if a rule were weakened or removed.
-import ./samples { grant, march, sample_rules }
+import ./samples { grant, march, sample_rulebook }
 
 // Returns whether the rules let `user_id` make this edit. "exchange" is the only member of staff.
 fn is_allowed(user_id: Str, make_edit: fn(edit State)) -> Bool {
@@ -197,11 +197,11 @@ test "only a firm's administrators close its month, once that has ended" {
 
 test "a closed month's rules never change" {
   for month in [november, december, january] {
-    expect not is_allowed("exchange", state => state.rulebooks.put(month, sample_rules()))
+    expect not is_allowed("exchange", state => state.rulebooks.put(month, sample_rulebook()))
   }
 
   expect not is_allowed("exchange", state => state.rulebooks.remove(november))
-  expect is_allowed("exchange", state => state.rulebooks.put(october, sample_rules()))
+  expect is_allowed("exchange", state => state.rulebooks.put(october, sample_rulebook()))
 }
 
 test "only a firm's administrators cause its adjustments, and none is changed" {

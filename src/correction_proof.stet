@@ -1,4 +1,4 @@
-// The terms and lemmas which show that saving a login keeps the rule in balance.stet.
+// The definitions and lemmas which show that saving a login keeps the rule in balance.stet.
 part of state
 
 // What a line of the firm's count would be, if it had `login` under this id.

@@ -1,7 +1,7 @@
 import json
 import ./model { Counts, model_count, plus }
-import ./rulebook { Bundle, Terms }
-import ./samples { grant, login_with, march, sample_terms }
+import ./rulebook { Bundle, WrittenRules }
+import ./samples { grant, login_with, march, sample_rules }
 
 // Ann administers Acme, which declares from March and employs Cy. It's now April.
 fn acme() -> (State, Editor, Tx) {
@@ -17,7 +17,7 @@ test "a draft can't close a month that has been corrected since" {
   if each(true, false) {
     state.save_login(editor, tx, "1", login_with(:terminal, ["top"]))
   } else {
-    state.publish_rules(march, Rulebook(Terms {
+    state.publish_rules(march, Rulebook(WrittenRules {
       bundles: [Bundle { code: "all", feeds: ["top", "bonds"] }],
     }))
   }
@@ -39,7 +39,7 @@ test "changes to later months don't spoil a draft" {
 // The store makes its changes one at a time, so a race is just an order of these steps. A close
 // takes two of them, and the second takes the draft from the first.
 
-type Step = count(Size) | close(Size) | save(Text, Login) | publish(Terms)
+type Step = count(Size) | close(Size) | save(Text, Login) | publish(WrittenRules)
 
 // The state partway through a race, with what the model knows of it.
 data Race {
@@ -47,7 +47,7 @@ data Race {
   drafts: Map<Size, Draft> = Map(),
   fresh: Set<Size> = Set(),  // the closers whose drafts are newer than every change
   logins: Map<Text, Login> = Map(),
-  terms: Terms = Terms {},
+  rules: WrittenRules = WrittenRules {},
   declared: Counts? = none,
 }
 
@@ -64,21 +64,21 @@ fn Race.take_step(edit self, editor: Editor, tx: Tx, step: Step) {
       }
 
       expect @declared is none
-      @declared = model_count(@logins, @terms, march)
+      @declared = model_count(@logins, @rules, march)
     }
     :save(id, login) => {
       @state.save_login(editor, tx, id, login)
       @logins[id] = login
       @fresh.clear()
     }
-    :publish(terms) => {
-      @state.publish_rules(march, Rulebook(terms)) catch error.Error { status: 409, .. } {
+    :publish(rules) => {
+      @state.publish_rules(march, Rulebook(rules)) catch error.Error { status: 409, .. } {
         expect @declared is not none
         return
       }
 
       expect @declared is none
-      @terms = terms
+      @rules = rules
       @fresh.clear()
     }
   }
@@ -89,7 +89,7 @@ fn try_orders(race: Race, editor: Editor, tx: Tx, callers: [List<Step>]) -> Int 
   if race.declared is some(declared) {
     expect plus(Map(), race.state.declaration(editor.viewer, march).tally.lines()) == declared
     expect plus(declared, race.state.adjusted(editor.viewer, march).lines())
-      == model_count(race.logins, race.terms, march)
+      == model_count(race.logins, race.rules, march)
   }
 
   if callers.all(steps => steps.is_empty()) { return 1 }
@@ -122,7 +122,7 @@ test "in every order of two closes, corrections and new rules, the month adds up
     [:count(1), :close(1)],
     [:save("2", linked), :save("2", granted)],
     [:save("1", login_with(:person("cy"), ["top", "bonds"]))],
-    [:publish(json.decode<Terms>(sample_terms))],
+    [:publish(json.decode<WrittenRules>(sample_rules))],
   ])
 
   expect orders == 5_040

@@ -21,7 +21,7 @@ fn all_items<Item: Owned>(take paging: Paging, page_at: fn(Paging) -> Page<Item>
 fn random_firms(edit rng: random.Rng) -> (State, Viewer) {
   var state = state_listing(model.feeds)
   tx = ann_after(march)
-  state.publish_rules(march, Rulebook(model.random_terms(edit rng)))
+  state.publish_rules(march, Rulebook(model.random_rules(edit rng)))
   for firm in ["acme", "acme2"] {
     editor = state.open_firm(tx, firm, march, model.people + ["di"])
     var logins = Map<Text, Login>()

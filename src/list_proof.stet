@@ -1,4 +1,4 @@
-// The terms in which a load's claims are written. Nothing here runs.
+// The definitions that a load's claims use. Nothing here runs.
 part of state
 
 // Whether the day is in the month or after it, with no later list of the vendor's in between.

@@ -1,7 +1,7 @@
 import random { Rng }
 import time { Date }
 import ./model { Counts, model_count, pick, plus }
-import ./rulebook { Terms }
+import ./rulebook { WrittenRules }
 import ./samples { login_with }
 
 const months = YearMonth { year: 2027, month: 1 }.through(YearMonth { year: 2027, month: 5 })
@@ -177,14 +177,14 @@ fn expect_counts(
   before: State,
   after: State,
   viewer: Viewer,
-  terms: Terms,
+  rules: WrittenRules,
   month: YearMonth,
   report: Report,
 ) {
   var adjusted = List<(YearMonth, Counts)>()
   for it in months {
-    count = model_count(after.logins_in("acme"), terms, it)
-    change = difference(model_count(before.logins_in("acme"), terms, it), count)
+    count = model_count(after.logins_in("acme"), rules, it)
+    change = difference(model_count(before.logins_in("acme"), rules, it), count)
     if it == month { expect plus(Map(), report.change.lines) == change }
     declaration = after.declarations.get(("acme", it)) else continue
     if not change.is_empty() { adjusted.push((it, change)) }
@@ -201,8 +201,8 @@ fn expect_counts(
 test "lists in any order, among changes by hand, do what the model says" (seed: u64) {
   set_time_limit(5m)
   var rng = random.new(seed), (state, editor, tx) = two_firms(), loaded = List<(Code, YearMonth)>()
-  terms = model.random_terms(edit rng)
-  state.publish_rules(months[0], Rulebook(terms))
+  rules = model.random_rules(edit rng)
+  state.publish_rules(months[0], Rulebook(rules))
   for round in 0..8 {
     var logins = state.logins_in("acme")
     for step in 0..6 {
@@ -228,7 +228,7 @@ test "lists in any order, among changes by hand, do what the model says" (seed: 
     report = state.load_list(editor, edit tx, vendor, month, entries)
     loaded.push((vendor, month))
     expect_logins(before, state, Given { vendor, month, next, entries }, report)
-    expect_counts(before, state, editor.viewer, terms, month, report)
+    expect_counts(before, state, editor.viewer, rules, month, report)
   }
 }
 

@@ -43,13 +43,13 @@ test "rules apply from their month until the next ones do" {
 test "rules that can't be applied are refused" {
   with_exchange(() => {
     exchange = staff()
-    for (terms, code) in [
+    for (rules, code) in [
       (`{"contains":{"gold":["top"]}}`, "unknown_feed"),
       (`{"contains":{"top":["gold"]}}`, "unknown_feed"),
       (`{"bundles":[{"code":"b","feeds":["top","gold"]}]}`, "unknown_feed"),
       (`{"contains":{"top":["depth"],"depth":["top"]}}`, "feed_contains_itself"),
     ] {
-      reply = exchange.put("/rules/2027-06", terms)
+      reply = exchange.put("/rules/2027-06", rules)
       expect reply.status() == 400 and reply.text_at("error") == code
     }
   })

@@ -4,23 +4,23 @@ import random { Rng }
 import time { Date, YearMonth }
 import ./login { Grant, Handover, Holder, Login }
 import ./names { Code }
-import ./rulebook { Bundle, Product, Terms }
+import ./rulebook { Bundle, Product, WrittenRules }
 import ./tally { Line }
 import ./usage { Access }
 
 // Counts by labels such as "person feed top". None of them is 0.
 pub type Counts = Map<Text, Int>
 
-// The terms in force in a month, of those that were published from each of these months.
-pub fn terms_for(published: Map<YearMonth, Terms>, month: YearMonth) -> Terms {
-  start = published.keys().filter(it => it <= month).max() else return Terms {}
+// The rules in force in a month, of those that were published from each of these months.
+pub fn model_rules_for(published: Map<YearMonth, WrittenRules>, month: YearMonth) -> WrittenRules {
+  start = published.keys().filter(it => it <= month).max() else return WrittenRules {}
   published[start]
 }
 
-pub fn model_count(logins: Map<Text, Login>, terms: Terms, month: YearMonth) -> Counts {
+pub fn model_count(logins: Map<Text, Login>, rules: WrittenRules, month: YearMonth) -> Counts {
   var counts = Counts()
   for (kind, _), grants in model_users(logins, month) {
-    for product, _ in model_products(terms, model_feeds(grants)) {
+    for product, _ in model_products(rules, model_feeds(grants)) {
       counts.increment("{kind} {product}")
     }
   }
@@ -56,10 +56,10 @@ pub fn model_users(logins: Map<Text, Login>, month: YearMonth) -> Map<(Text, Tex
 pub fn model_feeds(grants: [Access]) -> List<Code> { Set.of(grants.map(it => it.feed)).keys() }
 
 // The feeds that one user is charged for, by labels such as "bundle rates".
-pub fn model_products(terms: Terms, held: [Code]) -> Map<Text, List<Code>> {
+pub fn model_products(rules: WrittenRules, held: [Code]) -> Map<Text, List<Code>> {
   var products = Map<Text, List<Code>>()
-  var left = held.filter(inner => not held.any(outer => is_inside(terms, outer, inner)))
-  while terms.bundles
+  var left = held.filter(inner => not held.any(outer => is_inside(rules, outer, inner)))
+  while rules.bundles
         .filter(it => it.feeds.all(feed => left.has(feed)))
         .min_by(it => -it.feeds.size)
       is some(bundle) {
@@ -71,9 +71,9 @@ pub fn model_products(terms: Terms, held: [Code]) -> Map<Text, List<Code>> {
   products
 }
 
-pub fn is_inside(terms: Terms, outer: Code, inner: Code) -> Bool {
-  terms.contains.get(outer) is some(direct)
-    and direct.any(feed => feed == inner or is_inside(terms, feed, inner))
+pub fn is_inside(rules: WrittenRules, outer: Code, inner: Code) -> Bool {
+  rules.contains.get(outer) is some(direct)
+    and direct.any(feed => feed == inner or is_inside(rules, feed, inner))
 }
 
 // The login as it would be if no change of holder had ever been entered for that day.
@@ -150,24 +150,24 @@ pub fn random_day(edit rng: Rng) -> Date {
   pick(edit rng, [first, first.with_day(10), first.with_day(11), first.year_month().last_day()])
 }
 
-pub fn random_terms(edit rng: Rng) -> Terms {
-  var terms = Terms {}, order = copy feeds
+pub fn random_rules(edit rng: Rng) -> WrittenRules {
+  var rules = WrittenRules {}, order = copy feeds
   rng.shuffle(edit order)
 
   // A feed only contains later ones in this order, so there are no cycles.
   for _ in 0..rng.below(5) {
     outer = rng.below(order.size - 1)
-    terms.contains.get_or_insert(order[outer], []).push(pick(edit rng, order[outer + 1..]))
+    rules.contains.get_or_insert(order[outer], []).push(pick(edit rng, order[outer + 1..]))
   }
 
   for number in 0..rng.below(6) {
     rng.shuffle(edit order)
     members = copy order[..2 + rng.below(2)]
-    if members.any(outer => members.any(inner => is_inside(terms, outer, inner))) { continue }
-    terms.bundles.push(Bundle { code: "bundle{number}", feeds: members })
+    if members.any(outer => members.any(inner => is_inside(rules, outer, inner))) { continue }
+    rules.bundles.push(Bundle { code: "bundle{number}", feeds: members })
   }
 
-  terms
+  rules
 }
 
 pub fn random_grant(edit rng: Rng, id: Str) -> Grant {

@@ -6,9 +6,9 @@ import server/scenarios
 import ./clients { created, grant_body, new_firm, staff, TestFirm }
 import ./login { Grant, Handover, Holder, Login }
 import ./model {
-  Counts, model_count, model_feeds, model_products, model_users, pick, plus, terms_for,
+  Counts, model_count, model_feeds, model_products, model_users, pick, plus, model_rules_for,
 }
-import ./rulebook { Product, Terms }
+import ./rulebook { Product, WrittenRules }
 import ./scenes { Catalog, with_exchange }
 import ./tally { Line }
 import ./usage { Access }
@@ -108,8 +108,8 @@ fn Mirror.items(self, path: Str) -> List<json.Doc> {
   }
 }
 
-fn Mirror.expect_declaration(self, terms: Terms, month: YearMonth, declared: Counts) {
-  corrected = model_count(@logins, terms, month)
+fn Mirror.expect_declaration(self, rules: WrittenRules, month: YearMonth, declared: Counts) {
+  corrected = model_count(@logins, rules, month)
   shown = @firm.get("/declarations/{month}")
   expect counts_in(shown.json_at("declared")) == declared
   expect counts_in(shown.json_at("corrected")) == corrected
@@ -124,10 +124,10 @@ fn Mirror.expect_declaration(self, terms: Terms, month: YearMonth, declared: Cou
 }
 
 // Each grant is listed once for each of its users, with the product that it's charged under.
-fn Mirror.expect_access(self, terms: Terms, month: YearMonth) {
+fn Mirror.expect_access(self, rules: WrittenRules, month: YearMonth) {
   var expected = List<(Text, Text)>()
   for _, grants in model_users(@logins, month) {
-    products = model_products(terms, model_feeds(grants))
+    products = model_products(rules, model_feeds(grants))
     for access in grants {
       label = products.keys().first_where(it => products[it].has(access.feed)) else "nothing"
       expected.push((access.grant, label))
@@ -143,9 +143,9 @@ fn Mirror.expect_access(self, terms: Terms, month: YearMonth) {
 }
 
 // Returns the change that the what-if shows.
-fn Mirror.expect_what_if(self, terms: Terms, month: YearMonth, grants: [Text]) -> Counts {
+fn Mirror.expect_what_if(self, rules: WrittenRules, month: YearMonth, grants: [Text]) -> Counts {
   without = model.withdrawn_before(@logins, month, grants)
-  (before, after) = (model_count(@logins, terms, month), model_count(without, terms, month))
+  (before, after) = (model_count(@logins, rules, month), model_count(without, rules, month))
   shown = @firm.what_if("{month}", grants)
   change = counts_in(shown.json_at("change"))
   expect counts_in(shown.json_at("before")) == before
@@ -154,16 +154,16 @@ fn Mirror.expect_what_if(self, terms: Terms, month: YearMonth, grants: [Text]) -
   change
 }
 
-fn Mirror.expect_advice(self, terms: Terms, month: YearMonth, edit rng: Rng) {
+fn Mirror.expect_advice(self, rules: WrittenRules, month: YearMonth, edit rng: Rng) {
   running = model_users(@logins, month).values().flat_map(grants => grants.map(it => it.grant))
   for _ in 0..4 {
-    _ = @expect_what_if(terms, month, running.filter(_ => rng.below(3) == 0))
+    _ = @expect_what_if(rules, month, running.filter(_ => rng.below(3) == 0))
   }
 
   for saving in @items("/months/{month}/savings") {
     grants = saving.at("withdraw").decode<List<Access>>().map(it => it.grant)
     change = counts_in(saving.at("change").json())
-    expect change == @expect_what_if(terms, month, grants) and change.values().sum() < 0
+    expect change == @expect_what_if(rules, month, grants) and change.values().sum() < 0
   }
 
   for grant in @logins.values().flat_map(login => login.grants) {
@@ -177,11 +177,11 @@ fn Mirror.expect_advice(self, terms: Terms, month: YearMonth, edit rng: Rng) {
 test "counts, declarations, access, savings and what-ifs are the model's" (seed: u64) {
   set_time_limit(5m)
   with_exchange(model_catalog, () => {
-    var rng = random.new(seed), published = Map<YearMonth, Terms>()
+    var rng = random.new(seed), published = Map<YearMonth, WrittenRules>()
     months = YearMonth { year: 2027, month: 1 }.through(YearMonth { year: 2027, month: 4 })
     exchange = staff()
     for month in [months[0], pick(edit rng, months[1..])] {
-      published[month] = model.random_terms(edit rng)
+      published[month] = model.random_rules(edit rng)
       expect exchange.put("/rules/{month}", json.encode(published[month])).status() == 200
     }
 
@@ -192,20 +192,20 @@ test "counts, declarations, access, savings and what-ifs are the model's" (seed:
         if round == 2 { continue }
         month = months[round]
         declared = counts_in(mirror.firm.close("{month}").json_at("declared"))
-        expect declared == model_count(mirror.logins, terms_for(published, month), month)
+        expect declared == model_count(mirror.logins, model_rules_for(published, month), month)
         mirror.declared.push(declared)
       }
     }
 
     for mirror in mirrors {
-      mirror.expect_advice(terms_for(published, months[3]), months[3], edit rng)
+      mirror.expect_advice(model_rules_for(published, months[3]), months[3], edit rng)
       for at, month in months {
-        terms = terms_for(published, month)
+        rules = model_rules_for(published, month)
         expect counts_in(mirror.firm.get("/months/{month}").body)
-          == model_count(mirror.logins, terms, month)
-        mirror.expect_access(terms, month)
+          == model_count(mirror.logins, rules, month)
+        mirror.expect_access(rules, month)
         if mirror.declared.get(at) is some(declared) {
-          mirror.expect_declaration(terms, month, declared)
+          mirror.expect_declaration(rules, month, declared)
         }
       }
     }
@@ -229,8 +229,8 @@ test "any change of holder can be taken back, as if it had never been entered" (
   with_exchange(model_catalog, () => {
     var rng = random.new(seed), entered = List<(Text, Date)>()
     months = YearMonth { year: 2027, month: 1 }.through(YearMonth { year: 2027, month: 2 })
-    terms = model.random_terms(edit rng)
-    expect staff().put("/rules/{months[0]}", json.encode(terms)).status() == 200
+    rules = model.random_rules(edit rng)
+    expect staff().put("/rules/{months[0]}", json.encode(rules)).status() == 200
 
     var mirror = new_mirror("acme", edit rng)
     for month in months {
@@ -252,7 +252,7 @@ test "any change of holder can be taken back, as if it had never been entered" (
     rng.shuffle(edit entered)
     for (id, day) in entered {
       mirror.remove_handover(id, day)
-      for at, month in months { mirror.expect_declaration(terms, month, mirror.declared[at]) }
+      for at, month in months { mirror.expect_declaration(rules, month, mirror.declared[at]) }
     }
   })
 }

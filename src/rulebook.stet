@@ -19,22 +19,22 @@ pub fn Product.sort_key(self) -> (Text, Bool) {
 pub data Bundle { code: Code, feeds: List<Code> }
 
 // The rules as the exchange writes them. `contains` gives the simpler feeds in each detailed one.
-pub data Terms { contains: Map<Code, List<Code>> = Map(), bundles: List<Bundle> = [] }
-pub Terms is Json
+pub data WrittenRules { contains: Map<Code, List<Code>> = Map(), bundles: List<Bundle> = [] }
+pub WrittenRules is Json
 
-// Every feed that the terms mention.
-pub fn Terms.feeds(self) -> List<Code> {
+// Every feed that the rules mention.
+pub fn WrittenRules.feeds(self) -> List<Code> {
   @contains.keys()
     + @contains.values().flat_map(inners => inners)
     + @bundles.flat_map(bundle => bundle.feeds)
 }
 
 pub type Rulebook {
-  pub readonly terms: Terms = Terms {},
+  pub readonly written: WrittenRules = WrittenRules {},
   pub readonly containment: Containment = Containment(),
 }
 
-pub Rulebook is store.Row
+pub Rulebook is store.Row { written as "terms" }  // Saved data has the field under its first name.
 
 pub table Flaw           | explanation: error.Sentence {
   feed_contains_itself   | "A feed can't contain itself, directly or through others."
@@ -45,17 +45,17 @@ pub table Flaw           | explanation: error.Sentence {
 
 // Under these rules, each feed is counted on its own.
 pub fn Rulebook.empty() -> Rulebook {
-  claim result.follows(Terms {})
+  claim result.follows(WrittenRules {})
 
   Rulebook {}
 }
 
-pub fn Rulebook.new(terms: Terms) -> Rulebook {
-  claim if succeeds { result.follows(terms) }
+pub fn Rulebook.new(written: WrittenRules) -> Rulebook {
+  claim if succeeds { result.follows(written) }
 
-  containment = containment_in(terms.contains)
+  containment = containment_in(written.contains)
   var codes = Set<Code>()
-  for bundle in terms.bundles {
+  for bundle in written.bundles {
     if not codes.add(bundle.code) { fail Flaw.repeated_bundle }
     if bundle.feeds.size < 2 { fail Flaw.bundle_too_small }
     if containment.outermost(Set.of(bundle.feeds)).size < bundle.feeds.size {
@@ -64,15 +64,15 @@ pub fn Rulebook.new(terms: Terms) -> Rulebook {
   }
 
   // Bundles are tried in this order.
-  bundles = terms.bundles.sorted_by(bundle => -bundle.feeds.size)
-  Rulebook { terms: Terms { ..terms, bundles }, containment }
+  bundles = written.bundles.sorted_by(bundle => -bundle.feeds.size)
+  Rulebook { written: WrittenRules { ..written, bundles }, containment }
 }
 
-// Whether these are the rules that `terms` lay down. Bundles of one size stay in their order.
-pub spec fn Rulebook.follows(self, terms: Terms) -> Bool {
-  identical(@terms.contains, terms.contains)
-    and is_closure_of(@containment, terms.contains)
-    and is_largest_first(@terms.bundles, terms.bundles)
+// Whether these are the rules that `written` lays down. Bundles of one size stay in their order.
+pub spec fn Rulebook.follows(self, written: WrittenRules) -> Bool {
+  identical(@written.contains, written.contains)
+    and is_closure_of(@containment, written.contains)
+    and is_largest_first(@written.bundles, written.bundles)
 }
 
 spec fn is_largest_first(ordered: [Bundle], listed: [Bundle]) -> Bool {
@@ -157,7 +157,7 @@ fn containment_in(listed: Map<Code, List<Code>>) -> Containment {
 
 // What a user who may see the feeds in `held` is charged for one of them, if anything.
 pub spec fn Rulebook.charge_for(self, held: [Code], feed: Code) -> Product? {
-  charge_under(@containment, @terms.bundles, held, feed)
+  charge_under(@containment, @written.bundles, held, feed)
 }
 
 // Containment comes first. Then each bundle in turn takes its feeds, if they're all still charged
@@ -200,7 +200,7 @@ pub proof fn repeats_are_free(rules: Rulebook, same: Rulebook, held: [Code], aga
     rules.is_charged(held, product) == same.is_charged(again, product)
   }
 
-  charges_agree(rules.containment, same.containment, rules.terms.bundles, held, again)
+  charges_agree(rules.containment, same.containment, rules.written.bundles, held, again)
 }
 
 proof fn charges_agree(
@@ -233,12 +233,12 @@ pub fn Rulebook.charges(self, held: Set<Code>) -> Map<Code, Product> {
     result.has(feed) or any outer, _ in result { @containment.contains(outer, feed) }
   }
 
-  claim uses_whole_bundles(result, @terms.bundles)
-  claim misses_no_bundle(result, @terms.bundles)
+  claim uses_whole_bundles(result, @written.bundles)
+  claim misses_no_bundle(result, @written.bundles)
   claim every feed: Code { result.get(feed) == @charge_for(held.keys(), feed) }
 
   feeds = @containment.outermost(held)
-  bundles = @terms.bundles
+  bundles = @written.bundles
   var charges = Map<Code, Product>()
   for feed in feeds {
     invariant every other: Code {

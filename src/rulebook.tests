@@ -1,4 +1,4 @@
-fn rulebook_from(text: Str) -> Rulebook { Rulebook(json.decode<Terms>(text)) }
+fn rulebook_from(text: Str) -> Rulebook { Rulebook(json.decode<WrittenRules>(text)) }
 
 const sample: Text = `{"contains": {"orders": ["depth"], "depth": ["top"]}, "bundles": [`
   + `{"code": "rates", "feeds": ["bonds", "swaps"]},`
@@ -36,7 +36,7 @@ test "of two bundles that share a feed, the larger applies, and then the one lis
   expect counted(["top", "bonds", "swaps"]) == "rates top"
 }
 
-test "flawed terms are refused" {
+test "flawed rules are refused" {
   expect rulebook_from(`{"contains": {"a": ["a"]}}`) fails Flaw.feed_contains_itself
   expect rulebook_from(
     `{"contains": {"a": ["b"], "c": ["a"], "b": ["c"]}}`

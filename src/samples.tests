@@ -3,7 +3,7 @@ import json
 import time { Date, YearMonth }
 import ./login { Grant, Holder, Login }
 import ./names { Code }
-import ./rulebook { Rulebook, Terms }
+import ./rulebook { Rulebook, WrittenRules }
 import ./usage { Usage }
 
 pub const march = YearMonth { year: 2027, month: 3 }
@@ -27,10 +27,10 @@ pub fn login_with(holder: Holder, feeds: [Code]) -> Login {
 }
 
 // Depth contains top, and bonds and swaps are a bundle.
-pub const sample_terms =
+pub const sample_rules =
   `{"contains":{"depth":["top"]},"bundles":[{"code":"rates","feeds":["bonds","swaps"]}]}`
 
-pub fn sample_rules() -> Rulebook { Rulebook(json.decode<Terms>(sample_terms)) }
+pub fn sample_rulebook() -> Rulebook { Rulebook(json.decode<WrittenRules>(sample_rules)) }
 
 // The logins' ids are their positions.
 pub fn usage_in_march(logins: [Login]) -> Usage {

@@ -1,13 +1,13 @@
 import random
 import ./login { Handover, Login }
 import ./model { model_count, model_feeds, model_products, model_users, plus, withdrawn_before }
-import ./rulebook { Terms }
-import ./samples { day, login_with, march, sample_rules, usage_in_march, with_term }
+import ./rulebook { WrittenRules }
+import ./samples { day, login_with, march, sample_rulebook, usage_in_march, with_term }
 
 // Ann's savings, with each grant written as its login and its feed.
 fn advice(logins: [Login]) -> List<Text> {
   usage = usage_in_march(logins)
-  rules = sample_rules()
+  rules = sample_rulebook()
   Adviser { usage, rules }.savings_for(:person("ann"), usage.by_user.keys()).map(saving => {
     grants = saving.grants.map(access => "{access.login}/{access.feed}")
     "{grants.join(" ")}: {saving.change.total()}"
@@ -75,8 +75,8 @@ test "a term only keeps a grant for those who hold the login by the time it ends
 }
 
 // The model's count for March, once these grants are withdrawn.
-fn count_after(logins: Map<Text, Login>, terms: Terms, grants: [Access]) -> model.Counts {
-  model_count(withdrawn_before(logins, march, grants.map(it => it.grant)), terms, march)
+fn count_after(logins: Map<Text, Login>, rules: WrittenRules, grants: [Access]) -> model.Counts {
+  model_count(withdrawn_before(logins, march, grants.map(it => it.grant)), rules, march)
 }
 
 // The feeds that the user would still have in March, if all of their grants were withdrawn.
@@ -85,34 +85,34 @@ fn feeds_left(logins: Map<Text, Login>, user: (Text, Text), grants: [Access]) ->
   model_feeds(model_users(after, march).get(user) else [])
 }
 
-// Random logins and terms, and all the savings that are found for them in March.
-fn random_savings(seed: u64) -> (Map<Text, Login>, Terms, List<Saving>) {
+// Random logins and rules, and all the savings that are found for them in March.
+fn random_savings(seed: u64) -> (Map<Text, Login>, WrittenRules, List<Saving>) {
   var rng = random.new(seed), logins = Map<Text, Login>(), usage = Usage(march)
   for step in 0..30 { _ = model.random_change(edit rng, edit logins, "{step}") }
   for id, login in logins { usage.add_login(id, login) }
-  terms = model.random_terms(edit rng)
-  rules = Rulebook(terms)
-  adviser = Adviser { usage, rules }
+  rules = model.random_rules(edit rng)
+  rulebook = Rulebook(rules)
+  adviser = Adviser { usage, rules: rulebook }
   savings = usage.by_user.keys().flat_map(user => adviser.savings_for(user, usage.by_user.keys()))
-  (logins, terms, savings)
+  (logins, rules, savings)
 }
 
-fn total_change(logins: Map<Text, Login>, terms: Terms, grants: [Access]) -> Int {
-  count_after(logins, terms, grants).values().sum() - count_after(logins, terms, []).values().sum()
+fn total_change(logins: Map<Text, Login>, rules: WrittenRules, grants: [Access]) -> Int {
+  count_after(logins, rules, grants).values().sum() - count_after(logins, rules, []).values().sum()
 }
 
 test "each saving is exact, and no single grant that would lower the count is missed" (seed: u64) {
-  (logins, terms, savings) = random_savings(seed)
-  before = model_count(logins, terms, march)
+  (logins, rules, savings) = random_savings(seed)
+  before = model_count(logins, rules, march)
   for saving in savings {
-    after = count_after(logins, terms, saving.grants)
+    after = count_after(logins, rules, saving.grants)
     expect plus(before, saving.change.lines()) == after
     expect after.values().sum() < before.values().sum()
   }
 
   for _, grants in model_users(logins, march) {
     for access in grants {
-      if total_change(logins, terms, [access]) < 0 {
+      if total_change(logins, rules, [access]) < 0 {
         expect savings.any(saving => saving.grants == [access])
       }
     }
@@ -122,12 +122,12 @@ test "each saving is exact, and no single grant that would lower the count is mi
 test "no saving is missed that takes one of a user's charged feeds away at every vendor" (
   seed: u64,
 ) {
-  (logins, terms, savings) = random_savings(seed)
+  (logins, rules, savings) = random_savings(seed)
   for user, grants in model_users(logins, march) {
     left = feeds_left(logins, user, grants)
-    for feed in model_products(terms, model_feeds(grants)).values().flat_map(feeds => feeds) {
+    for feed in model_products(rules, model_feeds(grants)).values().flat_map(feeds => feeds) {
       withdrawn = grants.filter(it => it.feed == feed and not left.has(feed))
-      if total_change(logins, terms, withdrawn) < 0 {
+      if total_change(logins, rules, withdrawn) < 0 {
         expect savings.any(saving => Set.of(saving.grants) == Set.of(withdrawn))
       }
     }
@@ -135,19 +135,19 @@ test "no saving is missed that takes one of a user's charged feeds away at every
 }
 
 test "no saving is missed that leaves a user with only their other products" (seed: u64) {
-  (logins, terms, savings) = random_savings(seed)
+  (logins, rules, savings) = random_savings(seed)
   for user, grants in model_users(logins, march) {
     (products, left) =
-      (model_products(terms, model_feeds(grants)), feeds_left(logins, user, grants))
+      (model_products(rules, model_feeds(grants)), feeds_left(logins, user, grants))
     for dropped, _ in products {
       kept = products.keys().filter(it => it != dropped).flat_map(it => products[it])
       withdrawn = grants.filter(access => {
         not left.has(access.feed)
-          and not kept.any(feed => feed == access.feed or model.is_inside(terms, feed, access.feed))
+          and not kept.any(feed => feed == access.feed or model.is_inside(rules, feed, access.feed))
       })
 
       // Some of those grants may be enough to save as much.
-      change = total_change(logins, terms, withdrawn)
+      change = total_change(logins, rules, withdrawn)
       if change < 0 {
         expect savings.any(saving => {
           saving.change.total() <= change and saving.grants.all(it => withdrawn.has(it))

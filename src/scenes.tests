@@ -4,7 +4,7 @@ import server/scenarios
 import ./clients { new_firm, staff, TestFirm }
 import ./main
 import ./names { Code }
-import ./samples { sample_terms }
+import ./samples { sample_rules }
 
 // What the exchange has published. Any `rules` are JSON, and apply from 2026-06.
 pub data Catalog { feeds: List<Code>, vendors: List<Code>, rules: Text? = none }
@@ -12,7 +12,7 @@ pub data Catalog { feeds: List<Code>, vendors: List<Code>, rules: Text? = none }
 const sample_catalog = Catalog {
   feeds: ["top", "depth", "bonds", "swaps"],
   vendors: ["wire", "tape", "beam"],
-  rules: sample_terms,
+  rules: sample_rules,
 }
 
 // Runs the server with the staff account "exchange", and no firms.

@@ -1,8 +1,8 @@
 import ./login { Handover }
-import ./samples { day, grant, login_with, sample_rules, usage_in_march }
+import ./samples { day, grant, login_with, sample_rulebook, usage_in_march }
 
 fn counted(logins: [Login]) -> Text {
-  lines = usage_in_march(logins).count(sample_rules()).lines()
+  lines = usage_in_march(logins).count(sample_rulebook()).lines()
   lines.map(line => "{line.count} {line.kind} {line.product.sort_key().0}").join(", ")
 }
 
