@@ -5,8 +5,8 @@ import time { Date, YearMonth }
 import ./login { Grant, Handover, Holder, Login }
 import ./names { Code }
 import ./rulebook { Bundle, Product, WrittenRules }
+import ./savings { GrantRef }
 import ./tally { Line }
-import ./usage { Access }
 
 // Counts by labels such as "person feed top". None of them is 0.
 pub type Counts = Map<Text, Int>
@@ -29,8 +29,11 @@ pub fn model_count(logins: Map<Text, Login>, rules: WrittenRules, month: YearMon
 }
 
 // The grants that each user has in the month, by kind and user.
-pub fn model_users(logins: Map<Text, Login>, month: YearMonth) -> Map<(Text, Text), List<Access>> {
-  var seen = Map<(Text, Text), List<Access>>()
+pub fn model_users(
+  logins: Map<Text, Login>,
+  month: YearMonth,
+) -> Map<(Text, Text), List<GrantRef>> {
+  var seen = Map<(Text, Text), List<GrantRef>>()
   for id, login in logins {
     for day in month.first_day().through(month.last_day()) {
       holder = login.handovers.filter(it => it.first_day <= day).max_by(it => it.first_day)?.holder
@@ -45,7 +48,7 @@ pub fn model_users(logins: Map<Text, Login>, month: YearMonth) -> Map<(Text, Tex
       for grant in login.grants {
         if day < grant.first_day or day > (grant.last_day else day) { continue }
         seen.get_or_insert(user, [])
-          .push_unique(Access { login: id, grant: grant.id, feed: grant.feed })
+          .push_unique(GrantRef { login: id, grant: grant.id, feed: grant.feed })
       }
     }
   }
@@ -53,7 +56,7 @@ pub fn model_users(logins: Map<Text, Login>, month: YearMonth) -> Map<(Text, Tex
   seen
 }
 
-pub fn model_feeds(grants: [Access]) -> List<Code> { Set.of(grants.map(it => it.feed)).keys() }
+pub fn model_feeds(grants: [GrantRef]) -> List<Code> { Set.of(grants.map(it => it.feed)).keys() }
 
 // The feeds that one user is charged for, by labels such as "bundle rates".
 pub fn model_products(rules: WrittenRules, held: [Code]) -> Map<Text, List<Code>> {

@@ -7,7 +7,7 @@ import server/verbs { Verbs }
 import ./api { Page, Paging }
 import ./names { Code }
 import ./rulebook { Product }
-import ./savings { Adviser, Saving }
+import ./savings { Adviser, GrantRef, Saving }
 import ./state { database, Excerpt, max_grants, State, Viewer }
 import ./tally { Heading, Summary }
 import ./usage { Access, feeds_in, SharedAccess, User }
@@ -74,7 +74,7 @@ pub fn access_page(
   })
 }
 
-pub data SavingView is Json { user: User, withdraw: List<Access>, change: Summary }
+pub data SavingView is Json { user: User, withdraw: List<GrantRef>, change: Summary }
 
 fn list_savings(
   caller: SignedIn<Text>,

@@ -9,9 +9,9 @@ import ./model {
   Counts, model_count, model_feeds, model_products, model_users, pick, plus, model_rules_for,
 }
 import ./rulebook { Product, WrittenRules }
+import ./savings { GrantRef }
 import ./scenes { Catalog, with_exchange }
 import ./tally { Line }
-import ./usage { Access }
 
 with scenarios
 
@@ -161,7 +161,7 @@ fn Mirror.expect_advice(self, rules: WrittenRules, month: YearMonth, edit rng: R
   }
 
   for saving in @items("/months/{month}/savings") {
-    grants = saving.at("withdraw").decode<List<Access>>().map(it => it.grant)
+    grants = saving.at("withdraw").decode<List<GrantRef>>().map(it => it.grant)
     change = counts_in(saving.at("change").json())
     expect change == @expect_what_if(rules, month, grants) and change.values().sum() < 0
   }

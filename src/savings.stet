@@ -1,13 +1,18 @@
 // Finds the withdrawals that would really lower a month's count. Many wouldn't: another vendor may
 // supply the same feed, a simpler feed may become chargeable, a bundle may fall apart, or a minimum
 // term may keep the grant going.
+import json { Json }
 import ./names { Code }
 import ./rulebook { Product, Rulebook }
 import ./tally { Kind, Tally }
 import ./usage { Access, feeds_in, SharedAccess, Usage, User }
 
+// Says which grant to withdraw, by its id and its login's.
+pub data GrantRef { login: Text, grant: Text, feed: Code }
+pub GrantRef is Json
+
 // Withdrawing all of `grants` changes the firm's count by `change`, whose total is negative.
-pub data Saving { grants: List<Access>, change: Tally }
+pub data Saving { grants: List<GrantRef>, change: Tally }
 
 pub data Adviser { usage: read Usage, rules: read Rulebook }
 
@@ -56,13 +61,14 @@ fn Adviser.only_inside(
 }
 
 // A login that changes hands in the month has several users, and a withdrawal affects them all,
-// except those for whom the grant is in its term. Their Access differs, so it isn't one of `own`.
+// except those for whom the grant is in its term.
 fn Adviser.trial_for(self, accesses: [SharedAccess], sharers: [User]) -> Trial {
-  own = Set.of(accesses)
+  tried = Set.of(accesses.map(access => (access.login, access.grant)))
   var stakes = List<Stake>()
   for user in sharers {
     theirs = @usage.by_user.get(user) else continue
-    safe = feeds_in(theirs.filter(access => not own.has(access)))
+    kept = theirs.filter(it => it.is_in_term or not tried.has((it.login[..], it.grant[..])))
+    safe = feeds_in(kept)
     at_risk = feeds_in(theirs).difference(safe)
     if at_risk.is_empty() { continue }
     stakes.push(Stake { kind: user.kind(), safe: safe.keys(), at_risk: at_risk.keys() })
@@ -70,7 +76,9 @@ fn Adviser.trial_for(self, accesses: [SharedAccess], sharers: [User]) -> Trial {
 
   Trial {
     rules: @rules,
-    own: accesses.map(access => access.value).group_by(access => access.feed),
+    own: accesses
+      .map((Access { login, grant, feed, .. }) => GrantRef { login, grant, feed })
+      .group_by(it => it.feed),
     stakes,
     before: count_without(stakes, Set(), @rules),
   }
@@ -84,7 +92,7 @@ data Stake { kind: Kind, safe: List<Code>, at_risk: List<Code> }
 // on any of them.
 type Trial {
   rules: read Rulebook,
-  own: Map<Code, List<Access>>,
+  own: Map<Code, List<GrantRef>>,
   stakes: List<Stake>,
   before: Tally,
 }

@@ -75,12 +75,12 @@ test "a term only keeps a grant for those who hold the login by the time it ends
 }
 
 // The model's count for March, once these grants are withdrawn.
-fn count_after(logins: Map<Text, Login>, rules: WrittenRules, grants: [Access]) -> model.Counts {
+fn count_after(logins: Map<Text, Login>, rules: WrittenRules, grants: [GrantRef]) -> model.Counts {
   model_count(withdrawn_before(logins, march, grants.map(it => it.grant)), rules, march)
 }
 
 // The feeds that the user would still have in March, if all of their grants were withdrawn.
-fn feeds_left(logins: Map<Text, Login>, user: (Text, Text), grants: [Access]) -> List<Code> {
+fn feeds_left(logins: Map<Text, Login>, user: (Text, Text), grants: [GrantRef]) -> List<Code> {
   after = withdrawn_before(logins, march, grants.map(it => it.grant))
   model_feeds(model_users(after, march).get(user) else [])
 }
@@ -97,7 +97,7 @@ fn random_savings(seed: u64) -> (Map<Text, Login>, WrittenRules, List<Saving>) {
   (logins, rules, savings)
 }
 
-fn total_change(logins: Map<Text, Login>, rules: WrittenRules, grants: [Access]) -> Int {
+fn total_change(logins: Map<Text, Login>, rules: WrittenRules, grants: [GrantRef]) -> Int {
   count_after(logins, rules, grants).values().sum() - count_after(logins, rules, []).values().sum()
 }
 

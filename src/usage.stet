@@ -53,8 +53,7 @@ pub fn User.sort_key(self) -> Text {
 
 // One grant through which a user may see a feed. If it `is_in_term` on one of their days, then no
 // withdrawal takes it from them in that month.
-pub data Access { login: Text, grant: Text, feed: Code, is_in_term: Bool = false }
-pub Access is Json { skip is_in_term }
+pub data Access { login: Text, grant: Text, feed: Code, is_in_term: Bool }
 
 // A grant can have 31 users in a month, so those with the same Access share one copy.
 pub type SharedAccess = Frozen<Access>
@@ -176,7 +175,7 @@ fn Usage.add_grant(edit self, id: Str, grant: Grant, holders: [Holder], in_term:
   }
 
   if holders.is_empty() { return }
-  access = Frozen.of(Access { login: id, grant: grant.id, feed: grant.feed })
+  access = Frozen.of(Access { login: id, grant: grant.id, feed: grant.feed, is_in_term: false })
   bound = if in_term.is_empty() {
     access
   } else {
