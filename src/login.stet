@@ -30,24 +30,14 @@ pub fn Grant.runs_in(self, month: YearMonth) -> Bool {
 pub fn Grant.withdraw(edit self, last_day: Date) {
   require @first_day <= last_day
 
-  // It keeps exactly those of its days that are up to `last_day` or inside its term.
+  // It keeps exactly those of its days that are up to `last_day` or inside its term. So it never
+  // gains a day, or loses one that the vendor still supplies.
   claim every day: Date {
-    @runs_on(day) == ((old self).runs_on(day) and (day <= last_day or @is_in_term(day)))
+    is_kept = day <= last_day or (old @term_ends is some(term_ends) and day <= term_ends)
+    @runs_on(day) == ((old self).runs_on(day) and is_kept)
   }
 
   claim identical(self, Grant { ..old self, last_day: @last_day })
-
-  // It never gains a day, or loses one that the vendor still supplies.
-  claim every day: Date {
-    if @runs_on(day) { (old self).runs_on(day) }
-  }
-
-  claim if old @term_ends is some(term_ends) {
-    every day: Date {
-      if day <= term_ends and (old self).runs_on(day) { @runs_on(day) }
-    }
-  }
-
   claim if old @term_ends is none { @last_day == min(last_day, old @last_day else last_day) }
 
   allowed = max(last_day, @term_ends else last_day)
