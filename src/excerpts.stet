@@ -29,7 +29,7 @@ pub fn State.gather(self, viewer: Viewer, edit excerpt: Excerpt, user: User) {
 pub fn State.users_of(self, viewer: Viewer, logins: Set<Text>, month: YearMonth) -> List<User> {
   var users = Set<User>()
   for id in logins {
-    holders = @logins.read((viewer.firm, id), login => login.holders_in(month))
+    holders = @logins.read((viewer.firm, id), login => login.holders_in(month).list())
       else panic("a login is never removed")
     for holder in holders { users.add(user_for(id, holder)) }
   }

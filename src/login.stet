@@ -12,6 +12,24 @@ pub Holder is Json
 pub data Handover { first_day: Date, holder: Holder }
 pub Handover is Json
 
+// Those who hold a login in turn over some days. It borrows the login's handovers, since on a rota
+// they're too many to copy for each recount.
+pub type Holders { first: Holder, later: [Handover] }
+
+pub fn Holders.has(self, holder: Holder) -> Bool {
+  @first == holder or @later.any(handover => handover.holder == holder)
+}
+
+// One may be listed twice.
+pub fn Holders.list(self) -> List<Holder> {
+  claim every holder: Holder { result.has(holder) == @has(holder) }
+
+  var holders = List<Holder>()
+  holders.push(@first)
+  for handover in @later { holders.push(handover.holder) }
+  holders
+}
+
 // Both days are included. A grant with no last day goes on until it's withdrawn.
 // `term_ends` is the last day of the vendor's minimum term, which needn't be one of the grant's.
 pub data Grant { id: Text, feed: Code, first_day: Date, last_day: Date?, term_ends: Date? = none }
@@ -24,6 +42,20 @@ pub fn Grant.runs_in(self, month: YearMonth) -> Bool {
   claim result == any day: Date { @covers(month, day) }
 
   @first_day <= month.last_day() and month.first_day() <= (@last_day else month.first_day())
+}
+
+// Both are included.
+data Days { first: Date, last: Date } where first <= last
+
+// The days of the month that the grant covers, if there are any.
+fn Grant.days_in(self, month: YearMonth) -> Days? {
+  claim every day: Date {
+    @covers(month, day) == (result is some(days) and days.first <= day <= days.last)
+  }
+
+  first = max(@first_day, month.first_day())
+  last = min(@last_day else month.last_day(), month.last_day())
+  if first <= last { Days { first, last } } else { none }
 }
 
 // Ends the grant on `last_day`, or with its term if that's later, unless it already ends sooner.
@@ -120,10 +152,7 @@ pub fn Login.holders_of(self, grant: Grant, month: YearMonth) -> List<Holder> {
     any day: Date { grant.covers(month, day) and @holder_on(day) == holder }
   }
 
-  first = max(grant.first_day, month.first_day())
-  last = min(grant.last_day else month.last_day(), month.last_day())
-  if first > last { return [] }
-  @holders_between(first, last)
+  @holders_during(grant.days_in(month) else return []).list()
 }
 
 // Those of the grant's holders who would still have it in the month after any withdrawal, because
@@ -142,19 +171,21 @@ pub fn Login.holders_in_term(self, grant: Grant, month: YearMonth) -> List<Holde
   @holders_of(shortest, month)
 }
 
-// Whoever holds the login on any day of the month. One may be listed twice.
-pub fn Login.holders_in(self, month: YearMonth) -> List<Holder> {
-  @holders_between(month.first_day(), month.last_day())
+// Whoever holds the login on any day of the month.
+pub fn Login.holders_in(self, month: YearMonth) -> Holders {
+  @holders_during(Days { first: month.first_day(), last: month.last_day() })
 }
 
-fn Login.holders_between(self, first: Date, last: Date) -> List<Holder> {
-  var holders = List<Holder>()
-  holders.push(@holder_on(first))
-  for handover in @handovers[@handovers_by(first)..@handovers_by(last)] {
-    holders.push(handover.holder)
+fn Login.holders_during(self, days: Days) -> Holders {
+  claim every holder: Holder {
+    result.has(holder)
+      == any day: Date { days.first <= day <= days.last and @holder_on(day) == holder }
   }
 
-  holders
+  Holders {
+    first: @holder_on(days.first),
+    later: @handovers[@handovers_by(days.first)..@handovers_by(days.last)],
+  }
 }
 
 // Adds the feeds that `holder` has through the login in the month.
@@ -163,7 +194,7 @@ pub fn Login.add_feeds_given(self, edit feeds: Set<Code>, holder: Holder, month:
     feeds.has(feed) == ((old feeds).has(feed) or @gives(holder, feed, month))
   }
 
-  if not @is_held_between(holder, month.first_day(), month.last_day()) { return }
+  if not @holders_in(month).has(holder) { return }
   for at, grant in @grants {
     invariant every feed: Code {
       feeds.has(feed)
@@ -173,25 +204,11 @@ pub fn Login.add_feeds_given(self, edit feeds: Set<Code>, holder: Holder, month:
         })
     }
 
-    if not feeds.has(grant.feed) and @is_holder_of(holder, grant, month) { feeds.add(grant.feed) }
+    if feeds.has(grant.feed) { continue }
+    if grant.days_in(month) is some(days) and @holders_during(days).has(holder) {
+      feeds.add(grant.feed)
+    }
   }
-}
-
-// Whether `holders_of` would list them. On a rota, that list is too slow to make for each recount.
-fn Login.is_holder_of(self, holder: Holder, grant: Grant, month: YearMonth) -> Bool {
-  claim result == any day: Date { grant.covers(month, day) and @holder_on(day) == holder }
-
-  first = max(grant.first_day, month.first_day())
-  last = min(grant.last_day else month.last_day(), month.last_day())
-  first <= last and @is_held_between(holder, first, last)
-}
-
-fn Login.is_held_between(self, holder: Holder, first: Date, last: Date) -> Bool {
-  require first <= last
-  claim result == any day: Date { first <= day <= last and @holder_on(day) == holder }
-
-  @holder_on(first) == holder
-    or @handovers[@handovers_by(first)..@handovers_by(last)].any(it => it.holder == holder)
 }
 
 // Whether `holder` has this feed through the login, on some day of the month.
