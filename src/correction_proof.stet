@@ -35,6 +35,21 @@ spec fn other_sightings(logins: Logins, firm: Str, id: Str, month: YearMonth) ->
   })
 }
 
+// Whether the login under `key` gives the person nothing in the month but these feeds.
+spec fn gives_only(
+  logins: Logins,
+  key: (Text, Text),
+  person: Str,
+  month: YearMonth,
+  feeds: Set<Code>,
+) -> Bool {
+  every feed: Code {
+    if logins.row(key) is some(login) and login.gives(:person(person), feed, month) {
+      feeds.has(feed)
+    }
+  }
+}
+
 // Whether the firm's months in `closed` have been adjusted since `earlier` by as much as replacing
 // the login changes their counts, and no other month has been.
 spec fn State.has_adjusted(

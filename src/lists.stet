@@ -418,6 +418,8 @@ fn State.regranted(
   }
 
   // Those that lose grants go first, so the firm only goes over its quota if it would stay there.
+  // Otherwise they keep the order of their ids. `State.is_covered` is only fast in that order, and
+  // test/rota_loads.py times it.
   changes.sort_by(((_, was, now)) => now.grants.size - was.grants.size)
   changes
 }

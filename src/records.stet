@@ -99,6 +99,13 @@ pub fn State.find_login(self, viewer: Viewer, vendor: Str, name: Str) -> (Text, 
   (id, login)
 }
 
+type LoginWalk = store.Iter<(Text, Text), Login, store.InMemory, store.ByIndex<(Text, Text)>>
+
+// The logins that a person has held at any time, in the order of their ids.
+fn State.held_by(self, viewer: Viewer, person: Str) -> LoginWalk {
+  @logins.all_with_key(it => it.person, (viewer.firm, person))
+}
+
 // The ids of the logins that a person has held at any time.
 pub fn State.logins_of(self, viewer: Viewer, person: Str) -> List<Text> {
   claim every id: Text {
@@ -106,7 +113,7 @@ pub fn State.logins_of(self, viewer: Viewer, person: Str) -> List<Text> {
       == (@logins.row((viewer.firm, id)) is some(login) and login.holders().has(:person(person)))
   }
 
-  @logins.all_with_key(it => it.person, (viewer.firm, person)).keys().map(key => key.1)
+  @held_by(viewer, person).keys().map(key => key.1)
 }
 
 // Every change to a login comes through here, so none can miss its adjustments.

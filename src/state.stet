@@ -7,6 +7,7 @@ part excerpts      // reading a month a few users at a time
 part rulebooks     // the exchange's counting rules for each month
 part declarations  // closing a month
 part adjustments   // late corrections to closed months
+part recount       // how a correction changes a count
 part lists         // vendors' lists
 
 // These are only for proofs.
