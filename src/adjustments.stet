@@ -64,6 +64,26 @@ pub fn State.adjusted(self, viewer: Viewer, month: YearMonth) -> Tally {
   sum
 }
 
+// How many adjustments each closed month has, oldest first.
+fn State.adjustment_counts(self, viewer: Viewer) -> List<(YearMonth, Int)> {
+  @declarations.all().under(viewer.firm).keys().map(key => (key.1, @next_adjustment(key.0, key.1)))
+}
+
+// The closed months whose lines have changed since they had that many adjustments.
+fn State.adjusted_since(self, viewer: Viewer, counts: [(YearMonth, Int)]) -> List<MonthChange> {
+  var changes = List<MonthChange>()
+  for (month, count) in counts {
+    var sum = Tally()
+    for row in @adjustments.all().under((viewer.firm, month)).from((viewer.firm, month, count)) {
+      sum.add_all(row.value().tally)
+    }
+
+    if not sum.is_zero() { changes.push(MonthChange { month, change: sum.summary() }) }
+  }
+
+  changes
+}
+
 // Adjusts each closed month whose count changes when the login `was` is replaced by `now`. Returns
 // how many lines those adjustments have.
 fn State.adjust(edit self, viewer: Viewer, tx: Tx, id: Str, was: Login, now: Login) -> Int {

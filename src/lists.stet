@@ -3,15 +3,6 @@ part of state
 
 const max_lists = 10_000
 
-pub type Mark = terminal | program
-pub data ListedPerson { reference: Name, name: Name }
-pub type ListedHolder = person(ListedPerson) | marked(Mark)
-pub ListedHolder is Json { tag = :untagged }
-
-// One login in a list. Its name isn't an Identifier, since an older login's may hide a character.
-pub data Entry { name: Name, feeds: List<Code>, holder: ListedHolder? }
-pub Entry is Json
-
 // The latest load of one vendor's list for one month.
 pub data Load { loaded_at: Moment, loaded_by: Text }
 
@@ -28,37 +19,6 @@ pub fn State.loads_page(
     ((_, month, vendor), load) => (month, vendor, load),
   )
 }
-
-// What a load did.
-pub data Report {
-  new_logins: Int = 0,
-  new_people: Int = 0,
-  granted: List<LoginFeed> = [],
-  withdrawn: List<LoginFeed> = [],
-  cut: List<CutGrant> = [],
-  mismatches: List<Name> = [],
-  change: Summary = Tally().summary(),
-  adjusted: List<MonthChange> = [],
-}
-
-pub Report is Json
-
-pub data LoginFeed { name: Name, feed: Code }
-LoginFeed is Ordered
-
-// A grant as it was before a list took days from it, with its login's name.
-pub data CutGrant {
-  name: Name,
-  id: Text,
-  feed: Code,
-  first_day: Date,
-  last_day: Date?,
-  term_ends: Date?,
-}
-
-pub CutGrant is Json { writes_null = true }
-
-pub data MonthChange { month: YearMonth, change: Summary }
 
 pub fn State.load_list(
   edit self,
@@ -170,306 +130,4 @@ fn State.period_of(self, viewer: Viewer, vendor: Code, month: YearMonth) -> Peri
   (_, next, _) = later.min_by(key => key.1) else return Period { month, next: none }
   prove @loads.row((viewer.firm, next, vendor)) is not none
   Period { month, next }
-}
-
-// ## Entries
-
-// Each login's feeds, by its name's key.
-type ListedFeeds = Map<Text, Set<Code>>
-
-fn State.listed_feeds(self, entries: [Entry]) -> ListedFeeds {
-  claim if succeeds { holds_feeds_of(result, entries) }
-
-  var listed = ListedFeeds()
-  for at, entry in entries {
-    invariant holds_feeds_of(listed, entries[..at])
-
-    key = unicode.name_key(entry.name)
-    if listed.has(key) {
-      fail bad_entry(at, "name", "is listed twice", "repeated_login")
-    }
-
-    if entry.feeds.find_where(feed => not @feeds.has(feed)) is some(unknown) {
-      fail bad_entry(at, "feeds[{unknown}]", "isn't a listed feed", "unknown_feed")
-    }
-
-    listed[key] = Set.of(entry.feeds)
-  }
-
-  listed
-}
-
-// A reference with two names, such as "N/A", stands for different people. A list never changes an
-// existing login's holder, so that only matters if it would link a new one.
-fn State.check_names(self, viewer: Viewer, vendor: Code, entries: [Entry]) {
-  claim if succeeds {
-    every entry in entries {
-      has_login(@logins, viewer.firm, vendor, entry.name) or has_one_name(entries, entry)
-    }
-  }
-
-  var linked = Set<Text>()
-  for at, entry in entries {
-    invariant every done in entries[..at] {
-      if done.holder is some(:person(person)) {
-        linked.has(unicode.name_key(person.reference))
-          or has_login(@logins, viewer.firm, vendor, done.name)
-      }
-    }
-
-    if entry.holder is some(:person(person)) and @find_login(viewer, vendor, entry.name) is none {
-      linked.add(unicode.name_key(person.reference))
-    }
-  }
-
-  first_given = first_mentions(entries)
-  for at, entry in entries {
-    some(:person(person)) = entry.holder else continue
-    key = unicode.name_key(person.reference)
-    (_, first) = first_given[key]
-    if linked.has(key) and unicode.name_key(person.name) != unicode.name_key(first.name) {
-      fail bad_entry(at, "holder.name", "isn't the list's first for that reference", "two_names")
-    }
-  }
-}
-
-fn bad_entry(at: Int, field: Str, reason: error.Sentence, code: error.Sentence) -> error.Error {
-  error.with_field(error.bad_request(reason, code), "logins[{at}].{field}")
-}
-
-fn check_identifier(text: Str, at: Int, field: Str) {
-  if not hides_nothing(text) {
-    fail bad_entry(at, field, "can't have a control or format character", "bad_request")
-  }
-}
-
-// ## Logins and people
-
-// Adds them with no grants, along with any of their holders who are unknown too.
-fn State.add_unknown_logins(
-  edit self,
-  editor: Editor,
-  edit tx: Tx,
-  vendor: Code,
-  entries: [Entry],
-  edit report: Report,
-) {
-  spec firm = editor.viewer.firm
-  claim if succeeds { only_adds_logins(old @logins, @logins, firm, vendor) }
-  claim if succeeds {
-    every entry in entries { has_login(@logins, firm, vendor, entry.name) }
-  }
-
-  claim if succeeds { only_saves_records(old self, self, firm) }
-
-  first_given = first_mentions(entries)
-  for at, entry in entries {
-    invariant only_saves_records(old self, self, firm)
-
-    if @find_login(editor.viewer, vendor, entry.name) is not none { continue }
-    check_identifier(entry.name, at, "name")
-    if entry.holder is some(:person(given))
-        and @find_person(editor.viewer, given.reference) is none {
-      (first, person) = first_given[unicode.name_key(given.reference)]
-      check_identifier(person.reference, first, "holder.reference")
-      @save_person(editor, tx.new_id(), Person { reference: person.reference, name: person.name })
-      report.new_people += 1
-    }
-
-    holder = match entry.holder {
-      some(listed) => @find_holder(editor.viewer, listed) else panic("the person has been added")
-      none => Holder.unlinked
-    }
-
-    id = tx.new_id()
-    if @logins.has((editor.viewer.firm, id)) { panic("a new id isn't in use") }
-    @save_login(editor, tx, id, Login(vendor, entry.name, holder))
-    report.new_logins += 1
-  }
-}
-
-// For each reference's key, the position of the first entry that has it, and the person there.
-fn first_mentions(entries: [Entry]) -> Map<Text, (Int, ListedPerson)> {
-  var mentions = Map<Text, (Int, ListedPerson)>()
-  for at, entry in entries {
-    if entry.holder is some(:person(person)) {
-      _ = mentions.get_or_insert(unicode.name_key(person.reference), (at, person))
-    }
-  }
-
-  mentions
-}
-
-// The saved names of the logins whose listed holder holds them on no day of the month. A login that
-// the list has just added is never one.
-fn State.mismatches(
-  self,
-  viewer: Viewer,
-  vendor: Code,
-  month: YearMonth,
-  entries: [Entry],
-) -> List<Name> {
-  var names = List<Name>()
-  for entry in entries {
-    listed = entry.holder else continue
-    (_, login) = @find_login(viewer, vendor, entry.name) else panic("the login has been added")
-    is_held = @find_holder(viewer, listed) is some(holder) and login.holders_in(month).has(holder)
-    if not is_held { names.push(login.name) }
-  }
-
-  names.sorted()
-}
-
-// The holder as it's saved. It's none for a person who is unknown.
-fn State.find_holder(self, viewer: Viewer, listed: ListedHolder) -> Holder? {
-  match listed {
-    :person(person) => :person(try @find_person(viewer, person.reference))
-    :marked(:terminal) => :terminal
-    :marked(:program) => :program
-  }
-}
-
-// ## Grants
-
-// Makes each of the vendor's logins follow the list.
-fn State.regrant(
-  edit self,
-  editor: Editor,
-  edit tx: Tx,
-  vendor: Code,
-  period: Period,
-  listed: ListedFeeds,
-  edit report: Report,
-) {
-  spec firm = editor.viewer.firm
-  claim if succeeds {
-    every key: (Text, Text) {
-      has_followed(old @logins, @logins, key, firm, vendor, period, listed)
-    }
-  }
-
-  claim if succeeds { keeps_or_shows_ends(old @logins, @logins, report.cut) }
-  claim if succeeds { only_saves_records(old self, self, firm) }
-
-  // A closed month's change is that of its adjustments, so it isn't counted twice.
-  is_open = not @declarations.has((editor.viewer.firm, period.month))
-  var change = Tally()
-  changes = @regranted(editor.viewer, edit tx, vendor, period, listed)
-  for at, (id, was, now) in changes {
-    invariant every key: (Text, Text) {
-      has_followed(old @logins, @logins, key, firm, vendor, period, listed)
-        or (identical(@logins.row(key), (old @logins).row(key))
-          and key.0 == firm
-          and any i in at..changes.size { changes[i].0 == key.1 })
-    }
-
-    invariant keeps_or_shows_ends(old @logins, @logins, report.cut)
-    invariant only_saves_records(old self, self, firm)
-
-    report.granted.append(feeds_only_in(now, was, period.month))
-    report.withdrawn.append(feeds_only_in(was, now, period.month))
-    report.cut.append(grants_cut(was, now))
-    if is_open {
-      change.add_all(@count_change(editor.viewer, id, was, now, period.month))
-    }
-
-    @save_login(editor, tx, id, now)
-  }
-
-  report.granted.sort()
-  report.withdrawn.sort()
-  report.cut.sort_by(cut => (cut.name[..], cut.feed[..], cut.first_day, cut.id[..]))
-  report.change = change.summary()
-}
-
-// Each of the vendor's logins whose grants the list changes: its id, and the login before and
-// after.
-fn State.regranted(
-  self,
-  viewer: Viewer,
-  edit tx: Tx,
-  vendor: Code,
-  period: Period,
-  listed: ListedFeeds,
-) -> List<(Text, Login, Login)> {
-  claim every change in result { is_due(@logins, viewer.firm, vendor, period, listed, change) }
-  claim every id: Text {
-    has_followed(@logins, @logins, (viewer.firm, id), viewer.firm, vendor, period, listed)
-      or any change in result { change.0 == id }
-  }
-
-  var changes = List<(Text, Login, Login)>()
-  for row in @logins.all().under(viewer.firm) {
-    invariant every change in changes {
-      is_due(@logins, viewer.firm, vendor, period, listed, change)
-    }
-
-    invariant every id: Text {
-      _rest.rows_left().has((viewer.firm, id))
-        or has_followed(@logins, @logins, (viewer.firm, id), viewer.firm, vendor, period, listed)
-        or any change in changes { change.0 == id }
-    }
-
-    was = row.value()
-    if was.vendor != vendor { continue }
-    var now = copy was
-    period.apply(edit now, listed.get(unicode.name_key(was.name)) else Set(), () => tx.new_id())
-    if now != was { changes.push((row.key().1, was, now)) }
-  }
-
-  // Those that lose grants go first, so the firm only goes over its quota if it would stay there.
-  // Otherwise they keep the order of their ids. `State.is_covered` is only fast in that order, and
-  // test/rota_loads.py times it.
-  changes.sort_by(((_, was, now)) => now.grants.size - was.grants.size)
-  changes
-}
-
-// The feeds that one version of a login has in the month, and the other doesn't.
-fn feeds_only_in(login: Login, other: Login, month: YearMonth) -> List<LoginFeed> {
-  login.feeds_in(month)
-    .difference(other.feeds_in(month))
-    .map(feed => LoginFeed { name: login.name, feed })
-}
-
-// The grants with a last day or a term that the list has changed, which it only does by taking
-// days.
-fn grants_cut(was: Login, now: Login) -> List<CutGrant> {
-  claim every grant in was.grants {
-    (grant.last_day is none and grant.term_ends is none)
-      or now.grants.has(grant)
-      or shows(result, was.name, grant)
-  }
-
-  kept = Set.of(now.grants)
-  var cut = List<CutGrant>()
-  for grant in was.grants {
-    Grant { id, feed, first_day, last_day, term_ends } = grant
-    if (last_day is not none or term_ends is not none) and not kept.has(grant) {
-      cut.push(CutGrant { name: was.name, id, feed, first_day, last_day, term_ends })
-    }
-  }
-
-  cut
-}
-
-// ## Closed months
-
-// How many adjustments each closed month has, oldest first.
-fn State.adjustment_counts(self, viewer: Viewer) -> List<(YearMonth, Int)> {
-  @declarations.all().under(viewer.firm).keys().map(key => (key.1, @next_adjustment(key.0, key.1)))
-}
-
-// The closed months whose lines have changed since they had that many adjustments.
-fn State.adjusted_since(self, viewer: Viewer, counts: [(YearMonth, Int)]) -> List<MonthChange> {
-  var changes = List<MonthChange>()
-  for (month, count) in counts {
-    var sum = Tally()
-    for row in @adjustments.all().under((viewer.firm, month)).from((viewer.firm, month, count)) {
-      sum.add_all(row.value().tally)
-    }
-
-    if not sum.is_zero() { changes.push(MonthChange { month, change: sum.summary() }) }
-  }
-
-  changes
 }

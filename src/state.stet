@@ -8,7 +8,11 @@ part rulebooks     // the exchange's counting rules for each month
 part declarations  // closing a month
 part adjustments   // late corrections to closed months
 part recount       // how a correction changes a count
-part lists         // vendors' lists
+part lists         // loading a vendor's list, in the steps below
+part list_entries  // checking it
+part list_logins   // adding its logins and people
+part list_grants   // changing their grants
+part list_report   // saying what changed
 
 // These are only for proofs.
 part balance
