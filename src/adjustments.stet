@@ -69,19 +69,19 @@ fn State.adjustment_counts(self, viewer: Viewer) -> List<(YearMonth, Int)> {
   @declarations.all().under(viewer.firm).keys().map(key => (key.1, @next_adjustment(key.0, key.1)))
 }
 
-// The closed months whose lines have changed since they had that many adjustments.
-fn State.adjusted_since(self, viewer: Viewer, counts: [(YearMonth, Int)]) -> List<MonthChange> {
-  var changes = List<MonthChange>()
+// What each closed month's adjustments have added since it had that many, unless that's nothing.
+fn State.adjusted_since(self, viewer: Viewer, counts: [(YearMonth, Int)]) -> Map<YearMonth, Tally> {
+  var sums = Map<YearMonth, Tally>()
   for (month, count) in counts {
     var sum = Tally()
     for row in @adjustments.all().under((viewer.firm, month)).from((viewer.firm, month, count)) {
       sum.add_all(row.value().tally)
     }
 
-    if not sum.is_zero() { changes.push(MonthChange { month, change: sum.summary() }) }
+    if not sum.is_zero() { sums[month] = sum }
   }
 
-  changes
+  sums
 }
 
 // Adjusts each closed month whose count changes when the login `was` is replaced by `now`. Returns

@@ -35,9 +35,29 @@ fn State.listed_feeds(self, entries: [Entry]) -> ListedFeeds {
   listed
 }
 
+// For each reference's key, the position of the first entry that has it, and the person there.
+type FirstMentions = Map<Text, (Int, ListedPerson)>
+
+fn first_mentions(entries: [Entry]) -> FirstMentions {
+  var mentions = FirstMentions()
+  for at, entry in entries {
+    if entry.holder is some(:person(person)) {
+      _ = mentions.get_or_insert(unicode.name_key(person.reference), (at, person))
+    }
+  }
+
+  mentions
+}
+
 // A reference with two names, such as "N/A", stands for different people. A list never changes an
 // existing login's holder, so that only matters if it would link a new one.
-fn State.check_names(self, viewer: Viewer, vendor: Code, entries: [Entry]) {
+fn State.check_names(
+  self,
+  viewer: Viewer,
+  vendor: Code,
+  entries: [Entry],
+  mentions: FirstMentions,
+) {
   claim if succeeds {
     every entry in entries {
       has_login(@logins, viewer.firm, vendor, entry.name) or has_one_name(entries, entry)
@@ -58,27 +78,14 @@ fn State.check_names(self, viewer: Viewer, vendor: Code, entries: [Entry]) {
     }
   }
 
-  first_given = first_mentions(entries)
   for at, entry in entries {
     some(:person(person)) = entry.holder else continue
     key = unicode.name_key(person.reference)
-    (_, first) = first_given[key]
+    (_, first) = mentions[key]
     if linked.has(key) and unicode.name_key(person.name) != unicode.name_key(first.name) {
       fail bad_entry(at, "holder.name", "isn't the list's first for that reference", "two_names")
     }
   }
-}
-
-// For each reference's key, the position of the first entry that has it, and the person there.
-fn first_mentions(entries: [Entry]) -> Map<Text, (Int, ListedPerson)> {
-  var mentions = Map<Text, (Int, ListedPerson)>()
-  for at, entry in entries {
-    if entry.holder is some(:person(person)) {
-      _ = mentions.get_or_insert(unicode.name_key(person.reference), (at, person))
-    }
-  }
-
-  mentions
 }
 
 fn bad_entry(at: Int, field: Str, reason: error.Sentence, code: error.Sentence) -> error.Error {

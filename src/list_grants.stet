@@ -1,74 +1,24 @@
 // The changes that a vendor's list makes to a firm's grants.
 part of state
 
-// Makes each of the vendor's logins follow the list.
-fn State.regrant(
-  edit self,
-  editor: Editor,
-  edit tx: Tx,
-  vendor: Code,
-  period: Period,
-  listed: ListedFeeds,
-  edit report: Report,
-) {
-  spec firm = editor.viewer.firm
-  claim if succeeds {
-    every key: (Text, Text) {
-      has_followed(old @logins, @logins, key, firm, vendor, period, listed)
-    }
-  }
+data LoginChange { id: Text, was: Login, now: Login }
 
-  claim if succeeds { keeps_or_shows_ends(old @logins, @logins, report.cut) }
-  claim if succeeds { only_saves_records(old self, self, firm) }
-
-  // A closed month's change is that of its adjustments, so it isn't counted twice.
-  is_open = not @declarations.has((editor.viewer.firm, period.month))
-  var change = Tally()
-  changes = @regranted(editor.viewer, edit tx, vendor, period, listed)
-  for at, (id, was, now) in changes {
-    invariant every key: (Text, Text) {
-      has_followed(old @logins, @logins, key, firm, vendor, period, listed)
-        or (identical(@logins.row(key), (old @logins).row(key))
-          and key.0 == firm
-          and any i in at..changes.size { changes[i].0 == key.1 })
-    }
-
-    invariant keeps_or_shows_ends(old @logins, @logins, report.cut)
-    invariant only_saves_records(old self, self, firm)
-
-    report.granted.append(feeds_only_in(now, was, period.month))
-    report.withdrawn.append(feeds_only_in(was, now, period.month))
-    report.cut.append(grants_cut(was, now))
-    if is_open {
-      change.add_all(@count_change(editor.viewer, id, was, now, period.month))
-    }
-
-    @save_login(editor, tx, id, now)
-  }
-
-  report.granted.sort()
-  report.withdrawn.sort()
-  report.cut.sort_by(cut => (cut.name[..], cut.feed[..], cut.first_day, cut.id[..]))
-  report.change = change.summary()
-}
-
-// Each of the vendor's logins whose grants the list changes: its id, and the login before and
-// after.
-fn State.regranted(
+// Each of the vendor's logins whose grants the list changes, in the order to save them.
+fn State.changes_due(
   self,
   viewer: Viewer,
   edit tx: Tx,
   vendor: Code,
   period: Period,
   listed: ListedFeeds,
-) -> List<(Text, Login, Login)> {
+) -> List<LoginChange> {
   claim every change in result { is_due(@logins, viewer.firm, vendor, period, listed, change) }
   claim every id: Text {
     has_followed(@logins, @logins, (viewer.firm, id), viewer.firm, vendor, period, listed)
-      or any change in result { change.0 == id }
+      or any change in result { change.id == id }
   }
 
-  var changes = List<(Text, Login, Login)>()
+  var changes = List<LoginChange>()
   for row in @logins.all().under(viewer.firm) {
     invariant every change in changes {
       is_due(@logins, viewer.firm, vendor, period, listed, change)
@@ -77,19 +27,52 @@ fn State.regranted(
     invariant every id: Text {
       _rest.rows_left().has((viewer.firm, id))
         or has_followed(@logins, @logins, (viewer.firm, id), viewer.firm, vendor, period, listed)
-        or any change in changes { change.0 == id }
+        or any change in changes { change.id == id }
     }
 
     was = row.value()
     if was.vendor != vendor { continue }
     var now = copy was
     period.apply(edit now, listed.get(unicode.name_key(was.name)) else Set(), () => tx.new_id())
-    if now != was { changes.push((row.key().1, was, now)) }
+    if now != was { changes.push(LoginChange { id: row.key().1, was, now }) }
   }
 
   // Those that lose grants go first, so the firm only goes over its quota if it would stay there.
   // Otherwise they keep the order of their ids. `State.is_covered` is only fast in that order, and
   // test/rota_loads.py times it.
-  changes.sort_by(((_, was, now)) => now.grants.size - was.grants.size)
+  changes.sort_by(change => change.now.grants.size - change.was.grants.size)
   changes
+}
+
+// Returns how they change the month's count. That's none if it's closed, since its adjustments
+// already say, and counting it twice would be slow.
+fn State.save_changes(
+  edit self,
+  editor: Editor,
+  tx: Tx,
+  changes: [LoginChange],
+  month: YearMonth,
+) -> Tally? {
+  proved require every change in changes {
+    @logins.row((editor.viewer.firm, change.id))?.name == change.now.name
+  }
+
+  spec firm = editor.viewer.firm
+  claim if succeeds { saves_changes(old @logins, @logins, firm, changes) }
+  claim if succeeds { only_saves_records(old self, self, firm) }
+
+  is_open = not @declarations.has((editor.viewer.firm, month))
+  var counted = Tally()
+  for at, LoginChange { id, was, now } in changes {
+    invariant saves_changes(old @logins, @logins, firm, changes[..at])
+    invariant only_saves_records(old self, self, firm)
+
+    if is_open {
+      counted.add_all(@count_change(editor.viewer, id, was, now, month))
+    }
+
+    @save_login(editor, tx, id, now)
+  }
+
+  if is_open { counted } else { none }
 }

@@ -1,15 +1,16 @@
 // The logins and people that a vendor's list names.
 part of state
 
-// Adds them with no grants, along with any of their holders who are unknown too.
+// Adds them with no grants, along with any of their holders who are unknown too. Returns how many
+// logins and how many people that was.
 fn State.add_unknown_logins(
   edit self,
   editor: Editor,
   edit tx: Tx,
   vendor: Code,
   entries: [Entry],
-  edit report: Report,
-) {
+  mentions: FirstMentions,
+) -> (Int, Int) {
   spec firm = editor.viewer.firm
   claim if succeeds { only_adds_logins(old @logins, @logins, firm, vendor) }
   claim if succeeds {
@@ -18,7 +19,7 @@ fn State.add_unknown_logins(
 
   claim if succeeds { only_saves_records(old self, self, firm) }
 
-  first_given = first_mentions(entries)
+  var new_logins = 0, new_people = 0
   for at, entry in entries {
     invariant only_saves_records(old self, self, firm)
 
@@ -26,10 +27,10 @@ fn State.add_unknown_logins(
     check_identifier(entry.name, at, "name")
     if entry.holder is some(:person(given))
         and @find_person(editor.viewer, given.reference) is none {
-      (first, person) = first_given[unicode.name_key(given.reference)]
+      (first, person) = mentions[unicode.name_key(given.reference)]
       check_identifier(person.reference, first, "holder.reference")
       @save_person(editor, tx.new_id(), Person { reference: person.reference, name: person.name })
-      report.new_people += 1
+      new_people += 1
     }
 
     holder = match entry.holder {
@@ -40,8 +41,10 @@ fn State.add_unknown_logins(
     id = tx.new_id()
     if @logins.has((editor.viewer.firm, id)) { panic("a new id isn't in use") }
     @save_login(editor, tx, id, Login(vendor, entry.name, holder))
-    report.new_logins += 1
+    new_logins += 1
   }
+
+  (new_logins, new_people)
 }
 
 // The saved names of the logins whose listed holder holds them on no day of the month. A login that

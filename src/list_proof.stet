@@ -58,6 +58,15 @@ spec fn keeps_or_shows_ends(before: Logins, after: Logins, cut: [CutGrant]) -> B
   }
 }
 
+// The same for one login.
+spec fn shows_ends(cut: [CutGrant], was: Login, now: Login) -> Bool {
+  every grant in was.grants {
+    (grant.last_day is none and grant.term_ends is none)
+      or now.grants.has(grant)
+      or shows(cut, was.name, grant)
+  }
+}
+
 spec fn shows(cut: [CutGrant], name: Name, grant: Grant) -> Bool {
   Grant { id, feed, first_day, last_day, term_ends } = grant
   cut.has(CutGrant { name, id, feed, first_day, last_day, term_ends })
@@ -109,12 +118,25 @@ spec fn is_due(
   vendor: Str,
   period: Period,
   listed: ListedFeeds,
-  change: (Text, Login, Login),
+  change: LoginChange,
 ) -> Bool {
-  (id, was, now) = change
+  LoginChange { id, was, now } = change
   identical(logins.row((firm, id)), some(was))
     and was.vendor == vendor
     and period.takes(was, now, feeds_for(listed, was.name))
+}
+
+// Whether the firm's logins have had these changes, and no login has had any other.
+spec fn saves_changes(before: Logins, after: Logins, firm: Str, changes: [LoginChange]) -> Bool {
+  every key: (Text, Text) {
+    if key.0 == firm and any change in changes { change.id == key.1 } {
+      any change in changes {
+        change.id == key.1 and identical(after.row(key), some(change.now))
+      }
+    } else {
+      identical(after.row(key), before.row(key))
+    }
+  }
 }
 
 spec fn feeds_for(listed: ListedFeeds, name: Str) -> Set<Code> {

@@ -3,14 +3,14 @@ part of state
 
 // What a load did.
 pub data Report {
-  new_logins: Int = 0,
-  new_people: Int = 0,
-  granted: List<LoginFeed> = [],
-  withdrawn: List<LoginFeed> = [],
-  cut: List<CutGrant> = [],
-  mismatches: List<Name> = [],
-  change: Summary = Tally().summary(),
-  adjusted: List<MonthChange> = [],
+  new_logins: Int,
+  new_people: Int,
+  granted: List<LoginFeed>,
+  withdrawn: List<LoginFeed>,
+  cut: List<CutGrant>,
+  mismatches: List<Name>,
+  change: Summary,
+  adjusted: List<MonthChange>,
 }
 
 pub Report is Json
@@ -32,6 +32,18 @@ pub CutGrant is Json { writes_null = true }
 
 pub data MonthChange { month: YearMonth, change: Summary }
 
+fn feeds_granted(changes: [LoginChange], month: YearMonth) -> List<LoginFeed> {
+  var feeds = changes.flat_map(change => feeds_only_in(change.now, change.was, month))
+  feeds.sort()
+  feeds
+}
+
+fn feeds_withdrawn(changes: [LoginChange], month: YearMonth) -> List<LoginFeed> {
+  var feeds = changes.flat_map(change => feeds_only_in(change.was, change.now, month))
+  feeds.sort()
+  feeds
+}
+
 // The feeds that one version of a login has in the month, and the other doesn't.
 fn feeds_only_in(login: Login, other: Login, month: YearMonth) -> List<LoginFeed> {
   login.feeds_in(month)
@@ -39,14 +51,18 @@ fn feeds_only_in(login: Login, other: Login, month: YearMonth) -> List<LoginFeed
     .map(feed => LoginFeed { name: login.name, feed })
 }
 
+fn grants_cut(changes: [LoginChange]) -> List<CutGrant> {
+  claim every change in changes { shows_ends(result, change.was, change.now) }
+
+  var cut = changes.flat_map(change => grants_cut_from(change.was, change.now))
+  cut.sort_by(grant => (grant.name[..], grant.feed[..], grant.first_day, grant.id[..]))
+  cut
+}
+
 // The grants with a last day or a term that the list has changed, which it only does by taking
 // days.
-fn grants_cut(was: Login, now: Login) -> List<CutGrant> {
-  claim every grant in was.grants {
-    (grant.last_day is none and grant.term_ends is none)
-      or now.grants.has(grant)
-      or shows(result, was.name, grant)
-  }
+fn grants_cut_from(was: Login, now: Login) -> List<CutGrant> {
+  claim shows_ends(result, was, now)
 
   kept = Set.of(now.grants)
   var cut = List<CutGrant>()

@@ -91,22 +91,36 @@ pub fn State.load_list(
     "That month hasn't begun.",
     code: "not_begun",
   )
-  listed = @listed_feeds(entries)
-  @check_names(editor.viewer, vendor, entries)
-  period = @period_of(editor.viewer, vendor, month)
+
+  viewer = editor.viewer
+  (listed, mentions) = (@listed_feeds(entries), first_mentions(entries))
+  @check_names(viewer, vendor, entries, mentions)
+  period = @period_of(viewer, vendor, month)
   @record_load(editor, tx, vendor, month)
 
-  var report = Report {}
-  marks = @adjustment_counts(editor.viewer)
-  @add_unknown_logins(editor, edit tx, vendor, entries, edit report)
-  @regrant(editor, edit tx, vendor, period, listed, edit report)
-  report.mismatches = @mismatches(editor.viewer, vendor, month, entries)
-  report.adjusted = @adjusted_since(editor.viewer, marks)
-  if report.adjusted.first_where(it => it.month == month) is some(own) {
-    report.change = own.change
+  adjustments_before = @adjustment_counts(viewer)
+  (new_logins, new_people) = @add_unknown_logins(editor, edit tx, vendor, entries, mentions)
+  changes = @changes_due(viewer, edit tx, vendor, period, listed)
+  spec unchanged = @logins
+  counted = @save_changes(editor, tx, changes, month)
+  prove every key: (Text, Text) {
+    has_followed(unchanged, @logins, key, firm, vendor, period, listed)
   }
 
-  report
+  adjusted = @adjusted_since(viewer, adjustments_before)
+  Report {
+    new_logins,
+    new_people,
+    granted: feeds_granted(changes, month),
+    withdrawn: feeds_withdrawn(changes, month),
+    cut: grants_cut(changes),
+    mismatches: @mismatches(viewer, vendor, month, entries),
+    change: (counted else adjusted.get(month) else Tally()).summary(),
+    adjusted: adjusted.map((closed, tally) => MonthChange {
+      month: closed,
+      change: tally.summary(),
+    }),
+  }
 }
 
 fn State.record_load(edit self, editor: Editor, tx: Tx, vendor: Code, month: YearMonth) {

@@ -90,10 +90,19 @@ fn random_list(edit rng: Rng) -> List<Entry> {
 // What a load was given. `next` is the month of the vendor's next list.
 data Given { vendor: Code, month: YearMonth, next: YearMonth?, entries: List<Entry> }
 
+// What the model says of a load's report.
+data Expected {
+  new_logins: Int = 0,
+  granted: List<LoginFeed> = [],
+  withdrawn: List<LoginFeed> = [],
+  cut: List<CutGrant> = [],
+  mismatches: List<Name> = [],
+}
+
 fn expect_logins(before: State, after: State, given: Given, report: Report) {
   Given { vendor, month, next, entries } = given
   (earlier, later) = (before.logins_in("acme"), after.logins_in("acme"))
-  var expected = Report {}
+  var expected = Expected {}
   for id, now in later {
     if now.vendor != vendor {
       expect earlier.get(id) == now

@@ -90,8 +90,8 @@ fn State.users_affected(self, viewer: Viewer, id: Str, before: Usage, after: Usa
 // they do, which only costs a recount.
 //
 // It looks just where a load leaves those feeds. A load saves logins mostly in the order of their
-// ids (`State.regranted`), so the earlier ones already have the feeds that it grants, and the later
-// ones still have those that it withdraws.
+// ids (`State.changes_due`), so the earlier ones already have the feeds that it grants, and the
+// later ones still have those that it withdraws.
 fn State.is_covered(
   self,
   viewer: Viewer,
