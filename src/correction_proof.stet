@@ -35,6 +35,32 @@ spec fn other_sightings(logins: Logins, firm: Str, id: Str, month: YearMonth) ->
   })
 }
 
+// Whether the walk gives each of its rows, and those are some of the firm's logins.
+spec fn is_whole_walk(walk: LoginWalk, logins: Logins, firm: Str) -> Bool {
+  walk.plan.is_exact and not walk.plan.is_limited and every key: (Text, Text) {
+    if walk.plan.rows.get(key) is some(login) {
+      key.0 == firm and identical(logins.row(key), some(login))
+    }
+  }
+}
+
+proof fn other_login_is_sighted(
+  logins: Logins,
+  firm: Str,
+  id: Str,
+  other: Str,
+  login: Login,
+  person: Str,
+  month: YearMonth,
+) {
+  require other != id and identical(logins.row((firm, other)), some(login))
+  claim every feed: Code {
+    if login.gives(:person(person), feed, month) {
+      other_sightings(logins, firm, id, month).has(Sighting { user: :person(person), feed })
+    }
+  }
+}
+
 // Whether the login under `key` gives the person nothing in the month but these feeds.
 spec fn gives_only(
   logins: Logins,

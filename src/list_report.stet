@@ -32,36 +32,35 @@ pub CutGrant is Json { writes_null = true }
 
 pub data MonthChange { month: YearMonth, change: Summary }
 
-fn feeds_granted(changes: [LoginChange], month: YearMonth) -> List<LoginFeed> {
-  var feeds = changes.flat_map(change => feeds_only_in(change.now, change.was, month))
-  feeds.sort()
-  feeds
+// The report's lists of what the changes do to grants, each in its order.
+data Effects {
+  granted: List<LoginFeed> = [],
+  withdrawn: List<LoginFeed> = [],
+  cut: List<CutGrant> = [],
 }
 
-fn feeds_withdrawn(changes: [LoginChange], month: YearMonth) -> List<LoginFeed> {
-  var feeds = changes.flat_map(change => feeds_only_in(change.was, change.now, month))
-  feeds.sort()
-  feeds
-}
+fn effects_of(changes: [LoginChange], month: YearMonth) -> Effects {
+  claim every change in changes { shows_ends(result.cut, change.was, change.now) }
 
-// The feeds that one version of a login has in the month, and the other doesn't.
-fn feeds_only_in(login: Login, other: Login, month: YearMonth) -> List<LoginFeed> {
-  login.feeds_in(month)
-    .difference(other.feeds_in(month))
-    .map(feed => LoginFeed { name: login.name, feed })
-}
+  var effects = Effects {}
+  for at, LoginChange { was, now, .. } in changes {
+    invariant every done in changes[..at] { shows_ends(effects.cut, done.was, done.now) }
 
-fn grants_cut(changes: [LoginChange]) -> List<CutGrant> {
-  claim every change in changes { shows_ends(result, change.was, change.now) }
+    (had, has) = (was.feeds_in(month), now.feeds_in(month))
+    effects.granted.append(has.difference(had).map(feed => LoginFeed { name: was.name, feed }))
+    effects.withdrawn.append(had.difference(has).map(feed => LoginFeed { name: was.name, feed }))
+    effects.cut.append(grants_cut(was, now))
+  }
 
-  var cut = changes.flat_map(change => grants_cut_from(change.was, change.now))
-  cut.sort_by(grant => (grant.name[..], grant.feed[..], grant.first_day, grant.id[..]))
-  cut
+  effects.granted.sort()
+  effects.withdrawn.sort()
+  effects.cut.sort_by(cut => (cut.name[..], cut.feed[..], cut.first_day, cut.id[..]))
+  effects
 }
 
 // The grants with a last day or a term that the list has changed, which it only does by taking
 // days.
-fn grants_cut_from(was: Login, now: Login) -> List<CutGrant> {
+fn grants_cut(was: Login, now: Login) -> List<CutGrant> {
   claim shows_ends(result, was, now)
 
   kept = Set.of(now.grants)

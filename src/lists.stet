@@ -107,13 +107,14 @@ pub fn State.load_list(
     has_followed(unchanged, @logins, key, firm, vendor, period, listed)
   }
 
+  Effects { granted, withdrawn, cut } = take effects_of(changes, month)
   adjusted = @adjusted_since(viewer, adjustments_before)
   Report {
     new_logins,
     new_people,
-    granted: feeds_granted(changes, month),
-    withdrawn: feeds_withdrawn(changes, month),
-    cut: grants_cut(changes),
+    granted,
+    withdrawn,
+    cut,
     mismatches: @mismatches(viewer, vendor, month, entries),
     change: (counted else adjusted.get(month) else Tally()).summary(),
     adjusted: adjusted.map((closed, tally) => MonthChange {

@@ -12,9 +12,9 @@ pub Holder is Json
 pub data Handover { first_day: Date, holder: Holder }
 pub Handover is Json
 
-// Those who hold a login in turn over some days. It borrows the login's handovers, since on a rota
+// Those who hold a login in turn over some days. It borrows them from the login, since on a rota
 // they're too many to copy for each recount.
-pub type Holders { first: Holder, later: [Handover] }
+pub type Holders { first: read Holder, later: [Handover] }
 
 pub fn Holders.has(self, holder: Holder) -> Bool {
   @first == holder or @later.any(handover => handover.holder == holder)
@@ -247,7 +247,7 @@ spec fn Grant.covers(self, month: YearMonth, day: Date) -> Bool {
   day.year == month.year and day.month == month.month and @first_day <= day <= (@last_day else day)
 }
 
-fn Login.holder_on(self, day: Date) -> Holder {
+fn Login.holder_on(self, day: Date) -> read Holder {
   claim if every handover in @handovers { day < handover.first_day } { result == @first_holder }
   claim every i in 0..@handovers.size {
     if @handovers[i].first_day <= day

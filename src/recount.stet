@@ -141,7 +141,7 @@ fn State.feeds_through(
   month: YearMonth,
   enough: read Set<Code>? = none,
 ) -> Set<Code> {
-  proved require logins.plan.is_exact and not logins.plan.is_limited
+  proved require is_whole_walk(logins, @logins, viewer.firm)
   spec rows = (old logins).rows_left()
   claim every feed in result {
     other_sightings(@logins, viewer.firm, id, month).has(Sighting { user: :person(person), feed })
@@ -162,21 +162,18 @@ fn State.feeds_through(
     }
 
     invariant every other: Text {
-      if other != id
-          and rows.has((viewer.firm, other))
-          and not _rest.rows_left().has((viewer.firm, other)) {
-        gives_only(@logins, (viewer.firm, other), person, month, feeds)
+      key: (Text, Text) = (viewer.firm, other)
+      if other != id and rows.has(key) and not _rest.rows_left().has(key) {
+        gives_only(@logins, key, person, month, feeds)
       }
     }
 
     (_, other) = row.key()
     if other == id { continue }
+    proof other_login_is_sighted(@logins, viewer.firm, id, other, row.value(), person, month)
 
     // This doesn't copy the login, which may have hundreds of changes of holder.
-    _ = @logins.read((viewer.firm, other), login => {
-      login.add_feeds_given(edit feeds, :person(person), month)
-    }) else panic("the index lists it")
-
+    row.read(login => login.add_feeds_given(edit feeds, :person(person), month))
     if enough is some(wanted) and feeds.has_all(wanted) { break }
   }
 
