@@ -1,46 +1,119 @@
 # Counting market data users
-An HTTP service that records who may see an exchange's price feeds through which vendors, and turns those grants into each firm's monthly count of chargeable users. The exchange's staff publish feeds, vendors and counting rules. Each firm's administrators keep its people, logins and grants, and close its months. NOTES.md has the rules in detail.
+An exchange charges trading firms each month for everyone who may see its prices. Firms receive those prices through several vendors, so one person often has several logins, and it's easy to pay for them twice. This HTTP service records who may see what, and turns that into each firm's monthly count of chargeable users.
 
-## Running it
+- A **feed** is one of the exchange's streams of prices, and a **vendor** is a company that supplies feeds to firms.
+- A **login** is a firm's account at one vendor. Its **holder** is a person, a shared terminal or a program, and can change from day to day. A login with no known holder is **unlinked**.
+- A **grant** lets a login see a feed for some days. It may have a minimum **term**, during which it can't be withdrawn.
+- A vendor's **list** gives all of a firm's logins there in one month, with their feeds. Loading it brings the firm's records into line.
+- The exchange's **rules** say which detailed feeds contain simpler ones, and which feeds are counted together as a **bundle**.
+- A **declaration** is a firm's count for a month that it has closed, and never changes. If the firm corrects its records later, the service adds an **adjustment** to that month.
+- A **saving** is a set of grants whose withdrawal would really lower a future month's count.
+
+The exchange's **staff** publish the feeds, vendors and rules, and add the firms. Each firm's **administrators** keep its records and close its months.
+
+## Running a firm's month
+Build the server and start it:
+
     stet build
     STAFF_NAME=exchange STAFF_PASSWORD='a long password' tmp/main
 
-Those two settings create the staff account. `STAFF_PASSWORD` is only read for a new name, so after that, change the password with `POST /password`. The server listens on `HOST` and `PORT` (127.0.0.1:8080), and keeps its data in `DATA` (data/).
+Those two settings create the staff account. The server listens on `HOST` and `PORT` (127.0.0.1:8080), and keeps its data in `DATA` (data/).
 
-This example, in another shell, gives Ann a login at each of two vendors:
+Then run this in another shell. It needs curl 7.82 or later and Python 3, and a server with no data yet.
 
 ```sh
-call() { curl -s "127.0.0.1:8080$3" -X "$2" -H "Authorization: Bearer $1" ${4:+--json "$4"}; echo; }
-field() { python3 -c "import json, sys; print(json.load(sys.stdin)['$1'])"; }
+call() { curl -s "127.0.0.1:${PORT:-8080}$3" -X "$2" -H "Authorization: Bearer $1" ${4:+--json} ${4:+"$4"}; echo; }
+field() { python3 -c "import json, sys; print(json.load(sys.stdin)$1)"; }
 
-staff=$(curl -s 127.0.0.1:8080/login --json '{"name":"exchange","password":"a long password"}' | field token)
-for path in feeds/top feeds/depth vendors/wire vendors/tape; do call $staff PUT /$path '{"name":"Example"}'; done
+# The staff publish two feeds and two vendors, and the rule that depth contains top.
+staff=$(call - POST /login '{"name":"exchange","password":"a long password"}' | field "['token']")
+for item in feeds/top feeds/depth vendors/wire vendors/tape; do call $staff PUT /$item '{"name":"Example"}'; done
 call $staff PUT /rules/2026-01 '{"contains":{"depth":["top"]}}'
 
-account=$(curl -s 127.0.0.1:8080/join --json '{"name":"pat","password":"another password"}')
-pat=$(echo "$account" | field token)
-firm=/firms/$(call $staff POST /firms '{"name":"Acme","first_month":"2026-11","admin":"'$(echo "$account" | field id)'"}' | field id)
+# Pat signs up, and the staff add Acme with Pat as its administrator.
+account=$(call - POST /join '{"name":"pat","password":"another password"}')
+pat=$(echo "$account" | field "['token']")
+acme='{"name":"Acme","first_month":"2026-11","admin":"'$(echo "$account" | field "['id']")'"}'
+firm=/firms/$(call $staff POST /firms "$acme" | field "['id']")
 
-ann='{"person":"'$(call $pat POST $firm/people '{"reference":"E7","name":"Ann Lee"}' | field id)'"}'
-wire=$firm/logins/$(call $pat POST $firm/logins '{"vendor":"wire","name":"ann","holder":'$ann'}' | field id)
-tape=$firm/logins/$(call $pat POST $firm/logins '{"vendor":"tape","name":"alee"}' | field id)
-call $pat POST $wire/grants '{"feed":"depth","first_day":"2026-11-01"}'
-call $pat POST $tape/grants '{"feed":"top","first_day":"2026-11-16"}'
+# Pat previews wire's list for November and loads it. Tape's list doesn't say whose its login is.
+wire='{"logins":[{"name":"ann","feeds":["depth"],"holder":{"reference":"E7","name":"Ann Lee"}}]}'
+call $pat POST $firm/lists/wire/2026-11/preview "$wire"
+call $pat PUT $firm/lists/wire/2026-11 "$wire"
+call $pat PUT $firm/lists/tape/2026-11 '{"logins":[{"name":"alee","feeds":["top"]}]}'
 
-call $pat POST $firm/declarations '{"month":"2026-11"}'  # declares 2, since one login isn't linked
-call $pat POST $tape/holders '{"holder":'$ann'}'         # a late correction
-call $pat GET $firm/declarations/2026-11                 # declared 2, adjusted -1, corrected 1
-call $pat GET $firm/months/2099-01/savings               # it takes both withdrawals to save 1
+# Pat closes November. It declares 2, since the unlinked login counts as a person.
+call $pat POST $firm/declarations '{"month":"2026-11"}'
+
+# That login turns out to be Ann's too. November still declares 2, but is adjusted by -1, to 1.
+ann=$(call $pat GET "$firm/people?reference=E7" | field "['items'][0]['id']")
+alee=$(call $pat GET "$firm/logins?vendor=tape&name=alee" | field "['items'][0]['id']")
+call $pat POST $firm/logins/$alee/holders '{"holder":{"person":"'$ann'"}}'
+call $pat GET $firm/declarations/2026-11
+
+# To save 1 in a later month, Acme would have to withdraw both of Ann's grants.
+call $pat GET $firm/months/2099-01/savings
 ```
 
-### If the staff password leaks
-1. Restart with a new `STAFF_PASSWORD`, and a `STAFF_NAME` that no account has ever had. That creates a staff account, and shuts out every earlier one for good: it can't log in, and its tokens get 401. This works even if the thief has changed the old password, or the password is just lost.
-2. Log in as the new account, and see that its `role` is 1. If the name was taken, or the name or the password wasn't acceptable, the server only logs a warning, and the old account is still staff.
-3. Look over what the old account did, which all stays. Check the feeds, vendors, rules and firms, and each firm's `GET /appointments` for entries with `by_staff`. Dismiss anyone whom the thief appointed, and anyone whom they appointed in turn, since those accounts still work.
+NOTES.md has the finer rules of counting, terms and lists.
 
-Earlier releases left the old account as staff after a restart with a new `STAFF_NAME`. An upgrade doesn't change that, so if you ever changed the name, take these steps once.
+## Limits
+### What to watch for
+- **Preview a list before you load it.** A mistaken list can be accepted where the one that undoes it gets 413 or 409 `quota`.
+- **A corrected list doesn't bring back what a mistaken one cut.** It gives the feed back as a new grant, without the old one's days or term. So check `cut` in the preview, and keep the load's reply, since `cut` isn't shown anywhere else. Put those grants right by hand, with `PUT /logins/:login/grants/:grant`.
+- **A listed feed still lapses if its recorded grant ends in that month.** The list leaves that grant as it is, and the reply doesn't mention it.
+- **A reference has to stand for one person.** Leave out a holder whose reference is a placeholder, such as "N/A". A list is refused if it gives a new login's reference two names, but names aren't compared with a saved person's or another list's. If two lists each give "N/A" to one new login, those two are counted as one person.
+- **A person's old reference is forgotten.** After it changes, a list that gives a new login the old one adds a second person.
+- **References that look alike can differ.** "E7" with a Greek Ε is another person, and so is "E7" with a variation selector (U+FE0F) or a Hangul filler (U+3164), though those are invisible. The same goes for logins' names.
+- **A saving can name a grant that starts in its month.** A withdrawal can't end a grant before it starts, so that grant has to be deleted instead.
+- **A firm's first month can't be changed,** and its months close in order from that one.
+
+### Quotas
+A request that would go over one of these gets 409 `quota`. The refusal doesn't say which record it's about, even for a list. Grants and changes of holder that have ended count too.
+
+| For | There can be at most |
+|-|-|
+| The exchange | 500 feeds and 500 vendors |
+| A firm's records | 100,000 people, 300,000 logins, 500,000 grants, and lists for 10,000 pairs of vendor and month |
+| A firm's administrators | 100 at once, and 10,000 appointments and dismissals, after which only staff can make more |
+| A firm's adjustments | A million, with 5 million lines between them |
+| A login | 1,000 grants and 500 changes of holder |
+| A person | 100 logins |
+
+A firm that uses up its adjustments can never correct a closed month again. Nothing limits all firms together, or a firm's changes of holder in all, so the operator has to watch the server's memory.
+
+### Size and time
+A request's body may be 64 KiB, which limits a month's rules. A vendor's list may be 8 MiB, and a what-if 24 MB. A longer body gets 413.
+
+A correction to one login gets 422 and saves nothing if it needs over a second of recounting. That can happen across decades of closed months, under rules where hundreds of feeds contain each other. Make such a correction a period at a time.
+
+The savings of a login with 500 feeds that 28 people share take minutes to read, and a page at `limit=500` can get 504.
+
+A load may write 64 MiB and use 1 GiB of memory, or else it gets 413. It may take 10 seconds of CPU time, or else it gets 422. Either way nothing is saved. Other writers wait for a load or a preview, so these times matter to every firm:
+
+| 10,000 new logins with five feeds each | Takes about |
+|-|-|
+| Into an open month, or one closed month | Half a second |
+| With 12 closed months in the period | 2 seconds |
+| With 24 closed months in the period | 3 seconds, if the feeds' codes are short |
+| With 18 closed months and 32-byte codes, or with 36 and short ones | It gets 413 |
+
+So a load has room for at least 120,000 adjustments of five lines. Each other closed month in which 10,000 changed logins have grants adds about 20 ms. If a period is too long, load a later month's list first. That shortens it, though each part then gets grants of its own.
+
+Changes of holder add to that. For each login that a list changes, everyone who held it is looked at in each closed month of the period, along with their other logins. These times are for teams of 100 who each move on one desk every weekday, with five feeds on each desk:
+
+| A list that changes every desk | Takes about |
+|-|-|
+| 1,000 desks with a year's rota, into one closed month | 1 to 2 seconds |
+| The same, with 12 closed months in the period | 6 seconds |
+| 1,000 desks that each gain a feed which the rest of their team lacks | 3 seconds for each closed month |
+| 10,000 desks with one month's rota, into that closed month | 3 seconds |
+
+A changed login is also written whole, at about 42 bytes for each change of holder that it has ever had. So the logins that one list changes can have about 1.5 million between them, and a list can't change 10,000 desks that each have a year's daily rota. Such a list has to be loaded in stages, each of which changes some of the desks and lists the rest as they are.
 
 ## Routes
+Send a token as `Authorization: Bearer TOKEN`. A refusal is `{error, message}`, and a write that repeats an `idempotency-key` header is done once.
+
 | Route | Body, or what it does |
 |-|-|
 | `POST /join`, `/login`, `/logout` | `{name, password}` gets an account's `id` and a bearer `token` |
@@ -76,12 +149,12 @@ The rest are under `/firms/:firm`.
 | `GET /declarations/:month` | What was `declared`, the sum `adjusted` since, and the `corrected` count |
 | `GET /declarations/:month/adjustments` | Each adjustment, with who caused it and on which login |
 
-A person's reference or a login's name gets 400 if it has a control or format character anywhere (Unicode's Cc and Cf), such as a byte-order mark or a zero-width space. People's names may have them. Visible characters that only look alike still differ, so "E7" with a Greek Ε is another person. So is "E7" with an invisible character of another category, such as a variation selector.
+The routes that list a firm's records answer in pages of `{items, next}`. Pass `?from=NEXT` for the next page, and a `limit` of up to 500.
 
-A firm's lists come in pages of `{items, next}`: pass `?from=NEXT`, and a `limit` of up to 500. A refusal is `{error, message}`. A write that repeats an `idempotency-key` header is done once.
+A person's `reference` is the firm's own, such as a staff number. A reference or a login's name gets 400 if it has a control or format character anywhere (Unicode's Cc and Cf), such as a byte-order mark or a zero-width space. People's names may have them.
 
 ### Vendors' lists
-A list adds the logins and people that are unknown, and changes the grants of all the firm's logins at that vendor, so that they have just the listed feeds in that month. The changes last until the next month that has a list from that vendor. A listed holder is `{reference, name}`, `"terminal"` or `"program"`. The reply has:
+A list adds the logins and people that are unknown, and changes the grants of all the firm's logins at that vendor, so that they have just the listed feeds in that month. The changes last for the list's *period*, which runs until the next month that has a list from that vendor. A listed holder is `{reference, name}`, `"terminal"` or `"program"`. The reply has these fields:
 
 | Field | What it is |
 |-|-|
@@ -92,36 +165,19 @@ A list adds the logins and people that are unknown, and changes the grants of al
 | `change` | The change in the month's count |
 | `adjusted` | `{month, change}` for each closed month whose lines change, oldest first |
 
-If an entry is refused, the refusal's `field` says which, counting from 0, as in `logins[2].feeds[0]`. A load that repeats an `idempotency-key` gets 409 `already_done` if its first reply was over 1 MiB.
+If a list gets 400 for one of its entries, the refusal's `field` says which, counting from 0, as in `logins[2].feeds[0]`. A 409 `quota` has no `field`, even if one entry caused it. A load that repeats an `idempotency-key` gets 409 `already_done` if its first reply was over 1 MiB.
 
-**A corrected list doesn't bring back what a mistaken one cut.** It gives the feed back as a new grant, without the old one's days or term. So check `cut` in a preview, and keep the load's reply, since `cut` isn't shown anywhere else. Put those grants right by hand, with `PUT /logins/:login/grants/:grant`.
+## If the staff password leaks
+`STAFF_PASSWORD` is only read for a new name, so the usual way to change it is `POST /password`. If it has leaked, take these steps instead:
 
-**A reference has to stand for one person.** A list gets 400 if it gives a reference two names that differ by more than case, and would add a login for it. So leave out a holder whose reference is a placeholder, such as "N/A". Names are only compared within one list, and not with a saved person's or another list's. If two lists each give "N/A" to one new login, those two are still counted as one person.
+1. Restart with a new `STAFF_PASSWORD`, and a `STAFF_NAME` that no account has ever had. That creates a staff account, and shuts out every earlier one for good: it can't log in, and its tokens get 401. This works even if the thief has changed the old password, or the password is just lost.
+2. Log in as the new account, and see that its `role` is 1. If the name was taken, or the name or the password wasn't acceptable, the server only logs a warning, and the old account is still staff.
+3. Look over what the old account did, which all stays. Check the feeds, vendors, rules and firms, and each firm's `GET /appointments` for entries with `by_staff`. Dismiss anyone whom the thief appointed, and anyone whom they appointed in turn, since those accounts still work.
 
-**How heavy a load may be.** Its body may be 8 MiB, and it may write 64 MiB and use 1 GiB of memory, or else it gets 413. It may take 10 seconds of CPU time, or else it gets 422. Either way nothing is saved. Other writers wait for a load or a preview, so those times matter to every firm.
-
-| 10,000 new logins with five feeds each | Takes about |
-|-|-|
-| Into an open month, or one closed month | Half a second |
-| With 12 closed months in the period | 2 seconds |
-| With 24 closed months in the period | 3 seconds, if the feeds' codes are short |
-| With 18 closed months and 32-byte codes, or with 36 and short ones | It gets 413 |
-
-So a load has room for at least 120,000 adjustments of five lines. Each other closed month in which 10,000 changed logins have grants adds about 20 ms. If a period is too long, load a later month's list first. That shortens it, though each part then gets grants of its own.
-
-**What changes of holder add.** For each login that a list changes, everyone who held it is looked at in each closed month of the period, along with their other logins. These times are for teams of 100 who each move on one desk every weekday, with five feeds on each desk:
-
-| A list that changes every desk | Takes about |
-|-|-|
-| 1,000 desks with a year's rota, into one closed month | 1 to 2 seconds |
-| The same, with 12 closed months in the period | 6 seconds |
-| 1,000 desks that each gain a feed which the rest of their team lacks | 3 seconds for each closed month |
-| 10,000 desks with one month's rota, into that closed month | 3 seconds |
-
-A changed login is also written whole, at about 42 bytes for each change of holder that it has ever had. So the logins that one list changes can have about 1.5 million between them, and a list can't change 10,000 desks that each have a year's daily rota. Such a list has to be loaded in stages, each of which changes some of the desks and lists the rest as they are.
+Earlier releases left the old account as staff after a restart with a new `STAFF_NAME`. An upgrade shuts out no account, so if you ever changed the name, take these steps once.
 
 ## What's proved
-The proofs say what's true of a request that succeeds. That valid requests do succeed is only tested. They take Stet's libraries on trust, including the store, and who is signed in or is staff.
+`stet prove` checks these for every input. The proofs say what's true of a request that succeeds. That valid requests do succeed is only tested. They take Stet's libraries on trust, including the store, and who is signed in or is staff.
 
 Savings, what-ifs and keeping one firm from reading another's records are under "What's only tested".
 
@@ -159,7 +215,7 @@ Savings, what-ifs and keeping one firm from reading another's records are under 
 - Wherever a reply has a `total` and `lines`, the total is the sum of the lines, and no line is 0 or repeated.
 - `GET /months/:month` returns the count above. `GET /declarations/:month` returns what was declared, and an `adjusted` that takes it to `corrected`, which is that count too. Writing those as JSON is only tested.
 
-**Who may change what.** These are proved for every route, and are also checked at each change:
+**Who may change what** (src/change_rules.stet). These are proved for every route, and are also checked at each change:
 - A closed declaration or an adjustment is never changed or removed. No rules are published that a closed month would come under.
 - Only a firm's administrators change its people and logins, cause its adjustments or close its months. A month can't be closed until it has ended.
 - Only they load its lists, and only for a month that has begun. A record of a load says truly who made it and when, and is never removed. That each load is recorded is only tested.
@@ -168,7 +224,7 @@ Savings, what-ifs and keeping one firm from reading another's records are under 
 - Each change of a firm's administrators adds one entry to its list, with who made it, when, and whether they're staff. No other entry is added, and none is changed or removed. That `GET /appointments` shows them all, in order, is only tested.
 
 ## What's only tested
-Against a slow model that counts a day at a time, on random firms and rules:
+`stet test --scripts` runs the tests, apart from those in slow/. These are tested against a slow model that counts a day at a time, on random firms and rules:
 - That the routes for grants and holders save what they're asked to, and that the lists of access and adjustments are right.
 - That each what-if and each saving is exact, also when a term ends during the month on a login that changes hands.
 - That lists loaded in any order, among changes by hand, change the right days, report just what they did, and make at most one adjustment for each login and month.
@@ -177,9 +233,9 @@ Against a slow model that counts a day at a time, on random firms and rules:
 
 That no firm learns of another's records is tested in three ways: by trying every route on another firm's ids, by comparing every route's replies with and without another firm's login and grant, and by comparing a firm's whole history alone and among busy neighbors. None of them looks at timing.
 
-That a new staff account shuts out the earlier ones, and a new password ends the old one and its tokens, are tested on random runs of starts, sign-ups and changes of password (src/accounts.tests).
+That a new staff account shuts out the earlier ones, and a new password ends the old one and its tokens, are tested on random runs of starts, sign-ups and changes of password (src/accounts.tests). test/wrong_passwords.py tries the limit on guesses.
 
-A race of two closes, three corrections and new rules is tried on the stored state in all 5,040 orders, and smaller races through the server in a few dozen. Other tests cover the routes' refusals, crashes and disk faults.
+A race of two closes, three corrections and new rules is tried on the stored state in all 5,040 orders, and smaller races through the server in a few dozen. Other tests cover the routes' refusals, crashes and disk faults, and test/readme.py runs the example above.
 
 A load is one change to the store, and a preview is the same change, checked and then discarded. That a load is saved whole or not at all, and that its preview matches it and saves nothing, are tested.
 
