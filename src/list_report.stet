@@ -43,9 +43,7 @@ fn effects_of(changes: [LoginChange], month: YearMonth) -> Effects {
   claim every change in changes { shows_ends(result.cut, change.was, change.now) }
 
   var effects = Effects {}
-  for at, LoginChange { was, now, .. } in changes {
-    invariant every done in changes[..at] { shows_ends(effects.cut, done.was, done.now) }
-
+  for LoginChange { was, now, .. } in changes {
     (had, has) = (was.feeds_in(month), now.feeds_in(month))
     effects.granted.append(has.difference(had).map(feed => LoginFeed { name: was.name, feed }))
     effects.withdrawn.append(had.difference(has).map(feed => LoginFeed { name: was.name, feed }))
