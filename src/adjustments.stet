@@ -70,6 +70,7 @@ fn State.adjustment_counts(self, viewer: Viewer) -> List<(YearMonth, Int)> {
 }
 
 // What each closed month's adjustments have added since it had that many, unless that's nothing.
+// They stay in the order of `counts`.
 fn State.adjusted_since(self, viewer: Viewer, counts: [(YearMonth, Int)]) -> Map<YearMonth, Tally> {
   var sums = Map<YearMonth, Tally>()
   for (month, count) in counts {
