@@ -63,12 +63,11 @@ fn Adviser.only_inside(
 // A login that changes hands in the month has several users, and a withdrawal affects them all,
 // except those for whom the grant is in its term.
 fn Adviser.trial_for(self, accesses: [SharedAccess], sharers: [User]) -> Trial {
-  tried = Set.of(accesses.map(access => (access.login, access.grant)))
+  tried = Set.of(accesses)
   var stakes = List<Stake>()
   for user in sharers {
     theirs = @usage.by_user.get(user) else continue
-    kept = theirs.filter(it => it.is_in_term or not tried.has((it.login[..], it.grant[..])))
-    safe = feeds_in(kept)
+    safe = feeds_in(theirs.filter(access => access.is_in_term or not tried.has(access)))
     at_risk = feeds_in(theirs).difference(safe)
     if at_risk.is_empty() { continue }
     stakes.push(Stake { kind: user.kind(), safe: safe.keys(), at_risk: at_risk.keys() })
